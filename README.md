@@ -1,0 +1,3 @@
+# Salvage pull ticket queue
+
+A TCP server that sends a salvage yard's parts pullers to donor cars.

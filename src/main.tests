@@ -1,0 +1,70 @@
+// These tests run the real main on a simulated network, disk and clock.
+import server/scenarios { checkpoint, power_loss, send_sigterm, set_disk_fault, start, write_bytes }
+
+with scenarios
+
+fn with_server(scenario: fn()) {
+  scenarios.run(main, settings: ["--listen", "127.0.0.1:8090"], scenario)
+}
+
+// Sends a request on the named connection, which stays open. Returns the reply, which is empty if
+// there wasn't one.
+fn send(connection: Str, request: Str) -> Text {
+  write_bytes(connection, "{request}\n", 10s).bytes().utf8_lossy().trim_end()
+}
+
+fn load(requests: [Str]) {
+  for request in requests { expect send("office", request) == "OK" }
+}
+
+test "a car is loaded and corrected, whatever its case, and survives a power failure" {
+  with_server(() => {
+    expect send("office", "SHOW c1") == "ERR no_such_car"
+    load(["CAR c1 civic row-1", "car C1 Accord row-2\r"])
+    power_loss()
+    start([])
+    expect send("later", "SHOW c1") == "OK 1\nc1 accord row-2"
+  })
+}
+
+test "a name has at most 40 plain characters" {
+  with_server(() => {
+    load(["CAR {"c".repeat(40)} civic row-1"])
+    expect send("office", "CAR {"c".repeat(41)} civic row-1") == "ERR bad_name"
+    expect send("office", "CAR c1 citroën row-1") == "ERR bad_name"
+  })
+}
+
+test "a line that isn't a command closes the connection, and the lines after it aren't run" {
+  with_server(() => {
+    reply = write_bytes("office", "HELLO\nCAR c1 civic row-1\n", 1s)
+    expect reply.bytes() == "ERR unknown_command\n" and reply.is_closed()
+    expect send("later", "SHOW c1") == "ERR no_such_car"
+  })
+}
+
+test "a line that's too long is refused" {
+  with_server(() => {
+    expect send("office", "SHOW {"c".repeat(20_000)}") == "ERR too_long"
+  })
+}
+
+test "a write that can't be saved is refused, and works once there's room" {
+  with_server(() => {
+    set_disk_fault(:full)
+    expect send("office", "CAR c1 civic row-1") == "ERR not_saved"
+    expect send("office", "SHOW c1") == "ERR no_such_car"
+    set_disk_fault(:ok)
+    load(["CAR c1 civic row-1"])
+  })
+}
+
+test "a shutdown doesn't wait for an idle client" {
+  with_server(() => {
+    load(["CAR c1 civic row-1"])
+    since = checkpoint()
+    send_sigterm()
+    expect since.exit_codes() == [0]
+    expect checkpoint().at - since.at < 1000
+  })
+}

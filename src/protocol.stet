@@ -1,0 +1,22 @@
+// Parses a line into a request. README.md lists the commands.
+import ./names { CarId, Model, Name, Place }
+import ./rejection { Rejection }
+
+pub type Request = query(Query) | office(OfficeCommand)
+
+pub type Query = | show(CarId)
+
+pub type OfficeCommand = | put_car(car: CarId, model: Model, place: Place)
+
+// Case is ignored, so that "C12" and "c12" can't be loaded as two cars.
+pub fn parse(line: [u8]) -> Request {
+  text = (line.utf8() else fail Rejection.unknown_command).lower_ascii()
+  match text.words().list()[..] {
+    ["car", car, model, place] =>
+      :office(:put_car(CarId(name(car)), Model(name(model)), Place(name(place))))
+    ["show", car] => :query(:show(CarId(name(car))))
+    else => fail Rejection.unknown_command
+  }
+}
+
+fn name(word: Str) -> Name { Name.of(word) else fail Rejection.bad_name }

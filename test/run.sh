@@ -1,0 +1,35 @@
+#!/bin/bash
+# Runs the built server on real sockets and a real disk, through a kill and a shutdown.
+# The test runner sets PROGRAM and PORT.
+set -e
+trap 'kill "$pid" 2> /dev/null || true' EXIT
+
+start_server() {
+  "$PROGRAM" --listen "127.0.0.1:$PORT" &
+  pid=$!
+  for _ in $(seq 300); do
+    (exec 3<> "/dev/tcp/127.0.0.1/$PORT") 2> /dev/null && break
+    sleep 0.1
+  done
+  exec {office}<> "/dev/tcp/127.0.0.1/$PORT"
+}
+
+# ask CONNECTION REQUEST LINE...: fails unless the reply has those lines.
+ask() {
+  printf '%s\n' "$2" >&"$1"
+  for expected in "${@:3}"; do
+    read -r -t 20 line <&"$1" || line='no reply'
+    [ "$line" = "$expected" ] || { echo "$2 gave '$line', and not '$expected'"; exit 1; }
+  done
+}
+
+start_server
+ask "$office" 'CAR c1 civic row-1' OK
+
+kill -9 "$pid"
+wait "$pid" 2> /dev/null || true
+start_server
+ask "$office" 'SHOW c1' 'OK 1' 'c1 civic row-1'
+
+kill "$pid"
+wait "$pid" || { echo "it didn't exit cleanly on SIGTERM"; exit 1; }
