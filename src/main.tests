@@ -1,10 +1,34 @@
 // These tests run the real main on a simulated network, disk and clock.
-import server/scenarios { checkpoint, power_loss, send_sigterm, set_disk_fault, start, write_bytes }
+import server/scenarios {
+  checkpoint, close, power_loss, send_sigterm, set_disk_fault, start, write_bytes,
+}
 
 with scenarios
 
+const staff_names: List<Text> = ["office", "ann", "bo"]
+
+const test_settings: List<Text> = [
+  "--listen",
+  "127.0.0.1:8090",
+  "OFFICE_TOKENS=office:Token-for-tests-office",
+  "PULLER_TOKENS=ann:Token-for-tests-ann,bo:Token-for-tests-bo",
+]
+
+// Starts the server, with a connection that's signed in for each of the staff.
 fn with_server(scenario: fn()) {
-  scenarios.run(main, settings: ["--listen", "127.0.0.1:8090"], scenario)
+  scenarios.run(main, settings: test_settings, () => {
+    for name in staff_names { sign_in(name) }
+    scenario()
+  })
+}
+
+fn sign_in(name: Str) { expect send(name, "AUTH Token-for-tests-{name}") == "OK" }
+
+fn reconnect() {
+  for name in staff_names {
+    close(name)
+    sign_in(name)
+  }
 }
 
 // Sends a request on the named connection, which stays open. Returns the reply, which is empty if
@@ -23,7 +47,8 @@ test "a car is loaded and corrected, whatever its case, and survives a power fai
     load(["CAR c1 civic row-1", "car C1 Accord row-2\r"])
     power_loss()
     start([])
-    expect send("later", "SHOW c1") == "OK 1\nc1 accord row-2"
+    reconnect()
+    expect send("office", "SHOW c1") == "OK 1\nc1 accord row-2"
   })
 }
 
@@ -39,7 +64,8 @@ test "a line that isn't a command closes the connection, and the lines after it 
   with_server(() => {
     reply = write_bytes("office", "HELLO\nCAR c1 civic row-1\n", 1s)
     expect reply.bytes() == "ERR unknown_command\n" and reply.is_closed()
-    expect send("later", "SHOW c1") == "ERR no_such_car"
+    reconnect()
+    expect send("office", "SHOW c1") == "ERR no_such_car"
   })
 }
 
@@ -66,5 +92,30 @@ test "a shutdown doesn't wait for an idle client" {
     send_sigterm()
     expect since.exit_codes() == [0]
     expect checkpoint().at - since.at < 1000
+  })
+}
+
+test "a stranger is disconnected before any command runs" {
+  with_server(() => {
+    greeting = each("AUTH token-for-tests-office", "AUTH", "SHOW c1", "")
+    reply = write_bytes("stranger", "{greeting}\nCAR c1 civic row-1\n", 1s)
+    expect reply.bytes() == "ERR not_signed_in\n" and reply.is_closed()
+    expect send("office", "SHOW c1") == "ERR no_such_car"
+  })
+}
+
+test "a puller can look, but can't do the office's work" {
+  with_server(() => {
+    expect send("ann", "CAR c1 civic row-1") == "ERR forbidden"
+    expect send("ann", "SHOW c1") == "ERR no_such_car"
+  })
+}
+
+test "the server doesn't start with a shared token, or a puller's name that isn't plain" {
+  with_server(() => {
+    send_sigterm()
+    since = checkpoint()
+    start(["PULLER_TOKENS={each("ann:Token-for-tests-office", "Ann Lee:Token-for-tests-ann")}"])
+    expect since.exit_codes() == [2]
   })
 }

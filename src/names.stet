@@ -7,6 +7,7 @@ pub type Name = Text where is_name(it)
 pub type CarId = distinct Name  // A stock number or a VIN.
 pub type Model = distinct Name  // Such as civic-2008.
 pub type Place = distinct Name  // Where a car stands, such as row-12.
+pub type Puller = distinct Name
 
 fn is_name(text: Str) -> Bool {
   1 <= text.size <= max_name_size

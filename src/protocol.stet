@@ -8,6 +8,15 @@ pub type Query = | show(CarId)
 
 pub type OfficeCommand = | put_car(car: CarId, model: Model, place: Place)
 
+// Returns the token in a connection's first line.
+pub fn parse_sign_in(line: [u8]) -> Text {
+  text = line.utf8() else fail Rejection.not_signed_in
+  match text.words().list()[..] {
+    [command, token] if command.equals_no_case_ascii("auth") => token
+    else => fail Rejection.not_signed_in
+  }
+}
+
 // Case is ignored, so that "C12" and "c12" can't be loaded as two cars.
 pub fn parse(line: [u8]) -> Request {
   text = (line.utf8() else fail Rejection.unknown_command).lower_ascii()

@@ -1,6 +1,9 @@
 // Why a request was rejected. The client gets "ERR" and the case's name.
 pub type Rejection =
   | unknown_command  // There's no such command, or it has the wrong number of words.
+  | not_signed_in    // The first line wasn't AUTH with a known token.
+  | busy             // The client's address has tried too many wrong tokens.
+  | forbidden        // The command is for the other role.
   | bad_name
   | no_such_car
   | too_many_cars

@@ -4,6 +4,7 @@ import error
 import net
 import server/listener
 import server/rules
+import ./access { Caller, Staff }
 import ./commands
 import ./protocol
 import ./rejection { Rejection }
@@ -13,17 +14,28 @@ import ./state { database }
 const max_line_size = 16_384
 
 pub const options: listener.Options = listener.Options {
-  idle_timeout: 1h,  // A handheld is silent while its puller works.
+  idle_timeout: 30s,  // This is raised once the client has signed in.
   request_read_timeout: 30s,
   shutdown_timeout: 4s,
   files_per_connection: 0,
 }
 
-pub fn handle_connection(edit connection: listener.Connection) {
+pub fn handle_connection(edit connection: listener.Connection, staff: Staff) {
+  greeting = connection.read_line(max_line_size)
+  caller = staff.sign_in(connection.socket, protocol.parse_sign_in(greeting)) catch reason {
+    return connection.send("ERR {reason.name}\n")
+  }
+
+  connection.idle_timeout = 1h  // A handheld is silent while its puller works.
+  connection.send("OK\n")
+  serve_requests(edit connection, caller)
+}
+
+fn serve_requests(edit connection: listener.Connection, caller: Caller) {
   loop {
     connection.mark_idle()  // A shutdown doesn't wait for a connection that is between requests.
     line = connection.read_line(max_line_size)
-    reply = respond(line) catch e {
+    reply = respond(caller, line) catch e {
       match e {
         // The client may be speaking another protocol, so its later lines mustn't run as commands.
         Rejection(:unknown_command) => return connection.send("ERR unknown_command\n")
@@ -39,10 +51,11 @@ pub fn handle_connection(edit connection: listener.Connection) {
   }
 }
 
-fn respond(line: [u8]) -> Text {
+fn respond(caller: Caller, line: [u8]) -> Text {
   match protocol.parse(line) {
     :query(query) => replies.answer(database.state(), query)
     :office(command) => {
+      if caller is not :office { fail Rejection.forbidden }
       database.change(rules.no_caller(), (state, _) => commands.run_for_office(edit state, command))
       "OK"
     }

@@ -4,6 +4,8 @@
 set -e
 trap 'kill "$pid" 2> /dev/null || true' EXIT
 
+export OFFICE_TOKENS=office:token-for-tests-office PULLER_TOKENS=ann:token-for-tests-ann
+
 start_server() {
   "$PROGRAM" --listen "127.0.0.1:$PORT" &
   pid=$!
@@ -11,7 +13,9 @@ start_server() {
     (exec 3<> "/dev/tcp/127.0.0.1/$PORT") 2> /dev/null && break
     sleep 0.1
   done
-  exec {office}<> "/dev/tcp/127.0.0.1/$PORT"
+  exec {office}<> "/dev/tcp/127.0.0.1/$PORT" {ann}<> "/dev/tcp/127.0.0.1/$PORT"
+  ask "$office" 'AUTH token-for-tests-office' OK
+  ask "$ann" 'AUTH token-for-tests-ann' OK
 }
 
 # ask CONNECTION REQUEST LINE...: fails unless the reply has those lines.
