@@ -7,5 +7,9 @@ import ./state { State }
 pub fn run_for_office(edit state: State, command: OfficeCommand) {
   match command {
     :put_car(car, model, place) => inventory.put_car(edit state, car, model, place)
+    :add_parts(car, kinds) => inventory.add_parts(edit state, car, kinds)
+    :drop_part(car, kind) => inventory.drop_part(edit state, car, kind)
+    :add_fit(kind, donor, model) => inventory.add_fit(edit state, kind, donor, model)
+    :remove_fit(kind, donor, model) => inventory.remove_fit(edit state, kind, donor, model)
   }
 }

@@ -6,6 +6,7 @@ pub type Name = Text where is_name(it)
 
 pub type CarId = distinct Name  // A stock number or a VIN.
 pub type Model = distinct Name  // Such as civic-2008.
+pub type Kind = distinct Name   // A kind of part, such as alternator or left-mirror.
 pub type Place = distinct Name  // Where a car stands, such as row-12.
 pub type Puller = distinct Name
 

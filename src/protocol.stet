@@ -1,12 +1,17 @@
 // Parses a line into a request. README.md lists the commands.
-import ./names { CarId, Model, Name, Place }
+import ./names { CarId, Kind, Model, Name, Place }
 import ./rejection { Rejection }
 
 pub type Request = query(Query) | office(OfficeCommand)
 
 pub type Query = | show(CarId)
 
-pub type OfficeCommand = | put_car(car: CarId, model: Model, place: Place)
+pub type OfficeCommand =
+  | put_car(CarId, Model, Place)
+  | add_parts(CarId, List<Kind>)
+  | drop_part(CarId, Kind)
+  | add_fit(kind: Kind, donor: Model, model: Model)
+  | remove_fit(kind: Kind, donor: Model, model: Model)
 
 // Returns the token in a connection's first line.
 pub fn parse_sign_in(line: [u8]) -> Text {
@@ -20,9 +25,17 @@ pub fn parse_sign_in(line: [u8]) -> Text {
 // Case is ignored, so that "C12" and "c12" can't be loaded as two cars.
 pub fn parse(line: [u8]) -> Request {
   text = (line.utf8() else fail Rejection.unknown_command).lower_ascii()
-  match text.words().list()[..] {
+  words = text.words().list()
+  match words[..] {
     ["car", car, model, place] =>
       :office(:put_car(CarId(name(car)), Model(name(model)), Place(name(place))))
+    ["parts", car, _, ..] =>
+      :office(:add_parts(CarId(name(car)), words[2..].map(kind => Kind(name(kind)))))
+    ["drop", car, kind] => :office(:drop_part(CarId(name(car)), Kind(name(kind))))
+    ["fits", kind, donor, model] =>
+      :office(:add_fit(Kind(name(kind)), Model(name(donor)), Model(name(model))))
+    ["unfit", kind, donor, model] =>
+      :office(:remove_fit(Kind(name(kind)), Model(name(donor)), Model(name(model))))
     ["show", car] => :query(:show(CarId(name(car))))
     else => fail Rejection.unknown_command
   }

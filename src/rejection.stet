@@ -6,4 +6,9 @@ pub type Rejection =
   | forbidden        // The command is for the other role.
   | bad_name
   | no_such_car
+  | no_such_part
+  | no_such_fit
+  | has_parts  // A car's model can't change once it has parts.
   | too_many_cars
+  | too_many_parts
+  | too_many_donors

@@ -17,5 +17,6 @@ fn listing(lines: [Text]) -> Text {
 
 fn show_car(state: State, id: CarId) -> Text {
   car = state.car(id)
-  listing(["{id} {car.model} {car.place}"])
+  part_lines = state.parts.all().under(id).map(row => "{row.key().1} {row.value()}")
+  listing(["{id} {car.model} {car.place}"] + part_lines)
 }

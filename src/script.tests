@@ -1,0 +1,43 @@
+// Helpers that play lines of the protocol on a plain State, with no server.
+import server/saved_state
+import ./commands
+import ./protocol
+import ./rejection { Rejection }
+import ./replies
+import ./state { State }
+
+// Returns the reply. As in the store, a rejected command's edits are discarded, and any other's
+// have to pass the rules.
+pub fn ask(edit state: State, line: Str) -> Text {
+  var draft = copy state
+  reply = run(edit draft, line) catch reason { return "ERR {reason.name}" }
+  expect broken_rule(state, draft) is none
+  state = draft
+  reply
+}
+
+fn run(edit state: State, line: Str) -> Text fails Rejection {
+  match protocol.parse(line) {
+    :query(query) => replies.answer(state, query)
+    :office(command) => {
+      commands.run_for_office(edit state, command)
+      "OK"
+    }
+  }
+}
+
+pub fn broken_rule(before: State, after: State) -> Text? {
+  var tx = saved_state.fake_tx("", Moment.epoch())
+  saved_state.run_rules(before, after, edit tx)
+  tx.broken_rule.map(rule => "{rule.text()}")
+}
+
+pub fn load(edit state: State, lines: [Str]) {
+  for line in lines { expect ask(edit state, line) == "OK" }
+}
+
+pub fn yard(lines: [Str]) -> State {
+  var state = State {}
+  load(edit state, lines)
+  state
+}
