@@ -1,6 +1,7 @@
 // What the office loads. Loading the same thing twice is harmless.
 import ./names { CarId, Kind, Model, Place }
 import ./rejection { Rejection }
+import ./reshuffle
 import ./state { Car, Interchange, State }
 
 // These bound the work of one command.
@@ -23,16 +24,18 @@ pub fn add_parts(edit state: State, car: CarId, kinds: [Kind]) {
   _ = state.car(car)
   for kind in kinds {
     // A known part is left as it is, or loading an old list would bring back a missing one.
-    if not state.parts.has((car, kind)) { state.parts.insert((car, kind), :in_stock) }
+    if state.parts.has((car, kind)) { continue }
+    if state.parts.count_under(car) >= max_parts_per_car { fail Rejection.too_many_parts }
+    state.parts.insert((car, kind), :in_stock)
+    reshuffle.run(edit state, kind)
   }
-
-  if state.parts.count_under(car) > max_parts_per_car { fail Rejection.too_many_parts }
 }
 
 // Removes a part that was loaded by mistake, or sold some other way.
 pub fn drop_part(edit state: State, car: CarId, kind: Kind) {
   if not state.parts.has((car, kind)) { fail Rejection.no_such_part }
   state.parts.remove((car, kind))
+  reshuffle.run(edit state, kind)
 }
 
 // Records that the donor's part fits the model.
@@ -42,6 +45,7 @@ pub fn add_fit(edit state: State, kind: Kind, donor: Model, model: Model) {
   if donors.size >= max_donors { fail Rejection.too_many_donors }
   donors.push(donor)
   state.interchange.put((kind, model), Interchange { donors })
+  reshuffle.run(edit state, kind)
 }
 
 pub fn remove_fit(edit state: State, kind: Kind, donor: Model, model: Model) {
@@ -52,4 +56,6 @@ pub fn remove_fit(edit state: State, kind: Kind, donor: Model, model: Model) {
   } else {
     state.interchange.put((kind, model), Interchange { donors })
   }
+
+  reshuffle.run(edit state, kind)
 }

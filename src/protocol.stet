@@ -1,10 +1,10 @@
 // Parses a line into a request. README.md lists the commands.
-import ./names { CarId, Kind, Model, Name, Place }
+import ./names { CarId, Kind, Model, Name, OrderId, Place }
 import ./rejection { Rejection }
 
 pub type Request = query(Query) | office(OfficeCommand)
 
-pub type Query = | show(CarId)
+pub type Query = show(CarId) | status(OrderId) | unfilled
 
 pub type OfficeCommand =
   | put_car(CarId, Model, Place)
@@ -12,6 +12,8 @@ pub type OfficeCommand =
   | drop_part(CarId, Kind)
   | add_fit(kind: Kind, donor: Model, model: Model)
   | remove_fit(kind: Kind, donor: Model, model: Model)
+  | place_order(OrderId, Kind, Model)
+  | cancel_order(OrderId)
 
 // Returns the token in a connection's first line.
 pub fn parse_sign_in(line: [u8]) -> Text {
@@ -36,6 +38,11 @@ pub fn parse(line: [u8]) -> Request {
       :office(:add_fit(Kind(name(kind)), Model(name(donor)), Model(name(model))))
     ["unfit", kind, donor, model] =>
       :office(:remove_fit(Kind(name(kind)), Model(name(donor)), Model(name(model))))
+    ["order", order, kind, model] =>
+      :office(:place_order(OrderId(name(order)), Kind(name(kind)), Model(name(model))))
+    ["cancel", order] => :office(:cancel_order(OrderId(name(order))))
+    ["status", order] => :query(:status(OrderId(name(order))))
+    ["unfilled"] => :query(:unfilled)
     ["show", car] => :query(:show(CarId(name(car))))
     else => fail Rejection.unknown_command
   }

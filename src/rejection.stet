@@ -8,7 +8,10 @@ pub type Rejection =
   | no_such_car
   | no_such_part
   | no_such_fit
+  | no_such_order
+  | id_in_use  // A different order has that id, or a canceled one.
   | has_parts  // A car's model can't change once it has parts.
   | too_many_cars
   | too_many_parts
   | too_many_donors
+  | too_many_orders

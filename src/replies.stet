@@ -1,11 +1,14 @@
 // Words the replies that show what's in the yard.
-import ./names { CarId }
+import ./names { CarId, OrderId }
+import ./parts { Part }
 import ./protocol { Query }
-import ./state { State }
+import ./state { Stage, State }
 
 pub fn answer(state: State, query: Query) -> Text {
   match query {
     :show(car) => show_car(state, car)
+    :status(order) => order_status(state, order)
+    :unfilled => unfilled_orders(state)
   }
 }
 
@@ -17,6 +20,24 @@ fn listing(lines: [Text]) -> Text {
 
 fn show_car(state: State, id: CarId) -> Text {
   car = state.car(id)
-  part_lines = state.parts.all().under(id).map(row => "{row.key().1} {row.value()}")
+  part_lines = state.parts.all().under(id).map(row => "{row.key().1} {describe_part(row.value())}")
   listing(["{id} {car.model} {car.place}"] + part_lines)
+}
+
+fn describe_part(part: Part) -> Text {
+  match part {
+    :in_stock => "in_stock"
+    :queued(order) => "queued {order}"
+  }
+}
+
+fn order_status(state: State, id: OrderId) -> Text {
+  stage = state.order(id).stage
+  ((car, _), _) = state.parts.find(it => it.order, id) else return "OK {stage.name}"
+  "OK {stage.name} {car}"
+}
+
+fn unfilled_orders(state: State) -> Text {
+  unfilled = state.orders.all_by(it => it.stage).under(Stage.unfilled.name).to_list()
+  listing(unfilled.map(((id, order)) => "{id} {order.kind} {order.model}"))
 }

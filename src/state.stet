@@ -1,18 +1,26 @@
 // The stored data, and the rules that every change to it has to follow.
 import server/saved_state
 import server/store
-import ./names { CarId, Kind, Model, Place }
+import ./names { CarId, Kind, Model, OrderId, Place }
 import ./parts { Part, PartId }
 import ./rejection { Rejection }
+import ./safety
 
 pub data Car { model: Model, place: Place }
 
 // A row of the interchange table: the other models whose part of some kind fits some model.
 pub data Interchange { donors: List<Model> }
 
+// An order is *waiting* while it's unfilled or queued.
+pub type Stage = unfilled | queued | canceled
+
+// Orders are numbered as they arrive, and are never removed.
+pub data Order { kind: Kind, model: Model, number: Int, stage: Stage }
+
 pub type State {
-  pub cars: store.Table<CarId, Car> = store.Table(),
-  pub parts: store.Table<PartId, Part> = store.Table(),
+  pub cars: store.Table<CarId, Car, store.InMemory, CarIndexes> = store.Table(),
+  pub parts: store.Table<PartId, Part, store.InMemory, PartIndexes> = store.Table(),
+  pub orders: store.Table<OrderId, Order, store.InMemory, OrderIndexes> = store.Table(),
   pub interchange: store.Table<(Kind, Model), Interchange> = store.Table(),
 }
 
@@ -21,11 +29,60 @@ pub State is store.Tables
 pub const database = saved_state.Database<State>.new()
 
 pub State is saved_state.Stored {
-  fn rules(_before: State, _after: State, edit _tx: saved_state.Tx) {}
+  fn rules(before: State, after: State, edit tx: saved_state.Tx) {
+    safety.check_change(before, after, edit tx)
+  }
 }
+
+// ## Indexes
+
+pub data CarIndexes { model: store.Index<Model> }
+
+pub CarIndexes is store.Indexes<CarId, Car> {
+  fn add_keys(edit self, _id: CarId, car: Car) { @model.add(car.model) }
+}
+
+pub data PartIndexes {
+  order: store.Index<OrderId>,
+  queued: store.Index<Kind>,  // The parts with unsent tickets.
+}
+
+pub PartIndexes is store.Indexes<PartId, Part> {
+  fn add_keys(edit self, id: PartId, part: Part) {
+    if part.order() is some(order) { @order.add_unique(order) }
+    if part is :queued(_) { @queued.add(id.1) }
+  }
+}
+
+// Both have the oldest orders first.
+pub data OrderIndexes { stage: store.Index<(Text, Int)>, waiting: store.Index<(Kind, Int)> }
+
+pub OrderIndexes is store.Indexes<OrderId, Order> {
+  fn add_keys(edit self, _id: OrderId, order: Order) {
+    @stage.add((order.stage.name, order.number))
+    if order.stage is :unfilled | :queued { @waiting.add((order.kind, order.number)) }
+  }
+}
+
+// ## Lookups
 
 pub fn State.car(self, id: CarId) -> Car { @cars.get(id) else fail Rejection.no_such_car }
 
 pub fn State.other_donors(self, kind: Kind, model: Model) -> List<Model> {
   @interchange.get((kind, model))?.donors else []
+}
+
+// The models whose part of this kind fits the model.
+pub fn State.donors(self, kind: Kind, model: Model) -> List<Model> {
+  [model] + @other_donors(kind, model)
+}
+
+pub fn State.order(self, id: OrderId) -> Order { @orders.get(id) else fail Rejection.no_such_order }
+
+pub fn State.count_orders_at(self, stage: Stage) -> Size {
+  @orders.all_by(it => it.stage).under(stage.name).count()
+}
+
+pub fn State.set_stage(edit self, id: OrderId, stage: Stage) {
+  if not @orders.update(id, order => { order.stage = stage }) { panic("orders are never removed") }
 }

@@ -1,0 +1,31 @@
+// Takes and cancels customers' orders.
+import ./names { Kind, Model, OrderId }
+import ./rejection { Rejection }
+import ./reshuffle
+import ./state { Order, State }
+
+// This bounds the work of a reshuffle, and the list of unfilled orders.
+const max_open_orders = 5_000
+
+// A repeat changes nothing, so an order whose reply was lost can be sent again.
+pub fn place(edit state: State, id: OrderId, kind: Kind, model: Model) {
+  if state.orders.get(id) is some(order) {
+    if order.kind != kind or order.model != model { fail Rejection.id_in_use }
+    if order.stage is :canceled { fail Rejection.id_in_use }
+    return
+  }
+
+  if open_count(state) >= max_open_orders { fail Rejection.too_many_orders }
+  state.orders.insert(id, Order { kind, model, number: state.orders.size(), stage: :unfilled })
+  reshuffle.run(edit state, kind)
+}
+
+fn open_count(state: State) -> Int {
+  state.count_orders_at(:unfilled) + state.count_orders_at(:queued)
+}
+
+pub fn cancel(edit state: State, id: OrderId) {
+  order = state.order(id)
+  state.set_stage(id, :canceled)
+  reshuffle.run(edit state, order.kind)
+}

@@ -1,0 +1,71 @@
+// Rematches the waiting orders with the parts that are left. Orders for different kinds of part
+// never compete, so a command reshuffles just the kinds that it touched.
+import ./matching
+import ./names { CarId, Kind, Model }
+import ./state { Stage, State }
+
+// Plans this kind's unsent tickets afresh, and writes the ones that differ.
+pub fn run(edit state: State, kind: Kind) {
+  waiting = state.orders.all_by(it => it.waiting).under(kind).to_list()
+  cars = choose_cars(state, kind, waiting.map(((_, order)) => order.model))
+
+  withdraw_tickets(edit state, kind, except: Set.of(cars.filter_map(car => car)))
+  for position, (id, order) in waiting {
+    if cars[position] is some(car) and state.parts.get((car, kind)) != some(:queued(id)) {
+      state.parts.put((car, kind), :queued(id))
+    }
+
+    stage: Stage = if cars[position] is none { :unfilled } else { :queued }
+    if stage != order.stage { state.set_stage(id, stage) }
+  }
+}
+
+fn withdraw_tickets(edit state: State, kind: Kind, except: Set<CarId>) {
+  for id in state.parts.all_with_key(it => it.queued, kind).keys() {
+    if not except.has(id.0) { state.parts.put(id, :in_stock) }
+  }
+}
+
+// Given the model that each order is for, oldest first, returns the car that's to supply it.
+fn choose_cars(state: State, kind: Kind, models: [Model]) -> List<CarId?> {
+  var wanted = Demand {}, donors = Demand {}
+  orders = models.map(model => wanted.add(model, 1))
+
+  var groups = List<List<Size>>()
+  for model, group in wanted.positions {
+    groups.push(state.donors(kind, model).map(donor => donors.add(donor, wanted.counts[group])))
+  }
+
+  var pools = List<List<CarId>>()
+  for donor, pool in donors.positions {
+    pools.push(offers(state, kind, donor, limit: donors.counts[pool]))
+  }
+
+  matching.solve(matching.Problem { pools, groups, orders })
+}
+
+// Returns the first few cars of a model that can supply this kind of part.
+fn offers(state: State, kind: Kind, model: Model, limit: Int) -> List<CarId> {
+  var found = List<CarId>()
+  for row in state.cars.all_by(it => it.model).from(model).through(model) {
+    if found.size == limit { break }
+    if state.parts.has((row.key(), kind)) { found.push(row.key()) }
+  }
+
+  found
+}
+
+// Numbers models as they're first met, and counts the orders that could use each.
+type Demand { positions: Map<Model, Size> = Map(), counts: List<Int> = [] }
+
+// Returns the model's position.
+fn Demand.add(edit self, model: Model, order_count: Int) -> Size {
+  position = @positions.get(model) else {
+    @positions[model] = @counts.size
+    @counts.push(0)
+    @counts.size - 1
+  }
+
+  @counts[position] += order_count
+  position
+}

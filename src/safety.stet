@@ -1,0 +1,37 @@
+// The rules that the store checks after every change. A change that breaks one saves nothing. The
+// commands make their own checks, so only a bug gets this far.
+import server/saved_state
+import ./names { OrderId }
+import ./parts { Part, PartId }
+import ./state { State }
+
+pub fn check_change(before: State, after: State, edit tx: saved_state.Tx) {
+  tickets_fit = after.parts.all_changes(before.parts, (id, _, part) => ticket_fits(after, id, part))
+  tx.guard_rule("a ticket is for a part that fits its order", tickets_fit)
+
+  stages_match = after.orders.all_changes(before.orders, (id, _, _) => stage_matches(after, id))
+    and after.parts.all_changes(before.parts, (_, was, now) => {
+      [was?.order(), now?.order()].all(order => stage_matches(after, order else return true))
+    })
+
+  tx.guard_rule("an order's stage matches its one ticket", stages_match)
+}
+
+fn ticket_fits(state: State, id: PartId, part: Part?) -> Bool {
+  some(:queued(order_id)) = part else return true
+  order = state.orders.get(order_id) else return false
+  car = state.cars.get(id.0) else return false
+  id.1 == order.kind
+    and (car.model == order.model
+      or (state.interchange.get((order.kind, order.model)) is some(row)
+        and row.donors.has(car.model)))
+}
+
+fn stage_matches(state: State, id: OrderId) -> Bool {
+  order = state.orders.get(id) else return false
+  promised = state.parts.all_with_key(it => it.order, id).values()
+  match order.stage {
+    :unfilled | :canceled => promised.is_empty()
+    :queued => promised is [:queued(_)]
+  }
+}

@@ -1,0 +1,41 @@
+// These tests break each rule on purpose, which the commands never do.
+import ./names { CarId, Kind }
+import ./script { broken_rule, yard }
+
+const hood: PartId = (CarId("c1"), Kind("hood"))
+const spare_hood: PartId = (CarId("c2"), Kind("hood"))
+const wrong_hood: PartId = (CarId("c3"), Kind("hood"))
+const starter: PartId = (CarId("c1"), Kind("starter"))
+const the_order = OrderId("o1")
+
+fn yard_with_ticket() -> State {
+  yard([
+    "CAR c1 civic row-1",
+    "PARTS c1 hood starter",
+    "CAR c2 civic row-2",
+    "PARTS c2 hood",
+    "CAR c3 ranger row-3",
+    "PARTS c3 hood",
+    "ORDER o1 hood civic",
+  ])
+}
+
+fn breaks(before: State, rule: Str, make_edit: fn(edit State)) -> Bool {
+  var after = copy before
+  make_edit(edit after)
+  broken_rule(before, after) is some(name) and name.contains(rule)
+}
+
+test "a ticket can't be for the wrong model or the wrong kind of part" {
+  expect breaks(yard_with_ticket(), "fits its order", state => {
+    state.parts.put(hood, :in_stock)
+    state.parts.put(each(wrong_hood, starter), :queued(the_order))
+  })
+}
+
+test "an order can't have two tickets, or seem covered with none" {
+  before = yard_with_ticket()
+  expect breaks(before, "its one ticket", state => state.parts.put(spare_hood, :queued(the_order)))
+  expect breaks(before, "its one ticket", state => state.parts.remove(hood))
+  expect breaks(before, "its one ticket", state => state.set_stage(the_order, :canceled))
+}
