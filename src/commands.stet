@@ -1,9 +1,12 @@
 // Carries out the commands that write. Each edits a draft of the State, which is discarded if the
 // command is rejected.
 import ./inventory
+import ./names { Puller }
 import ./orders
-import ./protocol { OfficeCommand }
+import ./protocol { OfficeCommand, PullerCommand }
+import ./replies
 import ./state { State }
+import ./tickets
 
 pub fn run_for_office(edit state: State, command: OfficeCommand) {
   match command {
@@ -15,4 +18,14 @@ pub fn run_for_office(edit state: State, command: OfficeCommand) {
     :place_order(order, kind, model) => orders.place(edit state, order, kind, model)
     :cancel_order(order) => orders.cancel(edit state, order)
   }
+}
+
+// Returns the reply.
+pub fn run_for_puller(edit state: State, puller: Puller, command: PullerCommand) -> Text {
+  match command {
+    :fetch => return replies.ticket_list(tickets.fetch(edit state, puller))
+    :report(part, outcome) => tickets.report(edit state, puller, part, outcome)
+  }
+
+  "OK"
 }

@@ -33,8 +33,12 @@ pub fn add_parts(edit state: State, car: CarId, kinds: [Kind]) {
 
 // Removes a part that was loaded by mistake, or sold some other way.
 pub fn drop_part(edit state: State, car: CarId, kind: Kind) {
-  if not state.parts.has((car, kind)) { fail Rejection.no_such_part }
-  state.parts.remove((car, kind))
+  match state.parts.get((car, kind)) else fail Rejection.no_such_part {
+    :in_stock | :queued(_) => state.parts.remove((car, kind))
+    :sent(_, _) => fail Rejection.in_hand
+    :reported(_, _, _) => fail Rejection.already_reported
+  }
+
   reshuffle.run(edit state, kind)
 }
 

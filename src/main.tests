@@ -1,4 +1,5 @@
 // These tests run the real main on a simulated network, disk and clock.
+import tasks
 import server/scenarios {
   checkpoint, close, power_loss, send_sigterm, set_disk_fault, start, write_bytes,
 }
@@ -104,8 +105,9 @@ test "a stranger is disconnected before any command runs" {
   })
 }
 
-test "a puller can look, but can't do the office's work" {
+test "the office and the pullers can both look, but can't do each other's work" {
   with_server(() => {
+    expect send("office", "FETCH") == "ERR forbidden"
     expect send("ann", "CAR c1 civic row-1") == "ERR forbidden"
     expect send("ann", "SHOW c1") == "ERR no_such_car"
   })
@@ -117,5 +119,71 @@ test "the server doesn't start with a shared token, or a puller's name that isn'
     since = checkpoint()
     start(["PULLER_TOKENS={each("ann:Token-for-tests-office", "Ann Lee:Token-for-tests-ann")}"])
     expect since.exit_codes() == [2]
+  })
+}
+
+// ## Races
+
+// Two Civics have a hood, and one is ordered.
+fn with_one_order(scenario: fn()) {
+  with_server(() => {
+    load(["CAR c1 civic row-1", "PARTS c1 hood", "CAR c2 civic row-2", "PARTS c2 hood"])
+    load(["ORDER o1 hood civic"])
+    scenario()
+  })
+}
+
+const first_ticket = "OK 1\nc1 civic row-1 hood o1"
+const second_ticket = "OK 1\nc2 civic row-2 hood o1"
+
+// Sends each request on its connection at the same time, and tries them in many orders.
+fn at_once(requests: [(Str, Str)]) -> List<Text> {
+  simulate(only: [], () => tasks.map(requests, ((name, request)) => send(name, request)))
+}
+
+test "when two pullers fetch at once, only one gets the ticket" {
+  with_one_order(() => {
+    expect at_once([("ann", "FETCH"), ("bo", "FETCH")]).sorted() == ["OK 0", first_ticket]
+  })
+}
+
+test "an order is canceled or sent, but never both" {
+  with_one_order(() => {
+    replies = at_once([("ann", "FETCH"), ("office", "CANCEL o1")])
+    expect replies == [first_ticket, "ERR in_hand"] or replies == ["OK 0", "OK"]
+  })
+}
+
+test "a new order doesn't take the last part from an older one that's being rematched" {
+  with_one_order(() => {
+    expect send("ann", "FETCH") == first_ticket
+    expect at_once([("ann", "MISSING c1 hood"), ("office", "ORDER o2 hood civic")]) == ["OK", "OK"]
+    expect send("bo", "FETCH") == second_ticket
+  })
+}
+
+// ## Crashes and disk faults
+
+test "whatever fails, a ticket that reached one puller doesn't go to another" {
+  with_one_order(() => {
+    reply = simulate(() => send("ann", "FETCH"))
+    reconnect()
+    retries = [send("bo", "FETCH"), send("ann", "FETCH")]
+    expect retries == ["OK 0", first_ticket]
+      or (retries == [first_ticket, "OK 0"] and reply != first_ticket)
+  })
+}
+
+test "whatever fails, a report and its reshuffle are saved together, and can be repeated" {
+  with_one_order(() => {
+    expect send("ann", "FETCH") == first_ticket
+    reply = simulate(() => send("ann", "MISSING c1 hood"))
+    reconnect()
+    status = send("office", "STATUS o1")
+    expect status == "OK queued c2" or (status == "OK sent c1" and reply != "OK")
+    if reply == "ERR not_saved" { expect status == "OK sent c1" }
+
+    expect send("ann", "MISSING c1 hood") == "OK"
+    expect send("ann", "FETCH") == second_ticket
   })
 }

@@ -20,12 +20,19 @@ pub fn place(edit state: State, id: OrderId, kind: Kind, model: Model) {
   reshuffle.run(edit state, kind)
 }
 
+// Sent orders count, since each may have to wait again.
 fn open_count(state: State) -> Int {
-  state.count_orders_at(:unfilled) + state.count_orders_at(:queued)
+  state.count_orders_at(:unfilled) + state.count_orders_at(:queued) + state.count_orders_at(:sent)
 }
 
 pub fn cancel(edit state: State, id: OrderId) {
   order = state.order(id)
-  state.set_stage(id, :canceled)
+  match order.stage {
+    :unfilled | :queued => state.set_stage(id, :canceled)
+    :canceled => return
+    :sent => fail Rejection.in_hand
+    :filled => fail Rejection.already_reported
+  }
+
   reshuffle.run(edit state, order.kind)
 }

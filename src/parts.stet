@@ -1,18 +1,30 @@
 // One physical part, and its ticket. A car has at most one part of each kind, so left and right are
 // two kinds.
-import ./names { CarId, Kind, OrderId }
+import ./names { CarId, Kind, OrderId, Puller }
 
 pub type PartId = (CarId, Kind)
+
+pub type Outcome = pulled | damaged | missing
 
 // A ticket is kept nowhere but in its part, so a part has no way to name two orders.
 pub type Part =
   | in_stock
   | queued(order: OrderId)  // Its ticket is unsent, so a reshuffle may move it.
+  | sent(order: OrderId, puller: Puller)
+  | reported(order: OrderId, puller: Puller, outcome: Outcome)  // This is final.
 
-// The order that this part is promised to.
+// The order that this part is promised to, or has filled.
 pub fn Part.order(self) -> OrderId? {
   match self {
-    :queued(order) => order
-    :in_stock => none
+    :queued(order) | :sent(order, _) | :reported(order, _, :pulled) => order
+    :in_stock | :reported(_, _, :damaged | :missing) => none
+  }
+}
+
+// Whether a reshuffle may give this part to an order.
+pub fn Part.is_on_offer(self) -> Bool {
+  match self {
+    :in_stock | :queued(_) => true
+    :sent(_, _) | :reported(_, _, _) => false
   }
 }

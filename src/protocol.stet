@@ -1,8 +1,9 @@
 // Parses a line into a request. README.md lists the commands.
 import ./names { CarId, Kind, Model, Name, OrderId, Place }
+import ./parts { Outcome, PartId }
 import ./rejection { Rejection }
 
-pub type Request = query(Query) | office(OfficeCommand)
+pub type Request = query(Query) | office(OfficeCommand) | puller(PullerCommand)
 
 pub type Query = show(CarId) | status(OrderId) | unfilled
 
@@ -14,6 +15,8 @@ pub type OfficeCommand =
   | remove_fit(kind: Kind, donor: Model, model: Model)
   | place_order(OrderId, Kind, Model)
   | cancel_order(OrderId)
+
+pub type PullerCommand = fetch | report(PartId, Outcome)
 
 // Returns the token in a connection's first line.
 pub fn parse_sign_in(line: [u8]) -> Text {
@@ -41,6 +44,9 @@ pub fn parse(line: [u8]) -> Request {
     ["order", order, kind, model] =>
       :office(:place_order(OrderId(name(order)), Kind(name(kind)), Model(name(model))))
     ["cancel", order] => :office(:cancel_order(OrderId(name(order))))
+    ["fetch"] => :puller(:fetch)
+    [word, car, kind] if Outcome.from_name(word) is some(outcome) =>
+      :puller(:report((CarId(name(car)), Kind(name(kind))), outcome))
     ["status", order] => :query(:status(OrderId(name(order))))
     ["unfilled"] => :query(:unfilled)
     ["show", car] => :query(:show(CarId(name(car))))

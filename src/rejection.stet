@@ -9,8 +9,11 @@ pub type Rejection =
   | no_such_part
   | no_such_fit
   | no_such_order
-  | id_in_use  // A different order has that id, or a canceled one.
-  | has_parts  // A car's model can't change once it has parts.
+  | id_in_use         // A different order has that id, or a canceled one.
+  | has_parts         // A car's model can't change once it has parts.
+  | in_hand           // A puller holds the ticket.
+  | already_reported  // The ticket is closed.
+  | not_your_ticket
   | too_many_cars
   | too_many_parts
   | too_many_donors

@@ -3,6 +3,7 @@ import ./names { CarId, OrderId }
 import ./parts { Part }
 import ./protocol { Query }
 import ./state { Stage, State }
+import ./tickets { Ticket }
 
 pub fn answer(state: State, query: Query) -> Text {
   match query {
@@ -10,6 +11,14 @@ pub fn answer(state: State, query: Query) -> Text {
     :status(order) => order_status(state, order)
     :unfilled => unfilled_orders(state)
   }
+}
+
+pub fn ticket_list(held: [Ticket]) -> Text {
+  listing(
+    held.map(
+      (Ticket { car_id, car, kind, order }) => "{car_id} {car.model} {car.place} {kind} {order}"
+    )
+  )
 }
 
 fn listing(lines: [Text]) -> Text {
@@ -28,6 +37,8 @@ fn describe_part(part: Part) -> Text {
   match part {
     :in_stock => "in_stock"
     :queued(order) => "queued {order}"
+    :sent(order, puller) => "sent {order} {puller}"
+    :reported(order, puller, outcome) => "{outcome.name} {order} {puller}"
   }
 }
 

@@ -49,7 +49,9 @@ fn offers(state: State, kind: Kind, model: Model, limit: Int) -> List<CarId> {
   var found = List<CarId>()
   for row in state.cars.all_by(it => it.model).from(model).through(model) {
     if found.size == limit { break }
-    if state.parts.has((row.key(), kind)) { found.push(row.key()) }
+    if state.parts.get((row.key(), kind)) is some(part) and part.is_on_offer() {
+      found.push(row.key())
+    }
   }
 
   found

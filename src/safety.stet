@@ -18,7 +18,7 @@ pub fn check_change(before: State, after: State, edit tx: saved_state.Tx) {
 }
 
 fn ticket_fits(state: State, id: PartId, part: Part?) -> Bool {
-  some(:queued(order_id)) = part else return true
+  some(:queued(order_id) | :sent(order_id, _)) = part else return true
   order = state.orders.get(order_id) else return false
   car = state.cars.get(id.0) else return false
   id.1 == order.kind
@@ -33,5 +33,7 @@ fn stage_matches(state: State, id: OrderId) -> Bool {
   match order.stage {
     :unfilled | :canceled => promised.is_empty()
     :queued => promised is [:queued(_)]
+    :sent => promised is [:sent(_, _)]
+    :filled => promised is [:reported(_, _, :pulled)]
   }
 }

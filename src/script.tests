@@ -1,24 +1,28 @@
 // Helpers that play lines of the protocol on a plain State, with no server.
 import server/saved_state
 import ./commands
+import ./names { Name, Puller }
 import ./protocol
 import ./rejection { Rejection }
 import ./replies
 import ./state { State }
 
+pub fn ask(edit state: State, line: Str) -> Text { ask_as(edit state, "office", line) }
+
 // Returns the reply. As in the store, a rejected command's edits are discarded, and any other's
 // have to pass the rules.
-pub fn ask(edit state: State, line: Str) -> Text {
+pub fn ask_as(edit state: State, name: Name, line: Str) -> Text {
   var draft = copy state
-  reply = run(edit draft, line) catch reason { return "ERR {reason.name}" }
+  reply = run(edit draft, name, line) catch reason { return "ERR {reason.name}" }
   expect broken_rule(state, draft) is none
   state = draft
   reply
 }
 
-fn run(edit state: State, line: Str) -> Text fails Rejection {
+fn run(edit state: State, name: Name, line: Str) -> Text fails Rejection {
   match protocol.parse(line) {
     :query(query) => replies.answer(state, query)
+    :puller(command) => commands.run_for_puller(edit state, Puller(name), command)
     :office(command) => {
       commands.run_for_office(edit state, command)
       "OK"

@@ -1,7 +1,7 @@
 // The stored data, and the rules that every change to it has to follow.
 import server/saved_state
 import server/store
-import ./names { CarId, Kind, Model, OrderId, Place }
+import ./names { CarId, Kind, Model, OrderId, Place, Puller }
 import ./parts { Part, PartId }
 import ./rejection { Rejection }
 import ./safety
@@ -12,7 +12,7 @@ pub data Car { model: Model, place: Place }
 pub data Interchange { donors: List<Model> }
 
 // An order is *waiting* while it's unfilled or queued.
-pub type Stage = unfilled | queued | canceled
+pub type Stage = unfilled | queued | sent | filled | canceled
 
 // Orders are numbered as they arrive, and are never removed.
 pub data Order { kind: Kind, model: Model, number: Int, stage: Stage }
@@ -44,13 +44,15 @@ pub CarIndexes is store.Indexes<CarId, Car> {
 
 pub data PartIndexes {
   order: store.Index<OrderId>,
-  queued: store.Index<Kind>,  // The parts with unsent tickets.
+  queued: store.Index<Kind>,    // The parts with unsent tickets.
+  puller: store.Index<Puller>,  // The tickets in each puller's hands.
 }
 
 pub PartIndexes is store.Indexes<PartId, Part> {
   fn add_keys(edit self, id: PartId, part: Part) {
     if part.order() is some(order) { @order.add_unique(order) }
     if part is :queued(_) { @queued.add(id.1) }
+    if part is :sent(_, puller) { @puller.add(puller) }
   }
 }
 

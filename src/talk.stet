@@ -59,6 +59,13 @@ fn respond(caller: Caller, line: [u8]) -> Text {
       database.change(rules.no_caller(), (state, _) => commands.run_for_office(edit state, command))
       "OK"
     }
+    :puller(command) => {
+      :puller(puller) = caller else fail Rejection.forbidden
+      database.change(
+        rules.no_caller(),
+        (state, _) => commands.run_for_puller(edit state, puller, command),
+      )
+    }
   }
 }
 

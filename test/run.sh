@@ -29,11 +29,16 @@ ask() {
 
 start_server
 ask "$office" 'CAR c1 civic row-1' OK
+ask "$office" 'PARTS c1 hood' OK
+ask "$office" 'ORDER o1 hood civic' OK
+ask "$ann" 'FETCH' 'OK 1' 'c1 civic row-1 hood o1'
 
 kill -9 "$pid"
 wait "$pid" 2> /dev/null || true
 start_server
-ask "$office" 'SHOW c1' 'OK 1' 'c1 civic row-1'
+ask "$office" 'STATUS o1' 'OK sent c1'
+ask "$ann" 'MISSING c1 hood' OK
+ask "$office" 'UNFILLED' 'OK 1' 'o1 hood civic'
 
 kill "$pid"
 wait "$pid" || { echo "it didn't exit cleanly on SIGTERM"; exit 1; }

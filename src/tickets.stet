@@ -1,0 +1,69 @@
+// Hands tickets to pullers, one car at a time, and takes their reports.
+import ./names { CarId, Kind, OrderId, Puller }
+import ./parts { Outcome, PartId }
+import ./rejection { Rejection }
+import ./reshuffle
+import ./state { Car, Stage, State }
+
+// What a handheld shows.
+pub data Ticket { car_id: CarId, car: Car, kind: Kind, order: OrderId }
+
+// Returns the tickets in a puller's hands. Only a puller who has none gets more, so a handheld that
+// lost the reply can fetch again.
+pub fn fetch(edit state: State, puller: Puller) -> List<Ticket> {
+  if state.parts.count_by(it => it.puller, puller) == 0 and next_car(state) is some(car) {
+    send_to_car(edit state, puller, car)
+  }
+
+  held_by(state, puller)
+}
+
+// The car that has the oldest order's unsent ticket.
+fn next_car(state: State) -> CarId? {
+  oldest = state.orders.all_by(it => it.stage).under(Stage.queued.name).limit(1).keys()
+  ((car, _), _) =
+    state.parts.find(it => it.order, try oldest.first()) else panic("a queued order has a ticket")
+  car
+}
+
+// This needs no reshuffle, since what's left of a best matching is a best matching of what's left.
+fn send_to_car(edit state: State, puller: Puller, car: CarId) {
+  for id in state.parts.all().under(car).keys() {
+    some(:queued(order)) = state.parts.get(id) else continue
+    state.parts.put(id, :sent(order, puller))
+    state.set_stage(order, :sent)
+  }
+}
+
+fn held_by(state: State, puller: Puller) -> List<Ticket> {
+  state.parts
+    .all_with_key(it => it.puller, puller)
+    .to_list()
+    .map((((car_id, kind), part)) => Ticket {
+      car_id,
+      car: state.cars.get(car_id) else panic("cars are never removed"),
+      kind,
+      order: part.order() else panic("a sent ticket has an order"),
+    })
+}
+
+// Closes a ticket. If the part is unusable, its order waits again, in its old place in the line.
+pub fn report(edit state: State, puller: Puller, id: PartId, outcome: Outcome) {
+  match state.parts.get(id) {
+    some(:sent(order, holder)) if holder == puller => {
+      state.parts.put(id, :reported(order, puller, outcome))
+      match outcome {
+        :pulled => state.set_stage(order, :filled)
+        :damaged | :missing => {
+          state.set_stage(order, :unfilled)
+          reshuffle.run(edit state, id.1)
+        }
+      }
+    }
+    // A handheld that lost the reply sends the same report again.
+    some(:reported(_, reporter, earlier)) if reporter == puller => {
+      if earlier != outcome { fail Rejection.already_reported }
+    }
+    else => fail Rejection.not_your_ticket
+  }
+}

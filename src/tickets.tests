@@ -1,0 +1,55 @@
+import ./script { ask, ask_as, load, yard }
+
+// An Accord's hood fits a Civic too. Ann has been sent for the only one, for a Civic.
+fn with_ann_at_work() -> State {
+  var state = yard(["CAR c1 accord row-1", "PARTS c1 hood", "FITS hood accord civic"])
+  load(edit state, ["ORDER o1 hood civic"])
+  expect ask_as(edit state, "ann", "FETCH") == "OK 1\nc1 accord row-1 hood o1"
+  state
+}
+
+test "a fetch gives all of one car's tickets, starting with the oldest order's car" {
+  var state = yard(["CAR c1 civic row-1", "PARTS c1 hood", "CAR c2 ranger row-2"])
+  load(edit state, ["PARTS c2 hood starter wheel"])
+  expect ask_as(edit state, "ann", "FETCH") == "OK 0"
+  load(edit state, ["ORDER o1 starter ranger", "ORDER o2 hood civic", "ORDER o3 hood ranger"])
+  expect ask_as(edit state, "ann", "FETCH")
+    == "OK 2\nc2 ranger row-2 hood o3\nc2 ranger row-2 starter o1"
+
+  expect ask_as(edit state, "ann", "PULLED c2 hood") == "OK"
+  expect ask(edit state, "STATUS o3") == "OK filled c2"
+  expect ask_as(edit state, "ann", "FETCH") == "OK 1\nc2 ranger row-2 starter o1"
+  expect ask_as(edit state, "bo", "FETCH") == "OK 1\nc1 civic row-1 hood o2"
+}
+
+test "a sent ticket stays put, even when moving it would cover another order" {
+  var state = with_ann_at_work()
+  load(edit state, ["CAR c2 civic row-2", "PARTS c2 hood", "ORDER o2 hood accord"])
+  expect ask(edit state, "UNFILLED") == "OK 1\no2 hood accord"
+  expect ask(edit state, "CANCEL o1") == "ERR in_hand"
+  expect ask(edit state, "DROP c1 hood") == "ERR in_hand"
+  load(edit state, ["UNFIT hood accord civic"])
+  expect ask(edit state, "STATUS o1") == "OK sent c1"
+}
+
+test "an unusable part's order goes ahead of newer ones, and the part never comes back" {
+  var state = with_ann_at_work()
+  outcome = each("damaged", "missing")
+  load(edit state, ["CAR c2 civic row-2", "PARTS c2 hood", "ORDER o2 hood civic"])
+  expect ask_as(edit state, "ann", "{outcome} c1 hood") == "OK"
+  expect ask(edit state, "STATUS o1") == "OK queued c2"
+
+  expect ask(edit state, "DROP c1 hood") == "ERR already_reported"
+  load(edit state, ["CAR c1 accord row-1", "PARTS c1 hood"])
+  expect ask(edit state, "UNFILLED") == "OK 1\no2 hood civic"
+  expect ask(edit state, "SHOW c1") == "OK 2\nc1 accord row-1\nhood {outcome} o1 ann"
+}
+
+test "only a ticket's holder can report it, and can repeat that but not change it" {
+  var state = with_ann_at_work()
+  expect ask_as(edit state, "bo", "PULLED c1 hood") == "ERR not_your_ticket"
+  for _ in 0..2 { expect ask_as(edit state, "ann", "PULLED c1 hood") == "OK" }
+  expect ask_as(edit state, "ann", "MISSING c1 hood") == "ERR already_reported"
+  expect ask_as(edit state, "bo", "PULLED c1 hood") == "ERR not_your_ticket"
+  expect ask(edit state, "CANCEL o1") == "ERR already_reported"
+}
