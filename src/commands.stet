@@ -17,6 +17,7 @@ pub fn run_for_office(edit state: State, command: OfficeCommand) {
     :remove_fit(kind, donor, model) => inventory.remove_fit(edit state, kind, donor, model)
     :place_order(order, kind, model) => orders.place(edit state, order, kind, model)
     :cancel_order(order) => orders.cancel(edit state, order)
+    :recall(puller) => tickets.take_back(edit state, puller)
   }
 }
 
@@ -25,6 +26,7 @@ pub fn run_for_puller(edit state: State, puller: Puller, command: PullerCommand)
   match command {
     :fetch => return replies.ticket_list(tickets.fetch(edit state, puller))
     :report(part, outcome) => tickets.report(edit state, puller, part, outcome)
+    :hand_back => tickets.take_back(edit state, puller)
   }
 
   "OK"

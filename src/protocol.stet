@@ -1,5 +1,5 @@
 // Parses a line into a request. README.md lists the commands.
-import ./names { CarId, Kind, Model, Name, OrderId, Place }
+import ./names { CarId, Kind, Model, Name, OrderId, Place, Puller }
 import ./parts { Outcome, PartId }
 import ./rejection { Rejection }
 
@@ -15,8 +15,9 @@ pub type OfficeCommand =
   | remove_fit(kind: Kind, donor: Model, model: Model)
   | place_order(OrderId, Kind, Model)
   | cancel_order(OrderId)
+  | recall(Puller)
 
-pub type PullerCommand = fetch | report(PartId, Outcome)
+pub type PullerCommand = fetch | report(PartId, Outcome) | hand_back
 
 // Returns the token in a connection's first line.
 pub fn parse_sign_in(line: [u8]) -> Text {
@@ -44,7 +45,9 @@ pub fn parse(line: [u8]) -> Request {
     ["order", order, kind, model] =>
       :office(:place_order(OrderId(name(order)), Kind(name(kind)), Model(name(model))))
     ["cancel", order] => :office(:cancel_order(OrderId(name(order))))
+    ["recall", puller] => :office(:recall(Puller(name(puller))))
     ["fetch"] => :puller(:fetch)
+    ["return"] => :puller(:hand_back)
     [word, car, kind] if Outcome.from_name(word) is some(outcome) =>
       :puller(:report((CarId(name(car)), Kind(name(kind))), outcome))
     ["status", order] => :query(:status(OrderId(name(order))))

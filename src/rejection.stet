@@ -14,6 +14,7 @@ pub type Rejection =
   | in_hand           // A puller holds the ticket.
   | already_reported  // The ticket is closed.
   | not_your_ticket
+  | no_tickets  // The puller holds none to take back.
   | too_many_cars
   | too_many_parts
   | too_many_donors

@@ -67,3 +67,15 @@ pub fn report(edit state: State, puller: Puller, id: PartId, outcome: Outcome) {
     else => fail Rejection.not_your_ticket
   }
 }
+
+// Takes back all of a puller's tickets, at the end of a shift or when a handheld is lost.
+pub fn take_back(edit state: State, puller: Puller) {
+  held = state.parts.all_with_key(it => it.puller, puller).keys()
+  if held.is_empty() { fail Rejection.no_tickets }  // so that a misspelled name gets noticed
+  for id in held {
+    some(:sent(order, _)) = state.parts.get(id) else panic("a puller holds only sent tickets")
+    state.parts.put(id, :in_stock)
+    state.set_stage(order, :unfilled)
+    reshuffle.run(edit state, id.1)
+  }
+}

@@ -53,3 +53,21 @@ test "only a ticket's holder can report it, and can repeat that but not change i
   expect ask_as(edit state, "bo", "PULLED c1 hood") == "ERR not_your_ticket"
   expect ask(edit state, "CANCEL o1") == "ERR already_reported"
 }
+
+test "a ticket that's returned or recalled is reshuffled, and its old holder can't report it" {
+  var state = with_ann_at_work()
+  load(edit state, ["CAR c2 civic row-2", "PARTS c2 hood", "ORDER o2 hood accord"])
+  expect ask_as(edit state, "bo", "RETURN") == "ERR no_tickets"
+  expect ask(edit state, "RECALL anne") == "ERR no_tickets"
+
+  reply = if each(true, false) {
+    ask_as(edit state, "ann", "RETURN")
+  } else {
+    ask(edit state, "RECALL ann")
+  }
+
+  expect reply == "OK"
+  expect ask_as(edit state, "bo", "FETCH") == "OK 1\nc2 civic row-2 hood o1"
+  expect ask_as(edit state, "ann", "PULLED c1 hood") == "ERR not_your_ticket"
+  expect ask(edit state, "STATUS o2") == "OK queued c1"
+}
