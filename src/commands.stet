@@ -1,5 +1,7 @@
 // Carries out the commands that write. Each edits a draft of the State, which is discarded if the
 // command is rejected.
+import time
+import ./crushing
 import ./inventory
 import ./names { Puller }
 import ./orders
@@ -8,7 +10,7 @@ import ./replies
 import ./state { State }
 import ./tickets
 
-pub fn run_for_office(edit state: State, command: OfficeCommand) {
+pub fn run_for_office(edit state: State, command: OfficeCommand, today: time.Date) {
   match command {
     :put_car(car, model, place) => inventory.put_car(edit state, car, model, place)
     :add_parts(car, kinds) => inventory.add_parts(edit state, car, kinds)
@@ -18,6 +20,8 @@ pub fn run_for_office(edit state: State, command: OfficeCommand) {
     :place_order(order, kind, model) => orders.place(edit state, order, kind, model)
     :cancel_order(order) => orders.cancel(edit state, order)
     :recall(puller) => tickets.take_back(edit state, puller)
+    :schedule(car, date) => crushing.schedule(edit state, car, date)
+    :clear(car) => crushing.clear(edit state, car, today)
   }
 }
 

@@ -11,17 +11,18 @@ const max_donors = 100
 
 // Adds a car, or corrects one that's already there.
 pub fn put_car(edit state: State, id: CarId, model: Model, place: Place) {
-  car = state.cars.get(id) else {
-    if state.cars.size() >= max_cars { fail Rejection.too_many_cars }
+  if not state.cars.has(id) {
+    if state.cars.all_by(it => it.standing).count() >= max_cars { fail Rejection.too_many_cars }
     return state.cars.insert(id, Car { model, place })
   }
 
+  car = state.standing_car(id)
   if model != car.model and state.parts.count_under(id) > 0 { fail Rejection.has_parts }
-  state.cars.put(id, Car { model, place })
+  state.cars.put(id, Car { ..car, model, place })
 }
 
 pub fn add_parts(edit state: State, car: CarId, kinds: [Kind]) {
-  _ = state.car(car)
+  _ = state.standing_car(car)
   for kind in kinds {
     // A known part is left as it is, or loading an old list would bring back a missing one.
     if state.parts.has((car, kind)) { continue }

@@ -2,7 +2,7 @@ import ./script { ask, load, yard }
 
 test "parts are loaded once, and can be dropped" {
   var state = yard(["CAR c1 civic row-1", "PARTS c1 starter hood hood", "PARTS c1 hood"])
-  expect ask(edit state, "SHOW c1") == "OK 3\nc1 civic row-1\nhood in_stock\nstarter in_stock"
+  expect ask(edit state, "SHOW c1") == "OK 3\nc1 civic row-1 none\nhood in_stock\nstarter in_stock"
   load(edit state, ["DROP c1 hood"])
   expect ask(edit state, "DROP c1 hood") == "ERR no_such_part"
   expect ask(edit state, "PARTS c2 hood") == "ERR no_such_car"

@@ -5,6 +5,7 @@ import cli
 import net
 import system
 import tasks
+import zone { Zone }
 import server/listener
 import server/saved_state
 import ./access { Staff }
@@ -15,13 +16,13 @@ data Options is cli.Cli {
   listen: net.Address,  // where the office and the handhelds connect
 }
 
-fn serve(address: net.Address, staff: Staff) {
+fn serve(address: net.Address, staff: Staff, time_zone: Zone) {
   has_listened = listener.serve(
     address.host,
     address.port,
     talk.options,
     port => Console.line("listening on {address.line_with_port(port)}"),
-    connection => talk.handle_connection(edit connection, staff),
+    connection => talk.handle_connection(edit connection, staff, time_zone),
     talk.send_goodbye,
   )
   if not has_listened { tasks.quit(1) }
@@ -33,7 +34,8 @@ fn main() {
   system.private_file_modes()  // so that this machine's other users can't read what it saves
   options = cli.read<Options>("salvage")
   staff = access.staff_from_env()
+  time_zone = zone.local(system.time_zone())
   with saved_state.Store = database.open() {
-    database.upkeep().run(() => serve(options.listen, staff))
+    database.upkeep().run(() => serve(options.listen, staff, time_zone))
   }
 }

@@ -1,7 +1,7 @@
 // These tests run the real main on a simulated network, disk and clock.
 import tasks
 import server/scenarios {
-  checkpoint, close, power_loss, send_sigterm, set_disk_fault, start, write_bytes,
+  checkpoint, close, move_clock, power_loss, send_sigterm, set_disk_fault, start, write_bytes,
 }
 
 with scenarios
@@ -49,7 +49,7 @@ test "a car is loaded and corrected, whatever its case, and survives a power fai
     power_loss()
     start([])
     reconnect()
-    expect send("office", "SHOW c1") == "OK 1\nc1 accord row-2"
+    expect send("office", "SHOW c1") == "OK 1\nc1 accord row-2 none"
   })
 }
 
@@ -122,6 +122,18 @@ test "the server doesn't start with a shared token, or a puller's name that isn'
   })
 }
 
+test "a crush date comes at midnight in the yard's time zone" {
+  with_server(() => {
+    load(["CAR c1 civic row-1", "SCHEDULE c1 2027-03-01"])
+    send_sigterm()
+    start(["TZ=HST10"])  // There, it's 23:00 on the day before.
+    reconnect()
+    expect send("office", "CLEAR c1") == "ERR not_due"
+    move_clock(1h)
+    load(["CLEAR c1"])
+  })
+}
+
 // ## Races
 
 // Two Civics have a hood, and one is ordered.
@@ -159,6 +171,17 @@ test "a new order doesn't take the last part from an older one that's being rema
     expect send("ann", "FETCH") == first_ticket
     expect at_once([("ann", "MISSING c1 hood"), ("office", "ORDER o2 hood civic")]) == ["OK", "OK"]
     expect send("bo", "FETCH") == second_ticket
+  })
+}
+
+test "a car is cleared or promised to a new order, but never both" {
+  with_server(() => {
+    load(["CAR c1 civic row-1", "PARTS c1 hood", "SCHEDULE c1 2027-02-01"])
+    expect send("counter", "AUTH Token-for-tests-office") == "OK"
+    replies = at_once([("office", "CLEAR c1"), ("counter", "ORDER o1 hood civic")])
+    status = send("office", "STATUS o1")
+    expect (replies == ["OK", "OK"] and status == "OK unfilled")
+      or (replies == ["ERR open_tickets", "OK"] and status == "OK queued c1")
   })
 }
 

@@ -1,11 +1,12 @@
 // Parses a line into a request. README.md lists the commands.
+import time
 import ./names { CarId, Kind, Model, Name, OrderId, Place, Puller }
 import ./parts { Outcome, PartId }
 import ./rejection { Rejection }
 
 pub type Request = query(Query) | office(OfficeCommand) | puller(PullerCommand)
 
-pub type Query = show(CarId) | status(OrderId) | unfilled
+pub type Query = show(CarId) | status(OrderId) | unfilled | due
 
 pub type OfficeCommand =
   | put_car(CarId, Model, Place)
@@ -16,6 +17,8 @@ pub type OfficeCommand =
   | place_order(OrderId, Kind, Model)
   | cancel_order(OrderId)
   | recall(Puller)
+  | schedule(CarId, time.Date?)
+  | clear(CarId)
 
 pub type PullerCommand = fetch | report(PartId, Outcome) | hand_back
 
@@ -46,15 +49,23 @@ pub fn parse(line: [u8]) -> Request {
       :office(:place_order(OrderId(name(order)), Kind(name(kind)), Model(name(model))))
     ["cancel", order] => :office(:cancel_order(OrderId(name(order))))
     ["recall", puller] => :office(:recall(Puller(name(puller))))
+    ["schedule", car, date] => :office(:schedule(CarId(name(car)), crush_date(date)))
+    ["clear", car] => :office(:clear(CarId(name(car))))
     ["fetch"] => :puller(:fetch)
     ["return"] => :puller(:hand_back)
     [word, car, kind] if Outcome.from_name(word) is some(outcome) =>
       :puller(:report((CarId(name(car)), Kind(name(kind))), outcome))
     ["status", order] => :query(:status(OrderId(name(order))))
     ["unfilled"] => :query(:unfilled)
+    ["due"] => :query(:due)
     ["show", car] => :query(:show(CarId(name(car))))
     else => fail Rejection.unknown_command
   }
 }
 
 fn name(word: Str) -> Name { Name.of(word) else fail Rejection.bad_name }
+
+fn crush_date(word: Str) -> time.Date? {
+  if word == "none" { return none }
+  time.Date.parse(word) else fail Rejection.bad_date
+}

@@ -5,6 +5,7 @@ pub type Rejection =
   | busy             // The client's address has tried too many wrong tokens.
   | forbidden        // The command is for the other role.
   | bad_name
+  | bad_date
   | no_such_car
   | no_such_part
   | no_such_fit
@@ -14,7 +15,10 @@ pub type Rejection =
   | in_hand           // A puller holds the ticket.
   | already_reported  // The ticket is closed.
   | not_your_ticket
-  | no_tickets  // The puller holds none to take back.
+  | no_tickets    // The puller holds none to take back.
+  | not_due       // The car has no crush date, or it hasn't come.
+  | open_tickets  // The car has a ticket that's unsent, or in a puller's hands.
+  | cleared       // The car has been cleared for crushing.
   | too_many_cars
   | too_many_parts
   | too_many_donors

@@ -1,15 +1,17 @@
 // Words the replies that show what's in the yard.
+import time
 import ./names { CarId, OrderId }
 import ./parts { Part }
 import ./protocol { Query }
-import ./state { Stage, State }
+import ./state { Car, Stage, State }
 import ./tickets { Ticket }
 
-pub fn answer(state: State, query: Query) -> Text {
+pub fn answer(state: State, query: Query, today: time.Date) -> Text {
   match query {
     :show(car) => show_car(state, car)
     :status(order) => order_status(state, order)
     :unfilled => unfilled_orders(state)
+    :due => due_cars(state, today)
   }
 }
 
@@ -30,7 +32,22 @@ fn listing(lines: [Text]) -> Text {
 fn show_car(state: State, id: CarId) -> Text {
   car = state.car(id)
   part_lines = state.parts.all().under(id).map(row => "{row.key().1} {describe_part(row.value())}")
-  listing(["{id} {car.model} {car.place}"] + part_lines)
+  listing([describe_car(id, car)] + part_lines)
+}
+
+fn due_cars(state: State, today: time.Date) -> Text {
+  due = state.cars.all_by(it => it.scheduled).through(today).to_list()
+  listing(due.map(((id, car)) => "{describe_car(id, car)} {state.open_ticket_count(id)}"))
+}
+
+fn describe_car(id: CarId, car: Car) -> Text {
+  fate = match car.fate {
+    :kept => "none"
+    :scheduled(date) => "{date}"
+    :cleared => "cleared"
+  }
+
+  "{id} {car.model} {car.place} {fate}"
 }
 
 fn describe_part(part: Part) -> Text {

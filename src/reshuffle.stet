@@ -4,6 +4,11 @@ import ./matching
 import ./names { CarId, Kind, Model }
 import ./state { Stage, State }
 
+// A car that can supply a part. The one that will be crushed first is used first, and ties go the
+// same way for every kind of part, which gathers tickets on fewer cars.
+data Offer { last_day: Int, car: CarId }
+Offer is Ordered
+
 // Plans this kind's unsent tickets afresh, and writes the ones that differ.
 pub fn run(edit state: State, kind: Kind) {
   waiting = state.orders.all_by(it => it.waiting).under(kind).to_list()
@@ -36,21 +41,22 @@ fn choose_cars(state: State, kind: Kind, models: [Model]) -> List<CarId?> {
     groups.push(state.donors(kind, model).map(donor => donors.add(donor, wanted.counts[group])))
   }
 
-  var pools = List<List<CarId>>()
+  var pools = List<List<Offer>>()
   for donor, pool in donors.positions {
     pools.push(offers(state, kind, donor, limit: donors.counts[pool]))
   }
 
-  matching.solve(matching.Problem { pools, groups, orders })
+  matching.solve(matching.Problem { pools, groups, orders }).map(offer => offer?.car)
 }
 
 // Returns the first few cars of a model that can supply this kind of part.
-fn offers(state: State, kind: Kind, model: Model, limit: Int) -> List<CarId> {
-  var found = List<CarId>()
-  for row in state.cars.all_by(it => it.model).from(model).through(model) {
+fn offers(state: State, kind: Kind, model: Model, limit: Int) -> List<Offer> {
+  var found = List<Offer>()
+  for row in state.cars.all_by(it => it.standing).under(model) {
     if found.size == limit { break }
-    if state.parts.get((row.key(), kind)) is some(part) and part.is_on_offer() {
-      found.push(row.key())
+    car = row.key()
+    if state.parts.get((car, kind)) is some(part) and part.is_on_offer() {
+      found.push(Offer { last_day: row.walk_key().1, car })
     }
   }
 

@@ -10,7 +10,7 @@ test "an unsent ticket moves to another car, so that one more order is covered" 
   expect ask(edit state, "STATUS o1") == "OK queued c1"
   load(edit state, ["ORDER o2 hood accord"])
   expect ask(edit state, "STATUS o1") == "OK queued c2"
-  expect ask(edit state, "SHOW c1") == "OK 2\nc1 accord row-1\nhood queued o2"
+  expect ask(edit state, "SHOW c1") == "OK 2\nc1 accord row-1 none\nhood queued o2"
 }
 
 test "interchange goes one way, for one kind of part, and doesn't chain" {

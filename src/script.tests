@@ -1,4 +1,5 @@
 // Helpers that play lines of the protocol on a plain State, with no server.
+import time
 import server/saved_state
 import ./commands
 import ./names { Name, Puller }
@@ -6,6 +7,8 @@ import ./protocol
 import ./rejection { Rejection }
 import ./replies
 import ./state { State }
+
+const today = time.Date { year: 2027, month: 3, day: 1 }
 
 pub fn ask(edit state: State, line: Str) -> Text { ask_as(edit state, "office", line) }
 
@@ -21,10 +24,10 @@ pub fn ask_as(edit state: State, name: Name, line: Str) -> Text {
 
 fn run(edit state: State, name: Name, line: Str) -> Text fails Rejection {
   match protocol.parse(line) {
-    :query(query) => replies.answer(state, query)
+    :query(query) => replies.answer(state, query, today)
     :puller(command) => commands.run_for_puller(edit state, Puller(name), command)
     :office(command) => {
-      commands.run_for_office(edit state, command)
+      commands.run_for_office(edit state, command, today)
       "OK"
     }
   }

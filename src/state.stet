@@ -1,4 +1,5 @@
 // The stored data, and the rules that every change to it has to follow.
+import time
 import server/saved_state
 import server/store
 import ./names { CarId, Kind, Model, OrderId, Place, Puller }
@@ -6,7 +7,10 @@ import ./parts { Part, PartId }
 import ./rejection { Rejection }
 import ./safety
 
-pub data Car { model: Model, place: Place }
+// A car is *standing* until it's cleared for crushing.
+pub type Fate = kept | scheduled(time.Date) | cleared
+
+pub data Car { model: Model, place: Place, fate: Fate = :kept }
 
 // A row of the interchange table: the other models whose part of some kind fits some model.
 pub data Interchange { donors: List<Model> }
@@ -36,16 +40,29 @@ pub State is saved_state.Stored {
 
 // ## Indexes
 
-pub data CarIndexes { model: store.Index<Model> }
+pub data CarIndexes {
+  standing: store.Index<(Model, Int)>,  // Each model's cars, by the number of their last day.
+  scheduled: store.Index<time.Date>,
+}
 
 pub CarIndexes is store.Indexes<CarId, Car> {
-  fn add_keys(edit self, _id: CarId, car: Car) { @model.add(car.model) }
+  fn add_keys(edit self, _id: CarId, car: Car) {
+    match car.fate {
+      :kept => @standing.add((car.model, Int.max_value()))
+      :scheduled(date) => {
+        @standing.add((car.model, date.day_number()))
+        @scheduled.add(date)
+      }
+      :cleared => {}
+    }
+  }
 }
 
 pub data PartIndexes {
   order: store.Index<OrderId>,
   queued: store.Index<Kind>,    // The parts with unsent tickets.
   puller: store.Index<Puller>,  // The tickets in each puller's hands.
+  open: store.Index<CarId>,     // Each car's open tickets.
 }
 
 pub PartIndexes is store.Indexes<PartId, Part> {
@@ -53,6 +70,7 @@ pub PartIndexes is store.Indexes<PartId, Part> {
     if part.order() is some(order) { @order.add_unique(order) }
     if part is :queued(_) { @queued.add(id.1) }
     if part is :sent(_, puller) { @puller.add(puller) }
+    if part is :queued(_) | :sent(_, _) { @open.add(id.0) }
   }
 }
 
@@ -69,6 +87,14 @@ pub OrderIndexes is store.Indexes<OrderId, Order> {
 // ## Lookups
 
 pub fn State.car(self, id: CarId) -> Car { @cars.get(id) else fail Rejection.no_such_car }
+
+pub fn State.standing_car(self, id: CarId) -> Car {
+  car = @car(id)
+  if car.fate is :cleared { fail Rejection.cleared }
+  car
+}
+
+pub fn State.open_ticket_count(self, car: CarId) -> Int { @parts.count_by(it => it.open, car) }
 
 pub fn State.other_donors(self, kind: Kind, model: Model) -> List<Model> {
   @interchange.get((kind, model))?.donors else []

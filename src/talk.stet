@@ -2,6 +2,8 @@
 // only what's on disk.
 import error
 import net
+import time
+import zone { Zone }
 import server/listener
 import server/rules
 import ./access { Caller, Staff }
@@ -20,7 +22,7 @@ pub const options: listener.Options = listener.Options {
   files_per_connection: 0,
 }
 
-pub fn handle_connection(edit connection: listener.Connection, staff: Staff) {
+pub fn handle_connection(edit connection: listener.Connection, staff: Staff, time_zone: Zone) {
   greeting = connection.read_line(max_line_size)
   caller = staff.sign_in(connection.socket, protocol.parse_sign_in(greeting)) catch reason {
     return connection.send("ERR {reason.name}\n")
@@ -28,14 +30,14 @@ pub fn handle_connection(edit connection: listener.Connection, staff: Staff) {
 
   connection.idle_timeout = 1h  // A handheld is silent while its puller works.
   connection.send("OK\n")
-  serve_requests(edit connection, caller)
+  serve_requests(edit connection, caller, time_zone)
 }
 
-fn serve_requests(edit connection: listener.Connection, caller: Caller) {
+fn serve_requests(edit connection: listener.Connection, caller: Caller, time_zone: Zone) {
   loop {
     connection.mark_idle()  // A shutdown doesn't wait for a connection that is between requests.
     line = connection.read_line(max_line_size)
-    reply = respond(caller, line) catch e {
+    reply = respond(caller, line, today: time_zone.to_local(Clock.now()).date) catch e {
       match e {
         // The client may be speaking another protocol, so its later lines mustn't run as commands.
         Rejection(:unknown_command) => return connection.send("ERR unknown_command\n")
@@ -51,12 +53,15 @@ fn serve_requests(edit connection: listener.Connection, caller: Caller) {
   }
 }
 
-fn respond(caller: Caller, line: [u8]) -> Text {
+fn respond(caller: Caller, line: [u8], today: time.Date) -> Text {
   match protocol.parse(line) {
-    :query(query) => replies.answer(database.state(), query)
+    :query(query) => replies.answer(database.state(), query, today)
     :office(command) => {
       if caller is not :office { fail Rejection.forbidden }
-      database.change(rules.no_caller(), (state, _) => commands.run_for_office(edit state, command))
+      database.change(
+        rules.no_caller(),
+        (state, _) => commands.run_for_office(edit state, command, today),
+      )
       "OK"
     }
     :puller(command) => {

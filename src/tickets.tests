@@ -42,7 +42,7 @@ test "an unusable part's order goes ahead of newer ones, and the part never come
   expect ask(edit state, "DROP c1 hood") == "ERR already_reported"
   load(edit state, ["CAR c1 accord row-1", "PARTS c1 hood"])
   expect ask(edit state, "UNFILLED") == "OK 1\no2 hood civic"
-  expect ask(edit state, "SHOW c1") == "OK 2\nc1 accord row-1\nhood {outcome} o1 ann"
+  expect ask(edit state, "SHOW c1") == "OK 2\nc1 accord row-1 none\nhood {outcome} o1 ann"
 }
 
 test "only a ticket's holder can report it, and can repeat that but not change it" {

@@ -1,0 +1,47 @@
+// In these tests, today is 2027-03-01.
+import ./script { ask, ask_as, load, yard }
+
+test "a car can't be cleared before its date" {
+  var state = yard(["CAR c1 civic row-1"])
+  expect ask(edit state, "CLEAR c1") == "ERR not_due"
+  expect ask(edit state, "SCHEDULE c1 2027-02-29") == "ERR bad_date"
+  load(edit state, ["SCHEDULE c1 2027-03-02"])
+  expect ask(edit state, "CLEAR c1") == "ERR not_due"
+  expect ask(edit state, "DUE") == "OK 0"
+  load(edit state, ["SCHEDULE c1 2027-03-01", "CLEAR c1", "CLEAR c1"])
+  expect ask(edit state, "DUE") == "OK 0"
+}
+
+test "a ticket holds up its car until it's closed, whether or not it has been sent" {
+  var state = yard(["CAR c1 civic row-1", "PARTS c1 hood starter", "SCHEDULE c1 2027-02-01"])
+  load(edit state, ["ORDER o1 hood civic"])
+  expect ask(edit state, "CLEAR c1") == "ERR open_tickets"
+  expect ask_as(edit state, "ann", "FETCH") == "OK 1\nc1 civic row-1 hood o1"
+  expect ask(edit state, "CLEAR c1") == "ERR open_tickets"
+  expect ask(edit state, "DUE") == "OK 1\nc1 civic row-1 2027-02-01 1"
+
+  expect ask_as(edit state, "ann", "MISSING c1 hood") == "OK"
+  load(edit state, ["CLEAR c1"])
+  expect ask(edit state, "SHOW c1") == "OK 2\nc1 civic row-1 cleared\nhood missing o1 ann"
+}
+
+test "a cleared car supplies nothing, and can't be brought back" {
+  var state = yard(["CAR c1 civic row-1", "PARTS c1 hood", "SCHEDULE c1 2027-03-01", "CLEAR c1"])
+  for line in ["CAR c1 civic row-1", "PARTS c1 hood", "SCHEDULE c1 none"] {
+    expect ask(edit state, line) == "ERR cleared"
+  }
+
+  load(edit state, ["ORDER o1 hood civic"])
+  expect ask(edit state, "STATUS o1") == "OK unfilled"
+}
+
+test "the car that will be crushed first is used first" {
+  var state = yard(["CAR c1 civic row-1", "CAR c2 {each("civic", "accord")} row-2"])
+  load(edit state, ["PARTS c1 hood", "PARTS c2 hood", "FITS hood accord civic"])
+  load(edit state, ["ORDER o1 hood civic", "SCHEDULE c2 9999-12-31"])
+  expect ask(edit state, "STATUS o1") == "OK queued c2"
+  load(edit state, ["SCHEDULE c1 {each("0000-01-01", "9999-12-31")}"])
+  expect ask(edit state, "STATUS o1") == "OK queued c1"
+  load(edit state, ["SCHEDULE c1 none"])
+  expect ask(edit state, "STATUS o1") == "OK queued c2"
+}
