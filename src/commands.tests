@@ -1,0 +1,153 @@
+// Plays random days in a small yard. A plain record, written from the spec and kept from the
+// replies alone, says what each reply has to be, and the whole yard is audited after every command.
+import random
+import ./script { ask, ask_as, load }
+
+const models: List<Text> = ["accord", "civic", "prelude"]
+const kinds: List<Text> = ["hood", "starter"]
+const pullers: List<Text> = ["ann", "bo"]
+const car_count = 6  // They're named 0 to 5.
+
+data Want { kind: Text, model: Text }
+data Promise { order: Text, car: Int, kind: Text }
+
+type Record {
+  fits: Set<(Text, Text, Text)> = Set(),
+  on_offer: Set<(Int, Text)> = Set(),
+  reported: Set<(Int, Text)> = Set(),
+  open_orders: Map<Text, Want> = Map(),  // oldest first
+  in_hand: List<(Text, Promise)> = [],
+  due: Set<Int> = Set(),
+  cleared: Set<Int> = Set(),
+}
+
+fn Record.can_supply(self, car: Int, kind: Text, want: Want) -> Bool {
+  donor = models[car % 3]
+  kind == want.kind and (donor == want.model or @fits.has((kind, donor, want.model)))
+}
+
+fn Record.is_sent(self, order: Str) -> Bool { @in_hand.any(((_, held)) => held.order == order) }
+
+// Tries every way to give each of the orders a part of its own.
+fn Record.can_cover(self, wants: [Want], used: List<(Int, Text)>) -> Bool {
+  want = wants.first() else return true
+  @on_offer.any(part => {
+    not used.has(part)
+      and @can_supply(part.0, part.1, want)
+      and @can_cover(wants[1..], used + [part])
+  })
+}
+
+// Checks the state against the record, and returns the unsent tickets, oldest first.
+fn Record.audit(self, edit state: State) -> List<Promise> {
+  for (_, held) in @in_hand {
+    expect ask(edit state, "STATUS {held.order}") == "OK sent {held.car}"
+  }
+
+  var queued = List<Promise>(), covered = List<Want>(), unfilled = List<Text>()
+  for order, want in @open_orders {
+    if @is_sent(order) { continue }
+    if not @can_cover([want] + covered.filter(other => other.kind == want.kind), []) {
+      unfilled.push("\n{order} {want.kind} {want.model}")
+      continue
+    }
+
+    status = ask(edit state, "STATUS {order}")
+    car = status.trim_prefix("OK queued ").to_int() else panic("an order could have been covered")
+    expect @on_offer.has((car, want.kind)) and @can_supply(car, want.kind, want)
+    expect not queued.any(other => other.car == car and other.kind == want.kind)
+    queued.push(Promise { order, car, kind: want.kind })
+    covered.push(want)
+  }
+
+  expect ask(edit state, "UNFILLED") == "OK {unfilled.size}{unfilled.join("")}"
+  queued
+}
+
+fn Record.fetch(edit self, edit state: State, puller: Text, queued: [Promise]) {
+  if not @in_hand.any(((holder, _)) => holder == puller) and queued.first() is some(oldest) {
+    for promise in queued.filter(promise => promise.car == oldest.car) {
+      @on_offer.swap_remove((promise.car, promise.kind))
+      @in_hand.push((puller, promise))
+    }
+  }
+
+  lines = @in_hand
+    .filter(((holder, _)) => holder == puller)
+    .map(((_, held)) => "\n{held.car} {models[held.car % 3]} row {held.kind} {held.order}")
+  expect ask_as(edit state, puller, "FETCH") == "OK {lines.size}{lines.sorted().join("")}"
+}
+
+fn Record.clear(edit self, edit state: State, car: Int, queued: [Promise]) {
+  has_tickets =
+    queued.any(promise => promise.car == car) or @in_hand.any(((_, held)) => held.car == car)
+  if accepts(edit state, "CLEAR {car}", @due.has(car) and not has_tickets) {
+    @cleared.add(car)
+    @on_offer.retain(part => part.0 != car)
+  }
+}
+
+// Sends an office command, and expects it to be accepted exactly if it's allowed.
+fn accepts(edit state: State, line: Str, is_allowed: Bool) -> Bool {
+  expect (ask(edit state, line) == "OK") == is_allowed
+  is_allowed
+}
+
+fn Record.take_step(edit self, edit state: State, edit rng: random.Rng, step: Int) {
+  queued = @audit(edit state)
+  car = rng.below(car_count)
+  (kind, puller) = (kinds[rng.below(2)], pullers[rng.below(2)])
+  (donor, model) = (models[rng.below(3)], models[rng.below(3)])
+  match rng.below(20) {
+    0..=3 => if accepts(edit state, "PARTS {car} {kind}", not @cleared.has(car)) {
+      is_held = @in_hand.any(((_, held)) => held.car == car and held.kind == kind)
+      if not is_held and not @reported.has((car, kind)) { @on_offer.add((car, kind)) }
+    }
+    4 => _ = accepts(edit state, "DROP {car} {kind}", @on_offer.swap_remove((car, kind)))
+    5..=6 => {
+      load(edit state, ["FITS {kind} {donor} {model}"])
+      if donor != model { @fits.add((kind, donor, model)) }
+    }
+    7 => _ =
+      accepts(edit state, "UNFIT {kind} {donor} {model}", @fits.swap_remove((kind, donor, model)))
+    8..=11 => {
+      load(edit state, ["ORDER o{step} {kind} {model}"])
+      @open_orders["o{step}"] = Want { kind, model }
+    }
+    12 => if rng.choice(@open_orders.keys()) is some(order) {
+      if accepts(edit state, "CANCEL {order}", not @is_sent(order)) {
+        @open_orders.retain((id, _) => id != order)
+      }
+    }
+    13..=14 => @fetch(edit state, puller, queued)
+    15..=16 => if not @in_hand.is_empty() {
+      (holder, held) = @in_hand.remove(rng.below(@in_hand.size))
+      outcome = ["PULLED", "DAMAGED", "MISSING"][rng.below(3)]
+      expect ask_as(edit state, holder, "{outcome} {held.car} {held.kind}") == "OK"
+      @reported.add((held.car, held.kind))
+      if outcome == "PULLED" { @open_orders.retain((id, _) => id != held.order) }
+    }
+    17 => if accepts(
+      edit state,
+      "RECALL {puller}",
+      @in_hand.any(((holder, _)) => holder == puller),
+    ) {
+      for (holder, held) in @in_hand {
+        if holder == puller { @on_offer.add((held.car, held.kind)) }
+      }
+
+      @in_hand.retain(((holder, _)) => holder != puller)
+    }
+    18 => if accepts(edit state, "SCHEDULE {car} 2027-02-1{step % 10}", not @cleared.has(car)) {
+      @due.add(car)
+    }
+    else => @clear(edit state, car, queued)
+  }
+}
+
+test "the yard agrees with a plain record" (seed: u64) {
+  var state = State {}, record = Record {}, rng = random.new(seed)
+  for car in 0..car_count { load(edit state, ["CAR {car} {models[car % 3]} row"]) }
+  for step in 0..120 { record.take_step(edit state, edit rng, step) }
+  _ = record.audit(edit state)
+}
