@@ -1,0 +1,108 @@
+#!/usr/bin/env python3
+"""Fills the built server to its limits, and has 50 pullers empty the queue at the same time.
+
+The test runner sets PROGRAM and PORT.
+"""
+import os
+import socket
+import subprocess
+import time
+from concurrent.futures import ThreadPoolExecutor
+
+CARS, KINDS, DONORS, ORDERS = 10_000, 200, 100, 5_000  # the server's limits
+MODELS, PULLERS = 500, 50
+PORT = int(os.environ["PORT"])
+
+slowest = {}
+
+
+class Client:
+    def __init__(self, name):
+        self.file = socket.create_connection(("127.0.0.1", PORT), timeout=120).makefile("rw")
+        self.expect(f"AUTH token-for-tests-{name}")
+
+    def ask(self, request):
+        start = time.monotonic()
+        self.file.write(request + "\n")
+        self.file.flush()
+        reply = self.file.readline().strip()
+        command = request.split()[0]
+        slowest[command] = max(slowest.get(command, 0), time.monotonic() - start)
+        return reply
+
+    def expect(self, request, expected="OK"):
+        reply = self.ask(request)
+        assert reply == expected, f"{request[:60]} gave {reply!r}"
+
+    def listing(self, request):
+        status, count = self.ask(request).split()
+        assert status == "OK", f"{request} gave {count}"
+        return [self.file.readline().split() for _ in range(int(count))]
+
+
+def kind(number):
+    return f"kind-{number:035}"  # the longest that a name can be
+
+
+def fill(office):
+    all_kinds = " ".join(map(kind, range(KINDS)))
+    for car in range(CARS):
+        office.expect(f"CAR c{car} m{car % MODELS} row")
+        office.expect(f"PARTS c{car} {all_kinds}")
+    office.expect("CAR extra m0 row", "ERR too_many_cars")
+
+    for model in range(10):
+        for donor in range(model + 1, model + 1 + DONORS):
+            office.expect(f"FITS {kind(0)} m{donor} m{model}")
+
+    # A fifth of the orders compete for one kind of part.
+    for order in range(ORDERS):
+        wanted = 0 if order % 5 == 0 else order // 25
+        office.expect(f"ORDER o{order} {kind(wanted)} m{order % MODELS}")
+    office.expect(f"ORDER extra {kind(0)} m0", "ERR too_many_orders")
+
+
+def work(name):
+    handheld, reports = Client(name), []
+    while tickets := handheld.listing("FETCH"):
+        for car, _, _, part, order in tickets:
+            outcome = ["MISSING", "DAMAGED", "PULLED", "PULLED", "PULLED"][len(reports) % 5]
+            handheld.expect(f"{outcome} {car} {part}")
+            reports.append((car, part, order, outcome))
+    return reports
+
+
+def empty_the_queue(office, names):
+    with ThreadPoolExecutor(len(names)) as pool:
+        reports = [report for batch in pool.map(work, names) for report in batch]
+
+    parts = {(car, part) for car, part, _, _ in reports}
+    assert len(parts) == len(reports), "a part was offered twice"
+    filled = [order for _, _, order, outcome in reports if outcome == "PULLED"]
+    unfilled = [order for order, _, _ in office.listing("UNFILLED")]
+    assert sorted(filled + unfilled) == sorted(f"o{order}" for order in range(ORDERS))
+
+
+def main():
+    names = [f"puller-{number}" for number in range(PULLERS)]
+    os.environ["OFFICE_TOKENS"] = "office:token-for-tests-office"
+    os.environ["PULLER_TOKENS"] = ",".join(f"{name}:token-for-tests-{name}" for name in names)
+    command = [os.environ["PROGRAM"], "--listen", f"127.0.0.1:{PORT}"]
+    with subprocess.Popen(command, stdout=subprocess.PIPE) as server:
+        try:
+            assert server.stdout.readline(), "the server didn't start"
+            office = Client("office")
+            fill(office)
+            office.expect("SCHEDULE c1 2020-01-01")
+            office.expect("CLEAR c1", "ERR open_tickets")
+            empty_the_queue(office, names)
+            office.expect("CLEAR c1")
+            office.expect("CAR extra m0 row")
+        finally:
+            server.terminate()
+
+    print("slowest:", ", ".join(f"{word} {seconds * 1000:.0f} ms" for word, seconds in slowest.items()))
+
+
+if __name__ == "__main__":
+    main()
