@@ -25,6 +25,13 @@ type Matching {
 // Returns each order's part.
 pub fn solve<Part: Ordered + Copy + Owned>(problem: Problem<Part>) -> List<Part?> {
   claim result.size == problem.orders.size
+  claim every given in result {
+    if given is some(part) {
+      any pool in problem.pools {
+        any other in pool { identical(other, part) }
+      }
+    }
+  }
 
   var matching = Matching {
     pool_of: List.filled(problem.orders.size, none),
