@@ -2,6 +2,7 @@
 // command is rejected.
 import time
 import ./crushing
+import ./guarantees { cleared_cars_are_closed, keeps_reports, keeps_sent_tickets }
 import ./inventory
 import ./names { Puller }
 import ./orders
@@ -11,6 +12,12 @@ import ./state { State }
 import ./tickets
 
 pub fn run_for_office(edit state: State, command: OfficeCommand, today: time.Date) {
+  // Only a recall takes a ticket from a puller, and only from the one that it names.
+  spec recalled = if command is :recall(puller) { some(puller) } else { none }
+  claim keeps_sent_tickets(old state, state, except: recalled)
+  claim keeps_reports(old state, state)
+  claim if cleared_cars_are_closed(old state) { cleared_cars_are_closed(state) }
+
   match command {
     :put_car(car, model, place) => inventory.put_car(edit state, car, model, place)
     :add_parts(car, kinds) => inventory.add_parts(edit state, car, kinds)
@@ -27,6 +34,11 @@ pub fn run_for_office(edit state: State, command: OfficeCommand, today: time.Dat
 
 // Returns the reply.
 pub fn run_for_puller(edit state: State, puller: Puller, command: PullerCommand) -> Text {
+  // Nothing that one puller does can change another's tickets.
+  claim keeps_sent_tickets(old state, state, except: puller)
+  claim keeps_reports(old state, state)
+  claim if cleared_cars_are_closed(old state) { cleared_cars_are_closed(state) }
+
   match command {
     :fetch => return replies.ticket_list(tickets.fetch(edit state, puller))
     :report(part, outcome) => tickets.report(edit state, puller, part, outcome)

@@ -11,6 +11,11 @@ pub data Ticket { car_id: CarId, car: Car, kind: Kind, order: OrderId }
 // Returns the tickets in a puller's hands. Only a puller who has none gets more, so a handheld that
 // lost the reply can fetch again.
 pub fn fetch(edit state: State, puller: Puller) -> List<Ticket> {
+  // A handheld is only told of parts that are on record as sent to its puller, for that order.
+  claim every ticket in result {
+    state.parts.row((ticket.car_id, ticket.kind)) == some(:sent(ticket.order, puller))
+  }
+
   if state.parts.count_by(it => it.puller, puller) == 0 and next_car(state) is some(car) {
     send_to_car(edit state, puller, car)
   }
@@ -49,6 +54,12 @@ fn held_by(state: State, puller: Puller) -> List<Ticket> {
 
 // Closes a ticket. If the part is unusable, its order waits again, in its old place in the line.
 pub fn report(edit state: State, puller: Puller, id: PartId, outcome: Outcome) {
+  // A ticket's holder can always report it, and an accepted report is on record.
+  claim if (old state).parts.row(id) is some(:sent(_, holder)) and holder == puller { succeeds }
+  claim if succeeds {
+    state.parts.row(id) is some(:reported(_, _, recorded)) and recorded == outcome
+  }
+
   match state.parts.get(id) {
     some(:sent(order, holder)) if holder == puller => {
       state.parts.put(id, :reported(order, puller, outcome))
