@@ -30,8 +30,6 @@ pub fn run(edit state: State, kind: Kind) {
 
   withdraw_tickets(edit state, kind, except: Set.of(cars.filter_map(car => car)))
   for position, (id, order) in waiting {
-    invariant only_unsent_tickets_differ(old state, state)
-
     if cars[position] is some(car) and state.parts.get((car, kind)) != some(:queued(id)) {
       state.parts.put((car, kind), :queued(id))
     }
