@@ -70,6 +70,21 @@ test "a line that isn't a command closes the connection, and the lines after it 
   })
 }
 
+test "a line that's cut off by a dropped connection isn't run" {
+  with_server(() => {
+    _ = write_bytes("office", "ORDER o1 hood civic-20", 1s)
+    reconnect()
+    expect send("office", "STATUS o1") == "ERR no_such_order"
+  })
+}
+
+test "bytes that aren't text are refused" {
+  with_server(() => {
+    expect write_bytes("stranger", [0xff, '\n'], 1s).bytes() == "ERR not_signed_in\n"
+    expect write_bytes("office", [0xff, '\n'], 1s).bytes() == "ERR unknown_command\n"
+  })
+}
+
 test "a line that's too long is refused" {
   with_server(() => {
     expect send("office", "SHOW {"c".repeat(20_000)}") == "ERR too_long"

@@ -30,6 +30,7 @@ test "a sent ticket stays put, even when moving it would cover another order" {
   expect ask(edit state, "DROP c1 hood") == "ERR in_hand"
   load(edit state, ["UNFIT hood accord civic"])
   expect ask(edit state, "STATUS o1") == "OK sent c1"
+  expect ask(edit state, "SHOW c1") == "OK 2\nc1 accord row-1 none\nhood sent o1 ann"
 }
 
 test "an unusable part's order goes ahead of newer ones, and the part never comes back" {
