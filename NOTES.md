@@ -15,3 +15,16 @@
 5. An order is promised one part at a time, and only one that fits.
 6. As many orders are covered as the parts allow, and the rest are listed.
 7. Whatever the server has answered with OK survives a crash.
+
+## Other rules
+- An order whose part proved unusable keeps its place in the line, so it can take a newer order's unsent ticket.
+- Of the spare parts that fit, an order takes the one whose car has the earliest crush date. Cars with no date come last, and ties go by car id. Covering more orders comes before that.
+- A ticket that's queued on a car while one puller is there may go to another puller.
+- A sent ticket stands even if its row is then removed from the interchange table.
+- A report on a ticket that was recalled is refused, and the part stays on offer. If it's gone, the office has to `DROP` it.
+- A report can be repeated, but not changed. Its part can't be dropped, and loading it again does nothing.
+- `RETURN` and `RECALL` get `ERR no_tickets` if the puller holds none.
+- A car's model can only be corrected while it has no parts.
+- Clearing a car is final, and forgets its unsold parts.
+- The ids of orders and of cleared cars can never be used again.
+- A connection that's silent for an hour is closed, or for 30 seconds before it signs in. A puller keeps their tickets when that happens.
