@@ -8,16 +8,20 @@ const kinds: List<Text> = ["hood", "starter"]
 const pullers: List<Text> = ["ann", "bo"]
 const car_count = 6  // They're named 0 to 5.
 
+// These sort as text, in the order of crushing.
+const today = "2027-03-01"
+const dates: List<Text> = ["2026-12-31", "2027-02-28", today, "2027-03-02", "9999-12-31", "none"]
+
 data Want { kind: Text, model: Text }
 data Promise { order: Text, car: Int, kind: Text }
 
 type Record {
   fits: Set<(Text, Text, Text)> = Set(),
   on_offer: Set<(Int, Text)> = Set(),
-  reported: Set<(Int, Text)> = Set(),
-  open_orders: Map<Text, Want> = Map(),  // oldest first
+  reports: Map<(Int, Text), Text> = Map(),  // as SHOW words them
+  open_orders: Map<Text, Want> = Map(),     // oldest first
   in_hand: List<(Text, Promise)> = [],
-  due: Set<Int> = Set(),
+  crush_dates: List<Text> = List.filled(car_count, "none"),
   cleared: Set<Int> = Set(),
 }
 
@@ -27,6 +31,12 @@ fn Record.can_supply(self, car: Int, kind: Text, want: Want) -> Bool {
 }
 
 fn Record.is_sent(self, order: Str) -> Bool { @in_hand.any(((_, held)) => held.order == order) }
+
+fn Record.is_due(self, car: Int) -> Bool { @crush_dates[car] <= today }
+
+fn Record.open_tickets(self, car: Int, queued: [Promise]) -> Int {
+  queued.count(promise => promise.car == car) + @in_hand.count(((_, held)) => held.car == car)
+}
 
 // Tries every way to give each of the orders a part of its own.
 fn Record.can_cover(self, wants: [Want], used: List<(Int, Text)>) -> Bool {
@@ -64,6 +74,37 @@ fn Record.audit(self, edit state: State) -> List<Promise> {
   queued
 }
 
+fn Record.describe_car(self, car: Int) -> Text {
+  "{car} {models[car % 3]} row {if @cleared.has(car) { "cleared" } else { @crush_dates[car] }}"
+}
+
+fn Record.describe_part(self, car: Int, kind: Text, queued: [Promise]) -> Text? {
+  for (holder, held) in @in_hand {
+    if held.car == car and held.kind == kind { return "sent {held.order} {holder}" }
+  }
+
+  for promise in queued {
+    if promise.car == car and promise.kind == kind { return "queued {promise.order}" }
+  }
+
+  if @on_offer.has((car, kind)) { "in_stock" } else { @reports.get((car, kind)) }
+}
+
+fn Record.show(self, edit state: State, car: Int, queued: [Promise]) {
+  lines = kinds.filter_map(kind => "\n{kind} {try @describe_part(car, kind, queued)}")
+  expect ask(edit state, "SHOW {car}")
+    == "OK {lines.size + 1}\n{@describe_car(car)}{lines.join("")}"
+}
+
+fn Record.list_due(self, edit state: State, queued: [Promise]) {
+  lines = List
+    .filled_by(car_count, car => car)
+    .filter(car => @is_due(car) and not @cleared.has(car))
+    .sorted_by(car => @crush_dates[car][..])
+    .map(car => "\n{@describe_car(car)} {@open_tickets(car, queued)}")
+  expect ask(edit state, "DUE") == "OK {lines.size}{lines.join("")}"
+}
+
 fn Record.fetch(edit self, edit state: State, puller: Text, queued: [Promise]) {
   if not @in_hand.any(((holder, _)) => holder == puller) and queued.first() is some(oldest) {
     for promise in queued.filter(promise => promise.car == oldest.car) {
@@ -79,12 +120,20 @@ fn Record.fetch(edit self, edit state: State, puller: Text, queued: [Promise]) {
 }
 
 fn Record.clear(edit self, edit state: State, car: Int, queued: [Promise]) {
-  has_tickets =
-    queued.any(promise => promise.car == car) or @in_hand.any(((_, held)) => held.car == car)
-  if accepts(edit state, "CLEAR {car}", @due.has(car) and not has_tickets) {
+  if accepts(edit state, "CLEAR {car}", @is_due(car) and @open_tickets(car, queued) == 0) {
     @cleared.add(car)
     @on_offer.retain(part => part.0 != car)
   }
+}
+
+fn Record.take_back(edit self, reply: Str, puller: Text) {
+  expect reply
+    == if @in_hand.any(((holder, _)) => holder == puller) { "OK" } else { "ERR no_tickets" }
+  for (holder, held) in @in_hand {
+    if holder == puller { @on_offer.add((held.car, held.kind)) }
+  }
+
+  @in_hand.retain(((holder, _)) => holder != puller)
 }
 
 // Sends an office command, and expects it to be accepted exactly if it's allowed.
@@ -98,10 +147,12 @@ fn Record.take_step(edit self, edit state: State, edit rng: random.Rng, step: In
   car = rng.below(car_count)
   (kind, puller) = (kinds[rng.below(2)], pullers[rng.below(2)])
   (donor, model) = (models[rng.below(3)], models[rng.below(3)])
-  match rng.below(20) {
+  @show(edit state, car, queued)
+  @list_due(edit state, queued)
+  match rng.below(23) {
     0..=3 => if accepts(edit state, "PARTS {car} {kind}", not @cleared.has(car)) {
       is_held = @in_hand.any(((_, held)) => held.car == car and held.kind == kind)
-      if not is_held and not @reported.has((car, kind)) { @on_offer.add((car, kind)) }
+      if not is_held and not @reports.has((car, kind)) { @on_offer.add((car, kind)) }
     }
     4 => _ = accepts(edit state, "DROP {car} {kind}", @on_offer.swap_remove((car, kind)))
     5..=6 => {
@@ -124,22 +175,16 @@ fn Record.take_step(edit self, edit state: State, edit rng: random.Rng, step: In
       (holder, held) = @in_hand.remove(rng.below(@in_hand.size))
       outcome = ["PULLED", "DAMAGED", "MISSING"][rng.below(3)]
       expect ask_as(edit state, holder, "{outcome} {held.car} {held.kind}") == "OK"
-      @reported.add((held.car, held.kind))
+      @reports[(held.car, held.kind)] = "{outcome.lower_ascii()} {held.order} {holder}"
       if outcome == "PULLED" { @open_orders.retain((id, _) => id != held.order) }
     }
-    17 => if accepts(
-      edit state,
-      "RECALL {puller}",
-      @in_hand.any(((holder, _)) => holder == puller),
-    ) {
-      for (holder, held) in @in_hand {
-        if holder == puller { @on_offer.add((held.car, held.kind)) }
+    17 => @take_back(ask(edit state, "RECALL {puller}"), puller)
+    18 => @take_back(ask_as(edit state, puller, "RETURN"), puller)
+    19..=21 => {
+      date = dates[rng.below(dates.size)]
+      if accepts(edit state, "SCHEDULE {car} {date}", not @cleared.has(car)) {
+        @crush_dates[car] = date
       }
-
-      @in_hand.retain(((holder, _)) => holder != puller)
-    }
-    18 => if accepts(edit state, "SCHEDULE {car} 2027-02-1{step % 10}", not @cleared.has(car)) {
-      @due.add(car)
     }
     else => @clear(edit state, car, queued)
   }
