@@ -71,7 +71,20 @@ fn Record.audit(self, edit state: State) -> List<Promise> {
   }
 
   expect ask(edit state, "UNFILLED") == "OK {unfilled.size}{unfilled.join("")}"
+  @audit_choice_of_cars(queued)
   queued
+}
+
+// No ticket passes over a spare part that fits, on a car that will be crushed sooner.
+fn Record.audit_choice_of_cars(self, queued: [Promise]) {
+  for (car, kind) in @on_offer {
+    if queued.any(promise => promise.car == car and promise.kind == kind) { continue }
+    for promise in queued {
+      if @can_supply(car, kind, @open_orders[promise.order]) {
+        expect (@crush_dates[promise.car][..], promise.car) < (@crush_dates[car][..], car)
+      }
+    }
+  }
 }
 
 fn Record.describe_car(self, car: Int) -> Text {
@@ -195,4 +208,31 @@ test "the yard agrees with a plain record" (seed: u64) {
   for car in 0..car_count { load(edit state, ["CAR {car} {models[car % 3]} row"]) }
   for step in 0..120 { record.take_step(edit state, edit rng, step) }
   _ = record.audit(edit state)
+}
+
+// A random day seldom has several orders that compete while parts are still to spare.
+test "in a full yard, a rush of orders takes the cars that will be crushed first" (seed: u64) {
+  var rng = random.new(seed)
+  for _ in 0..10 {
+    var state = State {}, record = Record {}
+    for car in 0..car_count {
+      record.crush_dates[car] = dates[rng.below(dates.size)]
+      record.on_offer.add((car, "hood"))
+      load(edit state, ["CAR {car} {models[car % 3]} row", "PARTS {car} hood"])
+      load(edit state, ["SCHEDULE {car} {record.crush_dates[car]}"])
+    }
+
+    for _ in 0..4 {
+      (donor, model) = (models[rng.below(3)], models[rng.below(3)])
+      load(edit state, ["FITS hood {donor} {model}"])
+      record.fits.add(("hood", donor, model))
+    }
+
+    for order in 0..5 {
+      model = models[rng.below(3)]
+      load(edit state, ["ORDER o{order} hood {model}"])
+      record.open_orders["o{order}"] = Want { kind: "hood", model }
+      _ = record.audit(edit state)
+    }
+  }
 }

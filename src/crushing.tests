@@ -45,3 +45,17 @@ test "the car that will be crushed first is used first" {
   load(edit state, ["SCHEDULE c1 none"])
   expect ask(edit state, "STATUS o1") == "OK queued c2"
 }
+
+test "an order that moves over doesn't push another onto a later car than a spare one" {
+  var state =
+    yard(["FITS hood ranger prelude", "FITS hood civic prelude", "FITS hood civic accord"])
+  for day, model in ["ranger", "civic", "accord", "civic"] {
+    load(edit state, ["CAR c{day} {model} row", "PARTS c{day} hood"])
+    load(edit state, ["SCHEDULE c{day} 2027-04-1{day}"])
+  }
+
+  load(edit state, ["ORDER o1 hood prelude", "ORDER o2 hood accord", "ORDER o3 hood ranger"])
+  expect ask(edit state, "STATUS o3") == "OK queued c0"
+  expect ask(edit state, "STATUS o2") == "OK queued c1"  // On c3, it would pass over c2.
+  expect ask(edit state, "STATUS o1") == "OK queued c3"
+}

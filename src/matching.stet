@@ -13,9 +13,12 @@ pub data Problem<Part> {
   orders: List<Size>,        // Each order's group, oldest first.
 }
 
+// Where a part is among the pools.
+data Slot { pool: Size, position: Size }
+
 type Matching {
-  pool_of: List<Size?>,       // for each order
-  holders: List<List<Size>>,  // The orders that draw on each pool.
+  slot_of: List<Slot?>,       // for each order
+  holders: List<List<Size>>,  // The orders that have each pool's first parts.
   // The marks of a search. A search that fails leaves its marks, since all that it reached is full
   // for good, and later searches then skip it.
   reached_by: List<Size?>,    // The order that would move into each pool.
@@ -34,7 +37,7 @@ pub fn solve<Part: Ordered + Copy + Owned>(problem: Problem<Part>) -> List<Part?
   }
 
   var matching = Matching {
-    pool_of: List.filled(problem.orders.size, none),
+    slot_of: List.filled(problem.orders.size, none),
     holders: List.filled(problem.pools.size, List<Size>()),
     reached_by: List.filled(problem.pools.size, none),
     is_group_reached: List.filled(problem.groups.size, false),
@@ -42,12 +45,7 @@ pub fn solve<Part: Ordered + Copy + Owned>(problem: Problem<Part>) -> List<Part?
 
   for order, _ in problem.orders { matching.place(problem, order) }
 
-  var parts: List<Part?> = List.filled(problem.orders.size, none)
-  for pool, holders in matching.holders {
-    for position, order in holders.sorted() { parts[order] = problem.pools[pool][position] }
-  }
-
-  parts
+  matching.slot_of.map(given => given.map(slot => problem.pools[slot.pool][slot.position]))
 }
 
 // Searches breadth first for an order that can take a spare part, starting with the new one.
@@ -85,14 +83,15 @@ fn Matching.best_spare_pool<Part: Ordered + Copy + Owned>(
 }
 
 // Moves an order to a pool with a spare part. The order that was after its old part then takes
-// that, and so on, back to the new order.
+// that very part, and so on, back to the new order. No other order's part changes, or it might end
+// up with a worse one than a spare part that it had passed over.
 fn Matching.shift(edit self, order: Size, spare_pool: Size) {
-  var mover = order, pool = spare_pool
+  var mover = order, slot = Slot { pool: spare_pool, position: @holders[spare_pool].size }
+  @holders[spare_pool].push(mover)
   loop {
-    @holders[pool].push(mover)
-    pool = replace(edit @pool_of[mover], pool) else return
-    @holders[pool].retain(holder => holder != mover)
-    mover = @reached_by[pool] else panic("the search found this order through its pool")
+    slot = replace(edit @slot_of[mover], slot) else return
+    mover = @reached_by[slot.pool] else panic("the search found this order through its pool")
+    @holders[slot.pool][slot.position] = mover
   }
 }
 

@@ -42,7 +42,9 @@ fn expect_best(problem: Problem<Int>) {
   for order, given in parts {
     part = given else continue
     expect parts.count(other => other == part) == 1
-    expect problem.groups[problem.orders[order]].any(pool => problem.pools[pool].has(part))
+    fitting = problem.groups[problem.orders[order]].flat_map(pool => problem.pools[pool])
+    expect fitting.has(part)
+    expect fitting.all(other => other >= part or parts.has(other))  // No spare part is less.
   }
 }
 
