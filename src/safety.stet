@@ -2,12 +2,11 @@
 // commands make their own checks, so only a bug gets this far.
 import server/saved_state
 import ./names { OrderId }
-import ./parts { Part, PartId }
+import ./parts { PartId }
 import ./state { State }
 
 pub fn check_change(before: State, after: State, edit tx: saved_state.Tx) {
-  tickets_fit = after.parts.all_changes(before.parts, (id, _, part) => ticket_fits(after, id, part))
-  tx.guard_rule("a ticket is for a part that fits its order", tickets_fit)
+  tx.guard_rule("a ticket is for a part that fits its order", tickets_still_fit(before, after))
 
   stages_match = after.orders.all_changes(before.orders, (id, _, _) => stage_matches(after, id))
     and after.parts.all_changes(before.parts, (_, was, now) => {
@@ -17,8 +16,27 @@ pub fn check_change(before: State, after: State, edit tx: saved_state.Tx) {
   tx.guard_rule("an order's stage matches its one ticket", stages_match)
 }
 
-fn ticket_fits(state: State, id: PartId, part: Part?) -> Bool {
-  some(:queued(order_id) | :sent(order_id, _)) = part else return true
+// A change to any of the four tables can spoil a fit. But a ticket that has been sent stands,
+// whatever then happens to the interchange table.
+fn tickets_still_fit(before: State, after: State) -> Bool {
+  parts = after.parts
+  parts.all_changes(before.parts, (id, _, _) => ticket_fits(after, id))
+    and after.interchange.all_changes(before.interchange, ((kind, _), _, _) => {
+      tickets_fit(after, parts.all_with_key(it => it.queued, kind).keys())
+    })
+    and after.cars.all_changes(before.cars, (id, was, now) => {
+      was?.model == now?.model or tickets_fit(after, parts.all().under(id).keys())
+    })
+    and after.orders.all_changes(before.orders, (id, was, now) => {
+      (was?.kind == now?.kind and was?.model == now?.model)
+        or tickets_fit(after, parts.all_with_key(it => it.order, id).keys())
+    })
+}
+
+fn tickets_fit(state: State, ids: [PartId]) -> Bool { ids.all(id => ticket_fits(state, id)) }
+
+fn ticket_fits(state: State, id: PartId) -> Bool {
+  some(:queued(order_id) | :sent(order_id, _)) = state.parts.get(id) else return true
   order = state.orders.get(order_id) else return false
   car = state.cars.get(id.0) else return false
   id.1 == order.kind

@@ -1,6 +1,6 @@
 // These tests break each rule on purpose, which the commands never do.
-import ./names { CarId, Kind }
-import ./script { broken_rule, yard }
+import ./names { CarId, Kind, Model }
+import ./script { ask_as, broken_rule, load, yard }
 
 const hood: PartId = (CarId("c1"), Kind("hood"))
 const spare_hood: PartId = (CarId("c2"), Kind("hood"))
@@ -30,6 +30,31 @@ test "a ticket can't be for the wrong model or the wrong kind of part" {
   expect breaks(yard_with_ticket(), "fits its order", state => {
     state.parts.put(hood, :in_stock)
     state.parts.put(each(wrong_hood, starter), :queued(the_order))
+  })
+}
+
+test "an unsent ticket can't be left behind by a change to the interchange table" {
+  var before = yard(["CAR c1 accord row-1", "PARTS c1 hood", "FITS hood accord civic"])
+  load(edit before, ["ORDER o1 hood civic"])
+  row = (Kind("hood"), Model("civic"))
+  expect breaks(before, "fits its order", state => state.interchange.remove(row))
+  expect breaks(before, "fits its order", state => {
+    _ = state.interchange.update(row, fits => { fits.donors = [Model("ranger")] })
+  })
+
+  _ = ask_as(edit before, "ann", "FETCH")
+  expect not breaks(before, "fits its order", state => state.interchange.remove(row))
+}
+
+test "a ticket can't be left behind by a change to its car or its order" {
+  var before = yard_with_ticket()
+  if each(false, true) { _ = ask_as(edit before, "ann", "FETCH") }
+  expect breaks(before, "fits its order", state => match each(0..5) {
+    0 => state.cars.remove(hood.0)
+    1 => _ = state.cars.update(hood.0, car => { car.model = Model("ranger") })
+    2 => state.orders.remove(the_order)
+    3 => _ = state.orders.update(the_order, order => { order.model = Model("ranger") })
+    else => _ = state.orders.update(the_order, order => { order.kind = starter.1 })
   })
 }
 
