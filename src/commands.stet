@@ -2,7 +2,9 @@
 // command is rejected.
 import time
 import ./crushing
-import ./guarantees { cleared_cars_are_closed, keeps_reports, keeps_sent_tickets }
+import ./guarantees {
+  cleared_cars_are_closed, keeps_reports, keeps_sent_tickets, respects_clearing,
+}
 import ./inventory
 import ./names { Puller }
 import ./orders
@@ -16,6 +18,7 @@ pub fn run_for_office(edit state: State, command: OfficeCommand, today: time.Dat
   spec recalled = if command is :recall(puller) { some(puller) } else { none }
   claim keeps_sent_tickets(old state, state, except: recalled)
   claim keeps_reports(old state, state)
+  claim respects_clearing(old state, state)
   claim if cleared_cars_are_closed(old state) { cleared_cars_are_closed(state) }
 
   match command {
@@ -37,6 +40,7 @@ pub fn run_for_puller(edit state: State, puller: Puller, command: PullerCommand)
   // Nothing that one puller does can change another's tickets.
   claim keeps_sent_tickets(old state, state, except: puller)
   claim keeps_reports(old state, state)
+  claim respects_clearing(old state, state)
   claim if cleared_cars_are_closed(old state) { cleared_cars_are_closed(state) }
 
   match command {

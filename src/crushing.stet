@@ -1,6 +1,8 @@
 // Sets the dates for crushing, and clears cars for the crusher.
 import time
+import ./guarantees { has_open_ticket, is_cleared, is_due }
 import ./names { CarId }
+import ./parts { PartId }
 import ./rejection { Rejection }
 import ./reshuffle
 import ./state { Car, Fate, State }
@@ -14,6 +16,25 @@ pub fn schedule(edit state: State, id: CarId, date: time.Date?) {
 
 // This is final, though it can be repeated. The car's row stays, so that it can't be loaded again.
 pub fn clear(edit state: State, id: CarId, today: time.Date) {
+  claim succeeds
+    == (is_cleared(old state, id)
+      or (is_due(old state, id, today) and not has_open_ticket(old state, id)))
+  claim if succeeds { is_cleared(state, id) }
+
+  // Nothing is lost but this car's unsold parts.
+  claim identical(state.orders, (old state).orders)
+  claim identical(state.interchange, (old state).interchange)
+  claim every car: CarId {
+    car == id or state.cars.row(car) == (old state).cars.row(car)
+  }
+
+  claim every part: PartId {
+    state.parts.row(part) == (old state).parts.row(part)
+      or (part.0 == id
+        and (old state).parts.row(part) is some(:in_stock)
+        and state.parts.row(part) is none)
+  }
+
   car = state.car(id)
   match car.fate {
     :cleared => return

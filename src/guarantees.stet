@@ -1,6 +1,7 @@
 // The terms of what's proved about every command (see commands.stet). They read the rows
 // themselves, and use none of the commands' helpers or indexes.
-import ./names { Puller }
+import time
+import ./names { CarId, Puller }
 import ./parts { PartId }
 import ./state { State }
 
@@ -18,6 +19,32 @@ pub spec fn keeps_reports(before: State, after: State) -> Bool {
   every id: PartId {
     if before.parts.row(id) is some(:reported(_, _, _)) {
       after.parts.row(id) == before.parts.row(id)
+    }
+  }
+}
+
+pub spec fn is_cleared(state: State, car: CarId) -> Bool {
+  state.cars.row(car)?.fate is some(:cleared)
+}
+
+pub spec fn is_due(state: State, car: CarId, today: time.Date) -> Bool {
+  state.cars.row(car)?.fate is some(:scheduled(date)) and not (today < date)
+}
+
+pub spec fn has_open_ticket(state: State, car: CarId) -> Bool {
+  any id: PartId {
+    id.0 == car and state.parts.row(id) is some(:queued(_) | :sent(_, _))
+  }
+}
+
+// A cleared car stays cleared. No other car becomes so if it had an open ticket before the change,
+// so its tickets can't be thrown away to make it ready.
+pub spec fn respects_clearing(before: State, after: State) -> Bool {
+  every car: CarId {
+    if is_cleared(before, car) {
+      is_cleared(after, car)
+    } else {
+      not (is_cleared(after, car) and has_open_ticket(before, car))
     }
   }
 }

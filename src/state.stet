@@ -2,6 +2,7 @@
 import time
 import server/saved_state
 import server/store
+import ./guarantees { cleared_cars_are_closed, keeps_reports, respects_clearing }
 import ./names { CarId, Kind, Model, OrderId, Place, Puller }
 import ./parts { Part, PartId }
 import ./rejection { Rejection }
@@ -35,6 +36,13 @@ pub const database = saved_state.Database<State>.new()
 pub State is saved_state.Stored {
   fn rules(before: State, after: State, edit tx: saved_state.Tx) {
     safety.check_change(before, after, edit tx)
+
+    // These never run. They're proved of every change to the store, even one that's added later.
+    if not tx.skips_proof {
+      proved require keeps_reports(before, after)
+      proved require respects_clearing(before, after)
+      proved require if cleared_cars_are_closed(before) { cleared_cars_are_closed(after) }
+    }
   }
 }
 
