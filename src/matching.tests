@@ -1,5 +1,9 @@
 import random
 
+fn parts_given(problem: Problem<Int>) -> List<Int?> {
+  solve(problem).slot_of.map(given => given.map(slot => problem.pools[slot.pool][slot.position]))
+}
+
 test "an older order moves over, so that a fussier one is covered too" {
   problem = Problem<Int> {
     pools: [[1], [2], [3]],
@@ -7,17 +11,20 @@ test "an older order moves over, so that a fussier one is covered too" {
     orders: [0, 1, 2],
   }
 
-  expect solve(problem) == [2, 3, 1]
+  expect parts_given(problem) == [2, 3, 1]
 }
 
 test "the least parts are used first, and go to the oldest orders" {
-  expect solve(Problem<Int> { pools: [[5, 6], [1, 9]], groups: [[0, 1]], orders: [0, 0, 0] })
+  expect parts_given(Problem<Int> { pools: [[5, 6], [1, 9]], groups: [[0, 1]], orders: [0, 0, 0] })
     == [1, 5, 6]
 }
 
 test "the newest orders go without" {
-  expect solve(Problem<Int> { pools: [[1], []], groups: [[0], [1], []], orders: [1, 0, 0, 2] })
-    == [none, 1, none, none]
+  expect parts_given(Problem<Int> {
+    pools: [[1], []],
+    groups: [[0], [1], []],
+    orders: [1, 0, 0, 2],
+  }) == [none, 1, none, none]
 }
 
 // Tries every way to hand out the parts, and returns which of the orders from `first` on are
@@ -36,7 +43,7 @@ fn best_coverage(problem: Problem<Int>, first: Int, edit spare: List<Int>) -> Li
 }
 
 fn expect_best(problem: Problem<Int>) {
-  parts = solve(problem)
+  parts = parts_given(problem)
   var spare: List<Int> = problem.pools.map(pool => Int(pool.size))
   expect parts.map(part => part is not none) == best_coverage(problem, 0, edit spare)
   for order, given in parts {
@@ -74,6 +81,7 @@ test "one order can make 5,000 others move" {
   pools: List<List<Int>> = List.filled_by(count + 1, pool => [pool])
   var groups: List<List<Size>> = List.filled_by(count, group => [group, group + 1])
   groups.push([0])
-  parts = solve(Problem { pools, groups, orders: List.filled_by(count + 1, order => Size(order)) })
+  parts =
+    parts_given(Problem { pools, groups, orders: List.filled_by(count + 1, order => Size(order)) })
   for order, part in parts { expect part == (order + 1) % (count + 1) }
 }

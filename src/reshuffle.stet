@@ -2,6 +2,7 @@
 // never compete, so a command reshuffles just the kinds that it touched.
 import ./matching
 import ./names { CarId, Kind, Model }
+import ./numbering { Numbering }
 import ./parts { PartId }
 import ./state { Stage, State }
 
@@ -55,24 +56,32 @@ fn choose_cars(state: State, kind: Kind, models: [Model]) -> List<CarId?> {
     if choice is some(car) { is_unsent(state, (car, kind)) }
   }
 
-  var wanted = Demand {}, donors = Demand {}
-  orders = models.map(model => wanted.add(model, 1))
+  var wanted = Numbering()
+  orders = wanted.add_all(models)
 
-  var groups = List<List<Size>>()
-  for model, group in wanted.positions {
-    groups.push(state.donors(kind, model).map(donor => donors.add(donor, wanted.counts[group])))
+  var donors = Numbering(), groups = List<List<Size>>()
+  for done, model in wanted.models {
+    invariant groups.size == done
+    invariant every pools in groups {
+      every pool in pools { pool < donors.models.size }
+    }
+
+    groups.push(donors.add_all(state.donors(kind, model)))
   }
 
+  demand = matching.count_demand(groups, orders, pool_count: donors.models.size)
   var pools = List<List<Offer>>()
-  for donor, pool in donors.positions {
+  for pool, donor in donors.models {
+    invariant pools.size == pool
     invariant every offered in pools {
       every offer in offered { is_unsent(state, (offer.car, kind)) }
     }
 
-    pools.push(offers(state, kind, donor, limit: donors.counts[pool]))
+    pools.push(offers(state, kind, donor, limit: demand[pool]))
   }
 
-  matching.solve(matching.Problem { pools, groups, orders }).map(offer => offer?.car)
+  matching.solve(matching.Problem { pools, groups, orders }).slot_of
+    .map(given => given.map(slot => pools[slot.pool][slot.position].car))
 }
 
 // Returns the first few cars of a model that can supply this kind of part.
@@ -89,19 +98,4 @@ fn offers(state: State, kind: Kind, model: Model, limit: Int) -> List<Offer> {
   }
 
   found
-}
-
-// Numbers models as they're first met, and counts the orders that could use each.
-type Demand { positions: Map<Model, Size> = Map(), counts: List<Int> = [] }
-
-// Returns the model's position.
-fn Demand.add(edit self, model: Model, order_count: Int) -> Size {
-  position = @positions.get(model) else {
-    @positions[model] = @counts.size
-    @counts.push(0)
-    @counts.size - 1
-  }
-
-  @counts[position] += order_count
-  position
 }
