@@ -8,6 +8,7 @@ import ./guarantees {
 import ./inventory
 import ./names { Puller }
 import ./orders
+import ./promises { is_sound }
 import ./protocol { OfficeCommand, PullerCommand }
 import ./replies
 import ./state { State }
@@ -20,6 +21,7 @@ pub fn run_for_office(edit state: State, command: OfficeCommand, today: time.Dat
   claim keeps_reports(old state, state)
   claim respects_clearing(old state, state)
   claim if cleared_cars_are_closed(old state) { cleared_cars_are_closed(state) }
+  claim if is_sound(old state) { is_sound(state) }
 
   match command {
     :put_car(car, model, place) => inventory.put_car(edit state, car, model, place)
@@ -42,6 +44,7 @@ pub fn run_for_puller(edit state: State, puller: Puller, command: PullerCommand)
   claim keeps_reports(old state, state)
   claim respects_clearing(old state, state)
   claim if cleared_cars_are_closed(old state) { cleared_cars_are_closed(state) }
+  claim if is_sound(old state) { is_sound(state) }
 
   match command {
     :fetch => return replies.ticket_list(tickets.fetch(edit state, puller))

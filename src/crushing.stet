@@ -3,19 +3,25 @@ import time
 import ./guarantees { has_open_ticket, is_cleared, is_due }
 import ./names { CarId }
 import ./parts { PartId }
+import ./promises { is_sound, others_stay_settled }
 import ./rejection { Rejection }
 import ./reshuffle
 import ./state { Car, Fate, State }
 
 // With no date, the car is kept. Unsent tickets move toward the cars that will be crushed first.
 pub fn schedule(edit state: State, id: CarId, date: time.Date?) {
+  claim if is_sound(old state) { is_sound(state) }
+
   fate: Fate = if date is some(day) { :scheduled(day) } else { :kept }
   state.cars.put(id, Car { ..state.standing_car(id), fate })
+  proof others_stay_settled(old state, state, none)
   for (_, kind) in state.parts.all().under(id).keys() { reshuffle.run(edit state, kind) }
 }
 
 // This is final, though it can be repeated. The car's row stays, so that it can't be loaded again.
 pub fn clear(edit state: State, id: CarId, today: time.Date) {
+  claim if is_sound(old state) { is_sound(state) }
+
   claim succeeds
     == (is_cleared(old state, id)
       or (is_due(old state, id, today) and not has_open_ticket(old state, id)))
@@ -49,4 +55,5 @@ pub fn clear(edit state: State, id: CarId, today: time.Date) {
   }
 
   state.cars.put(id, Car { ..car, fate: :cleared })
+  proof others_stay_settled(old state, state, none)
 }

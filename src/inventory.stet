@@ -1,5 +1,7 @@
 // What the office loads. Loading the same thing twice is harmless.
 import ./names { CarId, Kind, Model, Place }
+import ./parts { PartId }
+import ./promises { is_sound, is_unsent, others_stay_settled }
 import ./rejection { Rejection }
 import ./reshuffle
 import ./state { Car, Interchange, State }
@@ -11,49 +13,83 @@ const max_donors = 100
 
 // Adds a car, or corrects one that's already there.
 pub fn put_car(edit state: State, id: CarId, model: Model, place: Place) {
+  claim if is_sound(old state) { is_sound(state) }
+
   if not state.cars.has(id) {
     if state.cars.all_by(it => it.standing).count() >= max_cars { fail Rejection.too_many_cars }
-    return state.cars.insert(id, Car { model, place })
+    state.cars.insert(id, Car { model, place })
+    proof others_stay_settled(old state, state, none)
+    return
   }
 
   car = state.standing_car(id)
   if model != car.model and state.parts.count_under(id) > 0 { fail Rejection.has_parts }
   state.cars.put(id, Car { ..car, model, place })
+  proof others_stay_settled(old state, state, none)
 }
 
 pub fn add_parts(edit state: State, car: CarId, kinds: [Kind]) {
+  claim if is_sound(old state) { is_sound(state) }
+  claim only_adds_stock(old state, state)
+
   _ = state.standing_car(car)
   for kind in kinds {
+    invariant if is_sound(old state) { is_sound(state) }
+    invariant only_adds_stock(old state, state)
+
     // A known part is left as it is, or loading an old list would bring back a missing one.
     if state.parts.has((car, kind)) { continue }
     if state.parts.count_under(car) >= max_parts_per_car { fail Rejection.too_many_parts }
+    spec before = state
     state.parts.insert((car, kind), :in_stock)
+    proof others_stay_settled(before, state, kind)
     reshuffle.run(edit state, kind)
+  }
+}
+
+// Parts may have come on offer on standing cars, and unsent tickets may have moved.
+spec fn only_adds_stock(before: State, after: State) -> Bool {
+  identical(after.cars, before.cars) and every id: PartId {
+    after.parts.row(id) == before.parts.row(id)
+      or (is_unsent(after, id)
+        and if before.parts.row(id) is none {
+          before.cars.row(id.0) is some(car) and car.fate is not :cleared
+        } else {
+          is_unsent(before, id)
+        })
   }
 }
 
 // Removes a part that was loaded by mistake, or sold some other way.
 pub fn drop_part(edit state: State, car: CarId, kind: Kind) {
+  claim if is_sound(old state) { is_sound(state) }
+
   match state.parts.get((car, kind)) else fail Rejection.no_such_part {
     :in_stock | :queued(_) => state.parts.remove((car, kind))
     :sent(_, _) => fail Rejection.in_hand
     :reported(_, _, _) => fail Rejection.already_reported
   }
 
+  proof others_stay_settled(old state, state, kind)
   reshuffle.run(edit state, kind)
 }
 
 // Records that the donor's part fits the model.
 pub fn add_fit(edit state: State, kind: Kind, donor: Model, model: Model) {
+  claim if is_sound(old state) { is_sound(state) }
+
   var donors = state.other_donors(kind, model)
   if donor == model or donors.has(donor) { return }
   if donors.size >= max_donors { fail Rejection.too_many_donors }
   donors.push(donor)
   state.interchange.put((kind, model), Interchange { donors })
+  proof others_stay_settled(old state, state, kind)
   reshuffle.run(edit state, kind)
 }
 
 pub fn remove_fit(edit state: State, kind: Kind, donor: Model, model: Model) {
+  claim if is_sound(old state) { is_sound(state) }
+
   var donors = state.other_donors(kind, model)
   _ = donors.remove(donors.find(donor) else fail Rejection.no_such_fit)
   if donors.is_empty() {
@@ -62,5 +98,6 @@ pub fn remove_fit(edit state: State, kind: Kind, donor: Model, model: Model) {
     state.interchange.put((kind, model), Interchange { donors })
   }
 
+  proof others_stay_settled(old state, state, kind)
   reshuffle.run(edit state, kind)
 }

@@ -1,5 +1,6 @@
 // Takes and cancels customers' orders.
 import ./names { Kind, Model, OrderId }
+import ./promises { is_sound, others_stay_settled }
 import ./rejection { Rejection }
 import ./reshuffle
 import ./state { Order, State }
@@ -9,6 +10,8 @@ const max_open_orders = 5_000
 
 // A repeat changes nothing, so an order whose reply was lost can be sent again.
 pub fn place(edit state: State, id: OrderId, kind: Kind, model: Model) {
+  claim if is_sound(old state) { is_sound(state) }
+
   if state.orders.get(id) is some(order) {
     if order.kind != kind or order.model != model { fail Rejection.id_in_use }
     if order.stage is :canceled { fail Rejection.id_in_use }
@@ -17,6 +20,7 @@ pub fn place(edit state: State, id: OrderId, kind: Kind, model: Model) {
 
   if open_count(state) >= max_open_orders { fail Rejection.too_many_orders }
   state.orders.insert(id, Order { kind, model, number: state.orders.size(), stage: :unfilled })
+  proof others_stay_settled(old state, state, kind)
   reshuffle.run(edit state, kind)
 }
 
@@ -26,6 +30,8 @@ fn open_count(state: State) -> Int {
 }
 
 pub fn cancel(edit state: State, id: OrderId) {
+  claim if is_sound(old state) { is_sound(state) }
+
   order = state.order(id)
   match order.stage {
     :unfilled | :queued => state.set_stage(id, :canceled)
@@ -34,5 +40,6 @@ pub fn cancel(edit state: State, id: OrderId) {
     :filled => fail Rejection.already_reported
   }
 
+  proof others_stay_settled(old state, state, order.kind)
   reshuffle.run(edit state, order.kind)
 }

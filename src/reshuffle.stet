@@ -1,36 +1,72 @@
 // Rematches the waiting orders with the parts that are left. Orders for different kinds of part
 // never compete, so a command reshuffles just the kinds that it touched.
-import ./matching
-import ./names { CarId, Kind, Model }
-import ./numbering { Numbering }
+import ./names { CarId, Kind, OrderId }
 import ./parts { PartId }
-import ./state { Stage, State }
-
-// A car that can supply a part. The one that will be crushed first is used first, and ties go the
-// same way for every kind of part, which gathers tickets on fewer cars.
-data Offer { last_day: Int, car: CarId }
-Offer is Ordered
-
-spec fn is_unsent(state: State, id: PartId) -> Bool {
-  state.parts.row(id) is some(:in_stock | :queued(_))
+import ./planning { choose_cars, is_feasible }
+import ./promises {
+  is_settled, is_sound, is_sound_but_for, is_unsent, is_waiting, others_stay_settled,
 }
+import ./state { Order, Stage, State }
 
-pub spec fn only_unsent_tickets_differ(before: State, after: State) -> Bool {
-  identical(after.cars, before.cars) and every id: PartId {
-    after.parts.row(id) == before.parts.row(id) or (is_unsent(before, id) and is_unsent(after, id))
-  }
+// Only this kind's unsent tickets differ, and which of its waiting orders have one.
+pub spec fn only_queue_differs(before: State, after: State, kind: Kind) -> Bool {
+  identical(after.cars, before.cars)
+    and identical(after.interchange, before.interchange)
+    and (every id: PartId {
+      after.parts.row(id) == before.parts.row(id)
+        or (id.1 == kind and is_unsent(before, id) and is_unsent(after, id))
+    })
+    and every id: OrderId {
+      after.orders.row(id) == before.orders.row(id)
+        or (is_waiting(before, id, kind)
+          and is_waiting(after, id, kind)
+          and after.orders.row(id)?.model == before.orders.row(id)?.model
+          and after.orders.row(id)?.number == before.orders.row(id)?.number)
+    }
 }
 
 // Plans this kind's unsent tickets afresh, and writes the ones that differ.
 pub fn run(edit state: State, kind: Kind) {
   // It never touches a ticket in a puller's hands, or a part that has been reported.
-  claim only_unsent_tickets_differ(old state, state)
+  claim only_queue_differs(old state, state, kind)
+  claim if is_sound_but_for(old state, kind) { is_sound(state) }
+
+  waiting = waiting_orders(state, kind)
+  cars = choose_cars(state, kind, waiting.map(((_, order)) => order.model))
+  write_plan(edit state, kind, waiting, cars)
+  proof plan_settles(old state, state, kind, waiting, cars)
+  proof reshuffle_restores(old state, state, kind)
+}
+
+fn waiting_orders(state: State, kind: Kind) -> List<(OrderId, Order)> {
+  claim lists_waiting(state, kind, result)
 
   waiting = state.orders.all_by(it => it.waiting).under(kind).to_list()
-  cars = choose_cars(state, kind, waiting.map(((_, order)) => order.model))
+  for position in 1..waiting.size {
+    invariant every earlier in 1..position {
+      waiting[earlier - 1].1.number < waiting[earlier].1.number
+    }
+
+    // The store doesn't promise a proof that a walk by an index meets each row only once.
+    if waiting[position - 1].1.number == waiting[position].1.number {
+      panic("each order has its own number")
+    }
+  }
+
+  waiting
+}
+
+fn write_plan(edit state: State, kind: Kind, waiting: [(OrderId, Order)], cars: [CarId?]) {
+  proved require lists_waiting(state, kind, waiting)
+  proved require is_feasible(state, kind, waiting.map(((_, order)) => order.model), cars)
+  claim only_queue_differs(old state, state, kind)
+  claim is_written(state, kind, waiting, cars, waiting.size)
 
   withdraw_tickets(edit state, kind, except: Set.of(cars.filter_map(car => car)))
   for position, (id, order) in waiting {
+    invariant only_queue_differs(old state, state, kind)
+    invariant is_written(state, kind, waiting, cars, position)
+
     if cars[position] is some(car) and state.parts.get((car, kind)) != some(:queued(id)) {
       state.parts.put((car, kind), :queued(id))
     }
@@ -41,61 +77,85 @@ pub fn run(edit state: State, kind: Kind) {
 }
 
 fn withdraw_tickets(edit state: State, kind: Kind, except: Set<CarId>) {
-  claim only_unsent_tickets_differ(old state, state)
+  claim only_queue_differs(old state, state, kind) and identical(state.orders, (old state).orders)
+  claim every car: CarId {
+    if state.parts.row((car, kind)) is some(:queued(_)) { except.has(car) }
+  }
 
-  for id in state.parts.all_with_key(it => it.queued, kind).keys() {
-    invariant only_unsent_tickets_differ(old state, state)
+  queued = state.parts.all_with_key(it => it.queued, kind).keys()
+  for done, id in queued {
+    invariant only_queue_differs(old state, state, kind)
+    invariant every car: CarId {
+      if state.parts.row((car, kind)) is some(:queued(_)) {
+        except.has(car) or queued[done..].has((car, kind))
+      }
+    }
 
     if not except.has(id.0) { state.parts.put(id, :in_stock) }
   }
 }
 
-// Given the model that each order is for, oldest first, returns the car that's to supply it.
-fn choose_cars(state: State, kind: Kind, models: [Model]) -> List<CarId?> {
-  claim every choice in result {
-    if choice is some(car) { is_unsent(state, (car, kind)) }
-  }
+// ## The proof
 
-  var wanted = Numbering()
-  orders = wanted.add_all(models)
-
-  var donors = Numbering(), groups = List<List<Size>>()
-  for done, model in wanted.models {
-    invariant groups.size == done
-    invariant every pools in groups {
-      every pool in pools { pool < donors.models.size }
+// The list has each of this kind's waiting orders once, oldest first.
+spec fn lists_waiting(state: State, kind: Kind, waiting: [(OrderId, Order)]) -> Bool {
+  (every (id, order) in waiting {
+    state.orders.row(id) == some(order) and is_waiting(state, id, kind)
+  })
+    and (every id: OrderId {
+      if is_waiting(state, id, kind) {
+        any entry in waiting { entry.0 == id }
+      }
+    })
+    and every later in 0..waiting.size {
+      every earlier in 0..later {
+        waiting[earlier].0 != waiting[later].0
+          and waiting[earlier].1.number <= waiting[later].1.number
+      }
     }
-
-    groups.push(donors.add_all(state.donors(kind, model)))
-  }
-
-  demand = matching.count_demand(groups, orders, pool_count: donors.models.size)
-  var pools = List<List<Offer>>()
-  for pool, donor in donors.models {
-    invariant pools.size == pool
-    invariant every offered in pools {
-      every offer in offered { is_unsent(state, (offer.car, kind)) }
-    }
-
-    pools.push(offers(state, kind, donor, limit: demand[pool]))
-  }
-
-  matching.solve(matching.Problem { pools, groups, orders }).slot_of
-    .map(given => given.map(slot => pools[slot.pool][slot.position].car))
 }
 
-// Returns the first few cars of a model that can supply this kind of part.
-fn offers(state: State, kind: Kind, model: Model, limit: Int) -> List<Offer> {
-  claim every offer in result { is_unsent(state, (offer.car, kind)) }
-
-  var found = List<Offer>()
-  for row in state.cars.all_by(it => it.standing).under(model) {
-    if found.size == limit { break }
-    car = row.key()
-    if state.parts.get((car, kind)) is some(part) and part.is_on_offer() {
-      found.push(Offer { last_day: row.walk_key().1, car })
+// The first few orders have what was planned for them, and no ticket is on a car outside the plan.
+spec fn is_written(
+  state: State,
+  kind: Kind,
+  waiting: [(OrderId, Order)],
+  cars: [CarId?],
+  count: Int,
+) -> Bool {
+  cars.size == waiting.size
+    and (every car: CarId {
+      if state.parts.row((car, kind)) is some(:queued(_)) { cars.has(some(car)) }
+    })
+    and every position, (id, order) in waiting {
+      if position >= count {
+        state.orders.row(id) == some(order)
+      } else if cars[position] is some(car) {
+        state.orders.row(id)?.stage is some(:queued)
+          and state.parts.row((car, kind)) == some(:queued(id))
+      } else {
+        state.orders.row(id)?.stage is some(:unfilled)
+      }
     }
-  }
+}
 
-  found
+proof fn plan_settles(
+  before: State,
+  after: State,
+  kind: Kind,
+  waiting: [(OrderId, Order)],
+  cars: [CarId?],
+) {
+  require lists_waiting(before, kind, waiting)
+  require is_feasible(before, kind, waiting.map(((_, order)) => order.model), cars)
+  require only_queue_differs(before, after, kind),
+    is_written(after, kind, waiting, cars, waiting.size)
+  claim is_settled(after, kind)
+}
+
+proof fn reshuffle_restores(before: State, after: State, kind: Kind) {
+  require only_queue_differs(before, after, kind), is_settled(after, kind)
+  claim if is_sound_but_for(before, kind) { is_sound(after) }
+
+  others_stay_settled(before, after, kind)
 }

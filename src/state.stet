@@ -5,6 +5,7 @@ import server/store
 import ./guarantees { cleared_cars_are_closed, keeps_reports, respects_clearing }
 import ./names { CarId, Kind, Model, OrderId, Place, Puller }
 import ./parts { Part, PartId }
+import ./promises { is_sound }
 import ./rejection { Rejection }
 import ./safety
 
@@ -42,6 +43,7 @@ pub State is saved_state.Stored {
       proved require keeps_reports(before, after)
       proved require respects_clearing(before, after)
       proved require if cleared_cars_are_closed(before) { cleared_cars_are_closed(after) }
+      proved require if is_sound(before) { is_sound(after) }
     }
   }
 }

@@ -1,6 +1,7 @@
 // Hands tickets to pullers, one car at a time, and takes their reports.
 import ./names { CarId, Kind, OrderId, Puller }
 import ./parts { Outcome, PartId }
+import ./promises { is_sound, is_sound_but_for, others_stay_settled }
 import ./rejection { Rejection }
 import ./reshuffle
 import ./state { Car, Stage, State }
@@ -33,10 +34,16 @@ fn next_car(state: State) -> CarId? {
 
 // This needs no reshuffle, since what's left of a best matching is a best matching of what's left.
 fn send_to_car(edit state: State, puller: Puller, car: CarId) {
+  claim if is_sound(old state) { is_sound(state) }
+
   for id in state.parts.all().under(car).keys() {
+    invariant if is_sound(old state) { is_sound(state) }
+
     some(:queued(order)) = state.parts.get(id) else continue
+    spec before = state
     state.parts.put(id, :sent(order, puller))
     state.set_stage(order, :sent)
+    proof others_stay_settled(before, state, none)
   }
 }
 
@@ -54,6 +61,8 @@ fn held_by(state: State, puller: Puller) -> List<Ticket> {
 
 // Closes a ticket. If the part is unusable, its order waits again, in its old place in the line.
 pub fn report(edit state: State, puller: Puller, id: PartId, outcome: Outcome) {
+  claim if is_sound(old state) { is_sound(state) }
+
   // A ticket's holder can always report it, and an accepted report is on record.
   claim if (old state).parts.row(id) is some(:sent(_, holder)) and holder == puller { succeeds }
   claim if succeeds {
@@ -64,9 +73,13 @@ pub fn report(edit state: State, puller: Puller, id: PartId, outcome: Outcome) {
     some(:sent(order, holder)) if holder == puller => {
       state.parts.put(id, :reported(order, puller, outcome))
       match outcome {
-        :pulled => state.set_stage(order, :filled)
+        :pulled => {
+          state.set_stage(order, :filled)
+          proof others_stay_settled(old state, state, none)
+        }
         :damaged | :missing => {
           state.set_stage(order, :unfilled)
+          proof others_stay_settled(old state, state, id.1)
           reshuffle.run(edit state, id.1)
         }
       }
@@ -81,12 +94,19 @@ pub fn report(edit state: State, puller: Puller, id: PartId, outcome: Outcome) {
 
 // Takes back all of a puller's tickets, at the end of a shift or when a handheld is lost.
 pub fn take_back(edit state: State, puller: Puller) {
+  claim if is_sound(old state) { is_sound(state) }
+
   held = state.parts.all_with_key(it => it.puller, puller).keys()
   if held.is_empty() { fail Rejection.no_tickets }  // so that a misspelled name gets noticed
   for id in held {
+    invariant if is_sound(old state) { is_sound(state) }
+
     some(:sent(order, _)) = state.parts.get(id) else panic("a puller holds only sent tickets")
+    spec before = state
     state.parts.put(id, :in_stock)
     state.set_stage(order, :unfilled)
+    proof others_stay_settled(before, state, id.1)
+    prove if is_sound(before) { is_sound_but_for(state, id.1) }
     reshuffle.run(edit state, id.1)
   }
 }

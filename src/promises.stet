@@ -1,0 +1,134 @@
+// The terms of what's proved about which part is promised to which order. Like those in
+// guarantees.stet, they read the rows themselves.
+import ./guarantees { cleared_cars_are_closed }
+import ./names { CarId, Kind, Model, OrderId }
+import ./parts { PartId }
+import ./state { Stage, State }
+
+// This is true of a new yard, and every change keeps it true.
+pub spec fn is_sound(state: State) -> Bool { is_sound_but_for(state, none) }
+
+// The same, except that one kind of part may need a reshuffle.
+pub spec fn is_sound_but_for(state: State, stale: Kind?) -> Bool {
+  cleared_cars_are_closed(state) and every kind: Kind {
+    tickets_match(state, kind, :sent)
+      and tickets_match(state, kind, :filled)
+      and (stale == some(kind) or is_settled(state, kind))
+  }
+}
+
+// This kind's unsent tickets are as a reshuffle leaves them.
+pub spec fn is_settled(state: State, kind: Kind) -> Bool {
+  tickets_match(state, kind, :queued) and unsent_tickets_fit(state, kind)
+}
+
+// The orders at this stage and the tickets at this stage pair off, one to one.
+pub spec fn tickets_match(state: State, kind: Kind, stage: Stage) -> Bool {
+  (every car: CarId {
+    if ticket(state, (car, kind), stage) is some(order) { is_at(state, order, kind, stage) }
+  })
+    and (every order: OrderId {
+      if is_at(state, order, kind, stage) {
+        any car: CarId { ticket(state, (car, kind), stage) == some(order) }
+      }
+    })
+    and every car: CarId {
+      every other: CarId {
+        if ticket(state, (car, kind), stage) is some(order)
+            and ticket(state, (other, kind), stage) == some(order) {
+          car == other
+        }
+      }
+    }
+}
+
+// The order that a part's ticket is for, if the ticket is at this stage.
+pub spec fn ticket(state: State, id: PartId, stage: Stage) -> OrderId? {
+  match state.parts.row(id) {
+    some(:queued(order)) if stage is :queued => order
+    some(:sent(order, _)) if stage is :sent => order
+    some(:reported(order, _, :pulled)) if stage is :filled => order
+    else => none
+  }
+}
+
+pub spec fn is_at(state: State, id: OrderId, kind: Kind, stage: Stage) -> Bool {
+  state.orders.row(id) is some(order) and order.kind == kind and order.stage == stage
+}
+
+pub spec fn is_waiting(state: State, id: OrderId, kind: Kind) -> Bool {
+  is_at(state, id, kind, :unfilled) or is_at(state, id, kind, :queued)
+}
+
+pub spec fn is_unsent(state: State, id: PartId) -> Bool {
+  state.parts.row(id) is some(:in_stock | :queued(_))
+}
+
+pub spec fn unsent_tickets_fit(state: State, kind: Kind) -> Bool {
+  every car: CarId {
+    if state.parts.row((car, kind)) is some(:queued(id)) {
+      state.orders.row(id) is some(order) and can_supply(state, car, kind, order.model)
+    }
+  }
+}
+
+// The car has a part of this kind that's still on offer, and that fits the model.
+pub spec fn can_supply(state: State, car: CarId, kind: Kind, model: Model) -> Bool {
+  donor_model(state, car, kind) is some(donor) and fits(state, kind, donor, model)
+}
+
+// The car's model, if it's standing and has a part of this kind on offer.
+pub spec fn donor_model(state: State, id: CarId, kind: Kind) -> Model? {
+  car = state.cars.row(id) else return none
+  if is_unsent(state, (id, kind)) and car.fate is not :cleared { car.model } else { none }
+}
+
+pub spec fn fits(state: State, kind: Kind, donor: Model, model: Model) -> Bool {
+  donor == model or (state.interchange.row((kind, model)) is some(row) and row.donors.has(donor))
+}
+
+pub proof fn new_yard_is_sound() { claim is_sound(State {}) }
+
+// ## Changes that need no reshuffle
+
+// No order of this kind has begun to wait, and no part has come on offer. A spare part may have
+// gone, or an unsent ticket together with its order.
+pub spec fn queue_only_shrinks(before: State, after: State, kind: Kind) -> Bool {
+  (every model: Model {
+    after.interchange.row((kind, model)) == before.interchange.row((kind, model))
+  })
+    and (every order: OrderId {
+      if is_waiting(after, order, kind) { after.orders.row(order) == before.orders.row(order) }
+    })
+    and (every car: CarId {
+      if is_unsent(after, (car, kind)) {
+        after.parts.row((car, kind)) == before.parts.row((car, kind))
+          and donor_model(after, car, kind) == donor_model(before, car, kind)
+      }
+    })
+    and every car: CarId {
+      if before.parts.row((car, kind)) is some(:queued(order)) {
+        is_unsent(after, (car, kind)) == is_waiting(after, order, kind)
+      }
+    }
+}
+
+proof fn stays_settled(before: State, after: State, kind: Kind) {
+  require is_settled(before, kind), queue_only_shrinks(before, after, kind)
+  claim is_settled(after, kind)
+}
+
+// A change needs no reshuffle of the kinds whose queues only shrink.
+pub proof fn others_stay_settled(before: State, after: State, stale: Kind?) {
+  require every kind: Kind {
+    if stale != some(kind) and is_sound_but_for(before, stale) {
+      queue_only_shrinks(before, after, kind)
+    }
+  }
+
+  claim every kind: Kind {
+    if stale != some(kind) and is_sound_but_for(before, stale) { is_settled(after, kind) }
+  } by {
+    stays_settled(before, after, kind)
+  }
+}
