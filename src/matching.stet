@@ -28,12 +28,39 @@ pub type Matching {
 
 // Counts the orders that could use each pool, which needs no more parts than that.
 pub fn count_demand(groups: [List<Size>], orders: [Size], pool_count: Size) -> List<Int> {
+  claim result.size == pool_count
+  claim every pool, count in result { count >= demand_for(groups, orders, pool) }
+
   var group_sizes = List.filled(groups.size, 0)
-  for group in orders { group_sizes[group] += 1 }
+  for done, group in orders {
+    invariant group_sizes.size == groups.size
+    invariant every other, size in group_sizes {
+      size == orders[..done].count(each => each == other)
+    }
+
+    group_sizes[group] += 1
+  }
 
   var demand = List.filled(pool_count, 0)
   for group, pools in groups {
-    for pool in pools { demand[pool] += group_sizes[group] }
+    invariant demand.size == pool_count
+    invariant every pool, count in demand { count >= demand_for(groups[..group], orders, pool) }
+
+    spec before = demand
+    for done, pool in pools {
+      invariant demand.size == pool_count
+      invariant every other, count in demand {
+        count >= before[other] + if pools[..done].has(other) { group_sizes[group] } else { 0 }
+      }
+
+      demand[pool] += group_sizes[group]
+    }
+
+    prove every pool, count in demand {
+      count >= demand_for(groups[..group + 1], orders, pool)
+    } by {
+      demand_grows(groups, orders, pool, group)
+    }
   }
 
   demand

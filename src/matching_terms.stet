@@ -67,3 +67,27 @@ pub spec fn Matching.is_exhausted<Part>(
 ) -> Bool {
   @is_full(problem, pool) and every holder in @holders[pool] { @is_stuck(problem, holder, since) }
 }
+
+// The number of orders that could use a pool.
+pub spec fn demand_for(groups: [List<Size>], orders: [Size], pool: Int) -> Int {
+  orders.count(group => groups.get(group) is some(pools) and pools.any(each => each == pool))
+}
+
+// A pool that has more parts than that never runs out.
+pub proof fn demand_bounds_holders<Part>(matching: Matching, problem: Problem<Part>, pool: Size) {
+  require matching.is_valid(problem), matching.is_full(problem, pool)
+  claim problem.pools[pool].size <= demand_for(problem.groups, problem.orders, pool)
+
+  spec users =
+    range_list(0, problem.orders.size).filter(order => problem.pools_for(order).has(pool))
+  spec holders = matching.holders[pool]
+  prove every position, holder in holders { is_at(matching.slot_of[holder], pool, position) }
+  prove every holder in holders {
+    problem.pools_for(holder).has(pool) and holder < problem.orders.size
+  }
+
+  prove every holder in holders { range_list(0, problem.orders.size)[holder] == holder }
+  prove every holder in holders { users.has(Int(holder)) }
+  prove holders.all_distinct(holder => Int(holder))
+  pigeonhole(holders, holder => Int(holder), users)
+}

@@ -19,7 +19,7 @@ pub spec fn is_sound_but_for(state: State, stale: Kind?) -> Bool {
 
 // This kind's unsent tickets are as a reshuffle leaves them.
 pub spec fn is_settled(state: State, kind: Kind) -> Bool {
-  tickets_match(state, kind, :queued) and unsent_tickets_fit(state, kind)
+  tickets_match(state, kind, :queued) and unsent_tickets_fit(state, kind) and is_best(state, kind)
 }
 
 // The orders at this stage and the tickets at this stage pair off, one to one.
@@ -87,7 +87,41 @@ pub spec fn fits(state: State, kind: Kind, donor: Model, model: Model) -> Bool {
   donor == model or (state.interchange.row((kind, model)) is some(row) and row.donors.has(donor))
 }
 
-pub proof fn new_yard_is_sound() { claim is_sound(State {}) }
+pub spec data Orders { ids: [OrderId] }
+
+// However many of the oldest orders you take, a shortage accounts for the unfilled ones.
+pub spec fn is_best(state: State, kind: Kind) -> Bool {
+  opaque
+  every newest: Int {
+    any stuck: Orders { is_shortage(state, kind, newest, stuck.ids) }
+  }
+}
+
+// Among the orders numbered up to `newest`, the stuck ones include all that are unfilled. Whatever
+// fits a stuck order is queued for a stuck order, so one can only gain a part if another loses it.
+pub spec fn is_shortage(state: State, kind: Kind, newest: Int, stuck: [OrderId]) -> Bool {
+  every id: OrderId {
+    if state.orders.row(id) is some(order) and is_waiting(state, id, kind) {
+      if stuck.has(id) {
+        order.number <= newest and every car: CarId {
+          if can_supply(state, car, kind, order.model) {
+            state.parts.row((car, kind)) is some(:queued(holder)) and stuck.has(holder)
+          }
+        }
+      } else {
+        order.number > newest or order.stage is :queued
+      }
+    }
+  }
+}
+
+pub proof fn new_yard_is_sound() {
+  claim is_sound(State {})
+
+  prove every kind: Kind { is_best(State {}, kind) } by {
+    prove every newest: Int { is_shortage(State {}, kind, newest, Orders { ids: [] }.ids) }
+  }
+}
 
 // ## Changes that need no reshuffle
 
@@ -116,6 +150,14 @@ pub spec fn queue_only_shrinks(before: State, after: State, kind: Kind) -> Bool 
 proof fn stays_settled(before: State, after: State, kind: Kind) {
   require is_settled(before, kind), queue_only_shrinks(before, after, kind)
   claim is_settled(after, kind)
+
+  prove every newest: Int {
+    every stuck: Orders {
+      if is_shortage(before, kind, newest, stuck.ids) {
+        is_shortage(after, kind, newest, stuck.ids)
+      }
+    }
+  }
 }
 
 // A change needs no reshuffle of the kinds whose queues only shrink.

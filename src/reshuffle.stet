@@ -2,9 +2,10 @@
 // never compete, so a command reshuffles just the kinds that it touched.
 import ./names { CarId, Kind, OrderId }
 import ./parts { PartId }
-import ./planning { choose_cars, is_feasible }
+import ./planning { Positions, choose_cars, is_best_plan, is_feasible, is_planned_shortage }
 import ./promises {
-  is_settled, is_sound, is_sound_but_for, is_unsent, is_waiting, others_stay_settled,
+  Orders, is_best, is_settled, is_shortage, is_sound, is_sound_but_for, is_unsent, is_waiting,
+  others_stay_settled,
 }
 import ./state { Order, Stage, State }
 
@@ -150,7 +151,31 @@ proof fn plan_settles(
   require is_feasible(before, kind, waiting.map(((_, order)) => order.model), cars)
   require only_queue_differs(before, after, kind),
     is_written(after, kind, waiting, cars, waiting.size)
+  require is_best_plan(before, kind, waiting.map(((_, order)) => order.model), cars)
   claim is_settled(after, kind)
+
+  spec models = waiting.map(((_, order)) => order.model)
+  prove every newest: Int {
+    any stuck: Orders { is_shortage(after, kind, newest, stuck.ids) }
+  } by {
+    spec count = waiting.find_where(((_, order)) => order.number > newest) else waiting.size
+    prove every position, (_, order) in waiting { (position < count) == (order.number <= newest) }
+    prove any planned: Positions {
+      is_planned_shortage(before, kind, models, cars, count, planned.of)
+    }
+
+    prove every planned: Positions {
+      if is_planned_shortage(before, kind, models, cars, count, planned.of) {
+        any stuck: Orders { is_shortage(after, kind, newest, stuck.ids) }
+      }
+    } by {
+      spec stuck = Orders { ids: planned.of.filter_map(position => waiting.get(position)?.0) }
+      prove every position, (id, _) in waiting { stuck.ids.has(id) == planned.of.has(position) }
+      prove is_shortage(after, kind, newest, stuck.ids)
+    }
+  }
+
+  prove is_best(after, kind)
 }
 
 proof fn reshuffle_restores(before: State, after: State, kind: Kind) {
