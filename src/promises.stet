@@ -1,5 +1,7 @@
 // The terms of what's proved about which part is promised to which order. Like those in
 // guarantees.stet, they read the rows themselves.
+part coverage
+
 import ./guarantees { cleared_cars_are_closed }
 import ./names { CarId, Kind, Model, OrderId }
 import ./parts { PartId }

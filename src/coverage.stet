@@ -1,0 +1,93 @@
+// What `is_sound` means for the customers: as many orders are covered as can be, oldest first.
+part of promises
+
+// Take any plan at all for the waiting orders of one kind, up to any age. It covers no more of them
+// than the yard's own tickets do.
+pub proof fn no_plan_does_better(state: State, kind: Kind, newest: Int, plan: [(OrderId, CarId)]) {
+  require is_sound(state), is_plan(state, kind, newest, plan)
+  claim plan.size <= covered(state, kind, newest).size
+
+  prove is_best(state, kind)
+  prove any stuck: Orders { is_shortage(state, kind, newest, stuck.ids) }
+  prove every stuck: Orders {
+    if is_shortage(state, kind, newest, stuck.ids) {
+      plan.size <= covered(state, kind, newest).size
+    }
+  } by {
+    shortage_limits_plan(state, kind, newest, stuck.ids, plan)
+  }
+}
+
+// It gives some waiting orders a car each, with a part that fits and isn't in a puller's hands.
+pub spec fn is_plan(state: State, kind: Kind, newest: Int, plan: [(OrderId, CarId)]) -> Bool {
+  plan.all_distinct(pair => pair.0)
+    and plan.all_distinct(pair => pair.1)
+    and every (id, car) in plan {
+      is_waiting(state, id, kind)
+        and state.orders.row(id) is some(order)
+        and order.number <= newest
+        and can_supply(state, car, kind, order.model)
+    }
+}
+
+// The orders of this kind, numbered up to `newest`, that have an unsent ticket.
+pub spec fn covered(state: State, kind: Kind, newest: Int) -> [OrderId] {
+  state.orders.entries()
+    .filter(
+      ((_, order)) => order.kind == kind and order.stage is :queued and order.number <= newest
+    )
+    .map(entry => entry.0)
+}
+
+// Each order in the plan stands for a different covered order, so there are no more of them.
+proof fn shortage_limits_plan(
+  state: State,
+  kind: Kind,
+  newest: Int,
+  stuck: [OrderId],
+  plan: [(OrderId, CarId)],
+) {
+  require tickets_match(state, kind, :queued),
+    is_shortage(state, kind, newest, stuck),
+    is_plan(state, kind, newest, plan)
+  claim plan.size <= covered(state, kind, newest).size
+
+  prove every id: OrderId {
+    if is_at(state, id, kind, :queued)
+        and state.orders.row(id) is some(order)
+        and order.number <= newest {
+      covered(state, kind, newest).has(id)
+    }
+  } by {
+    is_covered(state, kind, newest, id)
+  }
+
+  prove every pair in plan {
+    if stuck.has(pair.0) {
+      ticket(state, (pair.1, kind), :queued) is some(holder) and stuck.has(holder)
+    }
+  }
+
+  prove every pair in plan {
+    covered(state, kind, newest).has(stand_in(state, kind, stuck, pair))
+  }
+
+  prove plan.all_distinct(pair => stand_in(state, kind, stuck, pair))
+
+  pigeonhole(plan, pair => stand_in(state, kind, stuck, pair), covered(state, kind, newest))
+}
+
+// A stuck order stands for the one whose part it would take. Any other is covered already.
+spec fn stand_in(state: State, kind: Kind, stuck: [OrderId], pair: (OrderId, CarId)) -> OrderId {
+  if stuck.has(pair.0) { ticket(state, (pair.1, kind), :queued) else pair.0 } else { pair.0 }
+}
+
+proof fn is_covered(state: State, kind: Kind, newest: Int, id: OrderId) {
+  require is_at(state, id, kind, :queued),
+    state.orders.row(id) is some(order) and order.number <= newest
+  claim covered(state, kind, newest).has(id)
+
+  prove any entry in state.orders.entries() {
+    entry.0 == id and state.orders.row(id) == some(entry.1)
+  }
+}
