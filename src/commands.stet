@@ -3,7 +3,8 @@
 import time
 import ./crushing
 import ./guarantees {
-  cleared_cars_are_closed, keeps_reports, keeps_sent_tickets, respects_clearing,
+  cleared_cars_are_closed, keeps_orders, keeps_reports, keeps_sent_tickets, respects_clearing,
+  sends_only_queued_tickets,
 }
 import ./inventory
 import ./names { Puller }
@@ -18,10 +19,14 @@ pub fn run_for_office(edit state: State, command: OfficeCommand, today: time.Dat
   // Only a recall takes a ticket from a puller, and only from the one that it names.
   spec recalled = if command is :recall(puller) { some(puller) } else { none }
   claim keeps_sent_tickets(old state, state, except: recalled)
+  claim sends_only_queued_tickets(old state, state)
   claim keeps_reports(old state, state)
   claim respects_clearing(old state, state)
   claim if cleared_cars_are_closed(old state) { cleared_cars_are_closed(state) }
   claim if is_sound(old state) { is_sound(state) }
+
+  spec canceling = if command is :cancel_order(order) { some(order) } else { none }
+  claim if is_sound(old state) { keeps_orders(old state, state, canceling) }
 
   match command {
     :put_car(car, model, place) => inventory.put_car(edit state, car, model, place)
@@ -41,10 +46,12 @@ pub fn run_for_office(edit state: State, command: OfficeCommand, today: time.Dat
 pub fn run_for_puller(edit state: State, puller: Puller, command: PullerCommand) -> Text {
   // Nothing that one puller does can change another's tickets.
   claim keeps_sent_tickets(old state, state, except: puller)
+  claim sends_only_queued_tickets(old state, state)
   claim keeps_reports(old state, state)
   claim respects_clearing(old state, state)
   claim if cleared_cars_are_closed(old state) { cleared_cars_are_closed(state) }
   claim if is_sound(old state) { is_sound(state) }
+  claim if is_sound(old state) { keeps_orders(old state, state, canceling: none) }
 
   match command {
     :fetch => return replies.ticket_list(tickets.fetch(edit state, puller))

@@ -1,16 +1,23 @@
 // Sets the dates for crushing, and clears cars for the crusher.
 import time
-import ./guarantees { has_open_ticket, is_cleared, is_due }
+import ./guarantees { has_open_ticket, is_cleared, is_due, keeps_orders }
 import ./names { CarId }
 import ./parts { PartId }
-import ./promises { is_sound, others_stay_settled }
+import ./promises { is_sound, is_unsent, others_stay_settled }
 import ./rejection { Rejection }
 import ./reshuffle
 import ./state { Car, Fate, State }
 
 // With no date, the car is kept. Unsent tickets move toward the cars that will be crushed first.
 pub fn schedule(edit state: State, id: CarId, date: time.Date?) {
-  claim if is_sound(old state) { is_sound(state) }
+  claim if is_sound(old state) {
+    is_sound(state) and keeps_orders(old state, state, canceling: none)
+  }
+
+  claim every part: PartId {
+    state.parts.row(part) == (old state).parts.row(part)
+      or (is_unsent(old state, part) and is_unsent(state, part))
+  }
 
   fate: Fate = if date is some(day) { :scheduled(day) } else { :kept }
   state.cars.put(id, Car { ..state.standing_car(id), fate })

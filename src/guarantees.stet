@@ -1,7 +1,7 @@
 // The terms of what's proved about every command (see commands.stet). They read the rows
 // themselves, and use none of the commands' helpers or indexes.
 import time
-import ./names { CarId, Puller }
+import ./names { CarId, OrderId, Puller }
 import ./parts { PartId }
 import ./state { State }
 
@@ -10,6 +10,29 @@ pub spec fn keeps_sent_tickets(before: State, after: State, except: Puller?) -> 
   every id: PartId {
     if before.parts.row(id) is some(:sent(_, holder)) and except != some(holder) {
       after.parts.row(id) == before.parts.row(id)
+    }
+  }
+}
+
+// A ticket that reaches a puller is the unsent one that its part had, and so it fits.
+pub spec fn sends_only_queued_tickets(before: State, after: State) -> Bool {
+  every id: PartId {
+    if after.parts.row(id) is some(:sent(order, _)) {
+      before.parts.row(id) == after.parts.row(id) or before.parts.row(id) == some(:queued(order))
+    }
+  }
+}
+
+// No order is lost, altered or moved in the line, and none is canceled or brought back unasked.
+pub spec fn keeps_orders(before: State, after: State, canceling: OrderId?) -> Bool {
+  every id: OrderId {
+    if before.orders.row(id) is some(was) {
+      after.orders.row(id) is some(now)
+        and now.kind == was.kind
+        and now.model == was.model
+        and now.number == was.number
+        and ((now.stage is :canceled) == (was.stage is :canceled)
+          or (canceling == some(id) and now.stage is :canceled))
     }
   }
 }

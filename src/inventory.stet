@@ -1,4 +1,5 @@
 // What the office loads. Loading the same thing twice is harmless.
+import ./guarantees { keeps_orders }
 import ./names { CarId, Kind, Model, Place }
 import ./parts { PartId }
 import ./promises { is_sound, is_unsent, others_stay_settled }
@@ -29,12 +30,18 @@ pub fn put_car(edit state: State, id: CarId, model: Model, place: Place) {
 }
 
 pub fn add_parts(edit state: State, car: CarId, kinds: [Kind]) {
-  claim if is_sound(old state) { is_sound(state) }
+  claim if is_sound(old state) {
+    is_sound(state) and keeps_orders(old state, state, canceling: none)
+  }
+
   claim only_adds_stock(old state, state)
 
   _ = state.standing_car(car)
   for kind in kinds {
-    invariant if is_sound(old state) { is_sound(state) }
+    invariant if is_sound(old state) {
+      is_sound(state) and keeps_orders(old state, state, canceling: none)
+    }
+
     invariant only_adds_stock(old state, state)
 
     // A known part is left as it is, or loading an old list would bring back a missing one.

@@ -11,6 +11,12 @@ const max_open_orders = 5_000
 // A repeat changes nothing, so an order whose reply was lost can be sent again.
 pub fn place(edit state: State, id: OrderId, kind: Kind, model: Model) {
   claim if is_sound(old state) { is_sound(state) }
+  claim if succeeds {
+    state.orders.row(id) is some(order)
+      and order.kind == kind
+      and order.model == model
+      and order.stage is not :canceled
+  }
 
   if state.orders.get(id) is some(order) {
     if order.kind != kind or order.model != model { fail Rejection.id_in_use }

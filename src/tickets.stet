@@ -1,7 +1,8 @@
 // Hands tickets to pullers, one car at a time, and takes their reports.
+import ./guarantees { keeps_orders }
 import ./names { CarId, Kind, OrderId, Puller }
 import ./parts { Outcome, PartId }
-import ./promises { is_sound, is_sound_but_for, others_stay_settled }
+import ./promises { is_sound, is_sound_but_for, is_unsent, others_stay_settled }
 import ./rejection { Rejection }
 import ./reshuffle
 import ./state { Car, Stage, State }
@@ -34,16 +35,40 @@ fn next_car(state: State) -> CarId? {
 
 // This needs no reshuffle, since what's left of a best matching is a best matching of what's left.
 fn send_to_car(edit state: State, puller: Puller, car: CarId) {
-  claim if is_sound(old state) { is_sound(state) }
+  claim if is_sound(old state) {
+    is_sound(state) and keeps_orders(old state, state, canceling: none)
+  }
+
+  claim only_sends(old state, state, puller)
 
   for id in state.parts.all().under(car).keys() {
-    invariant if is_sound(old state) { is_sound(state) }
+    invariant if is_sound(old state) {
+      is_sound(state) and keeps_orders(old state, state, canceling: none)
+    }
 
-    some(:queued(order)) = state.parts.get(id) else continue
-    spec before = state
-    state.parts.put(id, :sent(order, puller))
-    state.set_stage(order, :sent)
-    proof others_stay_settled(before, state, none)
+    invariant only_sends(old state, state, puller)
+
+    if state.parts.get(id) is some(:queued(order)) { send_ticket(edit state, puller, id, order) }
+  }
+}
+
+fn send_ticket(edit state: State, puller: Puller, id: PartId, order: OrderId) {
+  proved require state.parts.row(id) == some(:queued(order))
+  claim if is_sound(old state) {
+    is_sound(state) and keeps_orders(old state, state, canceling: none)
+  }
+
+  state.parts.put(id, :sent(order, puller))
+  state.set_stage(order, :sent)
+  proof others_stay_settled(old state, state, none)
+}
+
+// No part has changed, except that unsent tickets may have gone to this puller.
+spec fn only_sends(before: State, after: State, puller: Puller) -> Bool {
+  identical(after.cars, before.cars) and every id: PartId {
+    after.parts.row(id) == before.parts.row(id)
+      or (before.parts.row(id) is some(:queued(order))
+        and after.parts.row(id) == some(:sent(order, puller)))
   }
 }
 
@@ -61,7 +86,9 @@ fn held_by(state: State, puller: Puller) -> List<Ticket> {
 
 // Closes a ticket. If the part is unusable, its order waits again, in its old place in the line.
 pub fn report(edit state: State, puller: Puller, id: PartId, outcome: Outcome) {
-  claim if is_sound(old state) { is_sound(state) }
+  claim if is_sound(old state) {
+    is_sound(state) and keeps_orders(old state, state, canceling: none)
+  }
 
   // A ticket's holder can always report it, and an accepted report is on record.
   claim if (old state).parts.row(id) is some(:sent(_, holder)) and holder == puller { succeeds }
@@ -94,12 +121,20 @@ pub fn report(edit state: State, puller: Puller, id: PartId, outcome: Outcome) {
 
 // Takes back all of a puller's tickets, at the end of a shift or when a handheld is lost.
 pub fn take_back(edit state: State, puller: Puller) {
-  claim if is_sound(old state) { is_sound(state) }
+  claim if is_sound(old state) {
+    is_sound(state) and keeps_orders(old state, state, canceling: none)
+  }
+
+  claim only_takes_back(old state, state, puller)
 
   held = state.parts.all_with_key(it => it.puller, puller).keys()
   if held.is_empty() { fail Rejection.no_tickets }  // so that a misspelled name gets noticed
   for id in held {
-    invariant if is_sound(old state) { is_sound(state) }
+    invariant if is_sound(old state) {
+      is_sound(state) and keeps_orders(old state, state, canceling: none)
+    }
+
+    invariant only_takes_back(old state, state, puller)
 
     some(:sent(order, _)) = state.parts.get(id) else panic("a puller holds only sent tickets")
     spec before = state
@@ -108,5 +143,15 @@ pub fn take_back(edit state: State, puller: Puller) {
     proof others_stay_settled(before, state, id.1)
     prove if is_sound(before) { is_sound_but_for(state, id.1) }
     reshuffle.run(edit state, id.1)
+  }
+}
+
+// This puller's parts may be back on offer, and unsent tickets may have moved.
+spec fn only_takes_back(before: State, after: State, puller: Puller) -> Bool {
+  identical(after.cars, before.cars) and every id: PartId {
+    after.parts.row(id) == before.parts.row(id)
+      or (is_unsent(after, id)
+        and (is_unsent(before, id)
+          or (before.parts.row(id) is some(:sent(_, holder)) and holder == puller)))
   }
 }
