@@ -1,7 +1,7 @@
 // These tests run the real main on a simulated network, disk and clock.
 import tasks
 import server/scenarios {
-  checkpoint, close, move_clock, power_loss, send_sigterm, set_disk_fault, start, write_bytes,
+  checkpoint, close, move_clock, power_loss, send_sigterm, set_disk_fault, start, wait, write_bytes,
 }
 
 with scenarios
@@ -149,6 +149,26 @@ test "a crush date comes at midnight in the yard's time zone" {
   })
 }
 
+test "a silent puller is disconnected after an hour, and keeps their tickets" {
+  with_one_order(() => {
+    expect send("ann", "FETCH") == first_ticket
+    wait(59m, jumps: 10)
+    expect not write_bytes("ann", "", 1s).is_closed()
+    wait(2m, jumps: 10)
+    expect write_bytes("ann", "", 1s).is_closed()
+    reconnect()
+    expect send("bo", "FETCH") == "OK 0"
+    expect send("ann", "FETCH") == first_ticket
+  })
+}
+
+test "a silent stranger is disconnected after 30 seconds" {
+  with_server(() => {
+    expect not write_bytes("stranger", "", 29s).is_closed()
+    expect write_bytes("stranger", "", 2s).is_closed()
+  })
+}
+
 // ## Races
 
 // Two Civics have a hood, and one is ordered.
@@ -200,7 +220,68 @@ test "a car is cleared or promised to a new order, but never both" {
   })
 }
 
+test "a ticket is reported or recalled, but never both" {
+  with_one_order(() => {
+    expect send("ann", "FETCH") == first_ticket
+    replies = at_once([("ann", "PULLED c1 hood"), ("office", "RECALL ann")])
+    status = send("office", "STATUS o1")
+    expect (replies == ["OK", "ERR no_tickets"] and status == "OK filled c1")
+      or (replies == ["ERR not_your_ticket", "OK"] and status == "OK queued c1")
+  })
+}
+
 // ## Crashes and disk faults
+
+// Every command that writes is here, and each changes what `snapshot` shows.
+const busy_day: List<(Text, Text)> = [
+  ("office", "CAR c1 accord row-1"),
+  ("office", "PARTS c1 hood starter wheel"),
+  ("office", "ORDER o1 hood civic"),
+  ("office", "FITS hood accord civic"),
+  ("ann", "FETCH"),
+  ("ann", "RETURN"),
+  ("bo", "FETCH"),
+  ("office", "RECALL bo"),
+  ("office", "UNFIT hood accord civic"),
+  ("office", "CANCEL o1"),
+  ("office", "DROP c1 wheel"),
+  ("office", "ORDER o2 starter accord"),
+  ("ann", "FETCH"),
+  ("ann", "PULLED c1 starter"),
+  ("office", "SCHEDULE c1 2027-02-01"),
+  ("office", "CLEAR c1"),
+]
+
+fn snapshot() -> List<Text> {
+  ["SHOW c1", "STATUS o1", "STATUS o2", "UNFILLED", "DUE"].map(query => send("office", query))
+}
+
+test "every kind of write survives a power failure just after its OK" {
+  with_server(() => {
+    for (name, request) in busy_day {
+      before = snapshot()
+      expect send(name, request).starts_with("OK")
+      after = snapshot()
+      expect after != before
+      power_loss()
+      start([])
+      reconnect()
+      expect snapshot() == after
+    }
+  })
+}
+
+test "whatever fails, a new order and the ticket that it moves are saved together" {
+  with_server(() => {
+    load(["CAR c1 accord row-1", "PARTS c1 hood", "CAR c2 civic row-2", "PARTS c2 hood"])
+    load(["FITS hood accord civic", "ORDER o1 hood civic"])
+    reply = simulate(() => send("office", "ORDER o2 hood accord"))
+    reconnect()
+    statuses = [send("office", "STATUS o1"), send("office", "STATUS o2")]
+    expect (statuses == ["OK queued c2", "OK queued c1"] and reply != "ERR not_saved")
+      or (statuses == ["OK queued c1", "ERR no_such_order"] and reply != "OK")
+  })
+}
 
 test "whatever fails, a ticket that reached one puller doesn't go to another" {
   with_one_order(() => {
