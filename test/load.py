@@ -1,7 +1,8 @@
 #!/usr/bin/env python3
 """Fills the built server to its limits, and has 50 pullers empty the queue at the same time.
 
-The test runner sets PROGRAM and PORT.
+The test runner sets PROGRAM and PORT. Only FULL_CARS of the cars get every part, and the rest get
+the one that's most in demand. slow/full_yard.sh fills them all.
 """
 import os
 import socket
@@ -12,6 +13,7 @@ from concurrent.futures import ThreadPoolExecutor
 CARS, KINDS, DONORS, ORDERS = 10_000, 200, 100, 5_000  # the server's limits
 MODELS, PULLERS = 500, 50
 PORT = int(os.environ["PORT"])
+FULL_CARS = int(os.environ.get("FULL_CARS", 1_000))
 
 slowest = {}
 
@@ -48,7 +50,7 @@ def fill(office):
     all_kinds = " ".join(map(kind, range(KINDS)))
     for car in range(CARS):
         office.expect(f"CAR c{car} m{car % MODELS} row")
-        office.expect(f"PARTS c{car} {all_kinds}")
+        office.expect(f"PARTS c{car} {all_kinds if car < FULL_CARS else kind(0)}")
     office.expect("CAR extra m0 row", "ERR too_many_cars")
 
     for model in range(10):

@@ -1,0 +1,12 @@
+#!/bin/bash
+# Runs test/load.py with 200 parts on each of the 10,000 cars. That can take over a minute, so the
+# gate leaves it out.
+set -e
+cd "$(dirname "$0")/.."
+project=$PWD
+stet build
+
+folder=$(mktemp -d)
+trap 'rm -rf "$folder"' EXIT
+cd "$folder"
+FULL_CARS=10000 PROGRAM=$project/tmp/main PORT=${PORT:-7001} python3 "$project/test/load.py"
