@@ -7,8 +7,6 @@ pub proof fn no_plan_does_better(state: State, kind: Kind, newest: Int, plan: [(
   require is_sound(state), is_plan(state, kind, newest, plan)
   claim plan.size <= covered(state, kind, newest).size
 
-  prove is_best(state, kind)
-  prove any stuck: Orders { is_shortage(state, kind, newest, stuck.ids) }
   prove every stuck: Orders {
     if is_shortage(state, kind, newest, stuck.ids) {
       plan.size <= covered(state, kind, newest).size
@@ -58,21 +56,7 @@ proof fn shortage_limits_plan(
         and order.number <= newest {
       covered(state, kind, newest).has(id)
     }
-  } by {
-    is_covered(state, kind, newest, id)
   }
-
-  prove every pair in plan {
-    if stuck.has(pair.0) {
-      ticket(state, (pair.1, kind), :queued) is some(holder) and stuck.has(holder)
-    }
-  }
-
-  prove every pair in plan {
-    covered(state, kind, newest).has(stand_in(state, kind, stuck, pair))
-  }
-
-  prove plan.all_distinct(pair => stand_in(state, kind, stuck, pair))
 
   pigeonhole(plan, pair => stand_in(state, kind, stuck, pair), covered(state, kind, newest))
 }
@@ -80,14 +64,4 @@ proof fn shortage_limits_plan(
 // A stuck order stands for the one whose part it would take. Any other is covered already.
 spec fn stand_in(state: State, kind: Kind, stuck: [OrderId], pair: (OrderId, CarId)) -> OrderId {
   if stuck.has(pair.0) { ticket(state, (pair.1, kind), :queued) else pair.0 } else { pair.0 }
-}
-
-proof fn is_covered(state: State, kind: Kind, newest: Int, id: OrderId) {
-  require is_at(state, id, kind, :queued),
-    state.orders.row(id) is some(order) and order.number <= newest
-  claim covered(state, kind, newest).has(id)
-
-  prove any entry in state.orders.entries() {
-    entry.0 == id and state.orders.row(id) == some(entry.1)
-  }
 }

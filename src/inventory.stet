@@ -42,8 +42,6 @@ pub fn add_parts(edit state: State, car: CarId, kinds: [Kind]) {
       is_sound(state) and keeps_orders(old state, state, canceling: none)
     }
 
-    invariant only_adds_stock(old state, state)
-
     // A known part is left as it is, or loading an old list would bring back a missing one.
     if state.parts.has((car, kind)) { continue }
     if state.parts.count_under(car) >= max_parts_per_car { fail Rejection.too_many_parts }

@@ -33,7 +33,6 @@ pub fn count_demand(groups: [List<Size>], orders: [Size], pool_count: Size) -> L
 
   var group_sizes = List.filled(groups.size, 0)
   for done, group in orders {
-    invariant group_sizes.size == groups.size
     invariant every other, size in group_sizes {
       size == orders[..done].count(each => each == other)
     }
@@ -44,22 +43,14 @@ pub fn count_demand(groups: [List<Size>], orders: [Size], pool_count: Size) -> L
   var demand = List.filled(pool_count, 0)
   for group, pools in groups {
     invariant demand.size == pool_count
-    invariant every pool, count in demand { count >= demand_for(groups[..group], orders, pool) }
 
     spec before = demand
     for done, pool in pools {
-      invariant demand.size == pool_count
       invariant every other, count in demand {
         count >= before[other] + if pools[..done].has(other) { group_sizes[group] } else { 0 }
       }
 
       demand[pool] += group_sizes[group]
-    }
-
-    prove every pool, count in demand {
-      count >= demand_for(groups[..group + 1], orders, pool)
-    } by {
-      demand_grows(groups, orders, pool, group)
     }
   }
 
@@ -79,6 +70,7 @@ pub fn solve<Part: Ordered + Copy + Owned>(problem: Problem<Part>) -> Matching {
   }
 
   for order, _ in problem.orders {
+    // Each older order has a part by now, or is stuck for good.
     invariant matching.is_at_rest(problem, order)
 
     matching.place(problem, order)
@@ -150,7 +142,6 @@ fn Matching.reach_pools<Part>(
     if @reached_by[pool] is not none { continue }
     for position, holder in @holders[pool] {
       invariant @is_searching(problem, order, movers) and (old movers).is_prefix_of(movers)
-      invariant @is_moving(problem, order, mover)
       invariant every i in 0..position { @mark(problem, @holders[pool][i]) is not none }
 
       if @reached_for[problem.orders[holder]] is none {
@@ -191,7 +182,6 @@ fn Matching.shift<Part>(
     invariant @is_valid_but_for(problem, slot) and @holder(slot.pool, slot.position) == mover
     invariant (old self).is_moving(problem, order, mover)
       and problem.pools_for(mover).has(slot.pool)
-    invariant every other, given in @slot_of { (given is none) == ((old @slot_of)[other] is none) }
     invariant @keeps_exhausted_pools(old self, problem, order)
 
     slot = replace(edit @slot_of[mover], slot) else return
@@ -205,9 +195,7 @@ fn Matching.clear_marks<Part>(edit self, problem: Problem<Part>, movers: [Size])
   claim @has_shape_of(problem) and @slot_of == old @slot_of and @holders == old @holders
   claim @has_cleared(old self, problem, movers)
 
-  for done, mover in movers {
-    invariant @has_shape_of(problem) and @has_cleared(old self, problem, movers[..done])
-
+  for mover in movers {
     group = problem.orders[mover]
     @reached_for[group] = none
     for pool in problem.groups[group] { @reached_by[pool] = none }

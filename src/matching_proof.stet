@@ -122,14 +122,3 @@ spec fn Matching.has_cleared<Part>(
 }
 
 // ## Counting the demand
-
-proof fn demand_grows(groups: [List<Size>], orders: [Size], pool: Int, group: Int) {
-  require 0 <= group < groups.size
-  claim demand_for(groups[..group + 1], orders, pool)
-    == demand_for(groups[..group], orders, pool)
-      + if groups[group].any(each => each == pool) {
-        orders.count(each => each == group)
-      } else {
-        0
-      }
-}

@@ -79,10 +79,6 @@ pub fn choose_cars(state: State, kind: Kind, models: [Model]) -> List<CarId?> {
       lists_offers(state, kind, donors.models[pool], offered)
     }
 
-    invariant every pool, offered in pools {
-      offered.size > demand[pool] or has_every_offer(state, kind, donors.models[pool], offered)
-    }
-
     // With one more than could be used, a pool only runs out if the yard has no more.
     pools.push(offers(state, kind, donor, limit: demand[done] + 1))
   }

@@ -153,6 +153,7 @@ proof fn stays_settled(before: State, after: State, kind: Kind) {
   require is_settled(before, kind), queue_only_shrinks(before, after, kind)
   claim is_settled(after, kind)
 
+  // The same orders are still stuck.
   prove every newest: Int {
     every stuck: Orders {
       if is_shortage(before, kind, newest, stuck.ids) {

@@ -65,7 +65,6 @@ fn write_plan(edit state: State, kind: Kind, waiting: [(OrderId, Order)], cars: 
 
   withdraw_tickets(edit state, kind, except: Set.of(cars.filter_map(car => car)))
   for position, (id, order) in waiting {
-    invariant only_queue_differs(old state, state, kind)
     invariant is_written(state, kind, waiting, cars, position)
 
     if cars[position] is some(car) and state.parts.get((car, kind)) != some(:queued(id)) {
