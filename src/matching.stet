@@ -156,7 +156,8 @@ fn Matching.reach_pools<Part>(
 
 // Moves an order to a pool with a spare part. The order that was after its old part then takes
 // that very part, and so on, back to the new order. No other order's part changes, or it might end
-// up with a worse one than a spare part that it had passed over.
+// up with a worse one than a spare part that it had passed over. Only the proof needs `problem` and
+// `order`, which is the new one.
 fn Matching.shift<Part>(
   edit self,
   problem: Problem<Part>,
