@@ -66,12 +66,26 @@ There's room for 10,000 uncleared cars of 200 parts each, 5,000 open orders, and
 
 ## What's proved
 
-These take the library's word for its tables.
+**Of every change to the saved data,** including one that's added later (src/state.stet):
+- Each order that's queued, sent or filled has exactly one part, which names that order and no other. So no two orders are covered by one part. An unfilled or canceled order has none.
+- An unsent ticket is for a part that fits, by the interchange table as it is now.
+- As many orders are covered as can be, oldest first. For each kind of part, take any number of the oldest waiting orders: no way of handing out the parts on offer would cover more of them (src/coverage.stet).
+- A part that was reported keeps that outcome, so a missing one never gets another ticket.
+- A car isn't cleared by a change that finds it with an open ticket, sent or unsent. Once cleared, it stays so, and never has an open ticket.
+
+**Of each of today's commands:**
 - A reshuffle never touches a ticket in a puller's hands. Nor does any command but that puller's own, or a `RECALL` that names them.
-- A ticket's holder can always report it. The part then keeps that outcome whatever commands follow, so a missing one never gets another ticket.
-- A cleared car never has an open ticket.
-- A fetch only gives tickets that are on record as sent to that puller, for that order. A part's record has room for just one order, so no part is promised to two.
+- Only an unsent ticket is ever sent, so it fits at that moment. A fetch only gives tickets that are on record as sent to that puller, for that order.
+- A ticket's holder can always report it.
+- An order that's accepted is on record. It's never lost, altered or moved in the line, and only a `CANCEL` that names it cancels it.
+- `CLEAR` is accepted exactly when the car's date has come and it has no open ticket, or it's cleared already. It removes nothing but that car's unsold parts.
+- `UNFILLED` finds every unfilled order, and no other.
 
-**Checked before each change is saved:** an order has at most one ticket, its status agrees with that ticket, and a ticket that's queued or sent is for a part that fits.
+**Where the proofs stop.** They begin with a parsed command and end with the rows, and take the library's word for its tables. What's said of one command alone is proved of the function that carries it out, and the call to that function is only tested. They start from an empty yard, so they say nothing of data that was saved some other way. They don't show that a command finishes, or never panics. A panic saves nothing. The library doesn't promise that an index lists a row only once, so each reshuffle checks that, and that no two of its orders have the same place in the line.
 
-**Only tested:** that as many orders as possible are covered, oldest first (against brute force), the choice of car, crush dates, sign-in, parsing, the wording of replies, clients acting at the same time, and that confirmed writes survive crashes and disk faults.
+**Also checked before each change is saved** (src/safety.stet): an order has at most one ticket, and its status agrees with that ticket. A ticket has to fit whenever it changes, or its car's model or its order's kind or model does. An unsent one also has to whenever the interchange table changes.
+
+**Only tested:**
+- Against a plain record of random days: that cars, parts, fits and dates are recorded as the office gave them, that a new order joins the end of the line, the choice of car by crush date, which tickets a fetch sends, which of the other commands are accepted, and what `STATUS`, `SHOW` and `DUE` say.
+- On a simulated network and disk: sign-in, parsing, today's date, idle connections, clients acting at the same time, and that confirmed writes survive crashes and disk faults.
+- On the built server: its limits, with 50 pullers at once. test/load.py fills a tenth of the cars with parts, and slow/full_yard.sh, which is run by hand, fills them all.
