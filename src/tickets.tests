@@ -72,3 +72,11 @@ test "a ticket that's returned or recalled is reshuffled, and its old holder can
   expect ask_as(edit state, "ann", "PULLED c1 hood") == "ERR not_your_ticket"
   expect ask(edit state, "STATUS o2") == "OK queued c1"
 }
+
+test "a part that's reported just after a recall isn't offered again" {
+  var state = with_ann_at_work()
+  load(edit state, ["RECALL ann"])
+  _ = ask_as(edit state, "ann", "{each("MISSING", "DAMAGED", "PULLED")} c1 hood")
+  load(edit state, ["ORDER o2 hood accord"])
+  expect ask_as(edit state, "bo", "FETCH") == "OK 0"
+}
