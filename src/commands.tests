@@ -6,6 +6,7 @@ import ./script { ask, ask_as, load }
 const models: List<Text> = ["accord", "civic", "prelude"]
 const kinds: List<Text> = ["hood", "starter"]
 const pullers: List<Text> = ["ann", "bo"]
+const outcomes: List<Text> = ["pulled", "damaged", "missing"]
 const car_count = 6  // They're named 0 to 5.
 
 // These sort as text, in the order of crushing.
@@ -14,13 +15,16 @@ const dates: List<Text> = ["2026-12-31", "2027-02-28", today, "2027-03-02", "999
 
 data Want { kind: Text, model: Text }
 data Promise { order: Text, car: Int, kind: Text }
+data Report { puller: Text, car: Int, kind: Text, outcome: Text }  // What a puller says of a part.
 
 type Record {
   fits: Set<(Text, Text, Text)> = Set(),
   on_offer: Set<(Int, Text)> = Set(),
-  reports: Map<(Int, Text), Text> = Map(),  // as SHOW words them
-  open_orders: Map<Text, Want> = Map(),     // oldest first
+  closed: Map<(Int, Text), Text> = Map(),  // as SHOW words them
+  open_orders: Map<Text, Want> = Map(),    // oldest first
   in_hand: List<(Text, Promise)> = [],
+  ever_sent: Map<(Text, Int, Text), Text> = Map(),  // each puller's latest order for each part
+  heard: List<(Report, Text)> = [],                 // the accepted reports, with their replies
   crush_dates: List<Text> = List.filled(car_count, "none"),
   cleared: Set<Int> = Set(),
 }
@@ -31,6 +35,14 @@ fn Record.can_supply(self, car: Int, kind: Text, want: Want) -> Bool {
 }
 
 fn Record.is_sent(self, order: Str) -> Bool { @in_hand.any(((_, held)) => held.order == order) }
+
+fn Record.is_held(self, car: Int, kind: Str) -> Bool {
+  @in_hand.any(((_, held)) => held.car == car and held.kind == kind)
+}
+
+fn Record.first_report(self, car: Int, kind: Str) -> Report? {
+  @heard.first_where(((report, _)) => report.car == car and report.kind == kind)?.0
+}
 
 fn Record.is_due(self, car: Int) -> Bool { @crush_dates[car] <= today }
 
@@ -65,6 +77,7 @@ fn Record.audit(self, edit state: State) -> List<Promise> {
     status = ask(edit state, "STATUS {order}")
     car = status.trim_prefix("OK queued ").to_int() else panic("an order could have been covered")
     expect @on_offer.has((car, want.kind)) and @can_supply(car, want.kind, want)
+    expect @first_report(car, want.kind) is none  // Nobody has said that it's gone or unusable.
     expect not queued.any(other => other.car == car and other.kind == want.kind)
     queued.push(Promise { order, car, kind: want.kind })
     covered.push(want)
@@ -100,7 +113,7 @@ fn Record.describe_part(self, car: Int, kind: Text, queued: [Promise]) -> Text? 
     if promise.car == car and promise.kind == kind { return "queued {promise.order}" }
   }
 
-  if @on_offer.has((car, kind)) { "in_stock" } else { @reports.get((car, kind)) }
+  if @on_offer.has((car, kind)) { "in_stock" } else { @closed.get((car, kind)) }
 }
 
 fn Record.show(self, edit state: State, car: Int, queued: [Promise]) {
@@ -123,6 +136,7 @@ fn Record.fetch(edit self, edit state: State, puller: Text, queued: [Promise]) {
     for promise in queued.filter(promise => promise.car == oldest.car) {
       @on_offer.swap_remove((promise.car, promise.kind))
       @in_hand.push((puller, promise))
+      @ever_sent[(puller, promise.car, promise.kind)] = promise.order
     }
   }
 
@@ -142,11 +156,55 @@ fn Record.clear(edit self, edit state: State, car: Int, queued: [Promise]) {
 fn Record.take_back(edit self, reply: Str, puller: Text) {
   expect reply
     == if @in_hand.any(((holder, _)) => holder == puller) { "OK" } else { "ERR no_tickets" }
-  for (holder, held) in @in_hand {
-    if holder == puller { @on_offer.add((held.car, held.kind)) }
+  while @in_hand.find_where(((holder, _)) => holder == puller) is some(position) {
+    (_, held) = @in_hand.remove(position)
+    @on_offer.add((held.car, held.kind))
+    if @first_report(held.car, held.kind) is some(report) { @close_late(report) }
+  }
+}
+
+// Whoever was sent for a part can say what became of it, unless someone already has. Its present
+// holder always can.
+fn Record.report(edit self, edit state: State, report: Report) {
+  Report { puller, car, kind, outcome } = report
+  reply = ask_as(edit state, puller, "{outcome} {car} {kind}")
+  order = @ever_sent.get((puller, car, kind)) else {
+    expect reply == "ERR not_your_ticket"
+    return
   }
 
-  @in_hand.retain(((holder, _)) => holder != puller)
+  if @in_hand.find((puller, Promise { order, car, kind })) is some(position) {
+    expect reply == "OK"
+    _ = @in_hand.remove(position)
+    @close(report, order)
+  } else if @first_report(car, kind) is none {
+    expect reply == "OK late"
+    if not @is_held(car, kind) { @close_late(report) }
+  } else {
+    expect reply
+      == (@heard.first_where(((said, _)) => said == report)?.1 else "ERR already_reported")
+    return
+  }
+
+  @heard.push((report, reply))
+}
+
+fn Record.close(edit self, report: Report, order: Text) {
+  @closed[(report.car, report.kind)] = "{report.outcome} {order} {report.puller}"
+  if report.outcome == "pulled" { @open_orders.retain((id, _) => id != order) }
+}
+
+fn Record.close_late(edit self, report: Report) {
+  Report { puller, car, kind, outcome } = report
+  order = @ever_sent[(puller, car, kind)]
+  @on_offer.swap_remove((car, kind))
+  is_wanted =
+    @open_orders.get(order) is some(want) and not @is_sent(order) and @can_supply(car, kind, want)
+  if outcome == "pulled" and not is_wanted {
+    @closed[(car, kind)] = "surplus {order} {puller}"
+  } else {
+    @close(report, order)
+  }
 }
 
 // Sends an office command, and expects it to be accepted exactly if it's allowed.
@@ -155,17 +213,20 @@ fn accepts(edit state: State, line: Str, is_allowed: Bool) -> Bool {
   is_allowed
 }
 
-fn Record.take_step(edit self, edit state: State, edit rng: random.Rng, step: Int) {
+// The actions that send, report and take back tickets are numbered from 13 to 21.
+const action_count = 26
+
+fn Record.take_step(edit self, edit state: State, edit rng: random.Rng, step: Int, action: Int) {
   queued = @audit(edit state)
   car = rng.below(car_count)
   (kind, puller) = (kinds[rng.below(2)], pullers[rng.below(2)])
   (donor, model) = (models[rng.below(3)], models[rng.below(3)])
+  outcome = outcomes[rng.below(3)]
   @show(edit state, car, queued)
   @list_due(edit state, queued)
-  match rng.below(23) {
+  match action {
     0..=3 => if accepts(edit state, "PARTS {car} {kind}", not @cleared.has(car)) {
-      is_held = @in_hand.any(((_, held)) => held.car == car and held.kind == kind)
-      if not is_held and not @reports.has((car, kind)) { @on_offer.add((car, kind)) }
+      if not @is_held(car, kind) and not @closed.has((car, kind)) { @on_offer.add((car, kind)) }
     }
     4 => _ = accepts(edit state, "DROP {car} {kind}", @on_offer.swap_remove((car, kind)))
     5..=6 => {
@@ -184,16 +245,16 @@ fn Record.take_step(edit self, edit state: State, edit rng: random.Rng, step: In
       }
     }
     13..=14 => @fetch(edit state, puller, queued)
-    15..=16 => if not @in_hand.is_empty() {
-      (holder, held) = @in_hand.remove(rng.below(@in_hand.size))
-      outcome = ["PULLED", "DAMAGED", "MISSING"][rng.below(3)]
-      expect ask_as(edit state, holder, "{outcome} {held.car} {held.kind}") == "OK"
-      @reports[(held.car, held.kind)] = "{outcome.lower_ascii()} {held.order} {holder}"
-      if outcome == "PULLED" { @open_orders.retain((id, _) => id != held.order) }
+    15..=16 => if rng.choice(@in_hand) is some((holder, held)) {
+      @report(edit state, Report { puller: holder, car: held.car, kind: held.kind, outcome })
     }
     17 => @take_back(ask(edit state, "RECALL {puller}"), puller)
     18 => @take_back(ask_as(edit state, puller, "RETURN"), puller)
-    19..=21 => {
+    19..=20 => if rng.choice(@ever_sent.keys()) is some(sent) {
+      @report(edit state, Report { puller: sent.0, car: sent.1, kind: sent.2, outcome })
+    }
+    21 => @report(edit state, Report { puller, car, kind, outcome })
+    22..=24 => {
       date = dates[rng.below(dates.size)]
       if accepts(edit state, "SCHEDULE {car} {date}", not @cleared.has(car)) {
         @crush_dates[car] = date
@@ -206,7 +267,30 @@ fn Record.take_step(edit self, edit state: State, edit rng: random.Rng, step: In
 test "the yard agrees with a plain record" (seed: u64) {
   var state = State {}, record = Record {}, rng = random.new(seed)
   for car in 0..car_count { load(edit state, ["CAR {car} {models[car % 3]} row"]) }
-  for step in 0..120 { record.take_step(edit state, edit rng, step) }
+  for step in 0..120 {
+    record.take_step(edit state, edit rng, step, rng.below(action_count))
+  }
+
+  _ = record.audit(edit state)
+}
+
+// A random day seldom has one ticket pass through several hands.
+test "the yard agrees with the record when tickets keep changing hands" (seed: u64) {
+  var state = State {}, record = Record {}, rng = random.new(seed)
+  for car in 0..car_count {
+    load(edit state, ["CAR {car} {models[car % 3]} row"])
+    for kind in kinds {
+      load(edit state, ["PARTS {car} {kind}", "ORDER {kind}{car} {kind} {models[car % 3]}"])
+      record.on_offer.add((car, kind))
+      record.open_orders["{kind}{car}"] = Want { kind, model: models[car % 3] }
+    }
+  }
+
+  for step in 0..80 {
+    action = if step % 3 == 0 { rng.below(action_count) } else { 13 + rng.below(9) }
+    record.take_step(edit state, edit rng, step, action)
+  }
+
   _ = record.audit(edit state)
 }
 
