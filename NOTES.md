@@ -21,7 +21,9 @@
 - Of the spare parts that fit, an order takes the one whose car has the earliest crush date. Cars with no date come last, and ties go by car id. Covering more orders comes before that.
 - A ticket that's queued on a car while one puller is there may go to another puller.
 - A sent ticket stands even if its row is then removed from the interchange table.
-- A report on a ticket that was recalled is refused, and the part stays on offer. If it's gone, the office has to `DROP` it.
+- A puller can still report a ticket that was returned or recalled, unless its part has been reported since. Such a *late* report takes the part off offer for good, even if it had been dropped.
+- A part that's pulled late fills its order if that's still waiting and the part still fits. Otherwise it fills nothing, and `SHOW` calls it `surplus`.
+- If another puller holds the part's ticket by then, that ticket stands, and so does their report. The late one takes effect if their ticket is returned or recalled too.
 - A report can be repeated, but not changed. Its part can't be dropped, and loading it again does nothing.
 - `RETURN` and `RECALL` get `ERR no_tickets` if the puller holds none.
 - A car's model can only be corrected while it has no parts.

@@ -50,7 +50,7 @@ A request is one line of words, and the first has to be `AUTH token`. Apart from
 | A puller | |
 |-|-|
 | `FETCH` | Lists the puller's tickets as `car model place kind order`. One who has none first gets all the unsent tickets on the oldest order's car |
-| `PULLED car kind`, `DAMAGED car kind`, `MISSING car kind` | Closes a ticket |
+| `PULLED car kind`, `DAMAGED car kind`, `MISSING car kind` | Closes a ticket. The reply is `OK late` if the ticket had been returned or recalled (see NOTES.md) |
 | `RETURN` | Hands back all the puller's tickets |
 
 | Either | |
@@ -70,7 +70,7 @@ There's room for 10,000 uncleared cars of 200 parts each, 5,000 open orders, and
 - Each order that's queued, sent or filled has exactly one part, which names that order and no other. So no two orders are covered by one part. An unfilled or canceled order has none.
 - An unsent ticket is for a part that fits, by the interchange table as it is now.
 - As many orders are covered as can be, oldest first. For each kind of part, take any number of the oldest waiting orders: no way of handing out the parts on offer would cover more of them (src/coverage.stet).
-- A part that was reported keeps that outcome, so a missing one never gets another ticket.
+- A part that was reported keeps that outcome, so a missing one never gets another ticket. Nor is a part ever on offer after a late report.
 - A car isn't cleared by a change that finds it with an open ticket, sent or unsent. Once cleared, it stays so, and never has an open ticket.
 
 **Of each of today's commands:**

@@ -55,7 +55,9 @@ pub fn run_for_puller(edit state: State, puller: Puller, command: PullerCommand)
 
   match command {
     :fetch => return replies.ticket_list(tickets.fetch(edit state, puller))
-    :report(part, outcome) => tickets.report(edit state, puller, part, outcome)
+    :report(part, outcome) => {
+      if tickets.report(edit state, puller, part, outcome) is :late { return "OK late" }
+    }
     :hand_back => tickets.take_back(edit state, puller)
   }
 

@@ -40,8 +40,22 @@ pub spec fn keeps_orders(before: State, after: State, canceling: OrderId?) -> Bo
 // A part that was reported pulled, damaged or missing stays that way, so it has no new ticket.
 pub spec fn keeps_reports(before: State, after: State) -> Bool {
   every id: PartId {
-    if before.parts.row(id) is some(:reported(_, _, _)) {
-      after.parts.row(id) == before.parts.row(id)
+    (if is_reported(before, id) { after.parts.row(id) == before.parts.row(id) })
+      and if before.late_reports.row(id) is not none {
+        after.late_reports.row(id) == before.late_reports.row(id)
+      }
+  }
+}
+
+pub spec fn is_reported(state: State, id: PartId) -> Bool {
+  state.parts.row(id) is some(:reported(_, _, _) | :surplus(_, _))
+}
+
+// A part that was reported late isn't on offer. At most, another puller still has a ticket for it.
+pub spec fn late_reports_stand(state: State) -> Bool {
+  every id: PartId {
+    if state.late_reports.row(id) is not none {
+      is_reported(state, id) or state.parts.row(id) is some(:sent(_, _))
     }
   }
 }

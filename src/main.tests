@@ -220,13 +220,12 @@ test "a car is cleared or promised to a new order, but never both" {
   })
 }
 
-test "a ticket is reported or recalled, but never both" {
+test "a report counts, whether it comes just before a recall or just after" {
   with_one_order(() => {
     expect send("ann", "FETCH") == first_ticket
     replies = at_once([("ann", "PULLED c1 hood"), ("office", "RECALL ann")])
-    status = send("office", "STATUS o1")
-    expect (replies == ["OK", "ERR no_tickets"] and status == "OK filled c1")
-      or (replies == ["ERR not_your_ticket", "OK"] and status == "OK queued c1")
+    expect replies == ["OK", "ERR no_tickets"] or replies == ["OK late", "OK"]
+    expect send("office", "STATUS o1") == "OK filled c1"
   })
 }
 
@@ -248,6 +247,7 @@ const busy_day: List<(Text, Text)> = [
   ("office", "ORDER o2 starter accord"),
   ("ann", "FETCH"),
   ("ann", "PULLED c1 starter"),
+  ("bo", "MISSING c1 hood"),  // This is late.
   ("office", "SCHEDULE c1 2027-02-01"),
   ("office", "CLEAR c1"),
 ]

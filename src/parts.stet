@@ -12,12 +12,13 @@ pub type Part =
   | queued(order: OrderId)  // Its ticket is unsent, so a reshuffle may move it.
   | sent(order: OrderId, puller: Puller)
   | reported(order: OrderId, puller: Puller, outcome: Outcome)  // This is final.
+  | surplus(order: OrderId, puller: Puller)  // So is this. It was pulled too late to be used.
 
 // The order that this part is promised to, or has filled.
 pub fn Part.order(self) -> OrderId? {
   match self {
     :queued(order) | :sent(order, _) | :reported(order, _, :pulled) => order
-    :in_stock | :reported(_, _, :damaged | :missing) => none
+    :in_stock | :reported(_, _, :damaged | :missing) | :surplus(_, _) => none
   }
 }
 
@@ -25,6 +26,6 @@ pub fn Part.order(self) -> OrderId? {
 pub fn Part.is_on_offer(self) -> Bool {
   match self {
     :in_stock | :queued(_) => true
-    :sent(_, _) | :reported(_, _, _) => false
+    :sent(_, _) | :reported(_, _, _) | :surplus(_, _) => false
   }
 }

@@ -2,7 +2,7 @@
 // guarantees.stet, they read the rows themselves.
 part coverage
 
-import ./guarantees { cleared_cars_are_closed }
+import ./guarantees { cleared_cars_are_closed, late_reports_stand }
 import ./names { CarId, Kind, Model, OrderId }
 import ./parts { PartId }
 import ./state { Stage, State }
@@ -12,7 +12,7 @@ pub spec fn is_sound(state: State) -> Bool { is_sound_but_for(state, none) }
 
 // The same, except that one kind of part may need a reshuffle.
 pub spec fn is_sound_but_for(state: State, stale: Kind?) -> Bool {
-  cleared_cars_are_closed(state) and every kind: Kind {
+  cleared_cars_are_closed(state) and late_reports_stand(state) and every kind: Kind {
     tickets_match(state, kind, :sent)
       and tickets_match(state, kind, :filled)
       and (stale == some(kind) or is_settled(state, kind))

@@ -56,6 +56,7 @@ fn describe_part(part: Part) -> Text {
     :queued(order) => "queued {order}"
     :sent(order, puller) => "sent {order} {puller}"
     :reported(order, puller, outcome) => "{outcome.name} {order} {puller}"
+    :surplus(order, puller) => "surplus {order} {puller}"
   }
 }
 

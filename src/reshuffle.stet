@@ -15,6 +15,7 @@ import ./state { Order, Stage, State }
 pub spec fn only_queue_differs(before: State, after: State, kind: Kind) -> Bool {
   identical(after.cars, before.cars)
     and identical(after.interchange, before.interchange)
+    and identical(after.late_reports, before.late_reports)
     and (every id: PartId {
       after.parts.row(id) == before.parts.row(id)
         or (id.1 == kind and is_unsent(before, id) and is_unsent(after, id))

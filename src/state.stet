@@ -4,7 +4,7 @@ import server/saved_state
 import server/store
 import ./guarantees { cleared_cars_are_closed, keeps_reports, respects_clearing }
 import ./names { CarId, Kind, Model, OrderId, Place, Puller }
-import ./parts { Part, PartId }
+import ./parts { Outcome, Part, PartId }
 import ./promises { is_sound }
 import ./rejection { Rejection }
 import ./safety
@@ -23,11 +23,19 @@ pub type Stage = unfilled | queued | sent | filled | canceled
 // Orders are numbered as they arrive, and are never removed.
 pub data Order { kind: Kind, model: Model, number: Int, stage: Stage }
 
+// A puller's latest ticket for some part that was returned or recalled.
+pub data OldTicket { order: OrderId }
+
+// The first report on a part that came from such a ticket.
+pub data LateReport { order: OrderId, puller: Puller, outcome: Outcome }
+
 pub type State {
   pub cars: store.Table<CarId, Car, store.InMemory, CarIndexes> = store.Table(),
   pub parts: store.Table<PartId, Part, store.InMemory, PartIndexes> = store.Table(),
   pub orders: store.Table<OrderId, Order, store.InMemory, OrderIndexes> = store.Table(),
   pub interchange: store.Table<(Kind, Model), Interchange> = store.Table(),
+  pub taken_back: store.Table<(CarId, Kind, Puller), OldTicket> = store.Table(),
+  pub late_reports: store.Table<PartId, LateReport> = store.Table(),
 }
 
 pub State is store.Tables

@@ -1,11 +1,12 @@
 // Hands tickets to pullers, one car at a time, and takes their reports.
-import ./guarantees { keeps_orders }
+import ./guarantees { is_reported, keeps_orders }
+import ./late
 import ./names { CarId, Kind, OrderId, Puller }
 import ./parts { Outcome, PartId }
 import ./promises { is_sound, is_sound_but_for, is_unsent, others_stay_settled }
 import ./rejection { Rejection }
 import ./reshuffle
-import ./state { Car, Stage, State }
+import ./state { Car, OldTicket, Stage, State }
 
 // What a handheld shows.
 pub data Ticket { car_id: CarId, car: Car, kind: Kind, order: OrderId }
@@ -84,16 +85,25 @@ fn held_by(state: State, puller: Puller) -> List<Ticket> {
     })
 }
 
+// A report is late if its ticket had been taken back.
+pub type Timing = in_time | late
+
 // Closes a ticket. If the part is unusable, its order waits again, in its old place in the line.
-pub fn report(edit state: State, puller: Puller, id: PartId, outcome: Outcome) {
+pub fn report(edit state: State, puller: Puller, id: PartId, outcome: Outcome) -> Timing {
   claim if is_sound(old state) {
     is_sound(state) and keeps_orders(old state, state, canceling: none)
   }
 
   // A ticket's holder can always report it, and an accepted report is on record.
-  claim if (old state).parts.row(id) is some(:sent(_, holder)) and holder == puller { succeeds }
+  claim if (old state).parts.row(id) is some(:sent(_, holder)) and holder == puller {
+    succeeds and result is :in_time
+  }
+
   claim if succeeds {
-    state.parts.row(id) is some(:reported(_, _, recorded)) and recorded == outcome
+    match result {
+      :in_time => state.parts.row(id) is some(:reported(_, _, recorded)) and recorded == outcome
+      :late => state.late_reports.row(id)?.outcome == some(outcome)
+    }
   }
 
   match state.parts.get(id) {
@@ -112,11 +122,17 @@ pub fn report(edit state: State, puller: Puller, id: PartId, outcome: Outcome) {
       }
     }
     // A handheld that lost the reply sends the same report again.
-    some(:reported(_, reporter, earlier)) if reporter == puller => {
+    some(:reported(_, reporter, earlier))
+        if reporter == puller and not late.has_reported(state, puller, id) => {
       if earlier != outcome { fail Rejection.already_reported }
     }
-    else => fail Rejection.not_your_ticket
+    else => {
+      late.report(edit state, puller, id, outcome)
+      return :late
+    }
   }
+
+  :in_time
 }
 
 // Takes back all of a puller's tickets, at the end of a shift or when a handheld is lost.
@@ -138,20 +154,26 @@ pub fn take_back(edit state: State, puller: Puller) {
 
     some(:sent(order, _)) = state.parts.get(id) else panic("a puller holds only sent tickets")
     spec before = state
-    state.parts.put(id, :in_stock)
+    state.taken_back.put((id.0, id.1, puller), OldTicket { order })
     state.set_stage(order, :unfilled)
+    match state.late_reports.get(id) {
+      some(late_report) => late.close_part(edit state, id, late_report)
+      none => state.parts.put(id, :in_stock)
+    }
+
     proof others_stay_settled(before, state, id.1)
     prove if is_sound(before) { is_sound_but_for(state, id.1) }
     reshuffle.run(edit state, id.1)
   }
 }
 
-// This puller's parts may be back on offer, and unsent tickets may have moved.
+// This puller's parts may be back on offer or closed, and unsent tickets may have moved.
 spec fn only_takes_back(before: State, after: State, puller: Puller) -> Bool {
   identical(after.cars, before.cars) and every id: PartId {
     after.parts.row(id) == before.parts.row(id)
-      or (is_unsent(after, id)
-        and (is_unsent(before, id)
-          or (before.parts.row(id) is some(:sent(_, holder)) and holder == puller)))
+      or (is_unsent(before, id) and is_unsent(after, id))
+      or (before.parts.row(id) is some(:sent(_, holder))
+        and holder == puller
+        and (is_unsent(after, id) or is_reported(after, id)))
   }
 }

@@ -55,7 +55,7 @@ test "only a ticket's holder can report it, and can repeat that but not change i
   expect ask(edit state, "CANCEL o1") == "ERR already_reported"
 }
 
-test "a ticket that's returned or recalled is reshuffled, and its old holder can't report it" {
+test "a ticket that's returned or recalled is reshuffled, and only its old holder can report it" {
   var state = with_ann_at_work()
   load(edit state, ["CAR c2 civic row-2", "PARTS c2 hood", "ORDER o2 hood accord"])
   expect ask_as(edit state, "bo", "RETURN") == "ERR no_tickets"
@@ -69,8 +69,14 @@ test "a ticket that's returned or recalled is reshuffled, and its old holder can
 
   expect reply == "OK"
   expect ask_as(edit state, "bo", "FETCH") == "OK 1\nc2 civic row-2 hood o1"
-  expect ask_as(edit state, "ann", "PULLED c1 hood") == "ERR not_your_ticket"
+  expect ask_as(edit state, "bo", "PULLED c1 hood") == "ERR not_your_ticket"
   expect ask(edit state, "STATUS o2") == "OK queued c1"
+
+  // Bo has been sent for o1 by now, so Ann's hood fills nothing.
+  expect ask_as(edit state, "ann", "PULLED c1 hood") == "OK late"
+  expect ask(edit state, "SHOW c1") == "OK 2\nc1 accord row-1 none\nhood surplus o1 ann"
+  expect ask(edit state, "STATUS o1") == "OK sent c2"
+  expect ask(edit state, "STATUS o2") == "OK unfilled"
 }
 
 test "a part that's reported just after a recall isn't offered again" {
@@ -79,4 +85,38 @@ test "a part that's reported just after a recall isn't offered again" {
   _ = ask_as(edit state, "ann", "{each("MISSING", "DAMAGED", "PULLED")} c1 hood")
   load(edit state, ["ORDER o2 hood accord"])
   expect ask_as(edit state, "bo", "FETCH") == "OK 0"
+}
+
+test "a part that's pulled late fills its order, unless the office has found that it doesn't fit" {
+  var state = with_ann_at_work()
+  load(edit state, ["CAR c0 civic row-0", "PARTS c0 hood", "RECALL ann"])
+  still_fits = each(true, false)
+  if not still_fits { load(edit state, ["UNFIT hood accord civic"]) }
+  expect ask(edit state, "STATUS o1") == "OK queued c0"
+  expect ask_as(edit state, "ann", "PULLED c1 hood") == "OK late"
+  expect ask(edit state, "STATUS o1") == if still_fits { "OK filled c1" } else { "OK queued c0" }
+}
+
+test "a late report leaves another puller's ticket alone, and counts once that's handed back" {
+  var state = with_ann_at_work()
+  load(edit state, ["RECALL ann"])
+  expect ask_as(edit state, "bo", "FETCH") == "OK 1\nc1 accord row-1 hood o1"
+  for _ in 0..2 {
+    expect ask_as(edit state, "ann", "MISSING c1 hood") == "OK late"
+  }
+
+  expect ask_as(edit state, "ann", "PULLED c1 hood") == "ERR already_reported"
+  expect ask(edit state, "STATUS o1") == "OK sent c1"
+
+  expect ask_as(edit state, "bo", "RETURN") == "OK"
+  expect ask(edit state, "SHOW c1") == "OK 2\nc1 accord row-1 none\nhood missing o1 ann"
+  expect ask(edit state, "STATUS o1") == "OK unfilled"
+}
+
+test "a part that's dropped, and then reported late, can't be loaded again" {
+  var state = with_ann_at_work()
+  load(edit state, ["RECALL ann", "DROP c1 hood"])
+  expect ask_as(edit state, "ann", "MISSING c1 hood") == "OK late"
+  load(edit state, ["PARTS c1 hood"])
+  expect ask(edit state, "STATUS o1") == "OK unfilled"
 }
