@@ -101,6 +101,15 @@ test "a write that can't be saved is refused, and works once there's room" {
   })
 }
 
+test "a write is confirmed once it's saved, without waiting for the lines after it" {
+  with_server(() => {
+    set_disk_fault(:slow(500ms))
+    batch = List.filled_by(20, car => "CAR c{car} civic row-1\n").join("")
+    expect write_bytes("office", batch, 3s).bytes() == "OK\n"
+    set_disk_fault(:ok)
+  })
+}
+
 test "a shutdown doesn't wait for an idle client" {
   with_server(() => {
     load(["CAR c1 civic row-1"])
