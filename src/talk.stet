@@ -25,11 +25,11 @@ pub const options: listener.Options = listener.Options {
 pub fn handle_connection(edit connection: listener.Connection, staff: Staff, time_zone: Zone) {
   greeting = connection.read_line(max_line_size)
   caller = staff.sign_in(connection.socket, protocol.parse_sign_in(greeting)) catch reason {
-    return connection.send("ERR {reason.name}\n")
+    return send_reply(edit connection, "ERR {reason.name}")
   }
 
   connection.idle_timeout = 1h  // A handheld is silent while its puller works.
-  connection.send("OK\n")
+  send_reply(edit connection, "OK")
   serve_requests(edit connection, caller, time_zone)
 }
 
@@ -40,7 +40,7 @@ fn serve_requests(edit connection: listener.Connection, caller: Caller, time_zon
     reply = respond(caller, line, today: time_zone.to_local(Clock.now()).date) catch e {
       match e {
         // The client may be speaking another protocol, so its later lines mustn't run as commands.
-        Rejection(:unknown_command) => return connection.send("ERR unknown_command\n")
+        Rejection(:unknown_command) => return send_reply(edit connection, "ERR unknown_command")
         Rejection(reason) => "ERR {reason.name}"
         error.Error(failure) => {
           Log.line("can't save a change: {failure}")
@@ -49,8 +49,13 @@ fn serve_requests(edit connection: listener.Connection, caller: Caller, time_zon
       }
     }
 
-    connection.send("{reply}\n")
+    send_reply(edit connection, reply)
   }
+}
+
+fn send_reply(edit connection: listener.Connection, reply: Str) {
+  connection.send("{reply}\n")
+  connection.flush()  // Otherwise it would wait for all the requests that have arrived since.
 }
 
 fn respond(caller: Caller, line: [u8], today: time.Date) -> Text {
