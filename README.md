@@ -70,13 +70,16 @@ There's room for 10,000 uncleared cars of 200 parts each, 5,000 open orders, and
 - Each order that's queued, sent or filled has exactly one part, which names that order and no other. So no two orders are covered by one part. An unfilled or canceled order has none.
 - An unsent ticket is for a part that fits, by the interchange table as it is now.
 - As many orders are covered as can be, oldest first. For each kind of part, take any number of the oldest waiting orders: no way of handing out the parts on offer would cover more of them (src/coverage.stet).
+- Only an unsent ticket is ever sent, so it fits at that moment.
+- A sent ticket is never rewritten for another order or puller. It only leaves its holder as their own report, or on record as taken back from them.
 - A part that was reported keeps that outcome, so a missing one never gets another ticket. Nor is a part ever on offer after a late report.
 - A car isn't cleared by a change that finds it with an open ticket, sent or unsent. Once cleared, it stays so, and never has an open ticket.
 
 **Of each of today's commands:**
-- A reshuffle never touches a ticket in a puller's hands. Nor does any command but that puller's own, or a `RECALL` that names them.
-- Only an unsent ticket is ever sent, so it fits at that moment. A fetch only gives tickets that are on record as sent to that puller, for that order.
-- A ticket's holder can always report it.
+- A reshuffle never touches a ticket in a puller's hands. Nor does any command but that puller's `RETURN` or report of that part, or a `RECALL` that names them.
+- A fetch only gives tickets that are on record as sent to that puller, for that order.
+- A ticket's holder can always report it. So can a puller who's on record as having had it taken back, unless the part has a report already. Nobody else can, except to repeat their own report.
+- A part on offer stays so until it's sent, reported or dropped, or there's a `CLEAR`.
 - An order that's accepted is on record. It's never lost, altered or moved in the line, and only a `CANCEL` that names it cancels it.
 - `CLEAR` is accepted exactly when the car's date has come and it has no open ticket, or it's cleared already. It removes nothing but that car's unsold parts.
 - `UNFILLED` finds every unfilled order, and no other.

@@ -3,8 +3,8 @@
 import time
 import ./crushing
 import ./guarantees {
-  cleared_cars_are_closed, keeps_orders, keeps_reports, keeps_sent_tickets, respects_clearing,
-  sends_only_queued_tickets,
+  accounts_for_sent_tickets, cleared_cars_are_closed, keeps_orders, keeps_reports,
+  keeps_sent_tickets, keeps_stock, only_moves_unsent, respects_clearing, sends_only_queued_tickets,
 }
 import ./inventory
 import ./names { Puller }
@@ -19,6 +19,7 @@ pub fn run_for_office(edit state: State, command: OfficeCommand, today: time.Dat
   // Only a recall takes a ticket from a puller, and only from the one that it names.
   spec recalled = if command is :recall(puller) { some(puller) } else { none }
   claim keeps_sent_tickets(old state, state, except: recalled)
+  claim accounts_for_sent_tickets(old state, state)
   claim sends_only_queued_tickets(old state, state)
   claim keeps_reports(old state, state)
   claim respects_clearing(old state, state)
@@ -27,6 +28,10 @@ pub fn run_for_office(edit state: State, command: OfficeCommand, today: time.Dat
 
   spec canceling = if command is :cancel_order(order) { some(order) } else { none }
   claim if is_sound(old state) { keeps_orders(old state, state, canceling) }
+
+  // `crushing.clear` says which parts go with a car.
+  spec dropped = if command is :drop_part(car, kind) { some((car, kind)) } else { none }
+  claim command is :clear(_) or keeps_stock(old state, state, except: dropped)
 
   match command {
     :put_car(car, model, place) => inventory.put_car(edit state, car, model, place)
@@ -46,12 +51,21 @@ pub fn run_for_office(edit state: State, command: OfficeCommand, today: time.Dat
 pub fn run_for_puller(edit state: State, puller: Puller, command: PullerCommand) -> Text {
   // Nothing that one puller does can change another's tickets.
   claim keeps_sent_tickets(old state, state, except: puller)
+  claim accounts_for_sent_tickets(old state, state)
   claim sends_only_queued_tickets(old state, state)
   claim keeps_reports(old state, state)
   claim respects_clearing(old state, state)
   claim if cleared_cars_are_closed(old state) { cleared_cars_are_closed(state) }
   claim if is_sound(old state) { is_sound(state) }
   claim if is_sound(old state) { keeps_orders(old state, state, canceling: none) }
+
+  // The puller's own tickets stand too, except those that are reported or handed back.
+  claim if command is :fetch { keeps_sent_tickets(old state, state, except: none) }
+  claim if command is :report(part, _) {
+    only_moves_unsent(old state, state, except: part)
+  } else {
+    keeps_stock(old state, state, except: none)
+  }
 
   match command {
     :fetch => return replies.ticket_list(tickets.fetch(edit state, puller))

@@ -1,9 +1,12 @@
 // Sets the dates for crushing, and clears cars for the crusher.
 import time
-import ./guarantees { has_open_ticket, is_cleared, is_due, keeps_orders }
+import ./guarantees {
+  cleared_cars_are_closed, has_open_ticket, is_cleared, is_due, keeps_orders, only_moves_unsent,
+  respects_clearing,
+}
 import ./names { CarId }
 import ./parts { PartId }
-import ./promises { is_sound, is_unsent, others_stay_settled }
+import ./promises { is_sound, others_stay_settled }
 import ./rejection { Rejection }
 import ./reshuffle
 import ./state { Car, Fate, State }
@@ -14,10 +17,9 @@ pub fn schedule(edit state: State, id: CarId, date: time.Date?) {
     is_sound(state) and keeps_orders(old state, state, canceling: none)
   }
 
-  claim every part: PartId {
-    state.parts.row(part) == (old state).parts.row(part)
-      or (is_unsent(old state, part) and is_unsent(state, part))
-  }
+  claim only_moves_unsent(old state, state, except: none)
+  claim respects_clearing(old state, state)
+  claim if cleared_cars_are_closed(old state) { cleared_cars_are_closed(state) }
 
   fate: Fate = if date is some(day) { :scheduled(day) } else { :kept }
   state.cars.put(id, Car { ..state.standing_car(id), fate })
@@ -28,11 +30,12 @@ pub fn schedule(edit state: State, id: CarId, date: time.Date?) {
 // This is final, though it can be repeated. The car's row stays, so that it can't be loaded again.
 pub fn clear(edit state: State, id: CarId, today: time.Date) {
   claim if is_sound(old state) { is_sound(state) }
+  claim if cleared_cars_are_closed(old state) { cleared_cars_are_closed(state) }
 
   claim succeeds
     == (is_cleared(old state, id)
       or (is_due(old state, id, today) and not has_open_ticket(old state, id)))
-  claim if succeeds { is_cleared(state, id) }
+  claim if succeeds { is_cleared(state, id) } else { identical(state, old state) }
 
   // Nothing is lost but this car's unsold parts.
   claim identical(state.orders, (old state).orders)

@@ -3,6 +3,7 @@
 import time
 import ./names { CarId, OrderId, Puller }
 import ./parts { PartId }
+import ./promises { is_unsent }
 import ./state { State }
 
 // Each sent ticket is still for the same part and order, in the same puller's hands.
@@ -10,6 +11,40 @@ pub spec fn keeps_sent_tickets(before: State, after: State, except: Puller?) -> 
   every id: PartId {
     if before.parts.row(id) is some(:sent(_, holder)) and except != some(holder) {
       after.parts.row(id) == before.parts.row(id)
+    }
+  }
+}
+
+// A ticket only leaves a puller's hands as their own report, or in a way that lets them report it
+// late. So it can't just be dropped, or turned into another.
+pub spec fn accounts_for_sent_tickets(before: State, after: State) -> Bool {
+  every id: PartId {
+    if before.parts.row(id) is some(:sent(order, holder)) {
+      after.parts.row(id) == before.parts.row(id)
+        or (after.parts.row(id) is some(:reported(closed, reporter, _))
+          and closed == order
+          and reporter == holder)
+        or (after.taken_back.row((id.0, id.1, holder))?.order == some(order)
+          and after.parts.row(id) is not some(:sent(_, _)))
+    }
+  }
+}
+
+// No part has changed, other than to gain or lose an unsent ticket.
+pub spec fn only_moves_unsent(before: State, after: State, except: PartId?) -> Bool {
+  every id: PartId {
+    except == some(id)
+      or after.parts.row(id) == before.parts.row(id)
+      or (is_unsent(before, id) and is_unsent(after, id))
+  }
+}
+
+// A part that's on offer stays so, unless its ticket is sent. Without this, a command could make
+// any plan the best one, by losing the parts that would do better.
+pub spec fn keeps_stock(before: State, after: State, except: PartId?) -> Bool {
+  every id: PartId {
+    if is_unsent(before, id) and except != some(id) {
+      is_unsent(after, id) or after.parts.row(id) is some(:sent(_, _))
     }
   }
 }

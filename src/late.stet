@@ -1,6 +1,6 @@
 // Takes the reports that arrive after their ticket was returned or recalled, as they do from a
 // handheld that was out of range. What the puller found is still true.
-import ./guarantees { keeps_orders }
+import ./guarantees { is_reported, keeps_orders }
 import ./names { OrderId, Puller }
 import ./parts { Outcome, PartId }
 import ./promises { is_sound, is_sound_but_for, others_stay_settled }
@@ -11,6 +11,11 @@ import ./state { LateReport, State }
 pub fn report(edit state: State, puller: Puller, id: PartId, outcome: Outcome) {
   claim if is_sound(old state) {
     is_sound(state) and keeps_orders(old state, state, canceling: none)
+  }
+
+  // Someone who was sent for the part is only refused if it already has a report.
+  claim if fails and (old state).taken_back.row((id.0, id.1, puller)) is not none {
+    is_reported(old state, id) or (old state).late_reports.row(id) is not none
   }
 
   ticket = state.taken_back.get((id.0, id.1, puller)) else fail Rejection.not_your_ticket

@@ -2,7 +2,10 @@
 import time
 import server/saved_state
 import server/store
-import ./guarantees { cleared_cars_are_closed, keeps_reports, respects_clearing }
+import ./guarantees {
+  accounts_for_sent_tickets, cleared_cars_are_closed, keeps_reports, respects_clearing,
+  sends_only_queued_tickets,
+}
 import ./names { CarId, Kind, Model, OrderId, Place, Puller }
 import ./parts { Outcome, Part, PartId }
 import ./promises { is_sound }
@@ -48,6 +51,8 @@ pub State is saved_state.Stored {
 
     // These never run. They're proved of every change to the store, even one that's added later.
     if not tx.skips_proof {
+      proved require sends_only_queued_tickets(before, after)
+      proved require accounts_for_sent_tickets(before, after)
       proved require keeps_reports(before, after)
       proved require respects_clearing(before, after)
       proved require if cleared_cars_are_closed(before) { cleared_cars_are_closed(after) }

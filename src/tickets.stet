@@ -106,6 +106,13 @@ pub fn report(edit state: State, puller: Puller, id: PartId, outcome: Outcome) -
     }
   }
 
+  // Nobody can report a part that they weren't sent for.
+  claim if succeeds {
+    (old state).taken_back.row((id.0, id.1, puller)) is not none
+      or ((old state).parts.row(id) is some(:sent(_, holder) | :reported(_, holder, _))
+        and holder == puller)
+  }
+
   match state.parts.get(id) {
     some(:sent(order, holder)) if holder == puller => {
       state.parts.put(id, :reported(order, puller, outcome))
