@@ -133,11 +133,9 @@ fn Matching.reach_pools<Part>(
   claim every pool, by in old @reached_by { by is none or @reached_by[pool] is not none }
   claim every pool in problem.pools_for(mover) { @reached_by[pool] is not none }
 
-  for done, pool in problem.groups[problem.orders[mover]] {
+  for pool in problem.groups[problem.orders[mover]] {
     invariant @is_searching(problem, order, movers) and (old movers).is_prefix_of(movers)
-    invariant @is_moving(problem, order, mover)
     invariant every other, by in old @reached_by { by is none or @reached_by[other] is not none }
-    invariant every i in 0..done { @reached_by[problem.pools_for(mover)[i]] is not none }
 
     if @reached_by[pool] is not none { continue }
     for position, holder in @holders[pool] {
