@@ -280,16 +280,32 @@ test "every kind of write survives a power failure just after its OK" {
   })
 }
 
-test "whatever fails, a new order and the ticket that it moves are saved together" {
+fn expect_whole_order(send_with_faults: fn(Str) -> Text) {
   with_server(() => {
     load(["CAR c1 accord row-1", "PARTS c1 hood", "CAR c2 civic row-2", "PARTS c2 hood"])
     load(["FITS hood accord civic", "ORDER o1 hood civic"])
-    reply = simulate(() => send("office", "ORDER o2 hood accord"))
+    reply = send_with_faults("ORDER o2 hood accord")
     reconnect()
+
+    // Writes are saved in order, so after this one, the order can't arrive between the two reads.
+    load(["CAR c3 ranger row-3"])
     statuses = [send("office", "STATUS o1"), send("office", "STATUS o2")]
     expect (statuses == ["OK queued c2", "OK queued c1"] and reply != "ERR not_saved")
       or (statuses == ["OK queued c1", "ERR no_such_order"] and reply != "OK")
   })
+}
+
+test "whatever fails, a new order and the ticket that it moves are saved together" {
+  expect_whole_order(line => simulate(() => send("office", line)))
+}
+
+test "an order is saved whole if its connection is reset during a slow save" {
+  expect_whole_order(
+    line => simulate(
+      replay: "random_fault(step, 1), random_fault(step, 2), random_fault(step, 6), order(3871888000), dice(967972)",
+      () => send("office", line),
+    )
+  )
 }
 
 test "whatever fails, a ticket that reached one puller doesn't go to another" {
