@@ -1,9 +1,13 @@
 # Notes
 
 ## Open questions about the spec
-- **Does a car still supply parts once its crush date has come?** Here it does, until the office clears it, since that covers the most orders. So a new order can hold up a car that's due.
+- **Does a car still supply parts once its crush date has come?** Here it does, until the office clears it, since that covers the most orders. So a new order can hold up a car that's due, and setting a date draws unsent tickets onto it. The alternative is to use a due car only when no other will do.
 - **Is an unsent ticket "open"?** Here it is. A car isn't cleared while it has one, even if another car could supply that order.
 - **What if a puller never answers?** A ticket doesn't time out, since its puller may be under the car. The puller can hand it back, or the office can recall it.
+- **Should a recalled ticket be offered again at once?** Here it is, though its handheld isn't told, so two pullers can go for one part. If the first reports it pulled while the second holds the ticket, and the second then finds it missing, the order is given another part. The alternative is to hold the part and its order back until the first puller or the office confirms.
+- **Can a part that was sold another way be loaded again?** Here it can, since `DROP` also undoes mistakes. So sending an old list of parts puts it back on offer. The alternative is a second command that's final.
+- **What if a puller can't get at a car?** Here the next `FETCH` after a `RETURN` gives the same car, if it still has the oldest order. The alternative is to let the office put a car on hold.
+- **What if a car turns out to be another model?** Here it can't be corrected once one of its parts has been reported. The office has to drop the rest, and load them under a new id. The alternative is to allow it whenever no puller holds one of its tickets.
 - **Does interchange work both ways?** Here it doesn't, and it doesn't chain. A part fits its own model, and each model that the table names for it.
 - **Who goes without when parts are short?** Here it's the newest orders, as far as that costs no coverage.
 
@@ -25,6 +29,7 @@
 - A part that's pulled late fills its order if that's still waiting and the part still fits. Otherwise it fills nothing, and `SHOW` calls it `surplus`.
 - If another puller holds the part's ticket by then, that ticket stands, and so does their report. The late one takes effect if their ticket is returned or recalled too.
 - A report can be repeated, but not changed. Its part can't be dropped, and loading it again does nothing.
+- Handhelds that sign in under one name count as one puller, and get the same tickets.
 - `RETURN` and `RECALL` get `ERR no_tickets` if the puller holds none.
 - A car's model can only be corrected while it has no parts.
 - Clearing a car is final, and forgets its unsold parts.

@@ -32,7 +32,7 @@ Connect with any line client, such as `nc`. Here an Accord's hood also fits a Ci
 
 ## The protocol
 
-A request is one line of words, and the first has to be `AUTH token`. Apart from the token, case is ignored. A name is 1 to 40 letters, digits and `-_./`. The reply is `OK …` or `ERR reason` (src/rejection.stet has the reasons), and a list is `OK n` followed by n lines.
+A request is one line of words, and the first has to be `AUTH token`, so a token can't contain a space. Apart from the token, case is ignored. A name is 1 to 40 letters, digits and `-_./`. The reply is `OK …` or `ERR reason` (src/rejection.stet has the reasons), and a list is `OK n` followed by n lines.
 
 | The office | |
 |-|-|
@@ -60,9 +60,9 @@ A request is one line of words, and the first has to be `AUTH token`. Apart from
 | `SHOW car` | Lists `car model place date`, and then `kind state [order [puller]]` for each part. The date may be `none` or `cleared` |
 | `DUE` | Lists the cars whose date has come as `car model place date open-tickets` |
 
-A write gets `OK` once it's on disk. After `ERR not_saved` nothing has changed, and after `ERR unconfirmed` or no reply it may have. Either way, it's safe to send the line again. The server hangs up after a bad token, a line that isn't a command, or one over 16 KB (`ERR too_long`).
+A write gets `OK` once it's on disk. After `ERR not_saved` nothing has changed, and after `ERR unconfirmed` or no reply it may have. Either way, it's safe to send the line again, except that a second `RECALL` also takes whatever that puller has fetched since. The server hangs up after a bad token, a line that isn't a command, or one over 16 KB (`ERR too_long`).
 
-There's room for 10,000 uncleared cars of 200 parts each, 5,000 open orders, and 100 donors for each kind and model.
+There's room for 10,000 uncleared cars of 200 parts each, 5,000 open orders, and 100 donors for each kind and model. Closed orders, tickets and cleared cars are kept in memory for good.
 
 ## What's proved
 
@@ -89,6 +89,6 @@ There's room for 10,000 uncleared cars of 200 parts each, 5,000 open orders, and
 **Also checked before each change is saved** (src/safety.stet): an order has at most one ticket, and its status agrees with that ticket. A ticket has to fit whenever it changes, or its car's model or its order's kind or model does. An unsent one also has to whenever the interchange table changes.
 
 **Only tested:**
-- Against a plain record of random days: that cars, parts, fits and dates are recorded as the office gave them, that a new order joins the end of the line, the choice of car by crush date, which tickets a fetch sends, which of the other commands are accepted, and what `STATUS`, `SHOW` and `DUE` say.
+- Against a plain record of random days: that cars, parts, fits and dates are recorded as the office gave them, that a new order joins the end of the line, the choice of car by crush date, which tickets a fetch sends, whether a part that's pulled late fills its order, which of the other commands are accepted, and what `STATUS`, `SHOW` and `DUE` say.
 - On a simulated network and disk: sign-in, parsing, today's date, idle connections, clients acting at the same time, and that confirmed writes survive crashes and disk faults.
 - On the built server: its limits, with 50 pullers at once. test/load.py fills a tenth of the cars with parts, and slow/full_yard.sh, which is run by hand, fills them all.
