@@ -48,3 +48,10 @@ pub fn yard(lines: [Str]) -> State {
   load(edit state, lines)
   state
 }
+
+// Two Civics have a hood, and one is ordered.
+pub fn yard_with_one_order() -> State {
+  var state = yard(["CAR c1 civic row-1", "PARTS c1 hood", "CAR c2 civic row-2", "PARTS c2 hood"])
+  load(edit state, ["ORDER o1 hood civic"])
+  state
+}
