@@ -3,7 +3,7 @@
 import time
 import ./crushing
 import ./guarantees {
-  accounts_for_sent_tickets, cleared_cars_are_closed, keeps_orders, keeps_reports,
+  accounts_for_sent_tickets, believes_pulls, cleared_cars_are_closed, keeps_orders, keeps_reports,
   keeps_sent_tickets, keeps_stock, only_moves_unsent, respects_clearing, sends_only_queued_tickets,
 }
 import ./inventory
@@ -22,6 +22,7 @@ pub fn run_for_office(edit state: State, command: OfficeCommand, today: time.Dat
   claim accounts_for_sent_tickets(old state, state)
   claim sends_only_queued_tickets(old state, state)
   claim keeps_reports(old state, state)
+  claim believes_pulls(old state, state)
   claim respects_clearing(old state, state)
   claim if cleared_cars_are_closed(old state) { cleared_cars_are_closed(state) }
   claim if is_sound(old state) { is_sound(state) }
@@ -54,6 +55,7 @@ pub fn run_for_puller(edit state: State, puller: Puller, command: PullerCommand)
   claim accounts_for_sent_tickets(old state, state)
   claim sends_only_queued_tickets(old state, state)
   claim keeps_reports(old state, state)
+  claim believes_pulls(old state, state)
   claim respects_clearing(old state, state)
   claim if cleared_cars_are_closed(old state) { cleared_cars_are_closed(state) }
   claim if is_sound(old state) { is_sound(state) }

@@ -5,7 +5,7 @@ import ./script { ask, ask_as, load }
 
 const models: List<Text> = ["accord", "civic", "prelude"]
 const kinds: List<Text> = ["hood", "starter"]
-const pullers: List<Text> = ["ann", "bo"]
+const pullers: List<Text> = ["ann", "bo", "cy"]
 const outcomes: List<Text> = ["pulled", "damaged", "missing"]
 const car_count = 6  // They're named 0 to 5.
 
@@ -40,8 +40,16 @@ fn Record.is_held(self, car: Int, kind: Str) -> Bool {
   @in_hand.any(((_, held)) => held.car == car and held.kind == kind)
 }
 
-fn Record.first_report(self, car: Int, kind: Str) -> Report? {
-  @heard.first_where(((report, _)) => report.car == car and report.kind == kind)?.0
+fn Record.reports_of(self, car: Int, kind: Str) -> List<(Report, Text)> {
+  @heard.filter(((report, _)) => report.car == car and report.kind == kind)
+}
+
+// The holder's report is believed, or else the first. But if that says missing, a pull outranks it.
+fn Record.believed(self, car: Int, kind: Str) -> Report? {
+  reports = @reports_of(car, kind)
+  (report, _) = reports.first_where(((_, reply)) => reply == "OK") else try reports.first()
+  if report.outcome != "missing" { return report }
+  reports.first_where(((other, _)) => other.outcome == "pulled")?.0 else report
 }
 
 fn Record.is_due(self, car: Int) -> Bool { @crush_dates[car] <= today }
@@ -77,7 +85,7 @@ fn Record.audit(self, edit state: State) -> List<Promise> {
     status = ask(edit state, "STATUS {order}")
     car = status.trim_prefix("OK queued ").to_int() else panic("an order could have been covered")
     expect @on_offer.has((car, want.kind)) and @can_supply(car, want.kind, want)
-    expect @first_report(car, want.kind) is none  // Nobody has said that it's gone or unusable.
+    expect @believed(car, want.kind) is none  // Nobody has said that it's gone or unusable.
     expect not queued.any(other => other.car == car and other.kind == want.kind)
     queued.push(Promise { order, car, kind: want.kind })
     covered.push(want)
@@ -159,12 +167,12 @@ fn Record.take_back(edit self, reply: Str, puller: Text) {
   while @in_hand.find_where(((holder, _)) => holder == puller) is some(position) {
     (_, held) = @in_hand.remove(position)
     @on_offer.add((held.car, held.kind))
-    if @first_report(held.car, held.kind) is some(report) { @close_late(report) }
+    if @believed(held.car, held.kind) is some(report) { @close_late(report) }
   }
 }
 
-// Whoever was sent for a part can say what became of it, unless someone already has. Its present
-// holder always can.
+// Whoever was sent for a part can say what became of it, once. Its present holder always can. The
+// others can if nobody has yet, or to say that they pulled a part that's believed to be missing.
 fn Record.report(edit self, edit state: State, report: Report) {
   Report { puller, car, kind, outcome } = report
   reply = ask_as(edit state, puller, "{outcome} {car} {kind}")
@@ -173,16 +181,24 @@ fn Record.report(edit self, edit state: State, report: Report) {
     return
   }
 
+  if @reports_of(car, kind).first_where(((said, _)) => said.puller == puller) is some(own) {
+    expect reply == if own.0 == report { own.1 } else { "ERR already_reported" }
+    return
+  }
+
+  earlier = @believed(car, kind)
   if @in_hand.find((puller, Promise { order, car, kind })) is some(position) {
     expect reply == "OK"
     _ = @in_hand.remove(position)
     @close(report, order)
-  } else if @first_report(car, kind) is none {
+    if outcome == "missing" and earlier is some(pull) and pull.outcome == "pulled" {
+      @close_late(pull)
+    }
+  } else if earlier is none or (earlier?.outcome == "missing" and outcome == "pulled") {
     expect reply == "OK late"
     if not @is_held(car, kind) { @close_late(report) }
   } else {
-    expect reply
-      == (@heard.first_where(((said, _)) => said == report)?.1 else "ERR already_reported")
+    expect reply == "ERR already_reported"
     return
   }
 
@@ -219,7 +235,7 @@ const action_count = 26
 fn Record.take_step(edit self, edit state: State, edit rng: random.Rng, step: Int, action: Int) {
   queued = @audit(edit state)
   car = rng.below(car_count)
-  (kind, puller) = (kinds[rng.below(2)], pullers[rng.below(2)])
+  (kind, puller) = (kinds[rng.below(2)], pullers[rng.below(3)])
   (donor, model) = (models[rng.below(3)], models[rng.below(3)])
   outcome = outcomes[rng.below(3)]
   @show(edit state, car, queued)
@@ -292,6 +308,37 @@ test "the yard agrees with the record when tickets keep changing hands" (seed: u
   }
 
   _ = record.audit(edit state)
+}
+
+// Nor do three pullers often report one part.
+test "the yard agrees with the record when everyone was sent for the same part" (seed: u64) {
+  var rng = random.new(seed)
+  for _ in 0..10 {
+    var state = State {}, record = Record {}
+    for car in 0..car_count {
+      load(edit state, ["CAR {car} {models[car % 3]} row", "PARTS {car} hood"])
+      record.on_offer.add((car, "hood"))
+    }
+
+    load(edit state, ["ORDER first hood accord"])
+    record.open_orders["first"] = Want { kind: "hood", model: "accord" }
+    for puller in pullers {
+      record.fetch(edit state, puller, record.audit(edit state))
+      if puller != "cy" { record.take_back(ask(edit state, "RECALL {puller}"), puller) }
+    }
+
+    for step in 0..8 {
+      match rng.below(6) {
+        0 => record.take_back(ask(edit state, "RECALL cy"), "cy")
+        1 => record.take_step(edit state, edit rng, step, rng.below(action_count))
+        else => {}
+      }
+
+      (puller, outcome) = (pullers[rng.below(3)], outcomes[rng.below(3)])
+      record.report(edit state, Report { puller, car: 0, kind: "hood", outcome })
+      record.show(edit state, 0, record.audit(edit state))
+    }
+  }
 }
 
 // A random day seldom has several orders that compete while parts are still to spare.

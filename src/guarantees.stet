@@ -82,6 +82,18 @@ pub spec fn keeps_reports(before: State, after: State) -> Bool {
   }
 }
 
+// No part comes to be called missing while a puller's word is on record that they pulled it.
+pub spec fn believes_pulls(before: State, after: State) -> Bool {
+  every id: PartId {
+    if is_wrongly_missing(after, id) { is_wrongly_missing(before, id) }
+  }
+}
+
+pub spec fn is_wrongly_missing(state: State, id: PartId) -> Bool {
+  state.parts.row(id) is some(:reported(_, _, :missing))
+    and state.late_reports.row(id)?.outcome is some(:pulled)
+}
+
 pub spec fn is_reported(state: State, id: PartId) -> Bool {
   state.parts.row(id) is some(:reported(_, _, _) | :surplus(_, _))
 }

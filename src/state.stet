@@ -3,8 +3,8 @@ import time
 import server/saved_state
 import server/store
 import ./guarantees {
-  accounts_for_sent_tickets, cleared_cars_are_closed, keeps_reports, respects_clearing,
-  sends_only_queued_tickets,
+  accounts_for_sent_tickets, believes_pulls, cleared_cars_are_closed, keeps_reports,
+  respects_clearing, sends_only_queued_tickets,
 }
 import ./names { CarId, Kind, Model, OrderId, Place, Puller }
 import ./parts { Outcome, Part, PartId }
@@ -54,6 +54,7 @@ pub State is saved_state.Stored {
       proved require sends_only_queued_tickets(before, after)
       proved require accounts_for_sent_tickets(before, after)
       proved require keeps_reports(before, after)
+      proved require believes_pulls(before, after)
       proved require respects_clearing(before, after)
       proved require if cleared_cars_are_closed(before) { cleared_cars_are_closed(after) }
       proved require if is_sound(before) { is_sound(after) }
