@@ -4,7 +4,6 @@
 - **Does a car still supply parts once its crush date has come?** Here it does, until the office clears it, since that covers the most orders. So a new order can hold up a car that's due, and setting a date draws unsent tickets onto it. The alternative is to use a due car only when no other will do.
 - **Is an unsent ticket "open"?** Here it is. A car isn't cleared while it has one, even if another car could supply that order.
 - **What if a puller never answers?** A ticket doesn't time out, since its puller may be under the car. The puller can hand it back, or the office can recall it.
-- **Should a recalled ticket be offered again at once?** Here it is, though its handheld isn't told, so two pullers can go for one part. If the first reports it pulled while the second holds the ticket, and the second then finds it missing, the order is given another part. The alternative is to hold the part and its order back until the first puller or the office confirms.
 - **Can a part that was sold another way be loaded again?** Here it can, since `DROP` also undoes mistakes. So sending an old list of parts puts it back on offer. The alternative is a second command that's final.
 - **What if a puller can't get at a car?** Here the next `FETCH` after a `RETURN` gives the same car, if it still has the oldest order. The alternative is to let the office put a car on hold.
 - **What if a car turns out to be another model?** Here it can't be corrected once one of its parts has been reported. The office has to drop the rest, and load them under a new id. The alternative is to allow it whenever no puller holds one of its tickets.
@@ -25,10 +24,12 @@
 - Of the spare parts that fit, an order takes the one whose car has the earliest crush date. Cars with no date come last, and ties go by car id. Covering more orders comes before that.
 - A ticket that's queued on a car while one puller is there may go to another puller.
 - A sent ticket stands even if its row is then removed from the interchange table.
-- A puller can still report a ticket that was returned or recalled, unless its part has been reported since. Such a *late* report takes the part off offer for good, even if it had been dropped.
+- A puller can still report a ticket that was returned or recalled. Such a *late* report takes the part off offer for good, even if it had been dropped.
 - A part that's pulled late fills its order if that's still waiting and the part still fits. Otherwise it fills nothing, and `SHOW` calls it `surplus`.
-- If another puller holds the part's ticket by then, that ticket stands, and so does their report. The late one takes effect if their ticket is returned or recalled too.
-- A report can be repeated, but not changed. Its part can't be dropped, and loading it again does nothing.
+- A recalled ticket is offered again at once, though its handheld isn't told, so two pullers can go for one part.
+- One puller's `PULLED` outranks another's `MISSING`, whichever arrives first, even if both are late. This is the only way that a part's recorded outcome changes. Any other late report of a part that has a report gets `ERR already_reported`.
+- A late report waits while another puller holds the part's ticket. It takes effect if that ticket is returned or recalled, and a pull also does if it's reported missing. Otherwise the holder's report is the one that counts.
+- Nobody can change their own report. Repeating an accepted one gets the same reply and changes nothing, even if it has been outranked. Its part can't be dropped, and loading it again does nothing.
 - Handhelds that sign in under one name count as one puller, and get the same tickets.
 - `RETURN` and `RECALL` get `ERR no_tickets` if the puller holds none.
 - A car's model can only be corrected while it has no parts.

@@ -72,13 +72,16 @@ There's room for 10,000 uncleared cars of 200 parts each, 5,000 open orders, and
 - As many orders are covered as can be, oldest first. For each kind of part, take any number of the oldest waiting orders: no way of handing out the parts on offer would cover more of them (src/coverage.stet).
 - Only an unsent ticket is ever sent, so it fits at that moment.
 - A sent ticket is never rewritten for another order or puller. It only leaves its holder as their own report, or on record as taken back from them.
-- A part that was reported keeps that outcome, so a missing one never gets another ticket. Nor is a part ever on offer after a late report.
+- A part that anyone has reported, even late, is never on offer again. Its outcome only changes from missing to another puller's late pull, so it never fills a second order.
+- A part never comes to be called missing while a late pull of it is on record.
+- Each puller's own report stays on record, unchanged, even once it's outranked.
 - A car isn't cleared by a change that finds it with an open ticket, sent or unsent. Once cleared, it stays so, and never has an open ticket.
 
 **Of each of today's commands:**
 - A reshuffle never touches a ticket in a puller's hands. Nor does any command but that puller's `RETURN` or report of that part, or a `RECALL` that names them.
 - A fetch only gives tickets that are on record as sent to that puller, for that order.
-- A ticket's holder can always report it. So can a puller who's on record as having had it taken back, unless the part has a report already. Nobody else can, except to repeat their own report.
+- A ticket's holder can always report it. So can a puller who's on record as having had it taken back, unless the part has a report already, and other pullers' reports of missing never block a pull. Nobody else can, except to repeat their own report.
+- A puller who has reported a part, and no longer holds its ticket, can only repeat that report. It's late exactly if it was the first time, and it changes nothing.
 - A part on offer stays so until it's sent, reported or dropped, or there's a `CLEAR`.
 - An order that's accepted is on record. It's never lost, altered or moved in the line, and only a `CANCEL` that names it cancels it.
 - `CLEAR` is accepted exactly when the car's date has come and it has no open ticket, or it's cleared already. It removes nothing but that car's unsold parts.

@@ -24,6 +24,7 @@ pub spec fn accounts_for_sent_tickets(before: State, after: State) -> Bool {
         or (after.parts.row(id) is some(:reported(closed, reporter, _))
           and closed == order
           and reporter == holder)
+        or (after.outranked.row((id.0, id.1, holder)) is not none and is_pulled_late(after, id))
         or (after.taken_back.row((id.0, id.1, holder))?.order == some(order)
           and after.parts.row(id) is not some(:sent(_, _)))
     }
@@ -72,14 +73,33 @@ pub spec fn keeps_orders(before: State, after: State, canceling: OrderId?) -> Bo
   }
 }
 
-// A part that was reported pulled, damaged or missing stays that way, so it has no new ticket.
+// A part that was reported stays that way, so it has no new ticket. Its outcome only changes from
+// missing to another puller's late pull. Even then, each puller's own report stays on record.
 pub spec fn keeps_reports(before: State, after: State) -> Bool {
   every id: PartId {
-    (if is_reported(before, id) { after.parts.row(id) == before.parts.row(id) })
-      and if before.late_reports.row(id) is not none {
-        after.late_reports.row(id) == before.late_reports.row(id)
+    (if is_reported(before, id) and after.parts.row(id) != before.parts.row(id) {
+      before.parts.row(id) is some(:reported(_, reporter, :missing))
+        and is_pulled_late(after, id)
+        and after.late_reports.row(id)?.puller != some(reporter)
+    })
+      and (if before.late_reports.row(id) is some(was) {
+        after.late_reports.row(id) is some(now)
+          and (now == was or (now.outcome is :pulled and was.outcome is not :pulled))
+      })
+      and every puller: Puller {
+        if before.receipt(puller, id) is some(receipt) {
+          after.receipt(puller, id) == some(receipt)
+        }
       }
   }
+}
+
+// The part was closed by its late report, which says that it was pulled.
+pub spec fn is_pulled_late(state: State, id: PartId) -> Bool {
+  state.late_reports.row(id) is some(pull)
+    and pull.outcome is :pulled
+    and (state.parts.row(id) == some(:reported(pull.order, pull.puller, :pulled))
+      or state.parts.row(id) == some(:surplus(pull.order, pull.puller)))
 }
 
 // No part comes to be called missing while a puller's word is on record that they pulled it.

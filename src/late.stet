@@ -9,42 +9,70 @@ import ./reshuffle
 import ./state { LateReport, State }
 
 pub fn report(edit state: State, puller: Puller, id: PartId, outcome: Outcome) {
+  proved require state.receipt(puller, id) is none
   claim if is_sound(old state) {
     is_sound(state) and keeps_orders(old state, state, canceling: none)
   }
 
-  // Someone who was sent for the part is only refused if it already has a report.
-  claim if fails and (old state).taken_back.row((id.0, id.1, puller)) is not none {
+  // Someone who was sent for the part is only refused if it already has a report. To refuse a pull,
+  // that has to be a report of something other than missing.
+  spec was_sent = (old state).taken_back.row((id.0, id.1, puller)) is not none
+  claim if fails and was_sent {
     is_reported(old state, id) or (old state).late_reports.row(id) is not none
   }
 
+  claim if fails and was_sent and outcome is :pulled {
+    (old state).parts.row(id) is some(:reported(_, _, :pulled | :damaged) | :surplus(_, _))
+      or (old state).late_reports.row(id)?.outcome is some(:pulled | :damaged)
+  }
+
   ticket = state.taken_back.get((id.0, id.1, puller)) else fail Rejection.not_your_ticket
+  if not can_accept(state, id, outcome) { fail Rejection.already_reported }
+  keep_receipts(edit state, id)
   late_report = LateReport { order: ticket.order, puller, outcome }
-  if state.late_reports.get(id) is some(earlier) {
-    if earlier != late_report { fail Rejection.already_reported }
+  state.late_reports.put(id, late_report)
+
+  // Another puller's ticket stands, so this report waits to see what becomes of it.
+  if state.parts.get(id) is some(:sent(_, _)) {
+    proof others_stay_settled(old state, state, none)
     return
   }
 
+  // A part that was dropped meanwhile is closed too, or an old list could bring it back.
+  close_part(edit state, id, late_report)
+  proof others_stay_settled(old state, state, id.1)
+  prove if is_sound(old state) { is_sound_but_for(state, id.1) }
+  reshuffle.run(edit state, id.1)
+}
+
+// A late report has to be the part's first, or outrank the one that counts. Older data may call a
+// part missing though its pull is on record, and a second pull mustn't replace that one.
+fn can_accept(state: State, id: PartId, outcome: Outcome) -> Bool {
+  earlier = state.late_reports.get(id)?.outcome
   match state.parts.get(id) {
-    some(:reported(_, _, _) | :surplus(_, _)) => fail Rejection.already_reported
-    // Another puller's ticket stands. This report only takes effect if that one is taken back too.
-    some(:sent(_, _)) => {
-      state.late_reports.insert(id, late_report)
-      proof others_stay_settled(old state, state, none)
-    }
-    // A part that was dropped meanwhile is closed too, or an old list could bring it back.
-    some(:in_stock | :queued(_)) | none => {
-      state.late_reports.insert(id, late_report)
-      close_part(edit state, id, late_report)
-      proof others_stay_settled(old state, state, id.1)
-      prove if is_sound(old state) { is_sound_but_for(state, id.1) }
-      reshuffle.run(edit state, id.1)
-    }
+    some(:reported(_, _, recorded)) => outcome.outranks(recorded) and earlier is not some(:pulled)
+    some(:surplus(_, _)) => false
+    some(:in_stock | :queued(_) | :sent(_, _)) | none => outcome.outranks(earlier else return true)
   }
 }
 
-pub fn has_reported(state: State, puller: Puller, id: PartId) -> Bool {
-  state.late_reports.get(id)?.puller == puller
+// If a late report was waiting, and outranks what the ticket's holder has found, it counts instead.
+pub fn overrule_holder(edit state: State, holder: Puller, id: PartId, found: Outcome) {
+  if state.late_reports.get(id) is some(waiting) and waiting.outcome.outranks(found) {
+    keep_receipt(edit state, holder, id)
+    close_part(edit state, id, waiting)
+  }
+}
+
+// Saves a part's reports before they're overwritten, so that each can still be repeated.
+fn keep_receipts(edit state: State, id: PartId) {
+  if state.late_reports.get(id) is some(earlier) { keep_receipt(edit state, earlier.puller, id) }
+  if state.parts.get(id) is some(:reported(_, puller, _)) { keep_receipt(edit state, puller, id) }
+}
+
+fn keep_receipt(edit state: State, puller: Puller, id: PartId) {
+  receipt = state.receipt(puller, id) else panic("this puller has reported the part")
+  state.outranked.put((id.0, id.1, puller), receipt)
 }
 
 // Takes a part that nobody holds off offer for good. Its kind then needs a reshuffle.

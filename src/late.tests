@@ -48,3 +48,30 @@ test "a late pull doesn't fill the order that the next puller was sent for" {
   expect ask(edit state, "SHOW c1") == "OK 2\nc1 civic row-1 none\nhood surplus o1 ann"
   expect ask(edit state, "STATUS o2") == "OK queued c2"
 }
+
+test "a pull outranks a report of missing when both are late" {
+  var state = after_recall()
+  load(edit state, ["RECALL bo"])
+  is_missing_first = each(true, false)
+  if is_missing_first {
+    expect ask_as(edit state, "bo", "MISSING c1 hood") == "OK late"
+  }
+
+  expect ask_as(edit state, "ann", "PULLED c1 hood") == "OK late"
+  expect ask_as(edit state, "bo", "MISSING c1 hood")
+    == if is_missing_first { "OK late" } else { "ERR already_reported" }
+  expect ask(edit state, "STATUS o1") == "OK filled c1"
+}
+
+test "a pull doesn't outrank a report of damage, or another pull" {
+  var state = after_recall()
+  (outcome, is_ann_first) = (each("damaged", "pulled"), each(true, false))
+  if is_ann_first {
+    expect ask_as(edit state, "ann", "PULLED c1 hood") == "OK late"
+  }
+
+  expect ask_as(edit state, "bo", "{outcome} c1 hood") == "OK"
+  expect ask_as(edit state, "ann", "PULLED c1 hood")
+    == if is_ann_first { "OK late" } else { "ERR already_reported" }
+  expect ask(edit state, "SHOW c1") == "OK 2\nc1 civic row-1 none\nhood {outcome} o1 bo"
+}

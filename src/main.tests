@@ -32,6 +32,13 @@ fn reconnect() {
   }
 }
 
+// The power fails, and the server comes back.
+fn restart() {
+  power_loss()
+  start([])
+  reconnect()
+}
+
 // Sends a request on the named connection, which stays open. Returns the reply, which is empty if
 // there wasn't one.
 fn send(connection: Str, request: Str) -> Text {
@@ -46,9 +53,7 @@ test "a car is loaded and corrected, whatever its case, and survives a power fai
   with_server(() => {
     expect send("office", "SHOW c1") == "ERR no_such_car"
     load(["CAR c1 civic row-1", "car C1 Accord row-2\r"])
-    power_loss()
-    start([])
-    reconnect()
+    restart()
     expect send("office", "SHOW c1") == "OK 1\nc1 accord row-2 none"
   })
 }
@@ -238,6 +243,22 @@ test "a report counts, whether it comes just before a recall or just after" {
   })
 }
 
+test "a late pull and a report of missing fill the order in either order, and can be repeated" {
+  with_one_order(() => {
+    expect send("ann", "FETCH") == first_ticket
+    load(["RECALL ann"])
+    expect send("bo", "FETCH") == first_ticket
+    expect at_once([("ann", "PULLED c1 hood"), ("bo", "MISSING c1 hood")]) == ["OK late", "OK"]
+    expect send("office", "STATUS o1") == "OK filled c1"
+
+    before = snapshot()
+    restart()
+    expect send("ann", "PULLED c1 hood") == "OK late"
+    expect send("bo", "MISSING c1 hood") == "OK"
+    expect snapshot() == before
+  })
+}
+
 // ## Crashes and disk faults
 
 // Every command that writes is here, and each changes what `snapshot` shows.
@@ -272,9 +293,7 @@ test "every kind of write survives a power failure just after its OK" {
       expect send(name, request).starts_with("OK")
       after = snapshot()
       expect after != before
-      power_loss()
-      start([])
-      reconnect()
+      restart()
       expect snapshot() == after
     }
   })

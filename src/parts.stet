@@ -6,13 +6,19 @@ pub type PartId = (CarId, Kind)
 
 pub type Outcome = pulled | damaged | missing
 
+// A part that one puller has pulled is missing to the next.
+pub fn Outcome.outranks(self, other: Outcome) -> Bool { self is :pulled and other is :missing }
+
+// A report is late if its ticket had been taken back.
+pub type Timing = in_time | late
+
 // A ticket is kept nowhere but in its part, so a part has no way to name two orders.
 pub type Part =
   | in_stock
   | queued(order: OrderId)  // Its ticket is unsent, so a reshuffle may move it.
   | sent(order: OrderId, puller: Puller)
-  | reported(order: OrderId, puller: Puller, outcome: Outcome)  // This is final.
-  | surplus(order: OrderId, puller: Puller)  // So is this. It was pulled too late to be used.
+  | reported(order: OrderId, puller: Puller, outcome: Outcome)  // Only a late pull can change this.
+  | surplus(order: OrderId, puller: Puller)  // It was pulled too late to be used.
 
 // The order that this part is promised to, or has filled.
 pub fn Part.order(self) -> OrderId? {

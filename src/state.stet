@@ -7,7 +7,7 @@ import ./guarantees {
   respects_clearing, sends_only_queued_tickets,
 }
 import ./names { CarId, Kind, Model, OrderId, Place, Puller }
-import ./parts { Outcome, Part, PartId }
+import ./parts { Outcome, Part, PartId, Timing }
 import ./promises { is_sound }
 import ./rejection { Rejection }
 import ./safety
@@ -29,8 +29,11 @@ pub data Order { kind: Kind, model: Model, number: Int, stage: Stage }
 // A puller's latest ticket for some part that was returned or recalled.
 pub data OldTicket { order: OrderId }
 
-// The first report on a part that came from such a ticket.
+// The first report on a part that came from such a ticket, unless a pull has taken its place.
 pub data LateReport { order: OrderId, puller: Puller, outcome: Outcome }
+
+// What one puller reported of a part, and which reply they got.
+pub data Receipt { outcome: Outcome, timing: Timing }
 
 pub type State {
   pub cars: store.Table<CarId, Car, store.InMemory, CarIndexes> = store.Table(),
@@ -39,6 +42,8 @@ pub type State {
   pub interchange: store.Table<(Kind, Model), Interchange> = store.Table(),
   pub taken_back: store.Table<(CarId, Kind, Puller), OldTicket> = store.Table(),
   pub late_reports: store.Table<PartId, LateReport> = store.Table(),
+  // The reports whose place in `parts` or `late_reports` has gone to a late pull.
+  pub outranked: store.Table<(CarId, Kind, Puller), Receipt> = store.Table(),
 }
 
 pub State is store.Tables
@@ -119,6 +124,17 @@ pub fn State.standing_car(self, id: CarId) -> Car {
 }
 
 pub fn State.open_ticket_count(self, car: CarId) -> Int { @parts.count_by(it => it.open, car) }
+
+// The report of this part that was accepted from the puller, if there is one.
+pub fn State.receipt(self, puller: Puller, id: PartId) -> Receipt? {
+  if @outranked.get((id.0, id.1, puller)) is some(receipt) { return receipt }
+  if @late_reports.get(id) is some(report) and report.puller == puller {
+    return Receipt { outcome: report.outcome, timing: :late }
+  }
+
+  some(:reported(_, reporter, outcome)) = @parts.get(id) else return none
+  if reporter == puller { Receipt { outcome, timing: :in_time } } else { none }
+}
 
 pub fn State.other_donors(self, kind: Kind, model: Model) -> List<Model> {
   @interchange.get((kind, model))?.donors else []

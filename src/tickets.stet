@@ -1,12 +1,12 @@
 // Hands tickets to pullers, one car at a time, and takes their reports.
-import ./guarantees { is_reported, keeps_orders }
+import ./guarantees { is_pulled_late, is_reported, keeps_orders }
 import ./late
 import ./names { CarId, Kind, OrderId, Puller }
-import ./parts { Outcome, PartId }
+import ./parts { Outcome, PartId, Timing }
 import ./promises { is_sound, is_sound_but_for, is_unsent, others_stay_settled }
 import ./rejection { Rejection }
 import ./reshuffle
-import ./state { Car, OldTicket, Stage, State }
+import ./state { Car, OldTicket, Receipt, Stage, State }
 
 // What a handheld shows.
 pub data Ticket { car_id: CarId, car: Car, kind: Kind, order: OrderId }
@@ -85,61 +85,77 @@ fn held_by(state: State, puller: Puller) -> List<Ticket> {
     })
 }
 
-// A report is late if its ticket had been taken back.
-pub type Timing = in_time | late
-
-// Closes a ticket. If the part is unusable, its order waits again, in its old place in the line.
 pub fn report(edit state: State, puller: Puller, id: PartId, outcome: Outcome) -> Timing {
   claim if is_sound(old state) {
     is_sound(state) and keeps_orders(old state, state, canceling: none)
   }
 
   // A ticket's holder can always report it, and an accepted report is on record.
-  claim if (old state).parts.row(id) is some(:sent(_, holder)) and holder == puller {
-    succeeds and result is :in_time
+  spec is_holder = (old state).parts.row(id) is some(:sent(_, holder)) and holder == puller
+  claim if is_holder { succeeds and result is :in_time }
+  claim if succeeds and (is_holder or (old state).outranked.row((id.0, id.1, puller)) is none) {
+    match result {
+      :in_time => (state.parts.row(id) is some(:reported(_, _, recorded)) and recorded == outcome)
+        or (outcome is :missing and is_pulled_late(state, id))
+      :late => state.late_reports.row(id)?.outcome == some(outcome)
+    }
   }
 
-  claim if succeeds {
-    match result {
-      :in_time => state.parts.row(id) is some(:reported(_, _, recorded)) and recorded == outcome
-      :late => state.late_reports.row(id)?.outcome == some(outcome)
+  // A puller's first report gets a receipt. After that they can only repeat it, to the same reply.
+  claim match (old state).receipt(puller, id) {
+    none => if succeeds {
+      state.receipt(puller, id) == some(Receipt { outcome, timing: result })
+    }
+    some(receipt) => if not is_holder {
+      identical(state, old state)
+        and succeeds == (outcome == receipt.outcome)
+        and if succeeds { result == receipt.timing }
     }
   }
 
   // Nobody can report a part that they weren't sent for.
   claim if succeeds {
-    (old state).taken_back.row((id.0, id.1, puller)) is not none
-      or ((old state).parts.row(id) is some(:sent(_, holder) | :reported(_, holder, _))
-        and holder == puller)
+    is_holder
+      or (old state).taken_back.row((id.0, id.1, puller)) is not none
+      or (old state).receipt(puller, id) is not none
   }
 
-  match state.parts.get(id) {
-    some(:sent(order, holder)) if holder == puller => {
-      state.parts.put(id, :reported(order, puller, outcome))
-      match outcome {
-        :pulled => {
-          state.set_stage(order, :filled)
-          proof others_stay_settled(old state, state, none)
-        }
-        :damaged | :missing => {
-          state.set_stage(order, :unfilled)
-          proof others_stay_settled(old state, state, id.1)
-          reshuffle.run(edit state, id.1)
-        }
-      }
-    }
-    // A handheld that lost the reply sends the same report again.
-    some(:reported(_, reporter, earlier))
-        if reporter == puller and not late.has_reported(state, puller, id) => {
-      if earlier != outcome { fail Rejection.already_reported }
-    }
-    else => {
-      late.report(edit state, puller, id, outcome)
-      return :late
-    }
+  if state.parts.get(id) is some(:sent(order, holder)) and holder == puller {
+    close_ticket(edit state, puller, id, order, outcome)
+    return :in_time
   }
 
-  :in_time
+  // A handheld that lost the reply sends the same report again.
+  if state.receipt(puller, id) is some(receipt) {
+    if receipt.outcome != outcome { fail Rejection.already_reported }
+    return receipt.timing
+  }
+
+  late.report(edit state, puller, id, outcome)
+  :late
+}
+
+// If the part is unusable, its order waits again, in its old place in the line.
+fn close_ticket(edit state: State, puller: Puller, id: PartId, order: OrderId, outcome: Outcome) {
+  proved require state.parts.row(id) == some(:sent(order, puller))
+  claim if is_sound(old state) {
+    is_sound(state) and keeps_orders(old state, state, canceling: none)
+  }
+
+  state.parts.put(id, :reported(order, puller, outcome))
+  match outcome {
+    :pulled => {
+      state.set_stage(order, :filled)
+      proof others_stay_settled(old state, state, none)
+    }
+    :damaged | :missing => {
+      state.set_stage(order, :unfilled)
+      late.overrule_holder(edit state, puller, id, outcome)
+      proof others_stay_settled(old state, state, id.1)
+      prove if is_sound(old state) { is_sound_but_for(state, id.1) }
+      reshuffle.run(edit state, id.1)
+    }
+  }
 }
 
 // Takes back all of a puller's tickets, at the end of a shift or when a handheld is lost.
