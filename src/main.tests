@@ -151,6 +151,18 @@ test "the server doesn't start with a shared token, or a puller's name that isn'
   })
 }
 
+test "the server doesn't start with a space in a token, and names the setting but not the token" {
+  with_server(() => {
+    send_sigterm()
+    since = checkpoint()
+    setting = each("OFFICE_TOKENS", "PULLER_TOKENS")
+    start(["{setting}=desk:aaaaaaaaaaaa bbbbbbbbbbbbbb"])
+    expect since.exit_codes() == [2]
+    expect since.was_logged(setting)
+    expect not since.was_logged("aaaa") and not since.was_logged("bbbb")
+  })
+}
+
 test "a crush date comes at midnight in the yard's time zone" {
   with_server(() => {
     load(["CAR c1 civic row-1", "SCHEDULE c1 2027-03-01"])
