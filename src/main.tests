@@ -1,4 +1,5 @@
 // These tests run the real main on a simulated network, disk and clock.
+import json
 import tasks
 import server/scenarios {
   checkpoint, close, move_clock, power_loss, send_sigterm, set_disk_fault, start, wait, write_bytes,
@@ -161,6 +162,36 @@ test "the server doesn't start with a space in a token, and names the setting bu
     expect since.was_logged(setting)
     expect not since.was_logged("aaaa") and not since.was_logged("bbbb")
   })
+}
+
+// Gives the token in each setting, and in each form. A name or the JSON may have spaces of its own.
+fn expect_usable_or_refused(token: Str, is_usable: Bool) {
+  in_json = json.encode(token)
+  setting = each(
+    "OFFICE_TOKENS=front desk:Token-for-tests-office,counter:{token}",
+    "PULLER_TOKENS=cy:{token},ann:Token-for-tests-ann",
+    "OFFICE_TOKENS= \{ {in_json}: \"front desk\" }",
+    "PULLER_TOKENS=\{{in_json.replace(" ", `\u0020`)}:\"cy\"}",
+  )
+
+  with_server(() => {
+    send_sigterm()
+    since = checkpoint()
+    start([setting])
+    expect since.exit_codes() == if is_usable { [] } else { [2] }
+    if is_usable { expect send("newcomer", "AUTH {token}") == "OK" }
+  })
+}
+
+test "the server starts with just the tokens that can sign in, however they're written" {
+  inside = each(" ", "  ", ": ", " :", "\t", "\n", "\r", "\u{c}", "", ":", "=", "é", "\u{a0}")
+  token = "Token-for{inside}a-newcomer"
+  expect_usable_or_refused(token, is_usable: token.words().count() == 1)
+}
+
+test "the server starts with just the tokens that fit on a line" {
+  size = each(16_379, 16_380, 16_385)
+  expect_usable_or_refused("x".repeat(size), is_usable: "AUTH ".size + size <= 16_384)
 }
 
 test "a crush date comes at midnight in the yard's time zone" {
