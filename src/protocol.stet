@@ -4,6 +4,8 @@ import ./names { CarId, Kind, Model, Name, OrderId, Place, Puller }
 import ./parts { Outcome, PartId }
 import ./rejection { Rejection }
 
+pub const max_line_size = 16_384
+
 pub type Request = query(Query) | office(OfficeCommand) | puller(PullerCommand)
 
 pub type Query = show(CarId) | status(OrderId) | unfilled | due
@@ -29,6 +31,12 @@ pub fn parse_sign_in(line: [u8]) -> Text {
     [command, token] if command.equals_no_case_ascii("auth") => token
     else => fail Rejection.not_signed_in
   }
+}
+
+// Whether a client could sign in with this token.
+pub fn can_carry(token: Str) -> Bool {
+  line = "AUTH {token}"
+  line.size <= max_line_size and ((parse_sign_in(line) == token) catch _ { false })
 }
 
 // Case is ignored, so that "C12" and "c12" can't be loaded as two cars.

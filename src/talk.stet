@@ -8,12 +8,10 @@ import server/listener
 import server/rules
 import ./access { Caller, Staff }
 import ./commands
-import ./protocol
+import ./protocol { max_line_size }
 import ./rejection { Rejection }
 import ./replies
 import ./state { database }
-
-const max_line_size = 16_384
 
 pub const options: listener.Options = listener.Options {
   idle_timeout: 30s,  // This is raised once the client has signed in.
