@@ -74,7 +74,7 @@ pub fn run_for_puller(edit state: State, puller: Puller, command: PullerCommand)
     :report(part, outcome) => {
       if tickets.report(edit state, puller, part, outcome) is :late { return "OK late" }
     }
-    :hand_back => tickets.take_back(edit state, puller)
+    :hand_back => tickets.hand_back(edit state, puller)
   }
 
   "OK"

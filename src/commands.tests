@@ -25,6 +25,7 @@ type Record {
   in_hand: List<(Text, Promise)> = [],
   ever_sent: Map<(Text, Int, Text), Text> = Map(),  // each puller's latest order for each part
   heard: List<(Report, Text)> = [],                 // the accepted reports, with their replies
+  handed_back: Set<(Text, Int)> = Set(),
   crush_dates: List<Text> = List.filled(car_count, "none"),
   cleared: Set<Int> = Set(),
 }
@@ -140,7 +141,9 @@ fn Record.list_due(self, edit state: State, queued: [Promise]) {
 }
 
 fn Record.fetch(edit self, edit state: State, puller: Text, queued: [Promise]) {
-  if not @in_hand.any(((holder, _)) => holder == puller) and queued.first() is some(oldest) {
+  next =
+    queued.first_where(promise => not @handed_back.has((puller, promise.car))) else queued.first()
+  if not @in_hand.any(((holder, _)) => holder == puller) and next is some(oldest) {
     for promise in queued.filter(promise => promise.car == oldest.car) {
       @on_offer.swap_remove((promise.car, promise.kind))
       @in_hand.push((puller, promise))
@@ -159,6 +162,14 @@ fn Record.clear(edit self, edit state: State, car: Int, queued: [Promise]) {
     @cleared.add(car)
     @on_offer.retain(part => part.0 != car)
   }
+}
+
+fn Record.hand_back(edit self, edit state: State, puller: Text) {
+  for (holder, held) in @in_hand {
+    if holder == puller { @handed_back.add((puller, held.car)) }
+  }
+
+  @take_back(ask_as(edit state, puller, "RETURN"), puller)
 }
 
 fn Record.take_back(edit self, reply: Str, puller: Text) {
@@ -190,6 +201,7 @@ fn Record.report(edit self, edit state: State, report: Report) {
   if @in_hand.find((puller, Promise { order, car, kind })) is some(position) {
     expect reply == "OK"
     _ = @in_hand.remove(position)
+    @handed_back.retain(((name, _)) => name != puller)
     @close(report, order)
     if outcome == "missing" and earlier is some(pull) and pull.outcome == "pulled" {
       @close_late(pull)
@@ -265,7 +277,7 @@ fn Record.take_step(edit self, edit state: State, edit rng: random.Rng, step: In
       @report(edit state, Report { puller: holder, car: held.car, kind: held.kind, outcome })
     }
     17 => @take_back(ask(edit state, "RECALL {puller}"), puller)
-    18 => @take_back(ask_as(edit state, puller, "RETURN"), puller)
+    18 => @hand_back(edit state, puller)
     19..=20 => if rng.choice(@ever_sent.keys()) is some(sent) {
       @report(edit state, Report { puller: sent.0, car: sent.1, kind: sent.2, outcome })
     }

@@ -342,6 +342,18 @@ test "every kind of write survives a power failure just after its OK" {
   })
 }
 
+test "a puller passes over each car that they've handed back, even after a restart" {
+  with_one_order(() => {
+    load(["CAR c3 civic row-3", "PARTS c3 hood", "ORDER o2 hood civic", "ORDER o3 hood civic"])
+    restarts = each(false, true)
+    for n in [1, 2, 3, 1] {
+      expect send("ann", "FETCH") == "OK 1\nc{n} civic row-{n} hood o{n}"
+      expect send("ann", "RETURN") == "OK"
+      if restarts { restart() }
+    }
+  })
+}
+
 fn expect_whole_order(send_with_faults: fn(Str) -> Text) {
   with_server(() => {
     load(["CAR c1 accord row-1", "PARTS c1 hood", "CAR c2 civic row-2", "PARTS c2 hood"])

@@ -44,6 +44,8 @@ pub type State {
   pub late_reports: store.Table<PartId, LateReport> = store.Table(),
   // The reports whose place in `parts` or `late_reports` has gone to a late pull.
   pub outranked: store.Table<(CarId, Kind, Puller), Receipt> = store.Table(),
+  // The cars that each puller has handed back since they last reported a ticket that they held.
+  pub passed_over: store.Table<(Puller, CarId), ()> = store.Table(),
 }
 
 pub State is store.Tables

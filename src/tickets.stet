@@ -19,19 +19,25 @@ pub fn fetch(edit state: State, puller: Puller) -> List<Ticket> {
     state.parts.row((ticket.car_id, ticket.kind)) == some(:sent(ticket.order, puller))
   }
 
-  if state.parts.count_by(it => it.puller, puller) == 0 and next_car(state) is some(car) {
+  if state.parts.count_by(it => it.puller, puller) == 0 and next_car(state, puller) is some(car) {
     send_to_car(edit state, puller, car)
   }
 
   held_by(state, puller)
 }
 
-// The car that has the oldest order's unsent ticket.
-fn next_car(state: State) -> CarId? {
-  oldest = state.orders.all_by(it => it.stage).under(Stage.queued.name).limit(1).keys()
-  ((car, _), _) =
-    state.parts.find(it => it.order, try oldest.first()) else panic("a queued order has a ticket")
-  car
+// The car that has the oldest order's unsent ticket. One that this puller has handed back may be
+// blocked, so it's only chosen if there's no other.
+fn next_car(state: State, puller: Puller) -> CarId? {
+  var oldest: CarId? = none
+  for row in state.orders.all_by(it => it.stage).under(Stage.queued.name) {
+    ((car, _), _) =
+      state.parts.find(it => it.order, row.key()) else panic("a queued order has a ticket")
+    if not state.passed_over.has((puller, car)) { return car }
+    if oldest is none { oldest = car }
+  }
+
+  oldest
 }
 
 // This needs no reshuffle, since what's left of a best matching is a best matching of what's left.
@@ -142,6 +148,7 @@ fn close_ticket(edit state: State, puller: Puller, id: PartId, order: OrderId, o
     is_sound(state) and keeps_orders(old state, state, canceling: none)
   }
 
+  _ = state.passed_over.remove_range(:under(puller))
   state.parts.put(id, :reported(order, puller, outcome))
   match outcome {
     :pulled => {
@@ -156,6 +163,16 @@ fn close_ticket(edit state: State, puller: Puller, id: PartId, order: OrderId, o
       reshuffle.run(edit state, id.1)
     }
   }
+}
+
+// A puller gives up their tickets, and their next fetches pass over that car.
+pub fn hand_back(edit state: State, puller: Puller) {
+  for (car, _) in state.parts.all_with_key(it => it.puller, puller).keys() {
+    state.passed_over.put((puller, car), ())
+  }
+
+  proof others_stay_settled(old state, state, none)
+  take_back(edit state, puller)
 }
 
 // Takes back all of a puller's tickets, at the end of a shift or when a handheld is lost.

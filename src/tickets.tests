@@ -1,4 +1,4 @@
-import ./script { ask, ask_as, load, yard }
+import ./script { ask, ask_as, load, yard, yard_with_one_order }
 
 // An Accord's hood fits a Civic too. Ann has been sent for the only one, for a Civic.
 fn with_ann_at_work() -> State {
@@ -119,4 +119,43 @@ test "a part that's dropped, and then reported late, can't be loaded again" {
   expect ask_as(edit state, "ann", "MISSING c1 hood") == "OK late"
   load(edit state, ["PARTS c1 hood"])
   expect ask(edit state, "STATUS o1") == "OK unfilled"
+}
+
+// Ann has handed back c1, which has the oldest of three orders, and now holds c2's ticket.
+fn with_blocked_car() -> State {
+  var state = yard_with_one_order()
+  load(edit state, ["CAR c3 civic row-3", "PARTS c3 hood"])
+  load(edit state, ["ORDER o2 hood civic", "ORDER o3 hood civic"])
+  expect ask_as(edit state, "ann", "FETCH") == "OK 1\nc1 civic row-1 hood o1"
+  expect ask_as(edit state, "ann", "RETURN") == "OK"
+  expect ask_as(edit state, "ann", "FETCH") == "OK 1\nc2 civic row-2 hood o2"
+  state
+}
+
+test "a car that one puller has handed back is still the first for another" {
+  var state = with_blocked_car()
+  expect ask_as(edit state, "bo", "FETCH") == "OK 1\nc1 civic row-1 hood o1"
+}
+
+test "a puller goes back to a car once they've reported a ticket that they held" {
+  var state = with_blocked_car()
+  expect ask_as(edit state, "ann", "{each("PULLED", "DAMAGED", "MISSING")} c2 hood") == "OK"
+  expect ask_as(edit state, "ann", "FETCH") == "OK 1\nc1 civic row-1 hood o1"
+}
+
+test "a recall, a late report or a repeated one doesn't change which cars are passed over" {
+  var state = with_blocked_car()
+  load(edit state, ["RECALL ann"])
+  expect ask_as(edit state, "ann", "FETCH") == "OK 1\nc2 civic row-2 hood o2"
+  if each(true, false) {
+    load(edit state, ["RECALL ann"])
+    expect ask_as(edit state, "ann", "PULLED c2 hood") == "OK late"
+  } else {
+    expect ask_as(edit state, "ann", "PULLED c2 hood") == "OK"
+    expect ask_as(edit state, "ann", "FETCH") == "OK 1\nc1 civic row-1 hood o1"
+    expect ask_as(edit state, "ann", "RETURN") == "OK"
+    expect ask_as(edit state, "ann", "PULLED c2 hood") == "OK"
+  }
+
+  expect ask_as(edit state, "ann", "FETCH") == "OK 1\nc3 civic row-3 hood o3"
 }
