@@ -36,7 +36,7 @@ A request is one line of words, and the first has to be `AUTH token`. So the ser
 
 | The office | |
 |-|-|
-| `CAR car model place` | Adds a car, or corrects it |
+| `CAR car model place` | Adds a car, or corrects it. Its model can't change while a puller holds one of its tickets |
 | `PARTS car kind…` | Adds parts to it, one of each kind |
 | `DROP car kind` | Removes a part that was loaded by mistake, or sold another way |
 | `FITS kind donor model` | Says that the donor model's part fits the other model |

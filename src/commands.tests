@@ -26,12 +26,13 @@ type Record {
   ever_sent: Map<(Text, Int, Text), Text> = Map(),  // each puller's latest order for each part
   heard: List<(Report, Text)> = [],                 // the accepted reports, with their replies
   handed_back: Set<(Text, Int)> = Set(),
+  car_models: List<Text> = List.filled_by(car_count, car => models[car % 3]),
   crush_dates: List<Text> = List.filled(car_count, "none"),
   cleared: Set<Int> = Set(),
 }
 
 fn Record.can_supply(self, car: Int, kind: Text, want: Want) -> Bool {
-  donor = models[car % 3]
+  donor = @car_models[car]
   kind == want.kind and (donor == want.model or @fits.has((kind, donor, want.model)))
 }
 
@@ -40,6 +41,8 @@ fn Record.is_sent(self, order: Str) -> Bool { @in_hand.any(((_, held)) => held.o
 fn Record.is_held(self, car: Int, kind: Str) -> Bool {
   @in_hand.any(((_, held)) => held.car == car and held.kind == kind)
 }
+
+fn Record.has_puller(self, car: Int) -> Bool { @in_hand.any(((_, held)) => held.car == car) }
 
 fn Record.reports_of(self, car: Int, kind: Str) -> List<(Report, Text)> {
   @heard.filter(((report, _)) => report.car == car and report.kind == kind)
@@ -110,7 +113,7 @@ fn Record.audit_choice_of_cars(self, queued: [Promise]) {
 }
 
 fn Record.describe_car(self, car: Int) -> Text {
-  "{car} {models[car % 3]} row {if @cleared.has(car) { "cleared" } else { @crush_dates[car] }}"
+  "{car} {@car_models[car]} row {if @cleared.has(car) { "cleared" } else { @crush_dates[car] }}"
 }
 
 fn Record.describe_part(self, car: Int, kind: Text, queued: [Promise]) -> Text? {
@@ -153,8 +156,20 @@ fn Record.fetch(edit self, edit state: State, puller: Text, queued: [Promise]) {
 
   lines = @in_hand
     .filter(((holder, _)) => holder == puller)
-    .map(((_, held)) => "\n{held.car} {models[held.car % 3]} row {held.kind} {held.order}")
+    .map(((_, held)) => "\n{held.car} {@car_models[held.car]} row {held.kind} {held.order}")
   expect ask_as(edit state, puller, "FETCH") == "OK {lines.size}{lines.sorted().join("")}"
+}
+
+fn Record.correct_model(edit self, edit state: State, car: Int, model: Text) {
+  reply = ask(edit state, "CAR {car} {model} row")
+  if @cleared.has(car) {
+    expect reply == "ERR cleared"
+  } else if model != @car_models[car] and @has_puller(car) {
+    expect reply == "ERR in_hand"
+  } else {
+    expect reply == "OK"
+    @car_models[car] = model
+  }
 }
 
 fn Record.clear(edit self, edit state: State, car: Int, queued: [Promise]) {
@@ -242,7 +257,7 @@ fn accepts(edit state: State, line: Str, is_allowed: Bool) -> Bool {
 }
 
 // The actions that send, report and take back tickets are numbered from 13 to 21.
-const action_count = 26
+const action_count = 27
 
 fn Record.take_step(edit self, edit state: State, edit rng: random.Rng, step: Int, action: Int) {
   queued = @audit(edit state)
@@ -288,6 +303,7 @@ fn Record.take_step(edit self, edit state: State, edit rng: random.Rng, step: In
         @crush_dates[car] = date
       }
     }
+    25 => @correct_model(edit state, car, model)
     else => @clear(edit state, car, queued)
   }
 }

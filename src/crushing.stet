@@ -24,7 +24,7 @@ pub fn schedule(edit state: State, id: CarId, date: time.Date?) {
   fate: Fate = if date is some(day) { :scheduled(day) } else { :kept }
   state.cars.put(id, Car { ..state.standing_car(id), fate })
   proof others_stay_settled(old state, state, none)
-  for (_, kind) in state.parts.all().under(id).keys() { reshuffle.run(edit state, kind) }
+  reshuffle.run_for_car(edit state, id)
 }
 
 // This is final, though it can be repeated. The car's row stays, so that it can't be loaded again.

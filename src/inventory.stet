@@ -24,9 +24,10 @@ pub fn put_car(edit state: State, id: CarId, model: Model, place: Place) {
   }
 
   car = state.standing_car(id)
-  if model != car.model and state.parts.count_under(id) > 0 { fail Rejection.has_parts }
+  is_new_model = model != car.model
+  if is_new_model and state.is_in_hand(id) { fail Rejection.in_hand }
   state.cars.put(id, Car { ..car, model, place })
-  proof others_stay_settled(old state, state, none)
+  if is_new_model { reshuffle.run_for_car(edit state, id) }
 }
 
 pub fn add_parts(edit state: State, car: CarId, kinds: [Kind]) {

@@ -11,7 +11,6 @@ pub type Rejection =
   | no_such_fit
   | no_such_order
   | id_in_use         // A different order has that id, or a canceled one.
-  | has_parts         // A car's model can't change once it has parts.
   | in_hand           // A puller holds the ticket.
   | already_reported  // The ticket is closed.
   | not_your_ticket

@@ -42,6 +42,11 @@ pub fn run(edit state: State, kind: Kind) {
   proof reshuffle_restores(old state, state, kind)
 }
 
+// Reshuffles each kind of part that a car has.
+pub fn run_for_car(edit state: State, car: CarId) {
+  for (_, kind) in state.parts.all().under(car).keys() { run(edit state, kind) }
+}
+
 fn waiting_orders(state: State, kind: Kind) -> List<(OrderId, Order)> {
   claim lists_waiting(state, kind, result)
 

@@ -127,6 +127,11 @@ pub fn State.standing_car(self, id: CarId) -> Car {
 
 pub fn State.open_ticket_count(self, car: CarId) -> Int { @parts.count_by(it => it.open, car) }
 
+// Whether a puller holds one of this car's tickets.
+pub fn State.is_in_hand(self, car: CarId) -> Bool {
+  @parts.all_with_key(it => it.open, car).to_list().any(((_, part)) => part is :sent(_, _))
+}
+
 // The report of this part that was accepted from the puller, if there is one.
 pub fn State.receipt(self, puller: Puller, id: PartId) -> Receipt? {
   if @outranked.get((id.0, id.1, puller)) is some(receipt) { return receipt }
