@@ -45,7 +45,7 @@ A request is one line of words, and the first has to be `AUTH token`. So the ser
 | `CANCEL order` | Cancels an order whose ticket hasn't been sent |
 | `RECALL puller` | Takes back all of a puller's tickets |
 | `SCHEDULE car date` | Sets its crush date, as `2027-03-01` or `none` |
-| `CLEAR car` | Clears it for crushing, if its date has come and it has no open tickets |
+| `CLEAR car` | Clears it for crushing, if its date has come, no puller holds one of its tickets, and its unsent ones can move to other cars |
 
 | A puller | |
 |-|-|

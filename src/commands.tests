@@ -173,7 +173,12 @@ fn Record.correct_model(edit self, edit state: State, car: Int, model: Text) {
 }
 
 fn Record.clear(edit self, edit state: State, car: Int, queued: [Promise]) {
-  if accepts(edit state, "CLEAR {car}", @is_due(car) and @open_tickets(car, queued) == 0) {
+  can_spare = kinds.all(kind => {
+    covered = queued.filter(promise => promise.kind == kind)
+    @can_cover(covered.map(promise => @open_orders[promise.order]), used: [(car, kind)])
+  })
+
+  if accepts(edit state, "CLEAR {car}", @is_due(car) and not @has_puller(car) and can_spare) {
     @cleared.add(car)
     @on_offer.retain(part => part.0 != car)
   }
@@ -370,7 +375,9 @@ test "the yard agrees with the record when everyone was sent for the same part" 
 }
 
 // A random day seldom has several orders that compete while parts are still to spare.
-test "in a full yard, a rush of orders takes the cars that will be crushed first" (seed: u64) {
+test "in a full yard, orders take the cars that will be crushed first, and move for a CLEAR" (
+  seed: u64,
+) {
   var rng = random.new(seed)
   for _ in 0..10 {
     var state = State {}, record = Record {}
@@ -391,7 +398,12 @@ test "in a full yard, a rush of orders takes the cars that will be crushed first
       model = models[rng.below(3)]
       load(edit state, ["ORDER o{order} hood {model}"])
       record.open_orders["o{order}"] = Want { kind: "hood", model }
-      _ = record.audit(edit state)
+      queued = record.audit(edit state)
+
+      // Each CLEAR is tried on a copy, so that the yard stays full.
+      var cleared_state = copy state, cleared_record = copy record
+      cleared_record.clear(edit cleared_state, rng.below(car_count), queued)
+      _ = cleared_record.audit(edit cleared_state)
     }
   }
 }

@@ -28,6 +28,31 @@ pub spec fn is_plan(state: State, kind: Kind, newest: Int, plan: [(OrderId, CarI
     }
 }
 
+pub spec data Plan { pairs: [(OrderId, CarId)] }
+
+// Every order that has an unsent ticket could still have one without this car.
+pub spec fn can_spare(state: State, car: CarId) -> Bool {
+  every kind: Kind {
+    any plan: Plan { does_without(state, (car, kind), plan.pairs) }
+  }
+}
+
+// The plan gives each queued order of this part's kind some other part that fits, all to itself.
+pub spec fn does_without(state: State, part: PartId, plan: [(OrderId, CarId)]) -> Bool {
+  plan.all_distinct(pair => pair.0)
+    and plan.all_distinct(pair => pair.1)
+    and (every (id, car) in plan {
+      car != part.0
+        and state.orders.row(id) is some(order)
+        and can_supply(state, car, part.1, order.model)
+    })
+    and every id: OrderId {
+      if is_at(state, id, part.1, :queued) {
+        any pair in plan { pair.0 == id }
+      }
+    }
+}
+
 // The orders of this kind, numbered up to `newest`, that have an unsent ticket.
 pub spec fn covered(state: State, kind: Kind, newest: Int) -> [OrderId] {
   state.orders.entries()

@@ -1,5 +1,5 @@
 // In these tests, today is 2027-03-01.
-import ./script { ask, ask_as, load, yard }
+import ./script { ask, ask_as, load, yard, yard_with_one_order }
 
 test "a car can't be cleared before its date" {
   var state = yard(["CAR c1 civic row-1"])
@@ -12,7 +12,7 @@ test "a car can't be cleared before its date" {
   expect ask(edit state, "DUE") == "OK 0"
 }
 
-test "a ticket holds up its car until it's closed, whether or not it has been sent" {
+test "a ticket with nowhere else to go holds up its car, whether or not it has been sent" {
   var state = yard(["CAR c1 civic row-1", "PARTS c1 hood starter", "SCHEDULE c1 2027-02-01"])
   load(edit state, ["ORDER o1 hood civic"])
   expect ask(edit state, "CLEAR c1") == "ERR open_tickets"
@@ -23,6 +23,40 @@ test "a ticket holds up its car until it's closed, whether or not it has been se
   expect ask_as(edit state, "ann", "MISSING c1 hood") == "OK"
   load(edit state, ["CLEAR c1"])
   expect ask(edit state, "SHOW c1") == "OK 2\nc1 civic row-1 cleared\nhood missing o1 ann"
+}
+
+test "an unsent ticket moves off a due car when it's cleared, and not before" {
+  var state = yard_with_one_order()
+  load(edit state, ["SCHEDULE c2 2020-01-01"])
+  expect ask(edit state, "STATUS o1") == "OK queued c2"
+  expect ask(edit state, "DUE") == "OK 1\nc2 civic row-2 2020-01-01 1"
+  load(edit state, ["CLEAR c2"])
+  expect ask(edit state, "STATUS o1") == "OK queued c1"
+}
+
+test "a car isn't cleared if its ticket has been sent, or would take another order's part" {
+  var state = yard_with_one_order()
+  load(edit state, ["SCHEDULE c2 2020-01-01"])
+  if each(true, false) {
+    load(edit state, ["ORDER o2 hood civic"])
+  } else {
+    expect ask_as(edit state, "ann", "FETCH") == "OK 1\nc2 civic row-2 hood o1"
+  }
+
+  before = [ask(edit state, "SHOW c1"), ask(edit state, "SHOW c2")]
+  expect ask(edit state, "CLEAR c2") == "ERR open_tickets"
+  expect [ask(edit state, "SHOW c1"), ask(edit state, "SHOW c2")] == before
+}
+
+test "other tickets move over to make room for a cleared car's" {
+  var state = yard_with_one_order()
+  load(edit state, ["CAR c3 accord row-3", "PARTS c3 hood", "FITS hood civic accord"])
+  load(edit state, ["SCHEDULE c1 2020-01-01", "ORDER o2 hood accord"])
+  expect ask(edit state, "STATUS o1") == "OK queued c1"
+  expect ask(edit state, "STATUS o2") == "OK queued c2"
+  load(edit state, ["CLEAR c1"])
+  expect ask(edit state, "STATUS o1") == "OK queued c2"
+  expect ask(edit state, "STATUS o2") == "OK queued c3"
 }
 
 test "a cleared car supplies nothing, and can't be brought back" {

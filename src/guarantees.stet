@@ -141,14 +141,27 @@ pub spec fn has_open_ticket(state: State, car: CarId) -> Bool {
   }
 }
 
-// A cleared car stays cleared. No other car becomes so if it had an open ticket before the change,
-// so its tickets can't be thrown away to make it ready.
+pub spec fn has_sent_ticket(state: State, car: CarId) -> Bool {
+  any id: PartId { id.0 == car and state.parts.row(id) is some(:sent(_, _)) }
+}
+
+// Each order that had a part still has one, at the same stage.
+pub spec fn keeps_covered(before: State, after: State) -> Bool {
+  every id: OrderId {
+    if before.orders.row(id)?.stage is some(:queued | :sent | :filled) {
+      after.orders.row(id) == before.orders.row(id)
+    }
+  }
+}
+
+// A cleared car stays cleared. No other car becomes so if a puller had a ticket for it before the
+// change, or if an order loses its part, so its tickets can't be thrown away to make it ready.
 pub spec fn respects_clearing(before: State, after: State) -> Bool {
   every car: CarId {
     if is_cleared(before, car) {
       is_cleared(after, car)
-    } else {
-      not (is_cleared(after, car) and has_open_ticket(before, car))
+    } else if is_cleared(after, car) {
+      not has_sent_ticket(before, car) and keeps_covered(before, after)
     }
   }
 }

@@ -206,6 +206,17 @@ test "a crush date comes at midnight in the yard's time zone" {
   })
 }
 
+test "a CLEAR that's refused changes nothing, though one of its tickets could move" {
+  with_one_order(() => {
+    load(["PARTS c1 door", "PARTS c2 door", "ORDER o2 hood civic", "ORDER o3 door civic"])
+    load(["SCHEDULE c1 2020-01-01"])
+    before = snapshot()
+    expect send("office", "CLEAR c1") == "ERR open_tickets"
+    if each(false, true) { restart() }
+    expect snapshot() == before
+  })
+}
+
 test "a silent puller is disconnected after an hour, and keeps their tickets" {
   with_one_order(() => {
     expect send("ann", "FETCH") == first_ticket
@@ -274,6 +285,16 @@ test "a car is cleared or promised to a new order, but never both" {
     status = send("office", "STATUS o1")
     expect (replies == ["OK", "OK"] and status == "OK unfilled")
       or (replies == ["ERR open_tickets", "OK"] and status == "OK queued c1")
+  })
+}
+
+test "a puller isn't sent to a car as it's cleared, or as it becomes another model" {
+  with_one_order(() => {
+    load(["SCHEDULE c1 2020-01-01"])
+    (request, refusal) =
+      each(("CLEAR c1", "ERR open_tickets"), ("CAR c1 accord row-1", "ERR in_hand"))
+    replies = at_once([("ann", "FETCH"), ("office", request)])
+    expect replies == [first_ticket, refusal] or replies == [second_ticket, "OK"]
   })
 }
 
@@ -403,5 +424,17 @@ test "whatever fails, a report and its reshuffle are saved together, and can be 
 
     expect send("ann", "MISSING c1 hood") == "OK"
     expect send("ann", "FETCH") == second_ticket
+  })
+}
+
+test "whatever fails, a car is cleared together with the move of its ticket" {
+  with_one_order(() => {
+    load(["SCHEDULE c1 2020-01-01"])
+    reply = simulate(() => send("office", "CLEAR c1"))
+    restart()
+    seen = [send("office", "SHOW c1"), send("office", "STATUS o1")]
+    expect (seen == ["OK 1\nc1 civic row-1 cleared", "OK queued c2"] and reply != "ERR not_saved")
+      or (seen == ["OK 2\nc1 civic row-1 2020-01-01\nhood queued o1", "OK queued c1"]
+        and reply != "OK")
   })
 }

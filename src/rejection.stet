@@ -16,7 +16,7 @@ pub type Rejection =
   | not_your_ticket
   | no_tickets    // The puller holds none to take back.
   | not_due       // The car has no crush date, or it hasn't come.
-  | open_tickets  // The car has a ticket that's unsent, or in a puller's hands.
+  | open_tickets  // The car has a ticket that's in a puller's hands, or that can't be moved.
   | cleared       // The car has been cleared for crushing.
   | too_many_cars
   | too_many_parts

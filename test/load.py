@@ -57,11 +57,20 @@ def fill(office):
         for donor in range(model + 1, model + 1 + DONORS):
             office.expect(f"FITS {kind(0)} m{donor} m{model}")
 
-    # A fifth of the orders compete for one kind of part.
-    for order in range(ORDERS):
+    # A fifth of the orders compete for one kind of part, and no car fits the last.
+    for order in range(ORDERS - 1):
         wanted = 0 if order % 5 == 0 else order // 25
         office.expect(f"ORDER o{order} {kind(wanted)} m{order % MODELS}")
+    office.expect(f"ORDER o{ORDERS - 1} {kind(0)} rare")
     office.expect(f"ORDER extra {kind(0)} m0", "ERR too_many_orders")
+
+
+def clear_with_spares(office, car):
+    office.expect(f"SCHEDULE {car} 2020-01-01")
+    assert any("queued" in line for line in office.listing(f"SHOW {car}"))
+    unfilled = office.listing("UNFILLED")
+    office.expect(f"CLEAR {car}")
+    assert office.listing("UNFILLED") == unfilled
 
 
 def work(name):
@@ -95,6 +104,8 @@ def main():
             assert server.stdout.readline(), "the server didn't start"
             office = Client("office")
             fill(office)
+            clear_with_spares(office, "c2")
+            office.expect("CAR c1 rare row")
             office.expect("SCHEDULE c1 2020-01-01")
             office.expect("CLEAR c1", "ERR open_tickets")
             empty_the_queue(office, names)
