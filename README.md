@@ -75,7 +75,7 @@ There's room for 10,000 uncleared cars of 200 parts each, 5,000 open orders, and
 - A part that anyone has reported, even late, is never on offer again. Its outcome only changes from missing to another puller's late pull, so it never fills a second order.
 - A part never comes to be called missing while a late pull of it is on record.
 - Each puller's own report stays on record, unchanged, even once it's outranked.
-- A car isn't cleared by a change that finds it with an open ticket, sent or unsent. Once cleared, it stays so, and never has an open ticket.
+- A car isn't cleared by a change that finds one of its tickets in a puller's hands, or that costs any order its part. Once cleared, it stays so, and never has an open ticket, sent or unsent.
 
 **Of each of today's commands:**
 - A reshuffle never touches a ticket in a puller's hands. Nor does any command but that puller's `RETURN` or report of that part, or a `RECALL` that names them.
@@ -84,7 +84,8 @@ There's room for 10,000 uncleared cars of 200 parts each, 5,000 open orders, and
 - A puller who has reported a part, and no longer holds its ticket, can only repeat that report. It's late exactly if it was the first time, and it changes nothing.
 - A part on offer stays so until it's sent, reported or dropped, or there's a `CLEAR`.
 - An order that's accepted is on record. It's never lost, altered or moved in the line, and only a `CANCEL` that names it cancels it.
-- `CLEAR` is accepted exactly when the car's date has come and it has no open ticket, or it's cleared already. It removes nothing but that car's unsold parts.
+- `CLEAR` is accepted exactly when the car is cleared already, or else its date has come, no puller holds one of its tickets, and there's some way for every covered order to stay covered without it. It removes nothing but that car's unsold parts.
+- `CAR` corrects an uncleared car, unless that would change its model while a puller holds one of its tickets, and then it changes nothing. It leaves sent tickets and reports as they are.
 - `UNFILLED` finds every unfilled order, and no other.
 
 **Where the proofs stop.** They begin with a parsed command and end with the rows, and take the library's word for its tables. What's said of one command alone is proved of the function that carries it out, and the call to that function is only tested. They start from an empty yard, so they say nothing of data that was saved some other way. They don't show that a command finishes, or never panics. A panic saves nothing. The library doesn't promise that an index lists a row only once, so each reshuffle checks that, and that no two of its orders have the same place in the line.
@@ -92,6 +93,6 @@ There's room for 10,000 uncleared cars of 200 parts each, 5,000 open orders, and
 **Also checked before each change is saved** (src/safety.stet): an order has at most one ticket, and its status agrees with that ticket. A ticket has to fit whenever it changes, or its car's model or its order's kind or model does. An unsent one also has to whenever the interchange table changes.
 
 **Only tested:**
-- Against a plain record of random days: that cars, parts, fits and dates are recorded as the office gave them, that a new order joins the end of the line, the choice of car by crush date, which tickets a fetch sends, whether a part that's pulled late fills its order, which of the other commands are accepted, and what `STATUS`, `SHOW` and `DUE` say.
-- On a simulated network and disk: sign-in, parsing, today's date, idle connections, clients acting at the same time, and that confirmed writes survive crashes and disk faults.
+- Against a plain record of random days: that parts, fits and dates are recorded as the office gave them, that a new order joins the end of the line, the choice of car by crush date, which tickets a fetch sends and which cars it passes over, whether a part that's pulled late fills its order, which of the other commands are accepted, and what `STATUS`, `SHOW` and `DUE` say.
+- On a simulated network and disk: which tokens are refused at startup, sign-in, parsing, today's date, idle connections, clients acting at the same time, that a `CLEAR` whose tickets can't all move changes nothing, and that confirmed writes survive crashes and disk faults.
 - On the built server: its limits, with 50 pullers at once. test/load.py fills a tenth of the cars with parts, and slow/full_yard.sh, which is run by hand, fills them all.

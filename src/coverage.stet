@@ -1,18 +1,20 @@
 // What `is_sound` means for the customers: as many orders are covered as can be, oldest first.
 part of promises
 
+pub spec data Plan { pairs: [(OrderId, CarId)] }
+
 // Take any plan at all for the waiting orders of one kind, up to any age. It covers no more of them
 // than the yard's own tickets do.
-pub proof fn no_plan_does_better(state: State, kind: Kind, newest: Int, plan: [(OrderId, CarId)]) {
-  require is_sound(state), is_plan(state, kind, newest, plan)
-  claim plan.size <= covered(state, kind, newest).size
+pub proof fn no_plan_does_better(state: State, kind: Kind, newest: Int, plan: Plan) {
+  require is_sound(state), is_plan(state, kind, newest, plan.pairs)
+  claim plan.pairs.size <= covered(state, kind, newest).size
 
   prove every stuck: Orders {
     if is_shortage(state, kind, newest, stuck.ids) {
-      plan.size <= covered(state, kind, newest).size
+      plan.pairs.size <= covered(state, kind, newest).size
     }
   } by {
-    shortage_limits_plan(state, kind, newest, stuck.ids, plan)
+    shortage_limits_plan(state, kind, newest, stuck.ids, plan.pairs)
   }
 }
 
@@ -28,13 +30,13 @@ pub spec fn is_plan(state: State, kind: Kind, newest: Int, plan: [(OrderId, CarI
     }
 }
 
-pub spec data Plan { pairs: [(OrderId, CarId)] }
-
 // Every order that has an unsent ticket could still have one without this car.
 pub spec fn can_spare(state: State, car: CarId) -> Bool {
-  every kind: Kind {
-    any plan: Plan { does_without(state, (car, kind), plan.pairs) }
-  }
+  every kind: Kind { can_spare_part(state, (car, kind)) }
+}
+
+pub spec fn can_spare_part(state: State, part: PartId) -> Bool {
+  any plan: Plan { does_without(state, part, plan.pairs) }
 }
 
 // The plan gives each queued order of this part's kind some other part that fits, all to itself.
@@ -43,6 +45,7 @@ pub spec fn does_without(state: State, part: PartId, plan: [(OrderId, CarId)]) -
     and plan.all_distinct(pair => pair.1)
     and (every (id, car) in plan {
       car != part.0
+        and is_at(state, id, part.1, :queued)
         and state.orders.row(id) is some(order)
         and can_supply(state, car, part.1, order.model)
     })

@@ -1,12 +1,17 @@
 // Sets the dates for crushing, and clears cars for the crusher.
+part crushing_proof
+
 import time
 import ./guarantees {
   cleared_cars_are_closed, has_open_ticket, has_sent_ticket, is_cleared, is_due, keeps_covered,
   keeps_orders, only_moves_unsent, respects_clearing,
 }
-import ./names { CarId }
+import ./names { CarId, Kind, OrderId }
 import ./parts { PartId }
-import ./promises { can_spare, is_sound, is_unsent, others_stay_settled }
+import ./promises {
+  Plan, can_spare, can_spare_part, covered, does_without, has_distinct_numbers, is_at, is_plan,
+  is_sound, is_unsent, is_waiting, no_plan_does_better, others_stay_settled,
+}
 import ./rejection { Rejection }
 import ./reshuffle
 import ./state { Car, Fate, State }
@@ -33,6 +38,7 @@ pub fn clear(edit state: State, id: CarId, today: time.Date) {
   claim if cleared_cars_are_closed(old state) { cleared_cars_are_closed(state) }
   claim respects_clearing(old state, state)
 
+  // A due car is only refused for a sent ticket, or if no plan at all can do without it.
   claim if succeeds { is_cleared(old state, id) or is_due(old state, id, today) }
   claim if fails {
     not is_cleared(old state, id)
@@ -49,18 +55,7 @@ pub fn clear(edit state: State, id: CarId, today: time.Date) {
     identical(state, old state)
   }
 
-  // Nothing is lost but this car's unsold parts.
-  claim keeps_orders(old state, state, canceling: none)
-  claim identical(state.interchange, (old state).interchange)
-  claim every car: CarId {
-    car == id or state.cars.row(car) == (old state).cars.row(car)
-  }
-
-  claim every part: PartId {
-    state.parts.row(part) == (old state).parts.row(part)
-      or (is_unsent(old state, part) and is_unsent(state, part))
-      or (part.0 == id and is_unsent(old state, part) and state.parts.row(part) is none)
-  }
+  claim only_loses_stock(old state, state, id)
 
   car = state.car(id)
   match car.fate {
@@ -71,25 +66,82 @@ pub fn clear(edit state: State, id: CarId, today: time.Date) {
 
   if state.is_in_hand(id) { fail Rejection.open_tickets }
   remove_stock(edit state, id)
+  spec stripped = state
   state.cars.put(id, Car { ..car, fate: :cleared })
+  proof others_stay_settled(stripped, state, none)
+}
+
+// Nothing is lost but this car's unsold parts, though unsent tickets may have moved.
+pub spec fn only_loses_stock(before: State, after: State, car: CarId) -> Bool {
+  keeps_orders(before, after, canceling: none)
+    and identical(after.interchange, before.interchange)
+    and (every other: CarId {
+      other == car or after.cars.row(other) == before.cars.row(other)
+    })
+    and every id: PartId {
+      after.parts.row(id) == before.parts.row(id)
+        or (is_unsent(before, id)
+          and (is_unsent(after, id) or (id.0 == car and after.parts.row(id) is none)))
+    }
 }
 
 // Fails if that costs an order its part.
 fn remove_stock(edit state: State, car: CarId) {
-  for id in state.parts.all().under(car).keys() {
+  claim if is_sound(old state) { is_sound(state) }
+  claim only_loses_stock(old state, state, car)
+  claim if succeeds {
+    keeps_covered(old state, state) and every kind: Kind { not is_unsent(state, (car, kind)) }
+  } else {
+    has_open_ticket(old state, car) and not (is_sound(old state) and can_spare(old state, car))
+  }
+
+  ids = state.parts.all().under(car).keys()
+  for done, id in ids {
+    invariant if is_sound(old state) { is_sound(state) }
+    invariant only_loses_stock(old state, state, car) and keeps_covered(old state, state)
+    invariant every kind: Kind {
+      if is_unsent(state, (car, kind)) {
+        ids[done..].has((car, kind)) and is_untouched(old state, state, kind)
+      }
+    }
+
+    spec before = state
     match state.parts.get(id) {
-      some(:in_stock) => state.parts.remove(id)
-      some(:queued(_)) => remove_queued(edit state, id)
-      else => {}
+      some(:in_stock) => {
+        state.parts.remove(id)
+        proof others_stay_settled(before, state, none)
+      }
+      some(:queued(_)) => {
+        proof plans_carry_over(old state, state, id)
+        remove_queued(edit state, id)
+      }
+      some(:sent(_, _) | :reported(_, _, _) | :surplus(_, _)) | none => {}
     }
   }
 }
 
 // A reshuffle favors the same orders as before, so it covers them all again if any plan can.
 fn remove_queued(edit state: State, id: PartId) {
-  waiting = state.orders.all_by(it => it.waiting).under(id.1).to_list()
+  proved require is_unsent(state, id)
+  claim if is_sound(old state) { is_sound(state) }
+  claim only_loses_part(old state, state, id)
+  claim if succeeds {
+    keeps_covered(old state, state)
+  } else {
+    not (is_sound(old state) and can_spare_part(old state, id))
+  }
+
+  waiting = reshuffle.waiting_orders(state, id.1)
   state.parts.remove(id)
+  proof others_stay_settled(old state, state, id.1)
   reshuffle.run(edit state, id.1)
+  prove only_loses_part(old state, state, id)
+  prove if is_sound(old state) and can_spare_part(old state, id) {
+    keeps_covered(old state, state)
+  } by {
+    reshuffle_keeps_covered(old state, state, id)
+  }
+
   for (order, was) in waiting {
     if was.stage is :queued and state.order(order).stage is not :queued {
       fail Rejection.open_tickets

@@ -1,8 +1,8 @@
 // What the office loads. Loading the same thing twice is harmless.
-import ./guarantees { keeps_orders }
+import ./guarantees { has_sent_ticket, keeps_orders, only_moves_unsent }
 import ./names { CarId, Kind, Model, Place }
 import ./parts { PartId }
-import ./promises { is_sound, is_unsent, others_stay_settled }
+import ./promises { is_settled, is_sound, is_unsent, others_stay_settled, stays_settled }
 import ./rejection { Rejection }
 import ./reshuffle
 import ./state { Car, Interchange, State }
@@ -15,6 +15,18 @@ const max_donors = 100
 // Adds a car, or corrects one that's already there.
 pub fn put_car(edit state: State, id: CarId, model: Model, place: Place) {
   claim if is_sound(old state) { is_sound(state) }
+  claim keeps_orders(old state, state, canceling: none)
+  claim only_moves_unsent(old state, state, except: none)
+  claim if succeeds {
+    state.cars.row(id) is some(car) and car.model == model and car.place == place
+  } else {
+    identical(state, old state)
+  }
+
+  // A standing car can always be corrected, unless that would change its model under a puller.
+  claim if (old state).cars.row(id) is some(car) and car.fate is not :cleared {
+    fails == (model != car.model and has_sent_ticket(old state, id))
+  }
 
   if not state.cars.has(id) {
     if state.cars.all_by(it => it.standing).count() >= max_cars { fail Rejection.too_many_cars }
@@ -27,6 +39,14 @@ pub fn put_car(edit state: State, id: CarId, model: Model, place: Place) {
   is_new_model = model != car.model
   if is_new_model and state.is_in_hand(id) { fail Rejection.in_hand }
   state.cars.put(id, Car { ..car, model, place })
+  prove every kind: Kind {
+    if is_sound(old state) and (not is_new_model or state.parts.row((id, kind)) is none) {
+      is_settled(state, kind)
+    }
+  } by {
+    stays_settled(old state, state, kind)
+  }
+
   if is_new_model { reshuffle.run_for_car(edit state, id) }
 }
 

@@ -12,10 +12,21 @@ pub spec fn is_sound(state: State) -> Bool { is_sound_but_for(state, none) }
 
 // The same, except that one kind of part may need a reshuffle.
 pub spec fn is_sound_but_for(state: State, stale: Kind?) -> Bool {
+  is_sound_but_for_queues(state)
+    and every kind: Kind { stale == some(kind) or is_settled(state, kind) }
+}
+
+// The same, except that each kind of part on one car may.
+pub spec fn is_sound_but_for_car(state: State, car: CarId) -> Bool {
+  is_sound_but_for_queues(state) and every kind: Kind {
+    state.parts.row((car, kind)) is not none or is_settled(state, kind)
+  }
+}
+
+// The same, except that any kind may.
+pub spec fn is_sound_but_for_queues(state: State) -> Bool {
   cleared_cars_are_closed(state) and late_reports_stand(state) and every kind: Kind {
-    tickets_match(state, kind, :sent)
-      and tickets_match(state, kind, :filled)
-      and (stale == some(kind) or is_settled(state, kind))
+    tickets_match(state, kind, :sent) and tickets_match(state, kind, :filled)
   }
 }
 
@@ -60,6 +71,17 @@ pub spec fn is_at(state: State, id: OrderId, kind: Kind, stage: Stage) -> Bool {
 
 pub spec fn is_waiting(state: State, id: OrderId, kind: Kind) -> Bool {
   is_at(state, id, kind, :unfilled) or is_at(state, id, kind, :queued)
+}
+
+// No two of this kind's waiting orders have the same place in the line.
+pub spec fn has_distinct_numbers(state: State, kind: Kind) -> Bool {
+  every id: OrderId {
+    every other: OrderId {
+      if id != other and is_waiting(state, id, kind) and is_waiting(state, other, kind) {
+        state.orders.row(id)?.number != state.orders.row(other)?.number
+      }
+    }
+  }
 }
 
 pub spec fn is_unsent(state: State, id: PartId) -> Bool {
@@ -149,7 +171,7 @@ pub spec fn queue_only_shrinks(before: State, after: State, kind: Kind) -> Bool 
     }
 }
 
-proof fn stays_settled(before: State, after: State, kind: Kind) {
+pub proof fn stays_settled(before: State, after: State, kind: Kind) {
   require is_settled(before, kind), queue_only_shrinks(before, after, kind)
   claim is_settled(after, kind)
 

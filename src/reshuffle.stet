@@ -2,12 +2,13 @@
 // never compete, so a command reshuffles just the kinds that it touched.
 part reshuffle_proof
 
+import ./guarantees { keeps_orders, only_moves_unsent }
 import ./names { CarId, Kind, OrderId }
 import ./parts { PartId }
 import ./planning { Positions, choose_cars, is_best_plan, is_feasible, is_planned_shortage }
 import ./promises {
-  Orders, is_best, is_settled, is_shortage, is_sound, is_sound_but_for, is_unsent, is_waiting,
-  others_stay_settled,
+  Orders, has_distinct_numbers, is_best, is_settled, is_shortage, is_sound, is_sound_but_for,
+  is_sound_but_for_car, is_sound_but_for_queues, is_unsent, is_waiting, stays_settled,
 }
 import ./state { Order, Stage, State }
 
@@ -20,13 +21,18 @@ pub spec fn only_queue_differs(before: State, after: State, kind: Kind) -> Bool 
       after.parts.row(id) == before.parts.row(id)
         or (id.1 == kind and is_unsent(before, id) and is_unsent(after, id))
     })
-    and every id: OrderId {
-      after.orders.row(id) == before.orders.row(id)
-        or (is_waiting(before, id, kind)
-          and is_waiting(after, id, kind)
-          and after.orders.row(id)?.model == before.orders.row(id)?.model
-          and after.orders.row(id)?.number == before.orders.row(id)?.number)
-    }
+    and has_same_line(before, after, kind)
+}
+
+// No order differs, other than in whether a waiting one of this kind has a ticket.
+pub spec fn has_same_line(before: State, after: State, kind: Kind) -> Bool {
+  every id: OrderId {
+    after.orders.row(id) == before.orders.row(id)
+      or (is_waiting(before, id, kind)
+        and is_waiting(after, id, kind)
+        and after.orders.row(id)?.model == before.orders.row(id)?.model
+        and after.orders.row(id)?.number == before.orders.row(id)?.number)
+  }
 }
 
 // Plans this kind's unsent tickets afresh, and writes the ones that differ.
@@ -34,6 +40,10 @@ pub fn run(edit state: State, kind: Kind) {
   // It never touches a ticket in a puller's hands, or a part that has been reported.
   claim only_queue_differs(old state, state, kind)
   claim if is_sound_but_for(old state, kind) { is_sound(state) }
+  claim has_distinct_numbers(state, kind)
+  claim every other: Kind {
+    if other == kind or is_settled(old state, other) { is_settled(state, other) }
+  }
 
   waiting = waiting_orders(state, kind)
   cars = choose_cars(state, kind, waiting.map(((_, order)) => order.model))
@@ -44,10 +54,29 @@ pub fn run(edit state: State, kind: Kind) {
 
 // Reshuffles each kind of part that a car has.
 pub fn run_for_car(edit state: State, car: CarId) {
-  for (_, kind) in state.parts.all().under(car).keys() { run(edit state, kind) }
+  claim if is_sound_but_for_car(old state, car) { is_sound(state) }
+  claim only_reshuffles(old state, state)
+
+  ids = state.parts.all().under(car).keys()
+  for done, (_, kind) in ids {
+    invariant only_reshuffles(old state, state)
+    invariant if is_sound_but_for_car(old state, car) {
+      is_sound_but_for_queues(state)
+        and every other: Kind { ids[done..].has((car, other)) or is_settled(state, other) }
+    }
+
+    run(edit state, kind)
+  }
 }
 
-fn waiting_orders(state: State, kind: Kind) -> List<(OrderId, Order)> {
+// Unsent tickets of any kind may have moved, but no car, part or order is lost or altered.
+pub spec fn only_reshuffles(before: State, after: State) -> Bool {
+  identical(after.cars, before.cars)
+    and only_moves_unsent(before, after, except: none)
+    and keeps_orders(before, after, canceling: none)
+}
+
+pub fn waiting_orders(state: State, kind: Kind) -> List<(OrderId, Order)> {
   claim lists_waiting(state, kind, result)
 
   waiting = state.orders.all_by(it => it.waiting).under(kind).to_list()

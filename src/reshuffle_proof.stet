@@ -2,7 +2,7 @@
 part of reshuffle
 
 // The list has each of this kind's waiting orders once, oldest first.
-spec fn lists_waiting(state: State, kind: Kind, waiting: [(OrderId, Order)]) -> Bool {
+pub spec fn lists_waiting(state: State, kind: Kind, waiting: [(OrderId, Order)]) -> Bool {
   (every (id, order) in waiting {
     state.orders.row(id) == some(order) and is_waiting(state, id, kind)
   })
@@ -14,7 +14,7 @@ spec fn lists_waiting(state: State, kind: Kind, waiting: [(OrderId, Order)]) -> 
     and every later in 0..waiting.size {
       every earlier in 0..later {
         waiting[earlier].0 != waiting[later].0
-          and waiting[earlier].1.number <= waiting[later].1.number
+          and waiting[earlier].1.number < waiting[later].1.number
       }
     }
 }
@@ -84,6 +84,13 @@ proof fn plan_settles(
 proof fn reshuffle_restores(before: State, after: State, kind: Kind) {
   require only_queue_differs(before, after, kind), is_settled(after, kind)
   claim if is_sound_but_for(before, kind) { is_sound(after) }
+  claim every other: Kind {
+    if is_settled(before, other) { is_settled(after, other) }
+  }
 
-  others_stay_settled(before, after, kind)
+  prove every other: Kind {
+    if other != kind and is_settled(before, other) { is_settled(after, other) }
+  } by {
+    stays_settled(before, after, other)
+  }
 }

@@ -3,8 +3,8 @@ import time
 import server/saved_state
 import server/store
 import ./guarantees {
-  accounts_for_sent_tickets, believes_pulls, cleared_cars_are_closed, keeps_reports,
-  respects_clearing, sends_only_queued_tickets,
+  accounts_for_sent_tickets, believes_pulls, cleared_cars_are_closed, has_sent_ticket,
+  keeps_reports, respects_clearing, sends_only_queued_tickets,
 }
 import ./names { CarId, Kind, Model, OrderId, Place, Puller }
 import ./parts { Outcome, Part, PartId, Timing }
@@ -129,6 +129,8 @@ pub fn State.open_ticket_count(self, car: CarId) -> Int { @parts.count_by(it => 
 
 // Whether a puller holds one of this car's tickets.
 pub fn State.is_in_hand(self, car: CarId) -> Bool {
+  claim result == has_sent_ticket(self, car)
+
   @parts.all_with_key(it => it.open, car).to_list().any(((_, part)) => part is :sent(_, _))
 }
 
