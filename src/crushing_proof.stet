@@ -18,10 +18,6 @@ spec fn is_untouched(before: State, after: State, kind: Kind) -> Bool {
 proof fn plans_carry_over(before: State, after: State, part: PartId) {
   require is_untouched(before, after, part.1)
   claim if can_spare_part(before, part) { can_spare_part(after, part) }
-
-  prove every plan: Plan {
-    if does_without(before, part, plan.pairs) { does_without(after, part, plan.pairs) }
-  }
 }
 
 // The part is gone, and its kind has been reshuffled.
@@ -93,17 +89,11 @@ proof fn covers_as_many(one: State, other: State, kind: Kind, newest: Int, plan:
 
   spec oldest =
     plan.pairs.filter(pair => other.orders.row(pair.0) is some(order) and order.number <= newest)
-  prove oldest.all_distinct(pair => pair.0)
-  prove oldest.all_distinct(pair => pair.1)
-  prove is_plan(other, kind, newest, oldest)
   if newest >= Int.min_value() {
     no_plan_does_better(other, kind, newest, Plan { pairs: oldest })
   }
 
   lists_covered(one, kind, newest)
-  prove every id in covered(one, kind, newest) {
-    any pair in oldest { pair.0 == id }
-  }
 
   pigeonhole(covered(one, kind, newest), id => id, oldest.map(pair => pair.0))
 }
@@ -128,9 +118,6 @@ proof fn tickets_are_a_plan(state: State, kind: Kind) {
 
   spec ids = queued_parts(state, kind)
   prove ids.all_distinct(id => id)
-  prove every id: PartId {
-    ids.has(id) == (id.1 == kind and state.parts.row(id) is some(:queued(_)))
-  }
 
   spec plan = unsent_tickets(state, kind).pairs
   prove every i, (id, car) in plan {

@@ -59,7 +59,6 @@ pub fn run_for_car(edit state: State, car: CarId) {
 
   ids = state.parts.all().under(car).keys()
   for done, (_, kind) in ids {
-    invariant only_reshuffles(old state, state)
     invariant if is_sound_but_for_car(old state, car) {
       is_sound_but_for_queues(state)
         and every other: Kind { ids[done..].has((car, other)) or is_settled(state, other) }
