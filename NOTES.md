@@ -26,6 +26,7 @@ None.
 - A recalled ticket is offered again at once, though its handheld isn't told, so two pullers can go for one part.
 - One puller's `PULLED` outranks another's `MISSING`, whichever arrives first, even if both are late. This is the only way that a part's recorded outcome changes. Any other late report of a part that has a report gets `ERR already_reported`.
 - A late report waits while another puller holds the part's ticket. It takes effect if that ticket is returned or recalled, and a pull also does if it's reported missing. Otherwise the holder's report is the one that counts.
+- If an earlier version saved a part as missing after it had accepted a late pull of it, that part stays missing.
 - Nobody can change their own report. Repeating an accepted one gets the same reply and changes nothing, even if it has been outranked. Its part can't be dropped, and loading it again does nothing.
 - Handhelds that sign in under one name count as one puller, and get the same tickets.
 - `RETURN` and `RECALL` get `ERR no_tickets` if the puller holds none.

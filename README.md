@@ -80,7 +80,7 @@ There's room for 10,000 uncleared cars of 200 parts each, 5,000 open orders, and
 **Of each of today's commands:**
 - A reshuffle never touches a ticket in a puller's hands. Nor does any command but that puller's `RETURN` or report of that part, or a `RECALL` that names them.
 - A fetch only gives tickets that are on record as sent to that puller, for that order.
-- A ticket's holder can always report it. So can a puller who's on record as having had it taken back, unless the part has a report already, and other pullers' reports of missing never block a pull. Nobody else can, except to repeat their own report.
+- A ticket's holder can always report it. So can a puller who's on record as having had it taken back, unless the part has a report already. Even then, they can report it pulled if all that it has are other pullers' reports of missing. Nobody else can report it, except to repeat their own report.
 - A puller who has reported a part, and no longer holds its ticket, can only repeat that report. It's late exactly if it was the first time, and it changes nothing.
 - A part on offer stays so until it's sent, reported or dropped, or there's a `CLEAR`.
 - An order that's accepted is on record. It's never lost, altered or moved in the line, and only a `CANCEL` that names it cancels it.
@@ -93,6 +93,6 @@ There's room for 10,000 uncleared cars of 200 parts each, 5,000 open orders, and
 **Also checked before each change is saved** (src/safety.stet): an order has at most one ticket, and its status agrees with that ticket. A ticket has to fit whenever it changes, or its car's model or its order's kind or model does. An unsent one also has to whenever the interchange table changes.
 
 **Only tested:**
-- Against a plain record of random days: that parts, fits and dates are recorded as the office gave them, that a new order joins the end of the line, the choice of car by crush date, which tickets a fetch sends and which cars it passes over, whether a part that's pulled late fills its order, which of the other commands are accepted, and what `STATUS`, `SHOW` and `DUE` say.
+- Against a plain record of random days: that cars, parts, fits and dates are recorded as the office gave them, that a new order joins the end of the line, the choice of car by crush date, which tickets a fetch sends and which cars it passes over, whether a part that's pulled late fills its order, which of the other commands are accepted, and what `STATUS`, `SHOW` and `DUE` say.
 - On a simulated network and disk: which tokens are refused at startup, sign-in, parsing, today's date, idle connections, clients acting at the same time, that a `CLEAR` whose tickets can't all move changes nothing, and that confirmed writes survive crashes and disk faults.
 - On the built server: its limits, with 50 pullers at once. test/load.py fills a tenth of the cars with parts, and slow/full_yard.sh, which is run by hand, fills them all.
