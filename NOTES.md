@@ -1,16 +1,17 @@
 # Notes
 
 ## Open questions about the spec
-None.
+- Should a late pull start a job on a car that can't finish it? By the ticket it does, even if that car has been cleared or its other part is damaged. So a job that was queued whole on another car becomes `short`, and the office has to cancel it and order again.
 
 ## Rules that must always hold
-1. One physical part is never promised to two orders.
-2. A ticket in a puller's hands is never reassigned by a reshuffle. It only leaves them by their own report or `RETURN`, or by a `RECALL`.
+1. One physical part is never promised twice, to orders or jobs.
+2. A ticket in a puller's hands is never reassigned by a reshuffle, or by placing a job. It only leaves them by their own report or `RETURN`, or by a `RECALL`.
 3. A part that anyone reported missing, damaged or pulled is never offered again, and never fills two orders.
-4. Clearing a car for crushing never costs an order its part, and never leaves a ticket on that car. Nobody is sent to a cleared car.
+4. Clearing a car for crushing never costs an order or a job its tickets, and never leaves a ticket on that car. Nobody is sent to a cleared car.
 5. An order is promised one part at a time, and only one that fits.
-6. As many orders are covered as the parts allow, and the rest are listed.
+6. As many single orders are covered as the parts that jobs have left allow, and the rest are listed.
 7. Whatever the server has answered with OK survives a crash.
+8. All of a job's tickets, and the pulled parts that count for it, are on one car. A waiting job has tickets for all its remaining parts or for none.
 
 ## Other rules
 - Interchange is one-way, and doesn't chain. A part fits its own model, and each model that the table names for it.
@@ -33,7 +34,19 @@ None.
 - A dropped part can be loaded again, since loading is the office's word that it's there.
 - Correcting a car's model reshuffles unsent tickets, and leaves reports and filled orders as they are. While a puller holds one of its tickets, only its place can be corrected, and a change of model gets `ERR in_hand`.
 - A due car supplies parts until it's cleared, and `DUE` counts its unsent tickets as open.
-- `CLEAR` first moves a due car's unsent tickets to other cars. If a puller holds one of its tickets, or an order that's covered couldn't stay covered, it gets `ERR open_tickets` and changes nothing.
+- `CLEAR` first moves a due car's unsent tickets to other cars. If a puller holds one of its tickets, or a queued order or job wouldn't stay queued when placed afresh without the car, it gets `ERR open_tickets` and changes nothing. A short job doesn't hold up its car.
 - Clearing a car is final, and forgets its unsold parts.
-- The ids of orders and of cleared cars can never be used again.
+- The ids of orders, of jobs and of cleared cars can never be used again.
 - A connection that's silent for an hour is closed, or for 30 seconds before it signs in. A puller keeps their tickets when that happens.
+
+## Rules for jobs
+- Jobs and orders share their ids, and one line by age. `FETCH` goes by that line, whether or not a job is started.
+- A job is *started* once a pulled part counts for it. An open job *waits* while no puller holds any of its tickets.
+- After every change, even a `FETCH`, the waiting jobs are placed afresh, one by one, on parts that are on offer, fit, and haven't gone to a job placed before:
+  1. Started jobs go first, oldest first, ahead of any order. Each can use only the car that it started on.
+  2. The others follow, oldest first. A car is ruled out if taking its parts would leave fewer of the single orders older than this job coverable. Of the rest, the job takes the one that leaves the most single orders coverable, of any age. Ties go by crush date and car id.
+  3. Single orders share what's left.
+- If one of a job's parts proves damaged or missing, the puller keeps its other tickets. Once none is held, an unstarted job moves whole, and keeps its age. A started one is `short`, and stays open.
+- A late pull counts for its job if the job is open, still needs that kind, the part fits, and the job hasn't been started on another car and isn't sent to another. Otherwise it's `surplus`.
+- `CANCEL` also closes a started job that waits. Its pulled parts stay `pulled`.
+- A `JOB` with no kinds gets `ERR bad_job` too. Its names are checked first, then its list, then its id, and then the limit on open jobs, which counts sent and short ones.
