@@ -84,7 +84,7 @@ There's room for 10,000 uncleared cars of 200 parts each, 5,000 open orders, and
 - A puller who has reported a part, and no longer holds its ticket, can only repeat that report. It's late exactly if it was the first time, and it changes nothing.
 - A part on offer stays so until it's sent, reported or dropped, or there's a `CLEAR`.
 - An order that's accepted is on record. It's never lost, altered or moved in the line, and only a `CANCEL` that names it cancels it.
-- `CLEAR` is accepted exactly when the car is cleared already, or else its date has come, no puller holds one of its tickets, and there's some way for every covered order to stay covered without it. It removes nothing but that car's unsold parts.
+- `CLEAR` is accepted exactly when the car is cleared already, or else its date has come, no puller holds one of its tickets, and there's some way for every covered order to stay covered without it. It removes nothing but that car's unsold parts, and a refused `CLEAR` changes nothing.
 - `CAR` corrects an uncleared car, unless that would change its model while a puller holds one of its tickets, and then it changes nothing. It leaves sent tickets and reports as they are.
 - `UNFILLED` finds every unfilled order, and no other.
 
@@ -94,5 +94,5 @@ There's room for 10,000 uncleared cars of 200 parts each, 5,000 open orders, and
 
 **Only tested:**
 - Against a plain record of random days: that cars, parts, fits and dates are recorded as the office gave them, that a new order joins the end of the line, the choice of car by crush date, which tickets a fetch sends and which cars it passes over, whether a part that's pulled late fills its order, which of the other commands are accepted, and what `STATUS`, `SHOW` and `DUE` say.
-- On a simulated network and disk: which tokens are refused at startup, sign-in, parsing, today's date, idle connections, clients acting at the same time, that a `CLEAR` whose tickets can't all move changes nothing, and that confirmed writes survive crashes and disk faults.
+- On a simulated network and disk: which tokens are refused at startup, sign-in, parsing, today's date, idle connections, clients acting at the same time, and that confirmed writes survive crashes and disk faults.
 - On the built server: its limits, with 50 pullers at once. test/load.py fills a tenth of the cars with parts, and slow/full_yard.sh, which is run by hand, fills them all.

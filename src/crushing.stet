@@ -4,7 +4,7 @@ part crushing_proof
 import time
 import ./guarantees {
   cleared_cars_are_closed, has_open_ticket, has_sent_ticket, is_cleared, is_due, keeps_covered,
-  keeps_orders, only_moves_unsent, respects_clearing,
+  keeps_orders, only_moves_unsent, only_requeues, respects_clearing,
 }
 import ./names { CarId, Kind, OrderId }
 import ./parts { PartId }
@@ -49,12 +49,7 @@ pub fn clear(edit state: State, id: CarId, today: time.Date) {
   }
 
   claim if succeeds { is_cleared(state, id) and keeps_covered(old state, state) }
-
-  // If a ticket can't be moved, the store discards the draft. Other refusals come before any edit.
-  claim if not is_due(old state, id, today) or has_sent_ticket(old state, id) {
-    identical(state, old state)
-  }
-
+  claim if fails or is_cleared(old state, id) { identical(state, old state) }
   claim only_loses_stock(old state, state, id)
 
   car = state.car(id)
@@ -65,7 +60,12 @@ pub fn clear(edit state: State, id: CarId, today: time.Date) {
   }
 
   if state.is_in_hand(id) { fail Rejection.open_tickets }
-  remove_stock(edit state, id)
+
+  // The tickets are moved in a copy, which shares its rows, so that a refusal changes nothing.
+  var trial = copy state
+  remove_stock(edit trial, id)
+  if not stays_queued(state, trial) { fail Rejection.open_tickets }
+  state = trial
   spec stripped = state
   state.cars.put(id, Car { ..car, fate: :cleared })
   proof others_stay_settled(stripped, state, none)
@@ -74,6 +74,7 @@ pub fn clear(edit state: State, id: CarId, today: time.Date) {
 // Nothing is lost but this car's unsold parts, though unsent tickets may have moved.
 pub spec fn only_loses_stock(before: State, after: State, car: CarId) -> Bool {
   keeps_orders(before, after, canceling: none)
+    and only_requeues(before, after)
     and identical(after.interchange, before.interchange)
     and (every other: CarId {
       other == car or after.cars.row(other) == before.cars.row(other)
@@ -85,20 +86,26 @@ pub spec fn only_loses_stock(before: State, after: State, car: CarId) -> Bool {
     }
 }
 
-// Fails if that costs an order its part.
+fn stays_queued(before: State, after: State) -> Bool {
+  claim if only_requeues(before, after) { result == keeps_covered(before, after) }
+
+  after.unfilled_orders().all(((id, _)) => before.orders.get(id)?.stage is not some(:queued))
+}
+
 fn remove_stock(edit state: State, car: CarId) {
   claim if is_sound(old state) { is_sound(state) }
   claim only_loses_stock(old state, state, car)
-  claim if succeeds {
-    keeps_covered(old state, state) and every kind: Kind { not is_unsent(state, (car, kind)) }
-  } else {
-    has_open_ticket(old state, car) and not (is_sound(old state) and can_spare(old state, car))
-  }
+  claim every kind: Kind { not is_unsent(state, (car, kind)) }
+
+  spec is_spare =
+    not has_open_ticket(old state, car) or (is_sound(old state) and can_spare(old state, car))
+  claim if is_spare { keeps_covered(old state, state) }
 
   ids = state.parts.all().under(car).keys()
   for done, id in ids {
     invariant if is_sound(old state) { is_sound(state) }
-    invariant only_loses_stock(old state, state, car) and keeps_covered(old state, state)
+    invariant only_loses_stock(old state, state, car)
+    invariant if is_spare { keeps_covered(old state, state) }
     invariant every kind: Kind {
       if is_unsent(state, (car, kind)) {
         ids[done..].has((car, kind)) and is_untouched(old state, state, kind)
@@ -125,13 +132,8 @@ fn remove_queued(edit state: State, id: PartId) {
   proved require is_unsent(state, id)
   claim if is_sound(old state) { is_sound(state) }
   claim only_loses_part(old state, state, id)
-  claim if succeeds {
-    keeps_covered(old state, state)
-  } else {
-    not (is_sound(old state) and can_spare_part(old state, id))
-  }
+  claim if is_sound(old state) and can_spare_part(old state, id) { keeps_covered(old state, state) }
 
-  waiting = reshuffle.waiting_orders(state, id.1)
   state.parts.remove(id)
   proof others_stay_settled(old state, state, id.1)
   reshuffle.run(edit state, id.1)
@@ -140,11 +142,5 @@ fn remove_queued(edit state: State, id: PartId) {
     keeps_covered(old state, state)
   } by {
     reshuffle_keeps_covered(old state, state, id)
-  }
-
-  for (order, was) in waiting {
-    if was.stage is :queued and state.order(order).stage is not :queued {
-      fail Rejection.open_tickets
-    }
   }
 }

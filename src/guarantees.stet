@@ -73,6 +73,20 @@ pub spec fn keeps_orders(before: State, after: State, canceling: OrderId?) -> Bo
   }
 }
 
+// No order has changed, other than to gain or lose an unsent ticket.
+pub spec fn only_requeues(before: State, after: State) -> Bool {
+  every id: OrderId {
+    after.orders.row(id) == before.orders.row(id)
+      or (before.orders.row(id) is some(was)
+        and after.orders.row(id) is some(now)
+        and was.stage is :unfilled | :queued
+        and now.stage is :unfilled | :queued
+        and now.kind == was.kind
+        and now.model == was.model
+        and now.number == was.number)
+  }
+}
+
 // A part that was reported stays that way, so it has no new ticket. Its outcome only changes from
 // missing to another puller's late pull. Even then, each puller's own report stays on record.
 pub spec fn keeps_reports(before: State, after: State) -> Bool {

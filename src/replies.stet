@@ -3,7 +3,7 @@ import time
 import ./names { CarId, OrderId }
 import ./parts { Part }
 import ./protocol { Query }
-import ./state { Car, Order, Stage, State }
+import ./state { Car, State }
 import ./tickets { Ticket }
 
 pub fn answer(state: State, query: Query, today: time.Date) -> Text {
@@ -67,19 +67,5 @@ fn order_status(state: State, id: OrderId) -> Text {
 }
 
 fn unfilled_orders(state: State) -> Text {
-  listing(find_unfilled(state).map(((id, order)) => "{id} {order.kind} {order.model}"))
-}
-
-fn find_unfilled(state: State) -> List<(OrderId, Order)> {
-  claim every (id, order) in result {
-    state.orders.row(id) == some(order) and order.stage is :unfilled
-  }
-
-  claim every id: OrderId {
-    if state.orders.row(id)?.stage is some(:unfilled) {
-      any entry in result { entry.0 == id }
-    }
-  }
-
-  state.orders.all_by(it => it.stage).under(Stage.unfilled.name).to_list()
+  listing(state.unfilled_orders().map(((id, order)) => "{id} {order.kind} {order.model}"))
 }

@@ -156,6 +156,18 @@ pub fn State.donors(self, kind: Kind, model: Model) -> List<Model> {
 
 pub fn State.order(self, id: OrderId) -> Order { @orders.get(id) else fail Rejection.no_such_order }
 
+pub fn State.unfilled_orders(self) -> List<(OrderId, Order)> {
+  claim every (id, order) in result { @orders.row(id) == some(order) and order.stage is :unfilled }
+
+  claim every id: OrderId {
+    if @orders.row(id)?.stage is some(:unfilled) {
+      any entry in result { entry.0 == id }
+    }
+  }
+
+  @orders.all_by(it => it.stage).under(Stage.unfilled.name).to_list()
+}
+
 pub fn State.count_orders_at(self, stage: Stage) -> Size {
   @orders.all_by(it => it.stage).under(stage.name).count()
 }
