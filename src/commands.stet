@@ -7,6 +7,7 @@ import ./guarantees {
   keeps_sent_tickets, keeps_stock, only_moves_unsent, respects_clearing, sends_only_queued_tickets,
 }
 import ./inventory
+import ./jobs
 import ./names { Puller }
 import ./orders
 import ./promises { is_sound }
@@ -41,6 +42,8 @@ pub fn run_for_office(edit state: State, command: OfficeCommand, today: time.Dat
     :add_fit(kind, donor, model) => inventory.add_fit(edit state, kind, donor, model)
     :remove_fit(kind, donor, model) => inventory.remove_fit(edit state, kind, donor, model)
     :place_order(order, kind, model) => orders.place(edit state, order, kind, model)
+    :add_job(job, model, kinds) => jobs.add(edit state, job, model, kinds)
+    :cancel_order(job) if state.jobs.has(job) => jobs.cancel(edit state, job)
     :cancel_order(order) => orders.cancel(edit state, order)
     :recall(puller) => tickets.take_back(edit state, puller)
     :schedule(car, date) => crushing.schedule(edit state, car, date)

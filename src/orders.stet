@@ -18,6 +18,7 @@ pub fn place(edit state: State, id: OrderId, kind: Kind, model: Model) {
       and order.stage is not :canceled
   }
 
+  if state.jobs.has(id) { fail Rejection.id_in_use }
   if state.orders.get(id) is some(order) {
     if order.kind != kind or order.model != model { fail Rejection.id_in_use }
     if order.stage is :canceled { fail Rejection.id_in_use }
@@ -25,7 +26,7 @@ pub fn place(edit state: State, id: OrderId, kind: Kind, model: Model) {
   }
 
   if open_count(state) >= max_open_orders { fail Rejection.too_many_orders }
-  state.orders.insert(id, Order { kind, model, number: state.orders.size(), stage: :unfilled })
+  state.orders.insert(id, Order { kind, model, number: state.next_number(), stage: :unfilled })
   proof others_stay_settled(old state, state, kind)
   reshuffle.run(edit state, kind)
 }

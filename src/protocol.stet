@@ -17,6 +17,7 @@ pub type OfficeCommand =
   | add_fit(kind: Kind, donor: Model, model: Model)
   | remove_fit(kind: Kind, donor: Model, model: Model)
   | place_order(OrderId, Kind, Model)
+  | add_job(OrderId, Model, List<Kind>)
   | cancel_order(OrderId)
   | recall(Puller)
   | schedule(CarId, time.Date?)
@@ -46,8 +47,7 @@ pub fn parse(line: [u8]) -> Request {
   match words[..] {
     ["car", car, model, place] =>
       :office(:put_car(CarId(name(car)), Model(name(model)), Place(name(place))))
-    ["parts", car, _, ..] =>
-      :office(:add_parts(CarId(name(car)), words[2..].map(kind => Kind(name(kind)))))
+    ["parts", car, _, ..] => :office(:add_parts(CarId(name(car)), kind_list(words[2..])))
     ["drop", car, kind] => :office(:drop_part(CarId(name(car)), Kind(name(kind))))
     ["fits", kind, donor, model] =>
       :office(:add_fit(Kind(name(kind)), Model(name(donor)), Model(name(model))))
@@ -55,6 +55,8 @@ pub fn parse(line: [u8]) -> Request {
       :office(:remove_fit(Kind(name(kind)), Model(name(donor)), Model(name(model))))
     ["order", order, kind, model] =>
       :office(:place_order(OrderId(name(order)), Kind(name(kind)), Model(name(model))))
+    ["job", job, model, ..] =>
+      :office(:add_job(OrderId(name(job)), Model(name(model)), kind_list(words[3..])))
     ["cancel", order] => :office(:cancel_order(OrderId(name(order))))
     ["recall", puller] => :office(:recall(Puller(name(puller))))
     ["schedule", car, date] => :office(:schedule(CarId(name(car)), crush_date(date)))
@@ -72,6 +74,8 @@ pub fn parse(line: [u8]) -> Request {
 }
 
 fn name(word: Str) -> Name { Name.of(word) else fail Rejection.bad_name }
+
+fn kind_list(words: [Str]) -> List<Kind> { words.map(kind => Kind(name(kind))) }
 
 fn crush_date(word: Str) -> time.Date? {
   if word == "none" { return none }

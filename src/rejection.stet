@@ -6,11 +6,12 @@ pub type Rejection =
   | forbidden        // The command is for the other role.
   | bad_name
   | bad_date
+  | bad_job  // A job has 2 to 10 different kinds.
   | no_such_car
   | no_such_part
   | no_such_fit
   | no_such_order
-  | id_in_use         // A different order has that id, or a canceled one.
+  | id_in_use         // A different order or job has that id, or a canceled one.
   | in_hand           // A puller holds the ticket.
   | already_reported  // The ticket is closed.
   | not_your_ticket
@@ -22,3 +23,4 @@ pub type Rejection =
   | too_many_parts
   | too_many_donors
   | too_many_orders
+  | too_many_jobs

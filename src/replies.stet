@@ -3,14 +3,14 @@ import time
 import ./names { CarId, OrderId }
 import ./parts { Part }
 import ./protocol { Query }
-import ./state { Car, State }
+import ./state { Car, Job, State }
 import ./tickets { Ticket }
 
 pub fn answer(state: State, query: Query, today: time.Date) -> Text {
   match query {
     :show(car) => show_car(state, car)
     :status(order) => order_status(state, order)
-    :unfilled => unfilled_orders(state)
+    :unfilled => unfilled_parts(state)
     :due => due_cars(state, today)
   }
 }
@@ -61,11 +61,23 @@ fn describe_part(part: Part) -> Text {
 }
 
 fn order_status(state: State, id: OrderId) -> Text {
+  if state.jobs.get(id) is some(job) { return job_status(job) }
   stage = state.order(id).stage
   ((car, _), _) = state.parts.find(it => it.order, id) else return "OK {stage.name}"
   "OK {stage.name} {car}"
 }
 
-fn unfilled_orders(state: State) -> Text {
-  listing(state.unfilled_orders().map(((id, order)) => "{id} {order.kind} {order.model}"))
+fn job_status(job: Job) -> Text {
+  if job.stage is :canceled { "OK canceled" } else { "OK unfilled" }
+}
+
+fn unfilled_parts(state: State) -> Text {
+  var lines =
+    state.unfilled_orders().map(((id, order)) => (order.number, "{id} {order.kind} {order.model}"))
+  for (id, job) in state.waiting_jobs() {
+    for kind in job.remaining { lines.push((job.number, "{id} {kind} {job.model}")) }
+  }
+
+  lines.sort_by_int(line => line.0)
+  listing(lines.map(line => line.1))
 }

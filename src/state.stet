@@ -26,6 +26,19 @@ pub type Stage = unfilled | queued | sent | filled | canceled
 // Orders are numbered as they arrive, and are never removed.
 pub data Order { kind: Kind, model: Model, number: Int, stage: Stage }
 
+// An open job is *waiting* while no puller holds any of its tickets.
+pub type JobStage = waiting | sent | filled | canceled
+
+// Jobs share the orders' ids and numbers. One is *started* once a pulled part counts for it.
+pub data Job {
+  model: Model,
+  kinds: List<Kind>,  // sorted
+  number: Int,
+  stage: JobStage,
+  remaining: List<Kind>,  // The kinds that haven't been pulled for it.
+  car: CarId?,            // It's only tied to a car while it's sent, or once it's started.
+}
+
 // A puller's latest ticket for some part that was returned or recalled.
 pub data OldTicket { order: OrderId }
 
@@ -39,6 +52,7 @@ pub type State {
   pub cars: store.Table<CarId, Car, store.InMemory, CarIndexes> = store.Table(),
   pub parts: store.Table<PartId, Part, store.InMemory, PartIndexes> = store.Table(),
   pub orders: store.Table<OrderId, Order, store.InMemory, OrderIndexes> = store.Table(),
+  pub jobs: store.Table<OrderId, Job, store.InMemory, JobIndexes> = store.Table(),
   pub interchange: store.Table<(Kind, Model), Interchange> = store.Table(),
   pub taken_back: store.Table<(CarId, Kind, Puller), OldTicket> = store.Table(),
   pub late_reports: store.Table<PartId, LateReport> = store.Table(),
@@ -115,6 +129,12 @@ pub OrderIndexes is store.Indexes<OrderId, Order> {
   }
 }
 
+pub data JobIndexes { stage: store.Index<(Text, Int)> }  // oldest first
+
+pub JobIndexes is store.Indexes<OrderId, Job> {
+  fn add_keys(edit self, _id: OrderId, job: Job) { @stage.add((job.stage.name, job.number)) }
+}
+
 // ## Lookups
 
 pub fn State.car(self, id: CarId) -> Car { @cars.get(id) else fail Rejection.no_such_car }
@@ -174,4 +194,18 @@ pub fn State.count_orders_at(self, stage: Stage) -> Size {
 
 pub fn State.set_stage(edit self, id: OrderId, stage: Stage) {
   if not @orders.update(id, order => { order.stage = stage }) { panic("orders are never removed") }
+}
+
+// The place at the end of the line.
+pub fn State.next_number(self) -> Int { @orders.size() + @jobs.size() }
+
+pub fn State.job(self, id: OrderId) -> Job { @jobs.get(id) else panic("jobs are never removed") }
+
+pub fn State.count_jobs_at(self, stage: JobStage) -> Size {
+  @jobs.all_by(it => it.stage).under(stage.name).count()
+}
+
+// They're listed oldest first.
+pub fn State.waiting_jobs(self) -> List<(OrderId, Job)> {
+  @jobs.all_by(it => it.stage).under(JobStage.waiting.name).to_list()
 }

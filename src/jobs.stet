@@ -1,0 +1,39 @@
+// Takes and cancels jobs, which are sets of parts that all have to come from one car.
+import ./names { Kind, Model, OrderId }
+import ./rejection { Rejection }
+import ./state { Job, State }
+
+const min_kinds = 2
+const max_kinds = 10
+const max_open_jobs = 200
+
+// A repeat changes nothing, so a job whose reply was lost can be sent again.
+pub fn add(edit state: State, id: OrderId, model: Model, listed: [Kind]) {
+  kinds = listed.sorted()
+  if not (min_kinds <= kinds.size <= max_kinds) or Set.of(kinds).size != kinds.size {
+    fail Rejection.bad_job
+  }
+
+  if state.orders.has(id) { fail Rejection.id_in_use }
+  if state.jobs.get(id) is some(job) {
+    if job.kinds != kinds or job.model != model { fail Rejection.id_in_use }
+    if job.stage is :canceled { fail Rejection.id_in_use }
+    return
+  }
+
+  if open_count(state) >= max_open_jobs { fail Rejection.too_many_jobs }
+  number = state.next_number()
+  state.jobs.insert(id, Job { model, kinds, number, stage: :waiting, remaining: kinds, car: none })
+}
+
+fn open_count(state: State) -> Int { state.count_jobs_at(:waiting) + state.count_jobs_at(:sent) }
+
+pub fn cancel(edit state: State, id: OrderId) {
+  job = state.job(id)
+  match job.stage {
+    :waiting => state.jobs.put(id, Job { ..job, stage: :canceled })
+    :canceled => {}
+    :sent => fail Rejection.in_hand
+    :filled => fail Rejection.already_reported
+  }
+}
