@@ -10,6 +10,7 @@ import ./inventory
 import ./jobs
 import ./names { Puller }
 import ./orders
+import ./placing
 import ./promises { is_sound }
 import ./protocol { OfficeCommand, PullerCommand }
 import ./replies
@@ -49,6 +50,8 @@ pub fn run_for_office(edit state: State, command: OfficeCommand, today: time.Dat
     :schedule(car, date) => crushing.schedule(edit state, car, date)
     :clear(car) => crushing.clear(edit state, car, today)
   }
+
+  placing.run(edit state)
 }
 
 // Returns the reply.

@@ -114,7 +114,7 @@ fn remove_stock(edit state: State, car: CarId) {
 
     spec before = state
     match state.parts.get(id) {
-      some(:in_stock) => {
+      some(:in_stock | :reserved(_)) => {
         state.parts.remove(id)
         proof others_stay_settled(before, state, none)
       }

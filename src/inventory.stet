@@ -91,7 +91,7 @@ pub fn drop_part(edit state: State, car: CarId, kind: Kind) {
   claim if is_sound(old state) { is_sound(state) }
 
   match state.parts.get((car, kind)) else fail Rejection.no_such_part {
-    :in_stock | :queued(_) => state.parts.remove((car, kind))
+    :in_stock | :queued(_) | :reserved(_) => state.parts.remove((car, kind))
     :sent(_, _) => fail Rejection.in_hand
     :reported(_, _, _) | :surplus(_, _) => fail Rejection.already_reported
   }

@@ -52,7 +52,8 @@ fn can_accept(state: State, id: PartId, outcome: Outcome) -> Bool {
   match state.parts.get(id) {
     some(:reported(_, _, recorded)) => outcome.outranks(recorded) and earlier is not some(:pulled)
     some(:surplus(_, _)) => false
-    some(:in_stock | :queued(_) | :sent(_, _)) | none => outcome.outranks(earlier else return true)
+    some(:in_stock | :queued(_) | :reserved(_) | :sent(_, _)) | none =>
+      outcome.outranks(earlier else return true)
   }
 }
 

@@ -19,19 +19,23 @@ pub type Part =
   | sent(order: OrderId, puller: Puller)
   | reported(order: OrderId, puller: Puller, outcome: Outcome)  // Only a late pull can change this.
   | surplus(order: OrderId, puller: Puller)  // It was pulled too late to be used.
+  | reserved(job: OrderId)  // A job's unsent ticket. Once it's sent, the job stands as its order.
 
-// The order that this part is promised to, or has filled.
+// The order or job that this part is promised to, or has filled.
 pub fn Part.order(self) -> OrderId? {
   match self {
-    :queued(order) | :sent(order, _) | :reported(order, _, :pulled) => order
+    :queued(order) | :reserved(order) | :sent(order, _) | :reported(order, _, :pulled) => order
     :in_stock | :reported(_, _, :damaged | :missing) | :surplus(_, _) => none
   }
 }
 
-// Whether a reshuffle may give this part to an order.
+// Whether a job may take this part.
 pub fn Part.is_on_offer(self) -> Bool {
   match self {
-    :in_stock | :queued(_) => true
+    :in_stock | :queued(_) | :reserved(_) => true
     :sent(_, _) | :reported(_, _, _) | :surplus(_, _) => false
   }
 }
+
+// Whether a reshuffle may give this part to a single order.
+pub fn Part.is_left_for_orders(self) -> Bool { self is :in_stock | :queued(_) }

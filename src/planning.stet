@@ -9,8 +9,8 @@ import ./state { State }
 
 // A car that can supply a part. The one that will be crushed first is used first, and ties go the
 // same way for every kind of part, which gathers tickets on fewer cars.
-data Offer { last_day: Int, car: CarId }
-Offer is Ordered
+pub data Offer { last_day: Int, car: CarId }
+pub Offer is Ordered
 
 // Each order that's given a car has one to itself, with a part on offer that fits.
 pub spec fn is_feasible(state: State, kind: Kind, models: [Model], cars: [CarId?]) -> Bool {
@@ -111,7 +111,7 @@ fn offers(state: State, kind: Kind, model: Model, limit: Int) -> List<Offer> {
     if found.size == limit { break }
     car = row.key()
     prove state.cars.row(car) is some(donor) and donor.model == model and donor.fate is not :cleared
-    if state.parts.get((car, kind)) is some(part) and part.is_on_offer() {
+    if state.parts.get((car, kind)) is some(part) and part.is_left_for_orders() {
       // The store doesn't promise a proof that a walk by an index meets each row only once.
       if not seen.add(car) { panic("a car is in the index once") }
       found.push(Offer { last_day: row.walk_key().1, car })

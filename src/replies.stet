@@ -53,7 +53,7 @@ fn describe_car(id: CarId, car: Car) -> Text {
 fn describe_part(part: Part) -> Text {
   match part {
     :in_stock => "in_stock"
-    :queued(order) => "queued {order}"
+    :queued(order) | :reserved(order) => "queued {order}"
     :sent(order, puller) => "sent {order} {puller}"
     :reported(order, puller, outcome) => "{outcome.name} {order} {puller}"
     :surplus(order, puller) => "surplus {order} {puller}"
@@ -61,20 +61,23 @@ fn describe_part(part: Part) -> Text {
 }
 
 fn order_status(state: State, id: OrderId) -> Text {
-  if state.jobs.get(id) is some(job) { return job_status(job) }
+  if state.jobs.get(id) is some(job) { return job_status(state, id, job) }
   stage = state.order(id).stage
-  ((car, _), _) = state.parts.find(it => it.order, id) else return "OK {stage.name}"
+  car = state.car_for(id) else return "OK {stage.name}"
   "OK {stage.name} {car}"
 }
 
-fn job_status(job: Job) -> Text {
-  if job.stage is :canceled { "OK canceled" } else { "OK unfilled" }
+fn job_status(state: State, id: OrderId, job: Job) -> Text {
+  if job.stage is :canceled { return "OK canceled" }
+  if state.reserved_car(id) is some(car) { return "OK queued {car}" }
+  "OK unfilled"
 }
 
 fn unfilled_parts(state: State) -> Text {
   var lines =
     state.unfilled_orders().map(((id, order)) => (order.number, "{id} {order.kind} {order.model}"))
   for (id, job) in state.waiting_jobs() {
+    if state.reserved_car(id) is not none { continue }
     for kind in job.remaining { lines.push((job.number, "{id} {kind} {job.model}")) }
   }
 

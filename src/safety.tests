@@ -1,6 +1,6 @@
 // These tests break each rule on purpose, which the commands never do.
 import ./names { CarId, Kind, Model }
-import ./script { ask_as, broken_rule, load, yard }
+import ./script { ask_as, broken_rule, load, the_job, three_civics, yard }
 
 const hood: PartId = (CarId("c1"), Kind("hood"))
 const spare_hood: PartId = (CarId("c2"), Kind("hood"))
@@ -63,4 +63,28 @@ test "an order can't have two tickets, or seem covered with none" {
   expect breaks(before, "its one ticket", state => state.parts.put(spare_hood, :queued(the_order)))
   expect breaks(before, "its one ticket", state => state.parts.remove(hood))
   expect breaks(before, "its one ticket", state => state.set_stage(the_order, :canceled))
+}
+
+test "a job can't be split over cars, or have tickets for just some of its parts" {
+  (before, job) = (three_civics([the_job]), OrderId("j1"))
+  expect breaks(before, "its one car", state => {
+    state.parts.put((CarId("c2"), Kind("engine")), each(:in_stock, :queued(job)))
+    if each(false, true) {
+      state.parts.put((CarId("c1"), Kind("engine")), :reserved(job))
+    }
+  })
+
+  expect breaks(before, "its one car", state => {
+    _ = state.jobs.update(job, row => { row.stage = each(:sent, :filled, :canceled) })
+  })
+}
+
+test "a job's tickets can't be left behind by a change to it, its car or the interchange table" {
+  before =
+    three_civics(["FITS ecu civic accord", "FITS engine civic accord", "JOB j1 accord ecu engine"])
+  expect breaks(before, "fits its order", state => match each(0..3) {
+    0 => _ = state.jobs.update(OrderId("j1"), job => { job.model = Model("ranger") })
+    1 => _ = state.cars.update(CarId("c2"), car => { car.model = Model("ranger") })
+    else => state.interchange.remove((Kind("ecu"), Model("accord")))
+  })
 }

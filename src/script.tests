@@ -55,3 +55,18 @@ pub fn yard_with_one_order() -> State {
   load(edit state, ["ORDER o1 hood civic"])
   state
 }
+
+pub const the_job = "JOB j1 civic engine ecu"
+
+// Each of three Civics has an engine, and the last two have an ecu. Then the lines are loaded.
+pub fn three_civics(lines: [Str]) -> State {
+  var state = yard(["CAR c1 civic row-1", "CAR c2 civic row-2", "CAR c3 civic row-3"])
+  load(edit state, ["PARTS c1 engine", "PARTS c2 ecu engine", "PARTS c3 ecu engine"])
+  load(edit state, lines)
+  state
+}
+
+// What STATUS says of each of these orders and jobs.
+pub fn statuses(edit state: State, ids: Str) -> Text {
+  ids.words().map(id => copy ask(edit state, "STATUS {id}").trim_prefix("OK ")).join(", ")
+}

@@ -105,17 +105,19 @@ pub CarIndexes is store.Indexes<CarId, Car> {
 
 pub data PartIndexes {
   order: store.Index<OrderId>,
-  queued: store.Index<Kind>,    // The parts with unsent tickets.
-  puller: store.Index<Puller>,  // The tickets in each puller's hands.
-  open: store.Index<CarId>,     // Each car's open tickets.
+  queued: store.Index<Kind>,       // The single orders' unsent tickets.
+  reserved: store.Index<OrderId>,  // Each job's unsent tickets.
+  puller: store.Index<Puller>,     // The tickets in each puller's hands.
+  open: store.Index<CarId>,        // Each car's open tickets.
 }
 
 pub PartIndexes is store.Indexes<PartId, Part> {
   fn add_keys(edit self, id: PartId, part: Part) {
-    if part.order() is some(order) { @order.add_unique(order) }
+    if part.order() is some(order) { @order.add(order) }
     if part is :queued(_) { @queued.add(id.1) }
+    if part is :reserved(job) { @reserved.add(job) }
     if part is :sent(_, puller) { @puller.add(puller) }
-    if part is :queued(_) | :sent(_, _) { @open.add(id.0) }
+    if part is :queued(_) | :reserved(_) | :sent(_, _) { @open.add(id.0) }
   }
 }
 
@@ -176,6 +178,11 @@ pub fn State.donors(self, kind: Kind, model: Model) -> List<Model> {
 
 pub fn State.order(self, id: OrderId) -> Order { @orders.get(id) else fail Rejection.no_such_order }
 
+// The car whose part is promised to this order, or has filled it.
+pub fn State.car_for(self, order: OrderId) -> CarId? {
+  @parts.all_with_key(it => it.order, order).keys().first()?.0
+}
+
 pub fn State.unfilled_orders(self) -> List<(OrderId, Order)> {
   claim every (id, order) in result { @orders.row(id) == some(order) and order.stage is :unfilled }
 
@@ -208,4 +215,9 @@ pub fn State.count_jobs_at(self, stage: JobStage) -> Size {
 // They're listed oldest first.
 pub fn State.waiting_jobs(self) -> List<(OrderId, Job)> {
   @jobs.all_by(it => it.stage).under(JobStage.waiting.name).to_list()
+}
+
+// The car that has this job's unsent tickets.
+pub fn State.reserved_car(self, job: OrderId) -> CarId? {
+  @parts.all_with_key(it => it.reserved, job).keys().first()?.0
 }

@@ -31,8 +31,7 @@ pub fn fetch(edit state: State, puller: Puller) -> List<Ticket> {
 fn next_car(state: State, puller: Puller) -> CarId? {
   var oldest: CarId? = none
   for row in state.orders.all_by(it => it.stage).under(Stage.queued.name) {
-    ((car, _), _) =
-      state.parts.find(it => it.order, row.key()) else panic("a queued order has a ticket")
+    car = state.car_for(row.key()) else panic("a queued order has a ticket")
     if not state.passed_over.has((puller, car)) { return car }
     if oldest is none { oldest = car }
   }

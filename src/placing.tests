@@ -1,0 +1,38 @@
+import ./script { ask, load, statuses, the_job, three_civics }
+
+test "a job goes to the first car that has all its parts" {
+  var state = three_civics([the_job])
+  expect ask(edit state, "STATUS j1") == "OK queued c2"
+  expect ask(edit state, "SHOW c2") == "OK 3\nc2 civic row-2 none\necu queued j1\nengine queued j1"
+  load(edit state, ["SCHEDULE c3 2020-01-01"])
+  expect ask(edit state, "STATUS j1") == "OK queued c3"
+  expect ask(edit state, "SHOW c2") == "OK 3\nc2 civic row-2 none\necu in_stock\nengine in_stock"
+  expect ask(edit state, "DUE") == "OK 1\nc3 civic row-3 2020-01-01 2"
+}
+
+test "a job that no one car can supply takes nothing, and keeps its place in the line" {
+  var state = three_civics([the_job, "JOB j1 civic ecu engine"])
+  load(edit state, ["JOB j2 civic hood engine", "ORDER o1 hood civic"])
+  expect ask(edit state, "UNFILLED") == "OK 3\nj2 engine civic\nj2 hood civic\no1 hood civic"
+  expect ask(edit state, "SHOW c1") == "OK 2\nc1 civic row-1 none\nengine in_stock"
+  load(edit state, ["PARTS c1 hood"])
+  expect statuses(edit state, "j1 j2 o1") == "queued c2, queued c1, unfilled"
+}
+
+test "as parts come and go, jobs move whole, and the newest go without" {
+  var state = three_civics([the_job, "JOB j2 civic ecu engine", "JOB j3 civic ecu engine"])
+  expect statuses(edit state, "j1 j2 j3") == "queued c2, queued c3, unfilled"
+  load(edit state, ["CANCEL j1"])
+  expect statuses(edit state, "j1 j2 j3") == "canceled, queued c2, queued c3"
+  load(edit state, [each("DROP c2 ecu", "CAR c2 accord row-2")])
+  expect statuses(edit state, "j2 j3") == "queued c3, unfilled"
+}
+
+test "a job only takes a car on which each of its parts fits" {
+  var state = three_civics(["JOB j1 accord ecu engine", "FITS ecu civic accord"])
+  expect ask(edit state, "STATUS j1") == "OK unfilled"
+  load(edit state, ["FITS engine civic accord"])
+  expect ask(edit state, "STATUS j1") == "OK queued c2"
+  load(edit state, ["UNFIT ecu civic accord"])
+  expect ask(edit state, "STATUS j1") == "OK unfilled"
+}
