@@ -1,18 +1,63 @@
 // Chooses a car for each waiting job.
 import ./job_plan { JobPlan }
-import ./names { Model }
+import ./names { CarId, Kind, Model }
+import ./planning { Offer }
+import ./rivals { Rivals }
 import ./state { Job, State }
 import ./stock { Stock }
 
+type Search { jobs: List<Job>, stock: Stock = Stock(), rivals: Map<Kind, Rivals> = Map() }
+
+// The least of these is the best.
+data Candidate { orders_lost: Int, offer: Offer, donor: Model }
+Candidate is Ordered
+
 pub fn make_plan(state: State) -> JobPlan {
-  var plan = JobPlan(), stock = Stock()
-  for (id, job) in state.waiting_jobs() {
-    offers = common_donors(state, job)
-      .filter_map(donor => stock.first_car(state, plan, donor, job.remaining))
-    if offers.min() is some(offer) { plan.add(state, id, job, offer.car) }
+  waiting = state.waiting_jobs()
+  var plan = JobPlan()
+  var search = Search { jobs: waiting.map(((_, job)) => job) }
+  for (id, job) in waiting {
+    if search.take_car(state, plan, job) is some(car) { plan.add(state, id, job, car) }
   }
 
   plan
+}
+
+// The jobs have to come oldest first. To the orders, all of a model's cars are alike, so only its
+// first is a candidate.
+fn Search.take_car(edit self, state: State, plan: JobPlan, job: Job) -> CarId? {
+  var candidates = List<Candidate>()
+  for donor in common_donors(state, job) {
+    offer = @stock.first_car(state, plan, donor, job.remaining) else continue
+    orders_lost = @orders_lost(state, plan, job, donor) else continue
+    candidates.push(Candidate { orders_lost, offer, donor })
+  }
+
+  best = try candidates.min()
+  for kind in job.remaining { @rivals[kind].remove_part(best.donor) }
+  best.offer.car
+}
+
+// How many fewer orders could be covered if the job took its parts from this model. It's none if
+// fewer of the older ones could.
+fn Search.orders_lost(edit self, state: State, plan: JobPlan, job: Job, donor: Model) -> Int? {
+  var count = 0
+  for kind in job.remaining {
+    edit rivals = @rivals.get_or_insert_by(kind, () => {
+      models =
+        @jobs.filter_map(other => if other.remaining.has(kind) { some(other.model) } else { none })
+      Rivals(state, plan, edit @stock, kind, models)
+    })
+
+    rivals.advance_to(job.number)
+    match rivals.cost(donor) {
+      :nothing => {}
+      :newer_order => count += 1
+      :older_order => return none
+    }
+  }
+
+  count
 }
 
 // The models on which every part that the job needs would fit.

@@ -7,6 +7,10 @@ pub type Numbering { pub readonly models: List<Model> = [], positions: Map<Model
 
 pub fn Numbering.new() -> Numbering { Numbering {} }
 
+pub fn Numbering.position(self, model: Model) -> Size {
+  @positions.get(model) else panic("the model has been added")
+}
+
 // Returns each model's position.
 pub fn Numbering.add_all(edit self, models: [Model]) -> List<Size> {
   claim (old @models).is_prefix_of(@models)

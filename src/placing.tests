@@ -36,3 +36,27 @@ test "a job only takes a car on which each of its parts fits" {
   load(edit state, ["UNFIT ecu civic accord"])
   expect ask(edit state, "STATUS j1") == "OK unfilled"
 }
+
+test "a job never costs an older order its part, though it may move one over" {
+  var state = three_civics(["ORDER o1 ecu civic", "ORDER o2 ecu civic", the_job])
+  expect ask(edit state, "STATUS j1") == "OK unfilled"
+  load(edit state, ["CANCEL o2"])
+  expect statuses(edit state, "j1 o1") == "queued c2, queued c3"
+}
+
+test "a job moves over for a newer order if it can, and otherwise goes first" {
+  var state = three_civics(["CAR c2 accord row-2", "FITS ecu accord civic"])
+  load(edit state, ["FITS engine accord civic", the_job])
+  expect ask(edit state, "STATUS j1") == "OK queued c2"
+  load(edit state, ["ORDER o1 ecu accord"])
+  expect statuses(edit state, "j1 o1") == "queued c3, queued c2"
+  load(edit state, ["DROP c3 engine"])
+  expect statuses(edit state, "j1 o1") == "queued c2, unfilled"
+}
+
+test "a job takes the car that costs the fewest newer orders, whatever their age" {
+  var state = three_civics(["CAR c2 accord row-2", "FITS ecu accord civic"])
+  load(edit state, ["FITS engine accord civic", "FITS ecu civic prelude", the_job])
+  load(edit state, ["ORDER o1 ecu prelude", "ORDER o2 ecu accord", "ORDER o3 engine accord"])
+  expect statuses(edit state, "j1 o1 o2 o3") == "queued c3, unfilled, queued c2, queued c2"
+}

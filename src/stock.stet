@@ -32,6 +32,25 @@ pub fn Stock.first_car(
   }
 }
 
+// Counts this model's cars on which this kind of part is free, up to a limit.
+pub fn Stock.count(
+  edit self,
+  state: State,
+  plan: JobPlan,
+  model: Model,
+  kind: Kind,
+  limit: Int,
+) -> Size {
+  edit fleet = @fleets.get_or_insert_by(model, () => Fleet(state, model))
+  var count: Size = 0, start: Size = 0
+  while count < limit and fleet.next_with(state, plan, kind, start) is some(position) {
+    count += 1
+    start = position + 1
+  }
+
+  count
+}
+
 fn Fleet.new(state: State, model: Model) -> Fleet {
   rows = state.cars.all_by(it => it.standing).under(model)
   Fleet { cars: rows.map(row => Offer { last_day: row.walk_key().1, car: row.key() }) }
