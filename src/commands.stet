@@ -51,7 +51,7 @@ pub fn run_for_office(edit state: State, command: OfficeCommand, today: time.Dat
     :clear(car) => crushing.clear(edit state, car, today)
   }
 
-  placing.run(edit state)
+  placing.run(edit state)  // A puller's commands do this themselves, as many change nothing.
 }
 
 // Returns the reply.

@@ -12,11 +12,17 @@ type Search { jobs: List<Job>, stock: Stock = Stock(), rivals: Map<Kind, Rivals>
 data Candidate { orders_lost: Int, offer: Offer, donor: Model }
 Candidate is Ordered
 
+// Started jobs go first, ahead of any order.
 pub fn make_plan(state: State) -> JobPlan {
   waiting = state.waiting_jobs()
   var plan = JobPlan()
-  var search = Search { jobs: waiting.map(((_, job)) => job) }
   for (id, job) in waiting {
+    if job.car is some(car) and plan.has_room(state, job, car) { plan.add(state, id, job, car) }
+  }
+
+  unstarted = waiting.filter(((_, job)) => job.car is none)
+  var search = Search { jobs: unstarted.map(((_, job)) => job) }
+  for (id, job) in unstarted {
     if search.take_car(state, plan, job) is some(car) { plan.add(state, id, job, car) }
   }
 

@@ -89,6 +89,7 @@ pub fn close_part(edit state: State, id: PartId, late_report: LateReport) {
 
 // The order may have been canceled or sent again since, or recalled because the part doesn't fit.
 fn can_fill(state: State, id: PartId, order_id: OrderId) -> Bool {
+  if state.jobs.has(order_id) { return false }
   order = state.orders.get(order_id) else panic("orders are never removed")
   car = state.cars.get(id.0) else panic("cars are never removed")
   order.stage is :unfilled | :queued

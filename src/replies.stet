@@ -70,7 +70,8 @@ fn order_status(state: State, id: OrderId) -> Text {
 fn job_status(state: State, id: OrderId, job: Job) -> Text {
   if job.stage is :canceled { return "OK canceled" }
   if state.reserved_car(id) is some(car) { return "OK queued {car}" }
-  "OK unfilled"
+  car = job.car else return "OK unfilled"
+  if job.stage is :waiting { "OK short {car}" } else { "OK {job.stage.name} {car}" }
 }
 
 fn unfilled_parts(state: State) -> Text {

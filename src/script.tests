@@ -70,3 +70,15 @@ pub fn three_civics(lines: [Str]) -> State {
 pub fn statuses(edit state: State, ids: Str) -> Text {
   ids.words().map(id => copy ask(edit state, "STATUS {id}").trim_prefix("OK ")).join(", ")
 }
+
+// Ann has fetched the job's tickets, on c2. The lines are loaded before the job is.
+pub fn with_job_in_hand(lines: [Str]) -> State {
+  var state = three_civics(lines)
+  load(edit state, [the_job])
+  expect ask_as(edit state, "ann", "FETCH") == job_tickets(2)
+  state
+}
+
+pub fn job_tickets(car: Int) -> Text {
+  "OK 2\nc{car} civic row-{car} ecu j1\nc{car} civic row-{car} engine j1"
+}

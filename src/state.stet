@@ -221,3 +221,27 @@ pub fn State.waiting_jobs(self) -> List<(OrderId, Job)> {
 pub fn State.reserved_car(self, job: OrderId) -> CarId? {
   @parts.all_with_key(it => it.reserved, job).keys().first()?.0
 }
+
+// Brings an order or a job up to date, after one of its tickets on this car has reached a stage.
+pub fn State.track_ticket(edit self, owner: OrderId, car: CarId, stage: Stage) {
+  if @jobs.has(owner) { @track_job(owner, car) } else { @set_stage(owner, stage) }
+}
+
+// A job's stage depends on all of its parts.
+pub fn State.track_job(edit self, id: OrderId, car: CarId) {
+  job = @job(id)
+  remaining = job.kinds.filter(kind => not @is_pulled_for(id, (car, kind)))
+  is_started = job.kinds.any(kind => @is_pulled_for(id, (car, kind)))
+  is_sent = job.kinds.any(kind => @parts.get((car, kind)) is some(:sent(owner, _)) and owner == id)
+  stage: JobStage = if is_sent { :sent } else if remaining.is_empty() { :filled } else { :waiting }
+  @jobs.put(id, Job {
+    ..job,
+    stage,
+    remaining,
+    car: if is_sent or is_started { car } else { none },
+  })
+}
+
+fn State.is_pulled_for(self, job: OrderId, id: PartId) -> Bool {
+  @parts.get(id) is some(:reported(owner, _, :pulled)) and owner == job
+}

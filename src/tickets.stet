@@ -3,6 +3,7 @@ import ./guarantees { is_pulled_late, is_reported, keeps_orders }
 import ./late
 import ./names { CarId, Kind, OrderId, Puller }
 import ./parts { Outcome, PartId, Timing }
+import ./placing
 import ./promises { is_sound, is_sound_but_for, is_unsent, others_stay_settled }
 import ./rejection { Rejection }
 import ./reshuffle
@@ -21,22 +22,24 @@ pub fn fetch(edit state: State, puller: Puller) -> List<Ticket> {
 
   if state.parts.count_by(it => it.puller, puller) == 0 and next_car(state, puller) is some(car) {
     send_to_car(edit state, puller, car)
+    placing.run(edit state)
   }
 
   held_by(state, puller)
 }
 
-// The car that has the oldest order's unsent ticket. One that this puller has handed back may be
-// blocked, so it's only chosen if there's no other.
+// The car that has the oldest order's or job's unsent ticket. One that this puller has handed back
+// may be blocked, so it's only chosen if there's no other.
 fn next_car(state: State, puller: Puller) -> CarId? {
-  var oldest: CarId? = none
+  var queued =
+    state.waiting_jobs().filter_map(((id, job)) => (job.number, try state.reserved_car(id)))
   for row in state.orders.all_by(it => it.stage).under(Stage.queued.name) {
     car = state.car_for(row.key()) else panic("a queued order has a ticket")
-    if not state.passed_over.has((puller, car)) { return car }
-    if oldest is none { oldest = car }
+    queued.push((row.walk_key().1, car))
+    if not state.passed_over.has((puller, car)) { break }
   }
 
-  oldest
+  queued.min_by(((number, car)) => (state.passed_over.has((puller, car)), number))?.1
 }
 
 // This needs no reshuffle, since what's left of a best matching is a best matching of what's left.
@@ -54,18 +57,21 @@ fn send_to_car(edit state: State, puller: Puller, car: CarId) {
 
     invariant only_sends(old state, state, puller)
 
-    if state.parts.get(id) is some(:queued(order)) { send_ticket(edit state, puller, id, order) }
+    if state.parts.get(id) is some(:queued(order) | :reserved(order)) {
+      send_ticket(edit state, puller, id, order)
+    }
   }
 }
 
 fn send_ticket(edit state: State, puller: Puller, id: PartId, order: OrderId) {
   proved require state.parts.row(id) == some(:queued(order))
+    or state.parts.row(id) == some(:reserved(order))
   claim if is_sound(old state) {
     is_sound(state) and keeps_orders(old state, state, canceling: none)
   }
 
   state.parts.put(id, :sent(order, puller))
-  state.set_stage(order, :sent)
+  state.track_ticket(order, id.0, :sent)
   proof others_stay_settled(old state, state, none)
 }
 
@@ -73,7 +79,7 @@ fn send_ticket(edit state: State, puller: Puller, id: PartId, order: OrderId) {
 spec fn only_sends(before: State, after: State, puller: Puller) -> Bool {
   identical(after.cars, before.cars) and every id: PartId {
     after.parts.row(id) == before.parts.row(id)
-      or (before.parts.row(id) is some(:queued(order))
+      or (before.parts.row(id) is some(:queued(order) | :reserved(order))
         and after.parts.row(id) == some(:sent(order, puller)))
   }
 }
@@ -127,6 +133,7 @@ pub fn report(edit state: State, puller: Puller, id: PartId, outcome: Outcome) -
 
   if state.parts.get(id) is some(:sent(order, holder)) and holder == puller {
     close_ticket(edit state, puller, id, order, outcome)
+    placing.run(edit state)
     return :in_time
   }
 
@@ -137,6 +144,7 @@ pub fn report(edit state: State, puller: Puller, id: PartId, outcome: Outcome) -
   }
 
   late.report(edit state, puller, id, outcome)
+  placing.run(edit state)
   :late
 }
 
@@ -151,11 +159,11 @@ fn close_ticket(edit state: State, puller: Puller, id: PartId, order: OrderId, o
   state.parts.put(id, :reported(order, puller, outcome))
   match outcome {
     :pulled => {
-      state.set_stage(order, :filled)
+      state.track_ticket(order, id.0, :filled)
       proof others_stay_settled(old state, state, none)
     }
     :damaged | :missing => {
-      state.set_stage(order, :unfilled)
+      state.track_ticket(order, id.0, :unfilled)
       late.overrule_holder(edit state, puller, id, outcome)
       proof others_stay_settled(old state, state, id.1)
       prove if is_sound(old state) { is_sound_but_for(state, id.1) }
@@ -172,6 +180,7 @@ pub fn hand_back(edit state: State, puller: Puller) {
 
   proof others_stay_settled(old state, state, none)
   take_back(edit state, puller)
+  placing.run(edit state)
 }
 
 // Takes back all of a puller's tickets, at the end of a shift or when a handheld is lost.
@@ -194,11 +203,9 @@ pub fn take_back(edit state: State, puller: Puller) {
     some(:sent(order, _)) = state.parts.get(id) else panic("a puller holds only sent tickets")
     spec before = state
     state.taken_back.put((id.0, id.1, puller), OldTicket { order })
-    state.set_stage(order, :unfilled)
-    match state.late_reports.get(id) {
-      some(late_report) => late.close_part(edit state, id, late_report)
-      none => state.parts.put(id, :in_stock)
-    }
+    state.parts.put(id, :in_stock)
+    state.track_ticket(order, id.0, :unfilled)
+    if state.late_reports.get(id) is some(waiting) { late.close_part(edit state, id, waiting) }
 
     proof others_stay_settled(before, state, id.1)
     prove if is_sound(before) { is_sound_but_for(state, id.1) }
