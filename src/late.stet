@@ -79,19 +79,25 @@ fn keep_receipt(edit state: State, puller: Puller, id: PartId) {
 // Takes a part that nobody holds off offer for good. Its kind then needs a reshuffle.
 pub fn close_part(edit state: State, id: PartId, late_report: LateReport) {
   LateReport { order, puller, outcome } = late_report
-  if outcome is :pulled {
-    if not can_fill(state, id, order) { return state.parts.put(id, :surplus(order, puller)) }
-    state.set_stage(order, :filled)
+  if outcome is :pulled and not can_fill(state, id, order) {
+    return state.parts.put(id, :surplus(order, puller))
   }
 
   state.parts.put(id, :reported(order, puller, outcome))
+  if outcome is :pulled { state.track_ticket(order, id.0, :filled) }
 }
 
 // The order may have been canceled or sent again since, or recalled because the part doesn't fit.
 fn can_fill(state: State, id: PartId, order_id: OrderId) -> Bool {
-  if state.jobs.has(order_id) { return false }
-  order = state.orders.get(order_id) else panic("orders are never removed")
   car = state.cars.get(id.0) else panic("cars are never removed")
+  if state.jobs.get(order_id) is some(job) {
+    return job.stage is :waiting | :sent
+      and job.remaining.has(id.1)
+      and (job.car is none or job.car == some(id.0))
+      and state.donors(id.1, job.model).has(car.model)
+  }
+
+  order = state.orders.get(order_id) else panic("orders are never removed")
   order.stage is :unfilled | :queued
     and order.kind == id.1
     and state.donors(order.kind, order.model).has(car.model)

@@ -1,4 +1,4 @@
-import ./script { ask, ask_as, load, yard_with_one_order }
+import ./script { ask, ask_as, job_tickets, load, with_job_in_hand, yard_with_one_order }
 
 // The ticket for c1's hood was recalled from Ann, and Bo holds it now.
 fn after_recall() -> State {
@@ -74,4 +74,52 @@ test "a pull doesn't outrank a report of damage, or another pull" {
   expect ask_as(edit state, "ann", "PULLED c1 hood")
     == if is_ann_first { "OK late" } else { "ERR already_reported" }
   expect ask(edit state, "SHOW c1") == "OK 2\nc1 civic row-1 none\nhood {outcome} o1 bo"
+}
+
+// ## Jobs
+
+// The job's tickets on c2 were recalled from Ann, and it has moved to c3.
+fn with_recalled_job() -> State {
+  var state = with_job_in_hand([])
+  load(edit state, ["RECALL ann", "SCHEDULE c3 2020-01-01"])
+  expect ask(edit state, "STATUS j1") == "OK queued c3"
+  state
+}
+
+test "a late pull starts its job, and brings it back to that car" {
+  var state = with_recalled_job()
+  expect ask_as(edit state, "ann", "PULLED c2 engine") == "OK late"
+  expect ask(edit state, "STATUS j1") == "OK queued c2"
+  expect ask_as(edit state, "bo", "FETCH") == "OK 1\nc2 civic row-2 ecu j1"
+}
+
+test "a late pull is surplus if its job is on another car or canceled, or the part doesn't fit" {
+  var state = with_recalled_job()
+  status = each("sent c3", "short c3", "canceled", "queued c3")
+  match status {
+    "canceled" => load(edit state, ["CANCEL j1"])
+    "queued c3" => load(edit state, ["CAR c2 accord row-2"])
+    else => expect ask_as(edit state, "bo", "FETCH") == job_tickets(3)
+  }
+
+  if status == "short c3" {
+    for line in ["PULLED c3 ecu", "MISSING c3 engine"] {
+      expect ask_as(edit state, "bo", line) == "OK"
+    }
+  }
+
+  expect ask_as(edit state, "ann", "PULLED c2 engine") == "OK late"
+  expect ask(edit state, "STATUS j1") == "OK {status}"
+  expect ask(edit state, "SHOW c2").ends_with("\nengine surplus j1 ann")
+}
+
+test "a late pull counts for a job that's sent to the same car, whenever it arrives" {
+  var state = with_job_in_hand([])
+  load(edit state, ["RECALL ann"])
+  expect ask_as(edit state, "bo", "FETCH") == job_tickets(2)
+  var reports: List<(Str, Str, Str)> = [("bo", "PULLED c2 ecu", "OK")]
+  reports.push(("bo", each("MISSING c2 engine", "RETURN"), "OK"))
+  reports.insert(each(0..3), ("ann", "PULLED c2 engine", "OK late"))
+  for (puller, line, reply) in reports { expect ask_as(edit state, puller, line) == reply }
+  expect ask(edit state, "STATUS j1") == "OK filled c2"
 }
