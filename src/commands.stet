@@ -48,7 +48,7 @@ pub fn run_for_office(edit state: State, command: OfficeCommand, today: time.Dat
     :cancel_order(order) => orders.cancel(edit state, order)
     :recall(puller) => tickets.take_back(edit state, puller)
     :schedule(car, date) => crushing.schedule(edit state, car, date)
-    :clear(car) => crushing.clear(edit state, car, today)
+    :clear(car) => return crushing.clear(edit state, car, today)  // It places the jobs itself.
   }
 
   placing.run(edit state)  // A puller's commands do this themselves, as many change nothing.

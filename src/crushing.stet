@@ -8,6 +8,7 @@ import ./guarantees {
 }
 import ./names { CarId, Kind, OrderId }
 import ./parts { PartId }
+import ./placing
 import ./promises {
   Plan, can_spare, can_spare_part, covered, does_without, has_distinct_numbers, is_at, is_plan,
   is_sound, is_unsent, is_waiting, no_plan_does_better, others_stay_settled,
@@ -64,7 +65,11 @@ pub fn clear(edit state: State, id: CarId, today: time.Date) {
   // The tickets are moved in a copy, which shares its rows, so that a refusal changes nothing.
   var trial = copy state
   remove_stock(edit trial, id)
-  if not stays_queued(state, trial) { fail Rejection.open_tickets }
+  placing.run(edit trial)
+  if not (orders_stay_queued(state, trial) and jobs_stay_queued(state, trial)) {
+    fail Rejection.open_tickets
+  }
+
   state = trial
   spec stripped = state
   state.cars.put(id, Car { ..car, fate: :cleared })
@@ -86,10 +91,16 @@ pub spec fn only_loses_stock(before: State, after: State, car: CarId) -> Bool {
     }
 }
 
-fn stays_queued(before: State, after: State) -> Bool {
+fn orders_stay_queued(before: State, after: State) -> Bool {
   claim if only_requeues(before, after) { result == keeps_covered(before, after) }
 
   after.unfilled_orders().all(((id, _)) => before.orders.get(id)?.stage is not some(:queued))
+}
+
+fn jobs_stay_queued(before: State, after: State) -> Bool {
+  before.parts.all_by(it => it.reserved).to_list().all(((_, part)) => {
+    part is :reserved(job) and after.reserved_car(job) is not none
+  })
 }
 
 fn remove_stock(edit state: State, car: CarId) {

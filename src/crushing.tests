@@ -1,5 +1,7 @@
 // In these tests, today is 2027-03-01.
-import ./script { ask, ask_as, load, yard, yard_with_one_order }
+import ./script {
+  ask, ask_as, load, statuses, the_job, three_civics, with_job_in_hand, yard, yard_with_one_order,
+}
 
 test "a car can't be cleared before its date" {
   var state = yard(["CAR c1 civic row-1"])
@@ -92,4 +94,41 @@ test "an order that moves over doesn't push another onto a later car than a spar
   expect ask(edit state, "STATUS o3") == "OK queued c0"
   expect ask(edit state, "STATUS o2") == "OK queued c1"  // On c3, it would pass over c2.
   expect ask(edit state, "STATUS o1") == "OK queued c3"
+}
+
+// ## Jobs
+
+test "a job moves whole off a car that's cleared" {
+  var state = three_civics(["SCHEDULE c2 2020-01-01", the_job])
+  expect ask(edit state, "DUE") == "OK 1\nc2 civic row-2 2020-01-01 2"
+  load(edit state, ["CLEAR c2"])
+  expect ask(edit state, "STATUS j1") == "OK queued c3"
+}
+
+test "a job holds up its car if no other has all its parts, or if it would take someone else's" {
+  var state = three_civics(["SCHEDULE c2 2020-01-01", the_job])
+  load(edit state, [each("DROP c3 engine", "ORDER o1 ecu civic", "JOB j2 civic ecu engine")])
+  expect ask(edit state, "CLEAR c2") == "ERR open_tickets"
+  expect ask(edit state, "STATUS j1") == "OK queued c2"
+}
+
+test "a job moves over to make room for a cleared car's order" {
+  var state = three_civics(["CAR c2 accord row-2", "FITS ecu accord civic"])
+  load(edit state, ["FITS engine accord civic", "CAR c0 accord row-0", "PARTS c0 ecu"])
+  load(edit state, ["SCHEDULE c0 2020-01-01", the_job, "ORDER o1 ecu accord"])
+  expect statuses(edit state, "j1 o1") == "queued c2, queued c0"
+  load(edit state, ["CLEAR c0"])
+  expect statuses(edit state, "j1 o1") == "queued c3, queued c2"
+}
+
+test "a started job holds up its car, unless it's short" {
+  var state = with_job_in_hand(["ORDER o1 ecu accord"])
+  for line in ["PULLED c2 engine", "RETURN"] { expect ask_as(edit state, "ann", line) == "OK" }
+  if each(true, false) { load(edit state, ["DROP c3 ecu", "FITS ecu civic accord"]) }
+  load(edit state, ["SCHEDULE c2 2020-01-01"])
+  expect ask(edit state, "CLEAR c2") == "ERR open_tickets"
+  for line in ["DROP c2 ecu", "CLEAR c2"] {
+    load(edit state, [line])
+    expect ask(edit state, "STATUS j1") == "OK short c2"
+  }
 }
