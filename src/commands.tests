@@ -4,7 +4,6 @@ import random
 import ./script { ask, ask_as, load }
 
 const models: List<Text> = ["accord", "civic", "prelude"]
-const kinds: List<Text> = ["hood", "starter"]
 const pullers: List<Text> = ["ann", "bo", "cy"]
 const outcomes: List<Text> = ["pulled", "damaged", "missing"]
 const car_count = 6  // They're named 0 to 5.
@@ -17,7 +16,12 @@ data Want { kind: Text, model: Text }
 data Promise { order: Text, car: Int, kind: Text }
 data Report { puller: Text, car: Int, kind: Text, outcome: Text }  // What a puller says of a part.
 
+data Job { model: Text, needs: List<Text>, started_on: Int? = none, is_canceled: Bool = false }
+
 type Record {
+  kinds: List<Text> = ["hood", "starter"],
+  line: List<Text> = [],         // every order and job, oldest first
+  jobs: Map<Text, Job> = Map(),  // oldest first
   fits: Set<(Text, Text, Text)> = Set(),
   on_offer: Set<(Int, Text)> = Set(),
   closed: Map<(Int, Text), Text> = Map(),  // as SHOW words them
@@ -72,16 +76,87 @@ fn Record.can_cover(self, wants: [Want], used: List<(Int, Text)>) -> Bool {
   })
 }
 
+// The waiting orders that can be covered without these parts. The oldest have first call.
+fn Record.covered_orders(self, used: List<(Int, Text)>) -> List<Text> {
+  var covered = List<Text>()
+  for order, want in @open_orders {
+    rivals = covered.map(other => @open_orders[other]).filter(other => other.kind == want.kind)
+    if not @is_sent(order) and @can_cover([want] + rivals, used) { covered.push(order) }
+  }
+
+  covered
+}
+
+fn parts_of(promises: [Promise]) -> List<(Int, Text)> {
+  promises.map(promise => (promise.car, promise.kind))
+}
+
+fn Record.is_waiting(self, id: Str, job: Job) -> Bool {
+  not job.is_canceled and not job.needs.is_empty() and not @is_sent(id)
+}
+
+// Tries every car for each waiting job, and counts the orders afresh each time.
+fn Record.place_jobs(self) -> List<Promise> {
+  var placed = List<Promise>()
+  for id in @jobs.keys().sorted_by(id => @jobs[id].started_on is none) {
+    job = @jobs[id]
+    if not @is_waiting(id, job) { continue }
+    (used, older) = (parts_of(placed), @line[..@line.find(id) else panic("it's in the line")])
+    older_covered = @covered_orders(used).count(order => older.has(order))
+    var choices = List<(Int, Text, Int)>()
+    for car in 0..car_count {
+      parts = job.needs.map(kind => (Int(car), kind))
+      if not @on_offer.has_all(Set.of(parts)) or parts.any(part => used.has(part)) { continue }
+      if not job.needs.all(kind => @can_supply(car, kind, Want { kind, model: job.model })) {
+        continue
+      }
+
+      covered = @covered_orders(used + parts)
+      is_allowed = match job.started_on {
+        some(own) => car == own
+        none => covered.count(order => older.has(order)) == older_covered
+      }
+
+      if is_allowed { choices.push((-covered.size, @crush_dates[car], car)) }
+    }
+
+    (_, _, car) = choices.min() else continue
+    for kind in job.needs { placed.push(Promise { order: id, car, kind }) }
+  }
+
+  placed
+}
+
+fn job_status(job: Job, tickets: [Promise]) -> Text {
+  if job.is_canceled { return "canceled" }
+  if tickets.first() is some(ticket) { return "queued {ticket.car}" }
+  car = job.started_on else return "unfilled"
+  if job.needs.is_empty() { "filled {car}" } else { "short {car}" }
+}
+
 // Checks the state against the record, and returns the unsent tickets, oldest first.
 fn Record.audit(self, edit state: State) -> List<Promise> {
   for (_, held) in @in_hand {
     expect ask(edit state, "STATUS {held.order}") == "OK sent {held.car}"
   }
 
-  var queued = List<Promise>(), covered = List<Want>(), unfilled = List<Text>()
-  for order, want in @open_orders {
+  reserved = @place_jobs()
+  covered = @covered_orders(parts_of(reserved))
+  var queued = List<Promise>(), unfilled = List<Text>()
+  for order in @line {
     if @is_sent(order) { continue }
-    if not @can_cover([want] + covered.filter(other => other.kind == want.kind), []) {
+    if @jobs.get(order) is some(job) {
+      tickets = reserved.filter(promise => promise.order == order)
+      expect ask(edit state, "STATUS {order}") == "OK {job_status(job, tickets)}"
+      if tickets.is_empty() and @is_waiting(order, job) {
+        for kind in job.needs { unfilled.push("\n{order} {kind} {job.model}") }
+      }
+
+      queued.extend(tickets)
+    }
+
+    want = @open_orders.get(order) else continue
+    if not covered.has(order) {
       unfilled.push("\n{order} {want.kind} {want.model}")
       continue
     }
@@ -90,9 +165,8 @@ fn Record.audit(self, edit state: State) -> List<Promise> {
     car = status.trim_prefix("OK queued ").to_int() else panic("an order could have been covered")
     expect @on_offer.has((car, want.kind)) and @can_supply(car, want.kind, want)
     expect @believed(car, want.kind) is none  // Nobody has said that it's gone or unusable.
-    expect not queued.any(other => other.car == car and other.kind == want.kind)
+    expect not parts_of(queued + reserved).has((car, want.kind))
     queued.push(Promise { order, car, kind: want.kind })
-    covered.push(want)
   }
 
   expect ask(edit state, "UNFILLED") == "OK {unfilled.size}{unfilled.join("")}"
@@ -100,12 +174,12 @@ fn Record.audit(self, edit state: State) -> List<Promise> {
   queued
 }
 
-// No ticket passes over a spare part that fits, on a car that will be crushed sooner.
+// No order's ticket passes over a spare part that fits, on a car that will be crushed sooner.
 fn Record.audit_choice_of_cars(self, queued: [Promise]) {
   for (car, kind) in @on_offer {
     if queued.any(promise => promise.car == car and promise.kind == kind) { continue }
     for promise in queued {
-      if @can_supply(car, kind, @open_orders[promise.order]) {
+      if @open_orders.get(promise.order) is some(want) and @can_supply(car, kind, want) {
         expect (@crush_dates[promise.car][..], promise.car) < (@crush_dates[car][..], car)
       }
     }
@@ -129,7 +203,7 @@ fn Record.describe_part(self, car: Int, kind: Text, queued: [Promise]) -> Text? 
 }
 
 fn Record.show(self, edit state: State, car: Int, queued: [Promise]) {
-  lines = kinds.filter_map(kind => "\n{kind} {try @describe_part(car, kind, queued)}")
+  lines = @kinds.filter_map(kind => "\n{kind} {try @describe_part(car, kind, queued)}")
   expect ask(edit state, "SHOW {car}")
     == "OK {lines.size + 1}\n{@describe_car(car)}{lines.join("")}"
 }
@@ -172,13 +246,24 @@ fn Record.correct_model(edit self, edit state: State, car: Int, model: Text) {
   }
 }
 
-fn Record.clear(edit self, edit state: State, car: Int, queued: [Promise]) {
-  can_spare = kinds.all(kind => {
-    covered = queued.filter(promise => promise.kind == kind)
-    @can_cover(covered.map(promise => @open_orders[promise.order]), used: [(car, kind)])
-  })
+fn Record.can_spare(self, car: Int, queued: [Promise]) -> Bool {
+  if @jobs.is_empty() {
+    return @kinds.all(kind => {
+      covered = queued.filter(promise => promise.kind == kind)
+      @can_cover(covered.map(promise => @open_orders[promise.order]), used: [(car, kind)])
+    })
+  }
 
-  if accepts(edit state, "CLEAR {car}", @is_due(car) and not @has_puller(car) and can_spare) {
+  var without = copy self
+  without.on_offer.retain(part => part.0 != car)
+  reserved = without.place_jobs()
+  still_queued = reserved.map(promise => promise.order) + without.covered_orders(parts_of(reserved))
+  queued.all(promise => still_queued.has(promise.order))
+}
+
+fn Record.clear(edit self, edit state: State, car: Int, queued: [Promise]) {
+  is_allowed = @is_due(car) and not @has_puller(car) and @can_spare(car, queued)
+  if accepts(edit state, "CLEAR {car}", is_allowed) {
     @cleared.add(car)
     @on_offer.retain(part => part.0 != car)
   }
@@ -239,19 +324,58 @@ fn Record.report(edit self, edit state: State, report: Report) {
 
 fn Record.close(edit self, report: Report, order: Text) {
   @closed[(report.car, report.kind)] = "{report.outcome} {order} {report.puller}"
-  if report.outcome == "pulled" { @open_orders.retain((id, _) => id != order) }
+  if report.outcome != "pulled" { return }
+  @open_orders.retain((id, _) => id != order)
+  if edit @jobs.get(order) is some(job) {
+    job.needs.retain(kind => kind != report.kind)
+    job.started_on = report.car
+  }
+}
+
+fn Record.is_wanted(self, order: Text, car: Int, kind: Text) -> Bool {
+  if @jobs.get(order) is some(job) {
+    is_elsewhere = (job.started_on is some(own) and own != car)
+      or @in_hand.any(((_, held)) => held.order == order and held.car != car)
+    return not job.is_canceled
+      and job.needs.has(kind)
+      and @can_supply(car, kind, Want { kind, model: job.model })
+      and not is_elsewhere
+  }
+
+  @open_orders.get(order) is some(want) and not @is_sent(order) and @can_supply(car, kind, want)
 }
 
 fn Record.close_late(edit self, report: Report) {
   Report { puller, car, kind, outcome } = report
   order = @ever_sent[(puller, car, kind)]
   @on_offer.swap_remove((car, kind))
-  is_wanted =
-    @open_orders.get(order) is some(want) and not @is_sent(order) and @can_supply(car, kind, want)
-  if outcome == "pulled" and not is_wanted {
+  if outcome == "pulled" and not @is_wanted(order, car, kind) {
     @closed[(car, kind)] = "surplus {order} {puller}"
   } else {
     @close(report, order)
+  }
+}
+
+fn Record.order(edit self, edit state: State, id: Text, want: Want) {
+  load(edit state, ["ORDER {id} {want.kind} {want.model}"])
+  @open_orders[id] = want
+  @line.push(id)
+}
+
+// It's for all three kinds, or for two of them.
+fn Record.add_job(edit self, edit state: State, edit rng: random.Rng, id: Text) {
+  var kinds = copy @kinds
+  rng.shuffle(edit kinds)
+  kinds.truncate(2 + rng.below(2))
+  model = models[rng.below(3)]
+  load(edit state, ["JOB {id} {model} {kinds.join(" ")}"])
+  @jobs[id] = Job { model, needs: kinds.sorted() }
+  @line.push(id)
+}
+
+fn Record.cancel_job(edit self, edit state: State, id: Text) {
+  if accepts(edit state, "CANCEL {id}", not @is_sent(id) and not @jobs[id].needs.is_empty()) {
+    @jobs[id].is_canceled = true
   }
 }
 
@@ -263,11 +387,12 @@ fn accepts(edit state: State, line: Str, is_allowed: Bool) -> Bool {
 
 // The actions that send, report and take back tickets are numbered from 13 to 21.
 const action_count = 27
+const job_action_count = 4  // These come after the others.
 
 fn Record.take_step(edit self, edit state: State, edit rng: random.Rng, step: Int, action: Int) {
   queued = @audit(edit state)
   car = rng.below(car_count)
-  (kind, puller) = (kinds[rng.below(2)], pullers[rng.below(3)])
+  (kind, puller) = (@kinds[rng.below(@kinds.size)], pullers[rng.below(3)])
   (donor, model) = (models[rng.below(3)], models[rng.below(3)])
   outcome = outcomes[rng.below(3)]
   @show(edit state, car, queued)
@@ -283,10 +408,7 @@ fn Record.take_step(edit self, edit state: State, edit rng: random.Rng, step: In
     }
     7 => _ =
       accepts(edit state, "UNFIT {kind} {donor} {model}", @fits.swap_remove((kind, donor, model)))
-    8..=11 => {
-      load(edit state, ["ORDER o{step} {kind} {model}"])
-      @open_orders["o{step}"] = Want { kind, model }
-    }
+    8..=11 => @order(edit state, "o{step}", Want { kind, model })
     12 => if rng.choice(@open_orders.keys()) is some(order) {
       if accepts(edit state, "CANCEL {order}", not @is_sent(order)) {
         @open_orders.retain((id, _) => id != order)
@@ -309,7 +431,9 @@ fn Record.take_step(edit self, edit state: State, edit rng: random.Rng, step: In
       }
     }
     25 => @correct_model(edit state, car, model)
-    else => @clear(edit state, car, queued)
+    26 => @clear(edit state, car, queued)
+    27 => if rng.choice(@jobs.keys()) is some(id) { @cancel_job(edit state, id) }
+    else => @add_job(edit state, edit rng, "j{step}")
   }
 }
 
@@ -328,10 +452,10 @@ test "the yard agrees with the record when tickets keep changing hands" (seed: u
   var state = State {}, record = Record {}, rng = random.new(seed)
   for car in 0..car_count {
     load(edit state, ["CAR {car} {models[car % 3]} row"])
-    for kind in kinds {
-      load(edit state, ["PARTS {car} {kind}", "ORDER {kind}{car} {kind} {models[car % 3]}"])
+    for kind in copy record.kinds {
+      load(edit state, ["PARTS {car} {kind}"])
       record.on_offer.add((car, kind))
-      record.open_orders["{kind}{car}"] = Want { kind, model: models[car % 3] }
+      record.order(edit state, "{kind}{car}", Want { kind, model: models[car % 3] })
     }
   }
 
@@ -353,8 +477,7 @@ test "the yard agrees with the record when everyone was sent for the same part" 
       record.on_offer.add((car, "hood"))
     }
 
-    load(edit state, ["ORDER first hood accord"])
-    record.open_orders["first"] = Want { kind: "hood", model: "accord" }
+    record.order(edit state, "first", Want { kind: "hood", model: "accord" })
     for puller in pullers {
       record.fetch(edit state, puller, record.audit(edit state))
       if puller != "cy" { record.take_back(ask(edit state, "RECALL {puller}"), puller) }
@@ -396,14 +519,83 @@ test "in a full yard, orders take the cars that will be crushed first, and move 
 
     for order in 0..5 {
       model = models[rng.below(3)]
-      load(edit state, ["ORDER o{order} hood {model}"])
-      record.open_orders["o{order}"] = Want { kind: "hood", model }
+      record.order(edit state, "o{order}", Want { kind: "hood", model })
       queued = record.audit(edit state)
 
       // Each CLEAR is tried on a copy, so that the yard stays full.
       var cleared_state = copy state, cleared_record = copy record
       cleared_record.clear(edit cleared_state, rng.below(car_count), queued)
       _ = cleared_record.audit(edit cleared_state)
+    }
+  }
+}
+
+// ## Jobs
+
+// Most cars have most parts, and many of those fit other models.
+fn yard_for_jobs(edit state: State, edit rng: random.Rng) -> Record {
+  var record = Record { kinds: ["door", "hood", "starter"] }
+  for car in 0..car_count {
+    record.crush_dates[car] = dates[rng.below(dates.size)]
+    load(edit state, [
+      "CAR {car} {models[car % 3]} row",
+      "SCHEDULE {car} {record.crush_dates[car]}",
+    ])
+    for kind in record.kinds.filter(_ => rng.below(6) > 0) {
+      load(edit state, ["PARTS {car} {kind}"])
+      record.on_offer.add((car, kind))
+    }
+  }
+
+  for _ in 0..rng.below(40) {
+    (kind, donor, model) = (record.kinds[rng.below(3)], models[rng.below(3)], models[rng.below(3)])
+    load(edit state, ["FITS {kind} {donor} {model}"])
+    if donor != model { record.fits.add((kind, donor, model)) }
+  }
+
+  record
+}
+
+test "a yard with jobs agrees with the record, even as tickets keep changing hands" (seed: u64) {
+  var state = State {}, rng = random.new(seed), record = yard_for_jobs(edit state, edit rng)
+  for job in 0..3 { record.add_job(edit state, edit rng, "first{job}") }
+  pace = 1 + rng.below(3)
+  for step in 0..80 {
+    action = if step % pace == 0 {
+      rng.below(action_count + job_action_count)
+    } else {
+      13 + rng.below(9)
+    }
+
+    record.take_step(edit state, edit rng, step, action)
+  }
+
+  _ = record.audit(edit state)
+}
+
+test "in a full yard, jobs compete with orders, and are placed afresh for a CLEAR or a FETCH" (
+  seed: u64,
+) {
+  var rng = random.new(seed)
+  for _ in 0..3 {
+    var state = State {}, record = yard_for_jobs(edit state, edit rng)
+    for step in 0..14 {
+      if rng.below(4) == 0 {
+        record.add_job(edit state, edit rng, "j{step}")
+      } else {
+        want = Want { kind: record.kinds[rng.below(3)], model: models[rng.below(3)] }
+        record.order(edit state, "o{step}", want)
+      }
+
+      queued = record.audit(edit state)
+      var tried_state = copy state, tried_record = copy record
+      if rng.below(3) == 0 {
+        tried_record.fetch(edit tried_state, "ann", queued)
+      } else {
+        tried_record.clear(edit tried_state, rng.below(car_count), queued)
+      }
+
+      _ = tried_record.audit(edit tried_state)
     }
   }
 }
