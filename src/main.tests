@@ -4,6 +4,7 @@ import tasks
 import server/scenarios {
   checkpoint, close, move_clock, power_loss, send_sigterm, set_disk_fault, start, wait, write_bytes,
 }
+import ./script { job_tickets, the_job }
 
 with scenarios
 
@@ -139,6 +140,7 @@ test "the office and the pullers can both look, but can't do each other's work" 
   with_server(() => {
     expect send("office", "FETCH") == "ERR forbidden"
     expect send("ann", "CAR c1 civic row-1") == "ERR forbidden"
+    expect send("ann", "JOB j1 civic engine ecu") == "ERR forbidden"
     expect send("ann", "SHOW c1") == "ERR no_such_car"
   })
 }
@@ -337,7 +339,9 @@ const busy_day: List<(Text, Text)> = [
   ("office", "RECALL bo"),
   ("office", "UNFIT hood accord civic"),
   ("office", "CANCEL o1"),
+  ("office", "JOB j1 accord wheel starter"),
   ("office", "DROP c1 wheel"),
+  ("office", "CANCEL j1"),
   ("office", "ORDER o2 starter accord"),
   ("ann", "FETCH"),
   ("ann", "PULLED c1 starter"),
@@ -436,5 +440,76 @@ test "whatever fails, a car is cleared together with the move of its ticket" {
     expect (seen == ["OK 1\nc1 civic row-1 cleared", "OK queued c2"] and reply != "ERR not_saved")
       or (seen == ["OK 2\nc1 civic row-1 2020-01-01\nhood queued o1", "OK queued c1"]
         and reply != "OK")
+  })
+}
+
+// ## Jobs
+
+// The job is queued on c2, and could move to c3.
+fn with_one_job(scenario: fn()) {
+  with_server(() => {
+    load(["CAR c1 civic row-1", "CAR c2 civic row-2", "CAR c3 civic row-3"])
+    load(["PARTS c1 engine", "PARTS c2 ecu engine", "PARTS c3 ecu engine", the_job])
+    scenario()
+  })
+}
+
+fn show_cars() -> List<Text> { ["c1", "c2", "c3"].map(car => send("office", "SHOW {car}")) }
+
+test "a job is pulled part by part, through restarts" {
+  with_one_job(() => {
+    expect send("office", "JOB j2 civic {each("", "ecu")}") == "ERR bad_job"
+    expect send("office", "STATUS j1") == "OK queued c2"  // The connection is still open.
+    restart()
+    expect send("ann", "FETCH") == job_tickets(2)
+    for (kind, status) in [("ecu", "sent"), ("engine", "filled")] {
+      expect send("ann", "PULLED c2 {kind}") == "OK"
+      restart()
+      expect send("office", "STATUS j1") == "OK {status} c2"
+    }
+
+    expect send("office", "CANCEL j1") == "ERR already_reported"
+  })
+}
+
+test "a CLEAR that would split a job is refused, and changes nothing" {
+  with_one_job(() => {
+    load(["SCHEDULE c2 2020-01-01", "DROP c3 engine"])
+    before = show_cars()
+    expect send("office", "CLEAR c2") == "ERR open_tickets"
+    load(["ORDER o1 hood civic"])  // Nor does the next write save what the CLEAR had tried.
+    if each(false, true) { restart() }
+    expect show_cars() == before
+  })
+}
+
+test "when two pullers fetch as a job's car is cleared, one of them gets the whole job" {
+  with_one_job(() => {
+    load(["SCHEDULE c2 2020-01-01"])
+    replies = at_once([("ann", "FETCH"), ("bo", "FETCH"), ("office", "CLEAR c2")]).sorted()
+    expect replies == ["ERR open_tickets", "OK 0", job_tickets(2)]
+      or replies == ["OK", "OK 0", job_tickets(3)]
+  })
+}
+
+test "a late pull and a fetch never leave a job on two cars" {
+  with_one_job(() => {
+    expect send("ann", "FETCH") == job_tickets(2)
+    load(["RECALL ann", "SCHEDULE c3 2020-01-01"])
+    replies = at_once([("ann", "PULLED c2 engine"), ("bo", "FETCH")])
+    shown = send("office", "SHOW c2")
+    expect (replies == ["OK late", job_tickets(3)] and shown.ends_with("engine surplus j1 ann"))
+      or (replies == ["OK late", "OK 1\nc2 civic row-2 ecu j1"]
+        and shown.ends_with("engine pulled j1 ann"))
+  })
+}
+
+test "whatever fails, a job moves whole" {
+  with_one_job(() => {
+    reply = simulate(() => send("office", "DROP c2 ecu"))
+    restart()
+    tickets = send("ann", "FETCH")
+    expect (tickets == job_tickets(3) and reply != "ERR not_saved")
+      or (tickets == job_tickets(2) and reply != "OK")
   })
 }

@@ -1,4 +1,4 @@
-import ./script { ask, load, statuses, the_job, three_civics }
+import ./script { ask, ask_as, load, statuses, the_job, three_civics }
 
 test "a job goes to the first car that has all its parts" {
   var state = three_civics([the_job])
@@ -59,4 +59,16 @@ test "a job takes the car that costs the fewest newer orders, whatever their age
   load(edit state, ["FITS engine accord civic", "FITS ecu civic prelude", the_job])
   load(edit state, ["ORDER o1 ecu prelude", "ORDER o2 ecu accord", "ORDER o3 engine accord"])
   expect statuses(edit state, "j1 o1 o2 o3") == "queued c3, unfilled, queued c2, queued c2"
+}
+
+test "even a fetch places the jobs afresh" {
+  var state = three_civics(["CAR c1 accord row-1", "PARTS c1 ecu", "CAR c2 accord row-2"])
+  load(edit state, ["FITS ecu accord civic", "FITS engine accord civic"])
+  load(edit state, [the_job, "JOB j2 accord engine ecu", "ORDER o1 ecu accord"])
+  for line in ["FETCH", "RETURN"] { expect ask_as(edit state, "ann", line).starts_with("OK") }
+  expect statuses(edit state, "j1 j2 o1") == "queued c1, queued c2, unfilled"
+
+  // With c2's ecu gone from the offer, j1 would be taking the last that fits o1.
+  expect ask_as(edit state, "ann", "FETCH").starts_with("OK 2\nc2")
+  expect statuses(edit state, "j1 j2 o1") == "queued c3, sent c2, queued c1"
 }
