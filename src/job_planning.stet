@@ -32,11 +32,12 @@ pub fn make_plan(state: State) -> JobPlan {
 // The jobs have to come oldest first. To the orders, all of a model's cars are alike, so only its
 // first is a candidate.
 fn Search.take_car(edit self, state: State, plan: JobPlan, job: Job) -> CarId? {
-  var candidates = List<Candidate>()
+  var candidates = List<Candidate>(), to_beat: Offer? = none
   for donor in common_donors(state, job) {
-    offer = @stock.first_car(state, plan, donor, job.remaining) else continue
+    offer = @stock.first_car(state, plan, donor, job.remaining, to_beat) else continue
     orders_lost = @orders_lost(state, plan, job, donor) else continue
     candidates.push(Candidate { orders_lost, offer, donor })
+    if orders_lost == 0 { to_beat = offer }
   }
 
   best = try candidates.min()

@@ -15,21 +15,36 @@ type Fleet {
 
 pub fn Stock.new() -> Stock { Stock {} }
 
-// The first car of this model on which all these kinds of part are free.
+// The first car of this model on which all these kinds of part are free. It has to come before
+// `to_beat`, if there is one.
 pub fn Stock.first_car(
   edit self,
   state: State,
   plan: JobPlan,
   model: Model,
   kinds: [Kind],
+  to_beat: Offer?,
 ) -> Offer? {
   edit fleet = @fleets.get_or_insert_by(model, () => Fleet(state, model))
-  var position: Size = 0
-  loop {
-    start = position
-    for kind in kinds { position = try fleet.next_with(state, plan, kind, position) }
-    if position == start { return fleet.cars[position] }
+  count = fleet.cars.partition_point(offer => offer < (to_beat else return true))
+
+  // What's known already rules out most cars, without reading their parts.
+  var is_ruled_out = List.filled(count, false)
+  for kind in kinds {
+    lacks = fleet.lacks.get(kind) else continue
+    for position in 0..count {
+      is_ruled_out[position] = is_ruled_out[position] or lacks[position]
+    }
   }
+
+  for position in 0..count {
+    if is_ruled_out[position] { continue }
+    if kinds.all(kind => fleet.look_for(state, plan, kind, position)) {
+      return fleet.cars[position]
+    }
+  }
+
+  none
 }
 
 // Counts this model's cars on which this kind of part is free, up to a limit.
@@ -41,11 +56,10 @@ pub fn Stock.count(
   kind: Kind,
   limit: Int,
 ) -> Size {
-  edit fleet = @fleets.get_or_insert_by(model, () => Fleet(state, model))
-  var count: Size = 0, start: Size = 0
-  while count < limit and fleet.next_with(state, plan, kind, start) is some(position) {
-    count += 1
-    start = position + 1
+  var count: Size = 0
+  for offer in @fleets.get_or_insert_by(model, () => Fleet(state, model)).cars {
+    if count == limit { break }
+    if plan.is_free(state, (offer.car, kind)) { count += 1 }
   }
 
   count
@@ -56,14 +70,9 @@ fn Fleet.new(state: State, model: Model) -> Fleet {
   Fleet { cars: rows.map(row => Offer { last_day: row.walk_key().1, car: row.key() }) }
 }
 
-// The first position, from `start` on, of a car whose part of this kind is free.
-fn Fleet.next_with(edit self, state: State, plan: JobPlan, kind: Kind, start: Size) -> Size? {
-  edit lacks = @lacks.get_or_insert_by(kind, () => List.filled(@cars.size, false))
-  for position in start..@cars.size {
-    if lacks[position] { continue }
-    if plan.is_free(state, (@cars[position].car, kind)) { return position }
-    lacks[position] = true
-  }
-
-  none
+// Whether the car at this position has such a part free.
+fn Fleet.look_for(edit self, state: State, plan: JobPlan, kind: Kind, position: Size) -> Bool {
+  if plan.is_free(state, (@cars[position].car, kind)) { return true }
+  @lacks.get_or_insert_by(kind, () => List.filled(@cars.size, false))[position] = true
+  false
 }
