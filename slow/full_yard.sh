@@ -1,6 +1,6 @@
 #!/bin/bash
-# Runs test/load.py with 200 parts on each of the 10,000 cars. That can take over a minute, so the
-# gate leaves it out.
+# Runs the load tests with 200 parts on each of the 10,000 cars. That can take over a minute, so
+# the gate leaves it out.
 set -e
 cd "$(dirname "$0")/.."
 project=$PWD
@@ -9,4 +9,7 @@ stet build
 folder=$(mktemp -d)
 trap 'rm -rf "$folder"' EXIT
 cd "$folder"
-FULL_CARS=10000 PROGRAM=$project/tmp/main PORT=${PORT:-7001} python3 "$project/test/load.py"
+for script in load.py load_jobs.py; do
+  rm -rf data
+  FULL_CARS=10000 PROGRAM=$project/tmp/main PORT=${PORT:-7001} python3 "$project/test/$script"
+done

@@ -94,7 +94,18 @@ def empty_the_queue(office, names):
     assert sorted(filled + unfilled) == sorted(f"o{order}" for order in range(ORDERS))
 
 
-def main():
+def orders_only(office, names):
+    fill(office)
+    clear_with_spares(office, "c2")
+    office.expect("CAR c1 rare row")
+    office.expect("SCHEDULE c1 2020-01-01")
+    office.expect("CLEAR c1", "ERR open_tickets")
+    empty_the_queue(office, names)
+    office.expect("CLEAR c1")
+    office.expect("CAR extra m0 row")
+
+
+def run_on_server(scenario):
     names = [f"puller-{number}" for number in range(PULLERS)]
     os.environ["OFFICE_TOKENS"] = "office:token-for-tests-office"
     os.environ["PULLER_TOKENS"] = ",".join(f"{name}:token-for-tests-{name}" for name in names)
@@ -103,14 +114,7 @@ def main():
         try:
             assert server.stdout.readline(), "the server didn't start"
             office = Client("office")
-            fill(office)
-            clear_with_spares(office, "c2")
-            office.expect("CAR c1 rare row")
-            office.expect("SCHEDULE c1 2020-01-01")
-            office.expect("CLEAR c1", "ERR open_tickets")
-            empty_the_queue(office, names)
-            office.expect("CLEAR c1")
-            office.expect("CAR extra m0 row")
+            scenario(office, names)
         finally:
             server.terminate()
 
@@ -118,4 +122,4 @@ def main():
 
 
 if __name__ == "__main__":
-    main()
+    run_on_server(orders_only)
