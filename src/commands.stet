@@ -11,7 +11,7 @@ import ./jobs
 import ./names { Puller }
 import ./orders
 import ./placing
-import ./promises { is_sound }
+import ./promises { is_sound, is_sound_and_placed, jobs_are_placed }
 import ./protocol { OfficeCommand, PullerCommand }
 import ./replies
 import ./state { State }
@@ -28,6 +28,7 @@ pub fn run_for_office(edit state: State, command: OfficeCommand, today: time.Dat
   claim respects_clearing(old state, state)
   claim if cleared_cars_are_closed(old state) { cleared_cars_are_closed(state) }
   claim if is_sound(old state) { is_sound(state) }
+  claim if succeeds and jobs_are_placed(old state) { jobs_are_placed(state) }
 
   spec canceling = if command is :cancel_order(order) { some(order) } else { none }
   claim if is_sound(old state) { keeps_orders(old state, state, canceling) }
@@ -51,7 +52,9 @@ pub fn run_for_office(edit state: State, command: OfficeCommand, today: time.Dat
     :clear(car) => return crushing.clear(edit state, car, today)  // It places the jobs itself.
   }
 
+  spec unplaced = state
   placing.run(edit state)  // A puller's commands do this themselves, as many change nothing.
+  proof placing.still_respects_tickets(old state, unplaced, state)
 }
 
 // Returns the reply.
@@ -64,8 +67,9 @@ pub fn run_for_puller(edit state: State, puller: Puller, command: PullerCommand)
   claim believes_pulls(old state, state)
   claim respects_clearing(old state, state)
   claim if cleared_cars_are_closed(old state) { cleared_cars_are_closed(state) }
-  claim if is_sound(old state) { is_sound(state) }
-  claim if is_sound(old state) { keeps_orders(old state, state, canceling: none) }
+  claim if is_sound_and_placed(old state) { is_sound(state) }
+  claim if succeeds and is_sound_and_placed(old state) { jobs_are_placed(state) }
+  claim if is_sound_and_placed(old state) { keeps_orders(old state, state, canceling: none) }
 
   // The puller's own tickets stand too, except those that are reported or handed back.
   claim if command is :fetch { keeps_sent_tickets(old state, state, except: none) }

@@ -18,7 +18,7 @@ pub proof fn no_plan_does_better(state: State, kind: Kind, newest: Int, plan: Pl
   }
 }
 
-// It gives some waiting orders a car each, with a part that fits and isn't in a puller's hands.
+// It gives some waiting orders a car each, with a part that fits, and that no puller or job has.
 pub spec fn is_plan(state: State, kind: Kind, newest: Int, plan: [(OrderId, CarId)]) -> Bool {
   plan.all_distinct(pair => pair.0)
     and plan.all_distinct(pair => pair.1)

@@ -4,14 +4,16 @@ part crushing_proof
 import time
 import ./guarantees {
   cleared_cars_are_closed, has_open_ticket, has_sent_ticket, is_cleared, is_due, keeps_covered,
-  keeps_orders, only_moves_unsent, only_requeues, respects_clearing,
+  keeps_jobs_queued, keeps_orders, only_moves_unsent, only_requeues, respects_clearing,
 }
 import ./names { CarId, Kind, OrderId }
+import ./owners
 import ./parts { PartId }
 import ./placing
 import ./promises {
-  Plan, can_spare, can_spare_part, covered, does_without, has_distinct_numbers, is_at, is_plan,
-  is_sound, is_unsent, is_waiting, no_plan_does_better, others_stay_settled,
+  Plan, can_spare, can_spare_part, covered, does_without, has_distinct_numbers, is_at, is_left,
+  is_plan, is_sound, is_unsent, is_waiting, jobs_are_placed, no_job_waits, no_plan_does_better,
+  others_stay_settled,
 }
 import ./rejection { Rejection }
 import ./reshuffle
@@ -38,13 +40,16 @@ pub fn clear(edit state: State, id: CarId, today: time.Date) {
   claim if is_sound(old state) { is_sound(state) }
   claim if cleared_cars_are_closed(old state) { cleared_cars_are_closed(state) }
   claim respects_clearing(old state, state)
+  claim if jobs_are_placed(old state) { jobs_are_placed(state) }
 
-  // A due car is only refused for a sent ticket, or if no plan at all can do without it.
+  // While no job waits, a due car is only refused for a sent ticket, or if no plan at all can do
+  // without it.
   claim if succeeds { is_cleared(old state, id) or is_due(old state, id, today) }
   claim if fails {
     not is_cleared(old state, id)
       and (not is_due(old state, id, today)
         or has_sent_ticket(old state, id)
+        or not no_job_waits(old state)
         or (has_open_ticket(old state, id)
           and not (is_sound(old state) and can_spare(old state, id))))
   }
@@ -98,6 +103,8 @@ fn orders_stay_queued(before: State, after: State) -> Bool {
 }
 
 fn jobs_stay_queued(before: State, after: State) -> Bool {
+  claim result == keeps_jobs_queued(before, after)
+
   before.parts.all_by(it => it.reserved).to_list().all(((_, part)) => {
     part is :reserved(job) and after.reserved_car(job) is not none
   })
@@ -107,6 +114,7 @@ fn remove_stock(edit state: State, car: CarId) {
   claim if is_sound(old state) { is_sound(state) }
   claim only_loses_stock(old state, state, car)
   claim every kind: Kind { not is_unsent(state, (car, kind)) }
+  claim if no_job_waits(old state) { no_job_waits(state) }
 
   spec is_spare =
     not has_open_ticket(old state, car) or (is_sound(old state) and can_spare(old state, car))
@@ -116,6 +124,7 @@ fn remove_stock(edit state: State, car: CarId) {
   for done, id in ids {
     invariant if is_sound(old state) { is_sound(state) }
     invariant only_loses_stock(old state, state, car)
+    invariant if no_job_waits(old state) { no_job_waits(state) }
     invariant if is_spare { keeps_covered(old state, state) }
     invariant every kind: Kind {
       if is_unsent(state, (car, kind)) {
@@ -140,14 +149,17 @@ fn remove_stock(edit state: State, car: CarId) {
 
 // A reshuffle favors the same orders as before, so it covers them all again if any plan can.
 fn remove_queued(edit state: State, id: PartId) {
-  proved require is_unsent(state, id)
+  proved require is_left(state, id)
   claim if is_sound(old state) { is_sound(state) }
   claim only_loses_part(old state, state, id)
   claim if is_sound(old state) and can_spare_part(old state, id) { keeps_covered(old state, state) }
 
   state.parts.remove(id)
+  proof owners.nobody_is_affected(old state, state)
   proof others_stay_settled(old state, state, id.1)
+  prove if is_sound(old state) { promises.is_sound_but_for(state, id.1) }
   reshuffle.run(edit state, id.1)
+  prove if is_sound(old state) { is_sound(state) }
   prove only_loses_part(old state, state, id)
   prove if is_sound(old state) and can_spare_part(old state, id) {
     keeps_covered(old state, state)

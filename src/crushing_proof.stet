@@ -24,11 +24,12 @@ proof fn plans_carry_over(before: State, after: State, part: PartId) {
 spec fn only_loses_part(before: State, after: State, part: PartId) -> Bool {
   identical(after.cars, before.cars)
     and identical(after.interchange, before.interchange)
+    and identical(after.jobs, before.jobs)
     and after.parts.row(part) is none
     and (every id: PartId {
       id == part
         or after.parts.row(id) == before.parts.row(id)
-        or (id.1 == part.1 and is_unsent(before, id) and is_unsent(after, id))
+        or (id.1 == part.1 and is_left(before, id) and is_left(after, id))
     })
     and reshuffle.has_same_line(before, after, part.1)
 }

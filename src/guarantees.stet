@@ -54,17 +54,33 @@ pub spec fn keeps_stock(before: State, after: State, except: PartId?) -> Bool {
 pub spec fn sends_only_queued_tickets(before: State, after: State) -> Bool {
   every id: PartId {
     if after.parts.row(id) is some(:sent(order, _)) {
-      before.parts.row(id) == after.parts.row(id) or before.parts.row(id) == some(:queued(order))
+      before.parts.row(id) == after.parts.row(id)
+        or before.parts.row(id) == some(:queued(order))
+        or before.parts.row(id) == some(:reserved(order))
     }
   }
 }
 
 // No order is lost, altered or moved in the line, and none is canceled or brought back unasked.
 pub spec fn keeps_orders(before: State, after: State, canceling: OrderId?) -> Bool {
-  every id: OrderId {
+  keeps_jobs(before, after, canceling) and every id: OrderId {
     if before.orders.row(id) is some(was) {
       after.orders.row(id) is some(now)
         and now.kind == was.kind
+        and now.model == was.model
+        and now.number == was.number
+        and ((now.stage is :canceled) == (was.stage is :canceled)
+          or (canceling == some(id) and now.stage is :canceled))
+    }
+  }
+}
+
+// Nor is any job.
+spec fn keeps_jobs(before: State, after: State, canceling: OrderId?) -> Bool {
+  every id: OrderId {
+    if before.jobs.row(id) is some(was) {
+      after.jobs.row(id) is some(now)
+        and now.kinds == was.kinds
         and now.model == was.model
         and now.number == was.number
         and ((now.stage is :canceled) == (was.stage is :canceled)
@@ -123,6 +139,20 @@ pub spec fn believes_pulls(before: State, after: State) -> Bool {
   }
 }
 
+pub spec fn respects_tickets(before: State, after: State) -> Bool {
+  accounts_for_sent_tickets(before, after)
+    and sends_only_queued_tickets(before, after)
+    and keeps_reports(before, after)
+    and believes_pulls(before, after)
+}
+
+// This puller's report may have closed the part, and unsent tickets may have moved.
+pub spec fn only_reports(before: State, after: State, puller: Puller, id: PartId) -> Bool {
+  keeps_sent_tickets(before, after, except: puller)
+    and only_moves_unsent(before, after, except: id)
+    and (is_reported(after, id) or only_moves_unsent(before, after, except: none))
+}
+
 pub spec fn is_wrongly_missing(state: State, id: PartId) -> Bool {
   state.parts.row(id) is some(:reported(_, _, :missing))
     and state.late_reports.row(id)?.outcome is some(:pulled)
@@ -151,7 +181,7 @@ pub spec fn is_due(state: State, car: CarId, today: time.Date) -> Bool {
 
 pub spec fn has_open_ticket(state: State, car: CarId) -> Bool {
   any id: PartId {
-    id.0 == car and state.parts.row(id) is some(:queued(_) | :sent(_, _))
+    id.0 == car and state.parts.row(id) is some(:queued(_) | :reserved(_) | :sent(_, _))
   }
 }
 
@@ -168,14 +198,27 @@ pub spec fn keeps_covered(before: State, after: State) -> Bool {
   }
 }
 
+// Each job that had unsent tickets still has some.
+pub spec fn keeps_jobs_queued(before: State, after: State) -> Bool {
+  every job: OrderId {
+    if is_queued_job(before, job) { is_queued_job(after, job) }
+  }
+}
+
+pub spec fn is_queued_job(state: State, job: OrderId) -> Bool {
+  any id: PartId { state.parts.row(id) == some(:reserved(job)) }
+}
+
 // A cleared car stays cleared. No other car becomes so if a puller had a ticket for it before the
-// change, or if an order loses its part, so its tickets can't be thrown away to make it ready.
+// change, or if an order or a job loses its parts, so its tickets can't just be thrown away.
 pub spec fn respects_clearing(before: State, after: State) -> Bool {
   every car: CarId {
     if is_cleared(before, car) {
       is_cleared(after, car)
     } else if is_cleared(after, car) {
-      not has_sent_ticket(before, car) and keeps_covered(before, after)
+      not has_sent_ticket(before, car)
+        and keeps_covered(before, after)
+        and keeps_jobs_queued(before, after)
     }
   }
 }
@@ -183,7 +226,7 @@ pub spec fn respects_clearing(before: State, after: State) -> Bool {
 // A cleared car has no open ticket, and no part that could get one.
 pub spec fn cleared_cars_are_closed(state: State) -> Bool {
   every id: PartId {
-    if state.parts.row(id) is some(:in_stock | :queued(_) | :sent(_, _)) {
+    if state.parts.row(id) is some(:in_stock | :queued(_) | :reserved(_) | :sent(_, _)) {
       state.cars.row(id.0) is some(car) and car.fate is not :cleared
     }
   }

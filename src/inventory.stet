@@ -1,6 +1,7 @@
 // What the office loads. Loading the same thing twice is harmless.
 import ./guarantees { has_sent_ticket, keeps_orders, only_moves_unsent }
 import ./names { CarId, Kind, Model, Place }
+import ./owners
 import ./parts { PartId }
 import ./promises { is_settled, is_sound, is_unsent, others_stay_settled, stays_settled }
 import ./rejection { Rejection }
@@ -96,6 +97,7 @@ pub fn drop_part(edit state: State, car: CarId, kind: Kind) {
     :reported(_, _, _) | :surplus(_, _) => fail Rejection.already_reported
   }
 
+  proof owners.nobody_is_affected(old state, state)
   proof others_stay_settled(old state, state, kind)
   reshuffle.run(edit state, kind)
 }

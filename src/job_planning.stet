@@ -14,15 +14,21 @@ Candidate is Ordered
 
 // Started jobs go first, ahead of any order.
 pub fn make_plan(state: State) -> JobPlan {
+  claim result.is_feasible(state)
+
   waiting = state.waiting_jobs()
   var plan = JobPlan()
   for (id, job) in waiting {
+    invariant plan.is_feasible(state)
+
     if job.car is some(car) and plan.has_room(state, job, car) { plan.add(state, id, job, car) }
   }
 
   unstarted = waiting.filter(((_, job)) => job.car is none)
   var search = Search { jobs: unstarted.map(((_, job)) => job) }
   for (id, job) in unstarted {
+    invariant plan.is_feasible(state)
+
     if search.take_car(state, plan, job) is some(car) { plan.add(state, id, job, car) }
   }
 

@@ -1,5 +1,9 @@
 // Takes and cancels jobs, which are sets of parts that all have to come from one car.
+import ./guarantees { keeps_orders }
 import ./names { Kind, Model, OrderId }
+import ./promises {
+  is_sound, jobs_match, jobs_still_match, new_job_agrees, others_stay_settled, owners_agree,
+}
 import ./rejection { Rejection }
 import ./state { Job, State }
 
@@ -9,6 +13,15 @@ const max_open_jobs = 200
 
 // A repeat changes nothing, so a job whose reply was lost can be sent again.
 pub fn add(edit state: State, id: OrderId, model: Model, listed: [Kind]) {
+  claim if is_sound(old state) { is_sound(state) }
+  claim keeps_orders(old state, state, canceling: none)
+  claim if succeeds {
+    state.jobs.row(id) is some(job)
+      and is_permutation(job.kinds, listed)
+      and job.model == model
+      and job.stage is not :canceled
+  }
+
   kinds = listed.sorted()
   if not (min_kinds <= kinds.size <= max_kinds) or Set.of(kinds).size != kinds.size {
     fail Rejection.bad_job
@@ -24,16 +37,28 @@ pub fn add(edit state: State, id: OrderId, model: Model, listed: [Kind]) {
   if open_count(state) >= max_open_jobs { fail Rejection.too_many_jobs }
   number = state.next_number()
   state.jobs.insert(id, Job { model, kinds, number, stage: :waiting, remaining: kinds, car: none })
+  prove if is_sound(old state) { owners_agree(state) } by { new_job_agrees(old state, state, id) }
+  proof others_stay_settled(old state, state, none)
 }
 
 fn open_count(state: State) -> Int { state.count_jobs_at(:waiting) + state.count_jobs_at(:sent) }
 
 pub fn cancel(edit state: State, id: OrderId) {
+  claim if is_sound(old state) { is_sound(state) }
+  claim succeeds == ((old state).jobs.row(id)?.stage is some(:waiting | :canceled))
+  claim if succeeds { state.jobs.row(id)?.stage is some(:canceled) }
+
   job = state.job(id)
   match job.stage {
     :waiting => state.jobs.put(id, Job { ..job, stage: :canceled })
-    :canceled => {}
+    :canceled => return
     :sent => fail Rejection.in_hand
     :filled => fail Rejection.already_reported
   }
+
+  prove if is_sound(old state) { jobs_match(state) } by {
+    jobs_still_match(old state, state, changed: id)
+  }
+
+  proof others_stay_settled(old state, state, none)
 }

@@ -1,15 +1,18 @@
 // Takes the reports that arrive after their ticket was returned or recalled, as they do from a
 // handheld that was out of range. What the puller found is still true.
-import ./guarantees { is_reported, keeps_orders }
+import ./guarantees { is_reported, keeps_orders, only_reports, respects_tickets }
 import ./names { OrderId, Puller }
+import ./owners { is_unowned, only_part_differs, stays_agreed }
 import ./parts { Outcome, PartId }
-import ./promises { is_sound, is_sound_but_for, others_stay_settled }
+import ./promises { is_sound, is_sound_but_for, others_stay_settled, owners_agree }
 import ./rejection { Rejection }
 import ./reshuffle
 import ./state { LateReport, State }
 
 pub fn report(edit state: State, puller: Puller, id: PartId, outcome: Outcome) {
   proved require state.receipt(puller, id) is none
+  claim respects_tickets(old state, state)
+  claim only_reports(old state, state, puller, id)
   claim if is_sound(old state) {
     is_sound(state) and keeps_orders(old state, state, canceling: none)
   }
@@ -31,6 +34,7 @@ pub fn report(edit state: State, puller: Puller, id: PartId, outcome: Outcome) {
   keep_receipts(edit state, id)
   late_report = LateReport { order: ticket.order, puller, outcome }
   state.late_reports.put(id, late_report)
+  proof owners.nobody_is_affected(old state, state)
 
   // Another puller's ticket stands, so this report waits to see what becomes of it.
   if state.parts.get(id) is some(:sent(_, _)) {
@@ -40,8 +44,10 @@ pub fn report(edit state: State, puller: Puller, id: PartId, outcome: Outcome) {
 
   // A part that was dropped meanwhile is closed too, or an old list could bring it back.
   close_part(edit state, id, late_report)
-  proof others_stay_settled(old state, state, id.1)
-  prove if is_sound(old state) { is_sound_but_for(state, id.1) }
+  prove if is_sound(old state) { is_sound_but_for(state, id.1) } by {
+    owners.needs_one_reshuffle(old state, state, id)
+  }
+
   reshuffle.run(edit state, id.1)
 }
 
@@ -59,8 +65,14 @@ fn can_accept(state: State, id: PartId, outcome: Outcome) -> Bool {
 
 // If a late report was waiting, and outranks what the ticket's holder has found, it counts instead.
 pub fn overrule_holder(edit state: State, holder: Puller, id: PartId, found: Outcome) {
+  claim only_part_differs(old state, state, id)
+  claim if owners_agree(old state) and is_unowned(old state, id) {
+    stays_agreed(old state, state, id.1)
+  }
+
   if state.late_reports.get(id) is some(waiting) and waiting.outcome.outranks(found) {
     keep_receipt(edit state, holder, id)
+    proof owners.nobody_is_affected(old state, state)
     close_part(edit state, id, waiting)
   }
 }
@@ -78,16 +90,27 @@ fn keep_receipt(edit state: State, puller: Puller, id: PartId) {
 
 // Takes a part that nobody holds off offer for good. Its kind then needs a reshuffle.
 pub fn close_part(edit state: State, id: PartId, late_report: LateReport) {
-  LateReport { order, puller, outcome } = late_report
-  if outcome is :pulled and not can_fill(state, id, order) {
-    return state.parts.put(id, :surplus(order, puller))
+  claim only_part_differs(old state, state, id)
+  claim if owners_agree(old state) and is_unowned(old state, id) {
+    stays_agreed(old state, state, id.1)
   }
 
-  state.parts.put(id, :reported(order, puller, outcome))
-  if outcome is :pulled { state.track_ticket(order, id.0, :filled) }
+  LateReport { order, puller, outcome } = late_report
+  if outcome is :pulled and can_fill(state, id, order) {
+    return owners.put_part(edit state, id, order, :reported(order, puller, outcome))
+  }
+
+  state.parts.put(
+    id,
+    if outcome is :pulled { :surplus(order, puller) } else { :reported(order, puller, outcome) },
+  )
+  prove if owners_agree(old state) and is_unowned(old state, id) { owners_agree(state) } by {
+    owners.nobody_is_affected(old state, state)
+  }
 }
 
 // The order may have been canceled or sent again since, or recalled because the part doesn't fit.
+// A job may also have been started on another car, but one that's sent to this car can use it.
 fn can_fill(state: State, id: PartId, order_id: OrderId) -> Bool {
   car = state.cars.get(id.0) else panic("cars are never removed")
   if state.jobs.get(order_id) is some(job) {

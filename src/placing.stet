@@ -1,24 +1,72 @@
 // Places the waiting jobs afresh. A job ties its kinds of part together, so any change may move any
 // job. Only the tickets that differ are written, and only their kinds are reshuffled.
+part placing_proof
+
+import ./guarantees { only_moves_unsent, only_requeues, respects_tickets }
+import ./job_plan { JobPlan }
 import ./job_planning
-import ./names { Kind }
+import ./names { Kind, Puller }
+import ./parts { PartId }
+import ./promises {
+  is_settled, is_sound, is_sound_but_for_queues, jobs_are_placed, jobs_still_match, no_job_waits,
+  stays_settled,
+}
 import ./reshuffle
 import ./state { State }
 
 pub fn run(edit state: State) {
+  // It never touches a ticket in a puller's hands, or a part that has been reported.
+  claim only_queues_differ(old state, state)
+  claim jobs_are_placed(state)
+  claim if is_sound(old state) { is_sound(state) }
+  claim if no_job_waits(old state) { identical(state, old state) }
+
   plan = job_planning.make_plan(state)
-  var stale = Set<Kind>()
-  for id in state.parts.all_by(it => it.reserved).keys() {
+  stale = write_plan(edit state, plan)
+  proof plan_is_placed(old state, state, plan)
+  proof others_need_no_reshuffle(old state, state, stale)
+  for done, kind in stale {
+    invariant only_queues_differ(old state, state) and jobs_are_placed(state)
+    invariant if is_sound(old state) { is_sound_but_for_kinds(state, stale[done..]) }
+    invariant if no_job_waits(old state) { identical(state, old state) }
+
+    spec before = state
+    reshuffle.run(edit state, kind)
+    proof reshuffle_leaves_jobs(before, state, kind)
+  }
+}
+
+// Returns the kinds whose parts it changed.
+fn write_plan(edit state: State, plan: JobPlan) -> List<Kind> {
+  proved require plan.is_feasible(state)
+  claim only_offers_differ(old state, state, result) and is_written(state, plan)
+  claim if no_job_waits(old state) { result.is_empty() and identical(state, old state) }
+
+  var stale = List<Kind>()
+  reserved = state.parts.all_by(it => it.reserved).keys()
+  for done, id in reserved {
+    invariant only_offers_differ(old state, state, stale)
+    invariant if no_job_waits(old state) { stale.is_empty() and identical(state, old state) }
+    invariant every other: PartId {
+      if state.parts.row(other) is some(:reserved(_)) {
+        plan.parts.has(other) or reserved[done..].has(other)
+      }
+    }
+
     if plan.parts.has(id) { continue }
     state.parts.put(id, :in_stock)
-    stale.add(id.1)
+    stale.push_unique(id.1)
   }
 
   for id, job in plan.parts {
+    invariant only_offers_differ(old state, state, stale)
+    invariant if no_job_waits(old state) { stale.is_empty() and identical(state, old state) }
+    invariant every other: PartId { _rest.has(other) or has_planned_ticket(state, plan, other) }
+
     if state.parts.get(id) == some(:reserved(job)) { continue }
     state.parts.put(id, :reserved(job))
-    stale.add(id.1)
+    stale.push_unique(id.1)
   }
 
-  for kind in stale { reshuffle.run(edit state, kind) }
+  stale
 }

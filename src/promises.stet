@@ -1,13 +1,13 @@
 // The terms of what's proved about which part is promised to which order. Like those in
 // guarantees.stet, they read the rows themselves.
-part coverage
+part coverage, job_promises
 
 import ./guarantees { cleared_cars_are_closed, late_reports_stand }
 import ./names { CarId, Kind, Model, OrderId }
 import ./parts { PartId }
-import ./state { Stage, State }
+import ./state { Job, Stage, State }
 
-// This is true of a new yard, and every change keeps it true.
+// All is as it should be, except that the waiting jobs may need placing afresh.
 pub spec fn is_sound(state: State) -> Bool { is_sound_but_for(state, none) }
 
 // The same, except that one kind of part may need a reshuffle.
@@ -25,7 +25,12 @@ pub spec fn is_sound_but_for_car(state: State, car: CarId) -> Bool {
 
 // The same, except that any kind may.
 pub spec fn is_sound_but_for_queues(state: State) -> Bool {
-  cleared_cars_are_closed(state) and late_reports_stand(state) and every kind: Kind {
+  cleared_cars_are_closed(state) and late_reports_stand(state) and owners_agree(state)
+}
+
+// The orders and the jobs agree with the sent tickets and the pulled parts.
+pub spec fn owners_agree(state: State) -> Bool {
+  jobs_are_distinct(state) and jobs_match(state) and every kind: Kind {
     tickets_match(state, kind, :sent) and tickets_match(state, kind, :filled)
   }
 }
@@ -55,12 +60,13 @@ pub spec fn tickets_match(state: State, kind: Kind, stage: Stage) -> Bool {
     }
 }
 
-// The order that a part's ticket is for, if the ticket is at this stage.
+// The single order that a part's ticket is for, if the ticket is at this stage.
 pub spec fn ticket(state: State, id: PartId, stage: Stage) -> OrderId? {
   match state.parts.row(id) {
     some(:queued(order)) if stage is :queued => order
-    some(:sent(order, _)) if stage is :sent => order
-    some(:reported(order, _, :pulled)) if stage is :filled => order
+    some(:sent(order, _)) if stage is :sent and state.jobs.row(order) is none => order
+    some(:reported(order, _, :pulled)) if stage is :filled and state.jobs.row(order) is none =>
+      order
     else => none
   }
 }
@@ -85,6 +91,11 @@ pub spec fn has_distinct_numbers(state: State, kind: Kind) -> Bool {
 }
 
 pub spec fn is_unsent(state: State, id: PartId) -> Bool {
+  state.parts.row(id) is some(:in_stock | :queued(_) | :reserved(_))
+}
+
+// The part is on offer, and the jobs have left it for the single orders.
+pub spec fn is_left(state: State, id: PartId) -> Bool {
   state.parts.row(id) is some(:in_stock | :queued(_))
 }
 
@@ -96,15 +107,15 @@ pub spec fn unsent_tickets_fit(state: State, kind: Kind) -> Bool {
   }
 }
 
-// The car has a part of this kind that's still on offer, and that fits the model.
+// The car has a part of this kind that's left for the orders, and that fits the model.
 pub spec fn can_supply(state: State, car: CarId, kind: Kind, model: Model) -> Bool {
   donor_model(state, car, kind) is some(donor) and fits(state, kind, donor, model)
 }
 
-// The car's model, if it's standing and has a part of this kind on offer.
+// The car's model, if it's standing and has a part of this kind left.
 pub spec fn donor_model(state: State, id: CarId, kind: Kind) -> Model? {
   car = state.cars.row(id) else return none
-  if is_unsent(state, (id, kind)) and car.fate is not :cleared { car.model } else { none }
+  if is_left(state, (id, kind)) and car.fate is not :cleared { car.model } else { none }
 }
 
 pub spec fn fits(state: State, kind: Kind, donor: Model, model: Model) -> Bool {
@@ -140,7 +151,7 @@ pub spec fn is_shortage(state: State, kind: Kind, newest: Int, stuck: [OrderId])
 }
 
 pub proof fn new_yard_is_sound() {
-  claim is_sound(State {})
+  claim is_sound_and_placed(State {})
 
   prove every kind: Kind { is_best(State {}, kind) } by {
     prove every newest: Int { is_shortage(State {}, kind, newest, Orders { ids: [] }.ids) }
@@ -159,14 +170,14 @@ pub spec fn queue_only_shrinks(before: State, after: State, kind: Kind) -> Bool 
       if is_waiting(after, order, kind) { after.orders.row(order) == before.orders.row(order) }
     })
     and (every car: CarId {
-      if is_unsent(after, (car, kind)) {
+      if is_left(after, (car, kind)) {
         after.parts.row((car, kind)) == before.parts.row((car, kind))
           and donor_model(after, car, kind) == donor_model(before, car, kind)
       }
     })
     and every car: CarId {
       if before.parts.row((car, kind)) is some(:queued(order)) {
-        is_unsent(after, (car, kind)) == is_waiting(after, order, kind)
+        is_left(after, (car, kind)) == is_waiting(after, order, kind)
       }
     }
 }
@@ -191,6 +202,12 @@ pub proof fn others_stay_settled(before: State, after: State, stale: Kind?) {
     if stale != some(kind) and is_sound_but_for(before, stale) {
       queue_only_shrinks(before, after, kind)
     }
+  }
+
+  claim if jobs_match(before) and leaves_jobs(before, after, except: none) {
+    jobs_match(after)
+  } by {
+    jobs_still_match(before, after, changed: none)
   }
 
   claim every kind: Kind {

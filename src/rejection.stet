@@ -13,7 +13,7 @@ pub type Rejection =
   | no_such_order
   | id_in_use         // A different order or job has that id, or a canceled one.
   | in_hand           // A puller holds the ticket.
-  | already_reported  // The ticket is closed.
+  | already_reported  // The ticket is closed, or the job is filled.
   | not_your_ticket
   | no_tickets    // The puller holds none to take back.
   | not_due       // The car has no crush date, or it hasn't come.

@@ -1,5 +1,6 @@
 // Words the replies that show what's in the yard.
 import time
+import ./guarantees { is_queued_job }
 import ./names { CarId, OrderId }
 import ./parts { Part }
 import ./protocol { Query }
@@ -77,11 +78,25 @@ fn job_status(state: State, id: OrderId, job: Job) -> Text {
 fn unfilled_parts(state: State) -> Text {
   var lines =
     state.unfilled_orders().map(((id, order)) => (order.number, "{id} {order.kind} {order.model}"))
-  for (id, job) in state.waiting_jobs() {
-    if state.reserved_car(id) is not none { continue }
+  for (id, job) in unfilled_jobs(state) {
     for kind in job.remaining { lines.push((job.number, "{id} {kind} {job.model}")) }
   }
 
   lines.sort_by_int(line => line.0)
   listing(lines.map(line => line.1))
+}
+
+// These include the short ones.
+fn unfilled_jobs(state: State) -> List<(OrderId, Job)> {
+  claim every (id, job) in result {
+    state.jobs.row(id) == some(job) and job.stage is :waiting and not is_queued_job(state, id)
+  }
+
+  claim every id: OrderId {
+    if state.jobs.row(id)?.stage is some(:waiting) and not is_queued_job(state, id) {
+      any entry in result { entry.0 == id }
+    }
+  }
+
+  state.waiting_jobs().filter(((id, _)) => state.reserved_car(id) is none)
 }

@@ -8,7 +8,8 @@ import ./parts { PartId }
 import ./planning { Positions, choose_cars, is_best_plan, is_feasible, is_planned_shortage }
 import ./promises {
   Orders, has_distinct_numbers, is_best, is_settled, is_shortage, is_sound, is_sound_but_for,
-  is_sound_but_for_car, is_sound_but_for_queues, is_unsent, is_waiting, stays_settled,
+  is_sound_but_for_car, is_sound_but_for_queues, is_left, is_waiting, jobs_match, jobs_still_match,
+  stays_settled,
 }
 import ./state { Order, Stage, State }
 
@@ -16,10 +17,11 @@ import ./state { Order, Stage, State }
 pub spec fn only_queue_differs(before: State, after: State, kind: Kind) -> Bool {
   identical(after.cars, before.cars)
     and identical(after.interchange, before.interchange)
+    and identical(after.jobs, before.jobs)
     and identical(after.late_reports, before.late_reports)
     and (every id: PartId {
       after.parts.row(id) == before.parts.row(id)
-        or (id.1 == kind and is_unsent(before, id) and is_unsent(after, id))
+        or (id.1 == kind and is_left(before, id) and is_left(after, id))
     })
     and has_same_line(before, after, kind)
 }
@@ -40,6 +42,7 @@ pub fn run(edit state: State, kind: Kind) {
   // It never touches a ticket in a puller's hands, or a part that has been reported.
   claim only_queue_differs(old state, state, kind)
   claim if is_sound_but_for(old state, kind) { is_sound(state) }
+  claim if is_sound_but_for_queues(old state) { is_sound_but_for_queues(state) }
   claim has_distinct_numbers(state, kind)
   claim every other: Kind {
     if other == kind or is_settled(old state, other) { is_settled(state, other) }

@@ -84,6 +84,7 @@ proof fn plan_settles(
 proof fn reshuffle_restores(before: State, after: State, kind: Kind) {
   require only_queue_differs(before, after, kind), is_settled(after, kind)
   claim if is_sound_but_for(before, kind) { is_sound(after) }
+  claim if is_sound_but_for_queues(before) { is_sound_but_for_queues(after) }
   claim every other: Kind {
     if is_settled(before, other) { is_settled(after, other) }
   }
@@ -93,4 +94,6 @@ proof fn reshuffle_restores(before: State, after: State, kind: Kind) {
   } by {
     stays_settled(before, after, other)
   }
+
+  if jobs_match(before) { jobs_still_match(before, after, changed: none) }
 }

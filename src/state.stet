@@ -4,11 +4,11 @@ import server/saved_state
 import server/store
 import ./guarantees {
   accounts_for_sent_tickets, believes_pulls, cleared_cars_are_closed, has_sent_ticket,
-  keeps_reports, respects_clearing, sends_only_queued_tickets,
+  is_queued_job, keeps_reports, respects_clearing, sends_only_queued_tickets,
 }
 import ./names { CarId, Kind, Model, OrderId, Place, Puller }
 import ./parts { Outcome, Part, PartId, Timing }
-import ./promises { is_sound }
+import ./promises { is_sound_and_placed }
 import ./rejection { Rejection }
 import ./safety
 
@@ -78,7 +78,7 @@ pub State is saved_state.Stored {
       proved require believes_pulls(before, after)
       proved require respects_clearing(before, after)
       proved require if cleared_cars_are_closed(before) { cleared_cars_are_closed(after) }
-      proved require if is_sound(before) { is_sound(after) }
+      proved require if is_sound_and_placed(before) { is_sound_and_placed(after) }
     }
   }
 }
@@ -214,34 +214,19 @@ pub fn State.count_jobs_at(self, stage: JobStage) -> Size {
 
 // They're listed oldest first.
 pub fn State.waiting_jobs(self) -> List<(OrderId, Job)> {
+  claim every (id, job) in result { @jobs.row(id) == some(job) and job.stage is :waiting }
+  claim every id: OrderId {
+    if @jobs.row(id)?.stage is some(:waiting) {
+      any entry in result { entry.0 == id }
+    }
+  }
+
   @jobs.all_by(it => it.stage).under(JobStage.waiting.name).to_list()
 }
 
 // The car that has this job's unsent tickets.
 pub fn State.reserved_car(self, job: OrderId) -> CarId? {
+  claim (result is not none) == is_queued_job(self, job)
+
   @parts.all_with_key(it => it.reserved, job).keys().first()?.0
-}
-
-// Brings an order or a job up to date, after one of its tickets on this car has reached a stage.
-pub fn State.track_ticket(edit self, owner: OrderId, car: CarId, stage: Stage) {
-  if @jobs.has(owner) { @track_job(owner, car) } else { @set_stage(owner, stage) }
-}
-
-// A job's stage depends on all of its parts.
-pub fn State.track_job(edit self, id: OrderId, car: CarId) {
-  job = @job(id)
-  remaining = job.kinds.filter(kind => not @is_pulled_for(id, (car, kind)))
-  is_started = job.kinds.any(kind => @is_pulled_for(id, (car, kind)))
-  is_sent = job.kinds.any(kind => @parts.get((car, kind)) is some(:sent(owner, _)) and owner == id)
-  stage: JobStage = if is_sent { :sent } else if remaining.is_empty() { :filled } else { :waiting }
-  @jobs.put(id, Job {
-    ..job,
-    stage,
-    remaining,
-    car: if is_sent or is_started { car } else { none },
-  })
-}
-
-fn State.is_pulled_for(self, job: OrderId, id: PartId) -> Bool {
-  @parts.get(id) is some(:reported(owner, _, :pulled)) and owner == job
 }

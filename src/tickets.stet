@@ -1,10 +1,15 @@
 // Hands tickets to pullers, one car at a time, and takes their reports.
-import ./guarantees { is_pulled_late, is_reported, keeps_orders }
+import ./guarantees {
+  is_pulled_late, is_reported, is_wrongly_missing, keeps_orders, only_reports, respects_tickets,
+}
 import ./late
 import ./names { CarId, Kind, OrderId, Puller }
+import ./owners
 import ./parts { Outcome, PartId, Timing }
 import ./placing
-import ./promises { is_sound, is_sound_but_for, is_unsent, others_stay_settled }
+import ./promises {
+  is_sound, is_sound_and_placed, is_sound_but_for, is_unsent, jobs_are_placed, others_stay_settled,
+}
 import ./rejection { Rejection }
 import ./reshuffle
 import ./state { Car, OldTicket, Receipt, Stage, State }
@@ -15,6 +20,10 @@ pub data Ticket { car_id: CarId, car: Car, kind: Kind, order: OrderId }
 // Returns the tickets in a puller's hands. Only a puller who has none gets more, so a handheld that
 // lost the reply can fetch again.
 pub fn fetch(edit state: State, puller: Puller) -> List<Ticket> {
+  claim if is_sound_and_placed(old state) {
+    is_sound_and_placed(state) and keeps_orders(old state, state, canceling: none)
+  }
+
   // A handheld is only told of parts that are on record as sent to its puller, for that order.
   claim every ticket in result {
     state.parts.row((ticket.car_id, ticket.kind)) == some(:sent(ticket.order, puller))
@@ -44,15 +53,15 @@ fn next_car(state: State, puller: Puller) -> CarId? {
 
 // This needs no reshuffle, since what's left of a best matching is a best matching of what's left.
 fn send_to_car(edit state: State, puller: Puller, car: CarId) {
-  claim if is_sound(old state) {
+  claim if is_sound_and_placed(old state) {
     is_sound(state) and keeps_orders(old state, state, canceling: none)
   }
 
   claim only_sends(old state, state, puller)
 
   for id in state.parts.all().under(car).keys() {
-    invariant if is_sound(old state) {
-      is_sound(state) and keeps_orders(old state, state, canceling: none)
+    invariant if is_sound_and_placed(old state) {
+      can_send(state, car) and keeps_orders(old state, state, canceling: none)
     }
 
     invariant only_sends(old state, state, puller)
@@ -66,13 +75,22 @@ fn send_to_car(edit state: State, puller: Puller, car: CarId) {
 fn send_ticket(edit state: State, puller: Puller, id: PartId, order: OrderId) {
   proved require state.parts.row(id) == some(:queued(order))
     or state.parts.row(id) == some(:reserved(order))
-  claim if is_sound(old state) {
-    is_sound(state) and keeps_orders(old state, state, canceling: none)
+  claim if can_send(old state, id.0) {
+    can_send(state, id.0) and keeps_orders(old state, state, canceling: none)
   }
 
-  state.parts.put(id, :sent(order, puller))
-  state.track_ticket(order, id.0, :sent)
+  prove if can_send(state, id.0) { owners.can_own(state, id, order) }
+  owners.put_part(edit state, id, order, :sent(order, puller))
   proof others_stay_settled(old state, state, none)
+}
+
+// The yard is sound, and each job with an unsent ticket on this car is free to go there.
+spec fn can_send(state: State, car: CarId) -> Bool {
+  is_sound(state) and every kind: Kind {
+    if state.parts.row((car, kind)) is some(:reserved(id)) {
+      owners.suits_job(state, (car, kind), id)
+    }
+  }
 }
 
 // No part has changed, except that unsent tickets may have gone to this puller.
@@ -100,6 +118,10 @@ pub fn report(edit state: State, puller: Puller, id: PartId, outcome: Outcome) -
   claim if is_sound(old state) {
     is_sound(state) and keeps_orders(old state, state, canceling: none)
   }
+
+  claim respects_tickets(old state, state)
+  claim only_reports(old state, state, puller, id)
+  claim if succeeds and jobs_are_placed(old state) { jobs_are_placed(state) }
 
   // A ticket's holder can always report it, and an accepted report is on record.
   spec is_holder = (old state).parts.row(id) is some(:sent(_, holder)) and holder == puller
@@ -133,7 +155,9 @@ pub fn report(edit state: State, puller: Puller, id: PartId, outcome: Outcome) -
 
   if state.parts.get(id) is some(:sent(order, holder)) and holder == puller {
     close_ticket(edit state, puller, id, order, outcome)
+    spec unplaced = state
     placing.run(edit state)
+    proof placing.still_respects_tickets(old state, unplaced, state)
     return :in_time
   }
 
@@ -144,43 +168,57 @@ pub fn report(edit state: State, puller: Puller, id: PartId, outcome: Outcome) -
   }
 
   late.report(edit state, puller, id, outcome)
+  spec unplaced = state
   placing.run(edit state)
+  proof placing.still_respects_tickets(old state, unplaced, state)
   :late
 }
 
-// If the part is unusable, its order waits again, in its old place in the line.
+// If the part is unusable, its order waits again, in its old place in the line. A job does once
+// none of its tickets is held.
 fn close_ticket(edit state: State, puller: Puller, id: PartId, order: OrderId, outcome: Outcome) {
   proved require state.parts.row(id) == some(:sent(order, puller))
+  claim respects_tickets(old state, state)
+  claim only_reports(old state, state, puller, id)
   claim if is_sound(old state) {
     is_sound(state) and keeps_orders(old state, state, canceling: none)
   }
 
   _ = state.passed_over.remove_range(:under(puller))
-  state.parts.put(id, :reported(order, puller, outcome))
-  match outcome {
-    :pulled => {
-      state.track_ticket(order, id.0, :filled)
-      proof others_stay_settled(old state, state, none)
-    }
-    :damaged | :missing => {
-      state.track_ticket(order, id.0, :unfilled)
-      late.overrule_holder(edit state, puller, id, outcome)
-      proof others_stay_settled(old state, state, id.1)
-      prove if is_sound(old state) { is_sound_but_for(state, id.1) }
-      reshuffle.run(edit state, id.1)
-    }
+  proof owners.nobody_is_affected(old state, state)
+  owners.put_part(edit state, id, order, :reported(order, puller, outcome))
+  if outcome is :pulled {
+    proof others_stay_settled(old state, state, none)
+    return
   }
+
+  late.overrule_holder(edit state, puller, id, outcome)
+  prove if is_sound(old state) { is_sound_but_for(state, id.1) } by {
+    owners.needs_one_reshuffle(old state, state, id)
+  }
+
+  reshuffle.run(edit state, id.1)
 }
 
 // A puller gives up their tickets, and their next fetches pass over that car.
 pub fn hand_back(edit state: State, puller: Puller) {
+  claim if is_sound(old state) {
+    is_sound(state) and keeps_orders(old state, state, canceling: none)
+  }
+
+  claim if succeeds { jobs_are_placed(state) }
+  claim only_takes_back(old state, state, puller)
+  claim respects_tickets(old state, state)
+
   for (car, _) in state.parts.all_with_key(it => it.puller, puller).keys() {
     state.passed_over.put((puller, car), ())
   }
 
   proof others_stay_settled(old state, state, none)
   take_back(edit state, puller)
+  spec unplaced = state
   placing.run(edit state)
+  proof placing.still_respects_tickets(old state, unplaced, state)
 }
 
 // Takes back all of a puller's tickets, at the end of a shift or when a handheld is lost.
@@ -190,6 +228,7 @@ pub fn take_back(edit state: State, puller: Puller) {
   }
 
   claim only_takes_back(old state, state, puller)
+  claim respects_tickets(old state, state)
 
   held = state.parts.all_with_key(it => it.puller, puller).keys()
   if held.is_empty() { fail Rejection.no_tickets }  // so that a misspelled name gets noticed
@@ -203,12 +242,14 @@ pub fn take_back(edit state: State, puller: Puller) {
     some(:sent(order, _)) = state.parts.get(id) else panic("a puller holds only sent tickets")
     spec before = state
     state.taken_back.put((id.0, id.1, puller), OldTicket { order })
-    state.parts.put(id, :in_stock)
-    state.track_ticket(order, id.0, :unfilled)
+    proof owners.nobody_is_affected(before, state)
+    owners.put_part(edit state, id, order, :in_stock)
     if state.late_reports.get(id) is some(waiting) { late.close_part(edit state, id, waiting) }
 
-    proof others_stay_settled(before, state, id.1)
-    prove if is_sound(before) { is_sound_but_for(state, id.1) }
+    prove if is_sound(before) { is_sound_but_for(state, id.1) } by {
+      owners.needs_one_reshuffle(before, state, id)
+    }
+
     reshuffle.run(edit state, id.1)
   }
 }
@@ -218,8 +259,10 @@ spec fn only_takes_back(before: State, after: State, puller: Puller) -> Bool {
   identical(after.cars, before.cars) and every id: PartId {
     after.parts.row(id) == before.parts.row(id)
       or (is_unsent(before, id) and is_unsent(after, id))
-      or (before.parts.row(id) is some(:sent(_, holder))
+      or (before.parts.row(id) is some(:sent(order, holder))
         and holder == puller
+        and after.taken_back.row((id.0, id.1, puller))?.order == some(order)
+        and not is_wrongly_missing(after, id)
         and (is_unsent(after, id) or is_reported(after, id)))
   }
 }

@@ -1,0 +1,72 @@
+// Why writing the plan leaves the jobs placed, and the yard sound.
+part of placing
+
+// Nothing differs but unsent tickets, and which waiting orders have one.
+pub spec fn only_queues_differ(before: State, after: State) -> Bool {
+  identical(after.cars, before.cars)
+    and identical(after.interchange, before.interchange)
+    and identical(after.jobs, before.jobs)
+    and identical(after.late_reports, before.late_reports)
+    and identical(after.outranked, before.outranked)
+    and identical(after.taken_back, before.taken_back)
+    and only_moves_unsent(before, after, except: none)
+    and only_requeues(before, after)
+}
+
+// Only these kinds' parts differ, and no order does.
+spec fn only_offers_differ(before: State, after: State, kinds: [Kind]) -> Bool {
+  only_queues_differ(before, after)
+    and identical(after.orders, before.orders)
+    and every id: PartId {
+      kinds.has(id.1) or after.parts.row(id) == before.parts.row(id)
+    }
+}
+
+spec fn is_sound_but_for_kinds(state: State, stale: [Kind]) -> Bool {
+  is_sound_but_for_queues(state) and every kind: Kind { stale.has(kind) or is_settled(state, kind) }
+}
+
+spec fn is_written(state: State, plan: JobPlan) -> Bool {
+  every id: PartId { has_planned_ticket(state, plan, id) }
+}
+
+spec fn has_planned_ticket(state: State, plan: JobPlan, id: PartId) -> Bool {
+  match plan.parts.get(id) {
+    some(job) => state.parts.row(id) == some(:reserved(job))
+    none => state.parts.row(id) is not some(:reserved(_))
+  }
+}
+
+proof fn plan_is_placed(before: State, after: State, plan: JobPlan) {
+  require plan.is_feasible(before), only_queues_differ(before, after), is_written(after, plan)
+  claim jobs_are_placed(after)
+}
+
+proof fn others_need_no_reshuffle(before: State, after: State, stale: [Kind]) {
+  require only_offers_differ(before, after, stale), jobs_are_placed(after)
+  claim if is_sound(before) { is_sound_but_for_kinds(after, stale) }
+
+  if is_sound(before) {
+    jobs_still_match(before, after, changed: none)
+    prove every kind: Kind {
+      if not stale.has(kind) { is_settled(after, kind) }
+    } by {
+      stays_settled(before, after, kind)
+    }
+  }
+}
+
+proof fn reshuffle_leaves_jobs(before: State, after: State, kind: Kind) {
+  require jobs_are_placed(before), reshuffle.only_queue_differs(before, after, kind)
+  claim jobs_are_placed(after)
+}
+
+// A command that has respected the tickets so far still does once the jobs are placed.
+pub proof fn still_respects_tickets(start: State, before: State, after: State) {
+  require respects_tickets(start, before), only_queues_differ(before, after)
+  claim respects_tickets(start, after)
+
+  prove every id: PartId {
+    every puller: Puller { after.receipt(puller, id) == before.receipt(puller, id) }
+  }
+}
