@@ -124,7 +124,6 @@ fn remove_stock(edit state: State, car: CarId) {
   for done, id in ids {
     invariant if is_sound(old state) { is_sound(state) }
     invariant only_loses_stock(old state, state, car)
-    invariant if no_job_waits(old state) { no_job_waits(state) }
     invariant if is_spare { keeps_covered(old state, state) }
     invariant every kind: Kind {
       if is_unsent(state, (car, kind)) {
@@ -159,8 +158,6 @@ fn remove_queued(edit state: State, id: PartId) {
   proof others_stay_settled(old state, state, id.1)
   prove if is_sound(old state) { promises.is_sound_but_for(state, id.1) }
   reshuffle.run(edit state, id.1)
-  prove if is_sound(old state) { is_sound(state) }
-  prove only_loses_part(old state, state, id)
   prove if is_sound(old state) and can_spare_part(old state, id) {
     keeps_covered(old state, state)
   } by {

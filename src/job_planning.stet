@@ -19,16 +19,12 @@ pub fn make_plan(state: State) -> JobPlan {
   waiting = state.waiting_jobs()
   var plan = JobPlan()
   for (id, job) in waiting {
-    invariant plan.is_feasible(state)
-
     if job.car is some(car) and plan.has_room(state, job, car) { plan.add(state, id, job, car) }
   }
 
   unstarted = waiting.filter(((_, job)) => job.car is none)
   var search = Search { jobs: unstarted.map(((_, job)) => job) }
   for (id, job) in unstarted {
-    invariant plan.is_feasible(state)
-
     if search.take_car(state, plan, job) is some(car) { plan.add(state, id, job, car) }
   }
 

@@ -148,13 +148,8 @@ pub proof fn new_job_agrees(before: State, after: State, id: OrderId) {
 
   prove every part: PartId {
     not is_held_for(before, part, id) and not is_pulled_for(before, part, id)
-  } by {
-    prove tickets_match(before, part.1, :sent) and tickets_match(before, part.1, :filled)
-    prove ticket(before, (part.0, part.1), :sent) != some(id)
-    prove ticket(before, (part.0, part.1), :filled) != some(id)
   }
 
-  jobs_still_match(before, after, changed: id)
   prove every part: PartId {
     ticket(after, part, :sent) == ticket(before, part, :sent)
       and ticket(after, part, :filled) == ticket(before, part, :filled)

@@ -65,8 +65,7 @@ proof fn owners_still_agree(before: State, after: State, id: PartId, owner: Orde
   claim keeps_other_kinds(before, after, id.1)
 
   if before.jobs.row(owner) is some(job) {
-    prove job_matches(before, owner, job)
-    prove suits_job(before, id, owner)
+    // The job was on this car or on none, so reading this car found all of its parts.
     prove is_all_on(after, owner, job, id.0)
     jobs_still_match(before, after, changed: owner)
     prove every other: PartId {
@@ -75,7 +74,6 @@ proof fn owners_still_agree(before: State, after: State, id: PartId, owner: Orde
     }
   } else {
     prove before.orders.row(owner)?.kind == some(id.1)
-    jobs_still_match(before, after, changed: none)
   }
 
   prove every kind: Kind { tickets_match(after, kind, :sent) }

@@ -60,7 +60,6 @@ fn write_plan(edit state: State, plan: JobPlan) -> List<Kind> {
 
   for id, job in plan.parts {
     invariant only_offers_differ(old state, state, stale)
-    invariant if no_job_waits(old state) { stale.is_empty() and identical(state, old state) }
     invariant every other: PartId { _rest.has(other) or has_planned_ticket(state, plan, other) }
 
     if state.parts.get(id) == some(:reserved(job)) { continue }

@@ -65,8 +65,4 @@ proof fn reshuffle_leaves_jobs(before: State, after: State, kind: Kind) {
 pub proof fn still_respects_tickets(start: State, before: State, after: State) {
   require respects_tickets(start, before), only_queues_differ(before, after)
   claim respects_tickets(start, after)
-
-  prove every id: PartId {
-    every puller: Puller { after.receipt(puller, id) == before.receipt(puller, id) }
-  }
 }

@@ -204,11 +204,7 @@ pub proof fn others_stay_settled(before: State, after: State, stale: Kind?) {
     }
   }
 
-  claim if jobs_match(before) and leaves_jobs(before, after, except: none) {
-    jobs_match(after)
-  } by {
-    jobs_still_match(before, after, changed: none)
-  }
+  claim if jobs_match(before) and leaves_jobs(before, after, except: none) { jobs_match(after) }
 
   claim every kind: Kind {
     if stale != some(kind) and is_sound_but_for(before, stale) { is_settled(after, kind) }

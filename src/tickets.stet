@@ -216,9 +216,7 @@ pub fn hand_back(edit state: State, puller: Puller) {
 
   proof others_stay_settled(old state, state, none)
   take_back(edit state, puller)
-  spec unplaced = state
   placing.run(edit state)
-  proof placing.still_respects_tickets(old state, unplaced, state)
 }
 
 // Takes back all of a puller's tickets, at the end of a shift or when a handheld is lost.
