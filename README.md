@@ -1,6 +1,6 @@
 # Salvage pull ticket queue
 
-A TCP server that sends a salvage yard's parts pullers to donor cars. The office loads cars, an interchange table, crush dates and orders. Handhelds fetch tickets one car at a time, and report each part as pulled, damaged or missing. The server keeps reshuffling the unsent tickets to cover as many orders as it can, and lists the rest.
+A TCP server that sends a salvage yard's parts pullers to donor cars. The office loads cars, an interchange table, crush dates and orders. Handhelds fetch tickets one car at a time, and report each part as pulled, damaged or missing. The server keeps reshuffling the unsent tickets to cover as many orders as it can, and lists the rest. A *job* orders several parts that all have to come from one car.
 
 ## Running it
 
@@ -42,57 +42,66 @@ A request is one line of words, and the first has to be `AUTH token`. So the ser
 | `FITS kind donor model` | Says that the donor model's part fits the other model |
 | `UNFIT kind donor model` | Takes that back |
 | `ORDER order kind model` | Orders one part for a customer's model |
-| `CANCEL order` | Cancels an order whose ticket hasn't been sent |
+| `JOB job model kind kind…` | Orders 2 to 10 different kinds, all from one car (see Jobs, below) |
+| `CANCEL order` | Cancels an open order or job, unless a puller holds one of its tickets |
 | `RECALL puller` | Takes back all of a puller's tickets |
 | `SCHEDULE car date` | Sets its crush date, as `2027-03-01` or `none` |
-| `CLEAR car` | Clears it for crushing, if its date has come, no puller holds one of its tickets, and its unsent ones can move to other cars |
+| `CLEAR car` | Clears it for crushing, if its date has come, no puller holds one of its tickets, and every queued order and job stays queued without it |
 
 | A puller | |
 |-|-|
-| `FETCH` | Lists the puller's tickets as `car model place kind order`. One who has none first gets all the unsent tickets on the oldest order's car, passing over the cars that they've handed back (see NOTES.md) |
+| `FETCH` | Lists the puller's tickets as `car model place kind order`. One who has none first gets all the unsent tickets on the oldest order's or job's car, passing over the cars that they've handed back (see NOTES.md) |
 | `PULLED car kind`, `DAMAGED car kind`, `MISSING car kind` | Closes a ticket. The reply is `OK late` if the ticket had been returned or recalled (see NOTES.md) |
 | `RETURN` | Hands back all the puller's tickets |
 
 | Either | |
 |-|-|
-| `STATUS order` | Gives `unfilled`, `queued car`, `sent car`, `filled car` or `canceled` |
-| `UNFILLED` | Lists the orders that can't be filled as `order kind model`, oldest first |
+| `STATUS order` | Gives `unfilled`, `queued car`, `sent car`, `filled car` or `canceled`. A job can also be `short car` |
+| `UNFILLED` | Lists the orders that can't be filled as `order kind model`, oldest first. An unfilled or short job has a line for each remaining part, sorted by kind |
 | `SHOW car` | Lists `car model place date`, and then `kind state [order [puller]]` for each part. The date may be `none` or `cleared` |
 | `DUE` | Lists the cars whose date has come as `car model place date open-tickets` |
 
 A write gets `OK` once it's on disk. After `ERR not_saved` nothing has changed, and after `ERR unconfirmed` or no reply it may have. Either way, it's safe to send the line again, except that a second `RECALL` also takes whatever that puller has fetched since. The server hangs up after a bad token, a line that isn't a command, or one over 16 KB (`ERR too_long`).
 
-There's room for 10,000 uncleared cars of 200 parts each, 5,000 open orders, and 100 donors for each kind and model. Closed orders, tickets and cleared cars are kept in memory for good.
+There's room for 10,000 uncleared cars of 200 parts each, 5,000 open orders, 200 open jobs, and 100 donors for each kind and model. Closed orders, jobs, tickets and cleared cars are kept in memory for good.
+
+## Jobs
+
+An engine needs its own computer, so `JOB j1 civic engine ecu` gets tickets for both on one car, or for neither. Jobs and orders share their ids and one line by age, and a job's tickets carry its id in the order's place. A job takes the car that leaves the most single orders covered, and never costs an older order its part until it's started. NOTES.md has the exact rules.
+
+**Pullers: inspect all of a job's parts before you pull any.** If one is damaged or missing, report it, finish the car's other orders, and `RETURN` the rest. The job then moves whole to another car, if one can supply it. But the first pull *starts* the job, and ties it to that car for good. If the car can't supply the rest, the job is `short`, and stays open so that the office can call the customer.
 
 ## What's proved
 
 **Of every change to the saved data,** including one that's added later (src/state.stet):
-- Each order that's queued, sent or filled has exactly one part, which names that order and no other. So no two orders are covered by one part. An unfilled or canceled order has none.
+- Each single order that's queued, sent or filled has exactly one part, which names that order and no other. So no other order or job is covered by that part. An unfilled or canceled order has none.
+- All of a job's tickets, and the pulled parts that count for it, are on one car. It's sent exactly while a puller holds one of its tickets, and filled exactly once every part is pulled.
+- Only a waiting job has unsent tickets, and it has one for each of its remaining parts, or none.
 - An unsent ticket is for a part that fits, by the interchange table as it is now.
-- As many orders are covered as can be, oldest first. For each kind of part, take any number of the oldest waiting orders: no way of handing out the parts on offer would cover more of them (src/coverage.stet).
+- As many single orders are covered as can be, oldest first. For each kind of part, take any number of the oldest waiting orders: no way of handing out the parts that jobs have left on offer would cover more of them (src/coverage.stet).
 - Only an unsent ticket is ever sent, so it fits at that moment.
 - A sent ticket is never rewritten for another order or puller. It only leaves its holder as their own report, or on record as taken back from them.
 - A part that anyone has reported, even late, is never on offer again. Its outcome only changes from missing to another puller's late pull, so it never fills a second order.
 - A part never comes to be called missing while a late pull of it is on record.
 - Each puller's own report stays on record, unchanged, even once it's outranked.
-- A car isn't cleared by a change that finds one of its tickets in a puller's hands, or that costs any order its part. Once cleared, it stays so, and never has an open ticket, sent or unsent.
+- A car isn't cleared by a change that finds one of its tickets in a puller's hands, or that costs any order its part or any queued job its tickets. Once cleared, it stays so, and never has an open ticket, sent or unsent.
 
 **Of each of today's commands:**
-- A reshuffle never touches a ticket in a puller's hands. Nor does any command but that puller's `RETURN` or report of that part, or a `RECALL` that names them.
+- A reshuffle never touches a ticket in a puller's hands. Nor does placing the jobs, or any command but that puller's `RETURN` or report of that part, or a `RECALL` that names them.
 - A fetch only gives tickets that are on record as sent to that puller, for that order.
 - A ticket's holder can always report it. So can a puller who's on record as having had it taken back, unless the part has a report already. Even then, they can report it pulled if all that it has are other pullers' reports of missing. Nobody else can report it, except to repeat their own report.
 - A puller who has reported a part, and no longer holds its ticket, can only repeat that report. It's late exactly if it was the first time, and it changes nothing.
 - A part on offer stays so until it's sent, reported or dropped, or there's a `CLEAR`.
-- An order that's accepted is on record. It's never lost, altered or moved in the line, and only a `CANCEL` that names it cancels it.
-- `CLEAR` is accepted exactly when the car is cleared already, or else its date has come, no puller holds one of its tickets, and there's some way for every covered order to stay covered without it. It removes nothing but that car's unsold parts, and a refused `CLEAR` changes nothing.
+- An order or a job that's accepted is on record. It's never lost, altered or moved in the line, and only a `CANCEL` that names it cancels it.
+- While no job waits, `CLEAR` is accepted exactly when the car is cleared already, or else its date has come, no puller holds one of its tickets, and there's some way for every covered order to stay covered without it. With or without jobs, it only clears a due car and removes nothing but that car's unsold parts, and a refused `CLEAR` changes nothing.
 - `CAR` corrects an uncleared car, unless that would change its model while a puller holds one of its tickets, and then it changes nothing. It leaves sent tickets and reports as they are.
-- `UNFILLED` finds every unfilled order, and no other.
+- `UNFILLED` finds every unfilled order and every unfilled or short job, and no other.
 
-**Where the proofs stop.** They begin with a parsed command and end with the rows, and take the library's word for its tables. What's said of one command alone is proved of the function that carries it out, and the call to that function is only tested. They start from an empty yard, so they say nothing of data that was saved some other way. They don't show that a command finishes, or never panics. A panic saves nothing. The library doesn't promise that an index lists a row only once, so each reshuffle checks that, and that no two of its orders have the same place in the line.
+**Where the proofs stop.** They begin with a parsed command and end with the rows, and take the library's word for its tables. What's said of one command alone is proved of the function that carries it out, and the call to that function is only tested. They start from an empty yard, so they say nothing of data that was saved some other way. They don't show that a command finishes, or never panics. A panic saves nothing. The library doesn't promise that an index lists a row only once, so each reshuffle checks that, and that no two of its orders have the same place in the line. The search for a job's car isn't proved: each placing checks that the car's parts are free and fit, and that no job is placed twice, and the proofs go on from there. So they don't show that a job gets a car when it could.
 
-**Also checked before each change is saved** (src/safety.stet): an order has at most one ticket, and its status agrees with that ticket. A ticket has to fit whenever it changes, or its car's model or its order's kind or model does. An unsent one also has to whenever the interchange table changes.
+**Also checked before each change is saved** (src/safety.stet): an order has at most one ticket, and its status agrees with that ticket. A job's parts are on one car and agree with its status, and its unsent tickets are all there or none. A ticket has to fit whenever it changes, or its car's model or its order's or job's kinds or model do. An unsent one also has to whenever the interchange table changes.
 
 **Only tested:**
-- Against a plain record of random days: that cars, parts, fits and dates are recorded as the office gave them, that a new order joins the end of the line, the choice of car by crush date, which tickets a fetch sends and which cars it passes over, whether a part that's pulled late fills its order, which of the other commands are accepted, and what `STATUS`, `SHOW` and `DUE` say.
+- Against a plain record of random days: that cars, parts, fits and dates are recorded as the office gave them, that a new order or job joins the end of the line, the choice of car by crush date, which jobs get a car and which one, that an unstarted job never costs an older order its part, that `CLEAR` is accepted when it should be while a job waits, which tickets a fetch sends and which cars it passes over, whether a part that's pulled late fills its order or counts for its job, which of the other commands are accepted, and what `STATUS`, `UNFILLED`, `SHOW` and `DUE` say.
 - On a simulated network and disk: which tokens are refused at startup, sign-in, parsing, today's date, idle connections, clients acting at the same time, and that confirmed writes survive crashes and disk faults.
-- On the built server: its limits, with 50 pullers at once. test/load.py fills a tenth of the cars with parts, and slow/full_yard.sh, which is run by hand, fills them all.
+- On the built server: its limits, with 50 pullers at once (test/load.py), and with 200 jobs and 10 pullers (test/load_jobs.py). Those fill a tenth of the cars with parts, and slow/full_yard.sh, which is run by hand, fills them all.
