@@ -1,7 +1,7 @@
 # Notes
 
 ## Open questions about the spec
-- Should a late pull start a job on a car that can't finish it? By the ticket it does, even if that car has been cleared or its other part is damaged. So a job that was queued whole on another car becomes `short`, and the office has to cancel it and order again.
+- Should a job that still has a good pulled part get a rejected part's replacement from another car? The ticket for `REJECT` says "from whichever car has one that fits", but that would split the job, against rule 8. So the job stays on its car, which has no second part of that kind, and is `short`. The office has to cancel it and order again, at the back of the line.
 
 ## Rules that must always hold
 1. One physical part is never promised twice, to orders or jobs.
@@ -12,6 +12,8 @@
 6. As many single orders are covered as the parts that jobs have left allow, and the rest are listed.
 7. Whatever the server has answered with OK survives a crash.
 8. All of a job's tickets, and the pulled parts that count for it, are on one car. A waiting job has tickets for all its remaining parts or for none.
+9. A rejected part is never offered again, and never fills anything.
+10. A `REJECT` never changes anyone's place in the line, and repeating it never undoes the replacement.
 
 ## Other rules
 - Interchange is one-way, and doesn't chain. A part fits its own model, and each model that the table names for it.
@@ -25,7 +27,7 @@
 - A puller can still report a ticket that was returned or recalled. Such a *late* report takes the part off offer for good, even if it had been dropped.
 - A part that's pulled late fills its order if that's still waiting and the part still fits. Otherwise it fills nothing, and `SHOW` calls it `surplus`.
 - A recalled ticket is offered again at once, though its handheld isn't told, so two pullers can go for one part.
-- One puller's `PULLED` outranks another's `MISSING`, whichever arrives first, even if both are late. This is the only way that a part's recorded outcome changes. Any other late report of a part that has a report gets `ERR already_reported`.
+- One puller's `PULLED` outranks another's `MISSING`, whichever arrives first, even if both are late. Apart from `REJECT`, this is the only way that a part's recorded outcome changes. Any other late report of a part that has a report gets `ERR already_reported`.
 - A late report waits while another puller holds the part's ticket. It takes effect if that ticket is returned or recalled, and a pull also does if it's reported missing. Otherwise the holder's report is the one that counts.
 - If an earlier version saved a part as missing after it had accepted a late pull of it, that part stays missing.
 - Nobody can change their own report. Repeating an accepted one gets the same reply and changes nothing, even if it has been outranked. Its part can't be dropped, and loading it again does nothing.
@@ -41,12 +43,20 @@
 
 ## Rules for jobs
 - Jobs and orders share their ids, and one line by age. `FETCH` goes by that line, whether or not a job is started.
-- A job is *started* once a pulled part counts for it. An open job *waits* while no puller holds any of its tickets.
+- A job is *started* while a pulled part counts for it. An open job *waits* while no puller holds any of its tickets.
 - After every change, even a `FETCH`, the waiting jobs are placed afresh, one by one, on parts that are on offer, fit, and haven't gone to a job placed before:
   1. Started jobs go first, oldest first, ahead of any order. Each can use only the car that it started on.
   2. The others follow, oldest first. A car is ruled out if taking its parts would leave fewer of the single orders older than this job coverable. Of the rest, the job takes the one that leaves the most single orders coverable, of any age. Ties go by crush date and car id.
   3. Single orders share what's left.
 - If one of a job's parts proves damaged or missing, the puller keeps its other tickets. Once none is held, an unstarted job moves whole, and keeps its age. A started one is `short`, and stays open.
-- A late pull counts for its job if the job is open, still needs that kind, the part fits, and the job hasn't been started on another car and isn't sent to another. Otherwise it's `surplus`.
-- `CANCEL` also closes a started job that waits. Its pulled parts stay `pulled`.
+- A late pull counts for its job if the job is open, still needs that kind, the part fits, and the job hasn't been started on another car and isn't sent to another. Otherwise it's `surplus`. One that counts starts the job, even on a car that has been cleared or can't finish it.
+- `CANCEL` also closes a started job that waits. Its pulled parts stay `pulled`, unless they're rejected.
 - A `JOB` with no kinds gets `ERR bad_job` too. Its names are checked first, then its list, then its id, and then the limit on open jobs, which counts sent and short ones.
+
+## Rules for rejected parts
+- `REJECT` takes a part that's `pulled` or `surplus`, even on a cleared car. A part in any other state gets `ERR not_pulled`, and an unknown car or part gets `ERR no_such_part`. A repeat gets `OK`. Neither a repeat nor a refusal changes anything.
+- The order or job that the part counted for needs that kind again, in its old place in the line, so it can take a newer one's unsent tickets. A `surplus` part reopens nothing, and a canceled job stays canceled.
+- A job with no pulled part left is no longer started, and moves whole. One that has another is `short`. Either way, a puller first keeps any of its tickets that they hold.
+- Reopening a filled order or job gets `ERR too_many_orders` or `ERR too_many_jobs` if the limit on open ones has been reached. No other `REJECT` is held to those limits.
+- A part that's already `surplus` doesn't become the replacement, even if it was pulled for the same order. A late pull that arrives after the `REJECT` can.
+- Pullers' reports of a rejected part get the replies that they would have got before, and change nothing. `DROP` and `PARTS` treat it like any reported part.
