@@ -1,6 +1,7 @@
 // Carries out the commands that write. Each edits a draft of the State, which is discarded if the
 // command is rejected.
 import time
+import ./bench
 import ./crushing
 import ./guarantees {
   accounts_for_sent_tickets, believes_pulls, cleared_cars_are_closed, keeps_orders, keeps_reports,
@@ -49,7 +50,10 @@ pub fn run_for_office(edit state: State, command: OfficeCommand, today: time.Dat
     :cancel_order(order) => orders.cancel(edit state, order)
     :recall(puller) => tickets.take_back(edit state, puller)
     :schedule(car, date) => crushing.schedule(edit state, car, date)
-    :clear(car) => return crushing.clear(edit state, car, today)  // It places the jobs itself.
+
+    // These place the jobs themselves.
+    :clear(car) => return crushing.clear(edit state, car, today)
+    :reject(part) => return bench.reject(edit state, part)
   }
 
   spec unplaced = state

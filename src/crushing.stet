@@ -141,7 +141,7 @@ fn remove_stock(edit state: State, car: CarId) {
         proof plans_carry_over(old state, state, id)
         remove_queued(edit state, id)
       }
-      some(:sent(_, _) | :reported(_, _, _) | :surplus(_, _)) | none => {}
+      some(:sent(_, _) | :reported(_, _, _) | :surplus(_, _) | :rejected(_, _)) | none => {}
     }
   }
 }

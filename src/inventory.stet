@@ -94,7 +94,7 @@ pub fn drop_part(edit state: State, car: CarId, kind: Kind) {
   match state.parts.get((car, kind)) else fail Rejection.no_such_part {
     :in_stock | :queued(_) | :reserved(_) => state.parts.remove((car, kind))
     :sent(_, _) => fail Rejection.in_hand
-    :reported(_, _, _) | :surplus(_, _) => fail Rejection.already_reported
+    :reported(_, _, _) | :surplus(_, _) | :rejected(_, _) => fail Rejection.already_reported
   }
 
   proof owners.nobody_is_affected(old state, state)

@@ -57,7 +57,7 @@ fn can_accept(state: State, id: PartId, outcome: Outcome) -> Bool {
   earlier = state.late_reports.get(id)?.outcome
   match state.parts.get(id) {
     some(:reported(_, _, recorded)) => outcome.outranks(recorded) and earlier is not some(:pulled)
-    some(:surplus(_, _)) => false
+    some(:surplus(_, _) | :rejected(_, _)) => false
     some(:in_stock | :queued(_) | :reserved(_) | :sent(_, _)) | none =>
       outcome.outranks(earlier else return true)
   }
@@ -78,7 +78,7 @@ pub fn overrule_holder(edit state: State, holder: Puller, id: PartId, found: Out
 }
 
 // Saves a part's reports before they're overwritten, so that each can still be repeated.
-fn keep_receipts(edit state: State, id: PartId) {
+pub fn keep_receipts(edit state: State, id: PartId) {
   if state.late_reports.get(id) is some(earlier) { keep_receipt(edit state, earlier.puller, id) }
   if state.parts.get(id) is some(:reported(_, puller, _)) { keep_receipt(edit state, puller, id) }
 }

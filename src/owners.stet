@@ -10,7 +10,8 @@ import ./promises {
 }
 import ./state { Job, JobStage, Order, Stage, State }
 
-// Writes a part whose ticket has been sent, reported or taken back, or that was pulled late.
+// Writes a part whose ticket has been sent, reported or taken back, or that was pulled late or
+// rejected.
 pub fn put_part(edit state: State, id: PartId, owner: OrderId, part: Part) {
   proved require is_for(part, owner)
   claim is_put(old state, state, id, owner, part) and only_part_differs(old state, state, id)
@@ -45,7 +46,13 @@ fn updated_job(state: State, id: OrderId, car: CarId) -> Job {
   is_started = job.kinds.any(kind => has_pulled(state, id, (car, kind)))
   is_sent =
     job.kinds.any(kind => state.parts.get((car, kind)) is some(:sent(owner, _)) and owner == id)
-  stage: JobStage = if is_sent { :sent } else if remaining.is_empty() { :filled } else { :waiting }
+  stage: JobStage = match job.stage {
+    :canceled => :canceled
+    _ if is_sent => :sent
+    _ if remaining.is_empty() => :filled
+    else => :waiting
+  }
+
   Job { ..job, stage, remaining, car: if is_sent or is_started { car } else { none } }
 }
 

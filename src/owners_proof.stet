@@ -2,7 +2,8 @@
 part of owners
 
 pub spec fn is_for(part: Part, owner: OrderId) -> Bool {
-  part is :in_stock or (part is :sent(named, _) | :reported(named, _, _) and named == owner)
+  part is :in_stock
+    or (part is :sent(named, _) | :reported(named, _, _) | :rejected(named, _) and named == owner)
 }
 
 // Either the part's ticket was sent for this owner, or nobody has the part and the owner wants it.

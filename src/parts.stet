@@ -17,15 +17,16 @@ pub type Part =
   | in_stock
   | queued(order: OrderId)  // Its ticket is unsent, so a reshuffle may move it.
   | sent(order: OrderId, puller: Puller)
-  | reported(order: OrderId, puller: Puller, outcome: Outcome)  // Only a late pull can change this.
+  | reported(order: OrderId, puller: Puller, outcome: Outcome)
   | surplus(order: OrderId, puller: Puller)  // It was pulled too late to be used.
   | reserved(job: OrderId)  // A job's unsent ticket. Once it's sent, the job stands as its order.
+  | rejected(order: OrderId, puller: Puller)  // It was pulled, and then failed its test.
 
 // The order or job that this part is promised to, or has filled.
 pub fn Part.order(self) -> OrderId? {
   match self {
     :queued(order) | :reserved(order) | :sent(order, _) | :reported(order, _, :pulled) => order
-    :in_stock | :reported(_, _, :damaged | :missing) | :surplus(_, _) => none
+    :in_stock | :reported(_, _, :damaged | :missing) | :surplus(_, _) | :rejected(_, _) => none
   }
 }
 
@@ -33,7 +34,7 @@ pub fn Part.order(self) -> OrderId? {
 pub fn Part.is_on_offer(self) -> Bool {
   match self {
     :in_stock | :queued(_) | :reserved(_) => true
-    :sent(_, _) | :reported(_, _, _) | :surplus(_, _) => false
+    :sent(_, _) | :reported(_, _, _) | :surplus(_, _) | :rejected(_, _) => false
   }
 }
 

@@ -20,6 +20,7 @@ pub type OfficeCommand =
   | add_job(OrderId, Model, List<Kind>)
   | cancel_order(OrderId)
   | recall(Puller)
+  | reject(PartId)
   | schedule(CarId, time.Date?)
   | clear(CarId)
 
@@ -59,6 +60,7 @@ pub fn parse(line: [u8]) -> Request {
       :office(:add_job(OrderId(name(job)), Model(name(model)), kind_list(words[3..])))
     ["cancel", order] => :office(:cancel_order(OrderId(name(order))))
     ["recall", puller] => :office(:recall(Puller(name(puller))))
+    ["reject", car, kind] => :office(:reject((CarId(name(car)), Kind(name(kind)))))
     ["schedule", car, date] => :office(:schedule(CarId(name(car)), crush_date(date)))
     ["clear", car] => :office(:clear(CarId(name(car))))
     ["fetch"] => :puller(:fetch)

@@ -15,6 +15,7 @@ pub type Rejection =
   | in_hand           // A puller holds the ticket.
   | already_reported  // The ticket is closed, or the job is filled.
   | not_your_ticket
+  | not_pulled    // Only a part that was pulled can be rejected.
   | no_tickets    // The puller holds none to take back.
   | not_due       // The car has no crush date, or it hasn't come.
   | open_tickets  // The car has a ticket that's in a puller's hands, or that can't be moved.

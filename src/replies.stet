@@ -58,6 +58,7 @@ fn describe_part(part: Part) -> Text {
     :sent(order, puller) => "sent {order} {puller}"
     :reported(order, puller, outcome) => "{outcome.name} {order} {puller}"
     :surplus(order, puller) => "surplus {order} {puller}"
+    :rejected(order, puller) => "rejected {order} {puller}"
   }
 }
 

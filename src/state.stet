@@ -29,14 +29,14 @@ pub data Order { kind: Kind, model: Model, number: Int, stage: Stage }
 // An open job is *waiting* while no puller holds any of its tickets.
 pub type JobStage = waiting | sent | filled | canceled
 
-// Jobs share the orders' ids and numbers. One is *started* once a pulled part counts for it.
+// Jobs share the orders' ids and numbers. One is *started* while a pulled part counts for it.
 pub data Job {
   model: Model,
   kinds: List<Kind>,  // sorted
   number: Int,
   stage: JobStage,
-  remaining: List<Kind>,  // The kinds that haven't been pulled for it.
-  car: CarId?,            // It's only tied to a car while it's sent, or once it's started.
+  remaining: List<Kind>,  // The kinds that no pulled part counts for.
+  car: CarId?,            // It's only tied to a car while it's sent or started.
 }
 
 // A puller's latest ticket for some part that was returned or recalled.
@@ -56,7 +56,7 @@ pub type State {
   pub interchange: store.Table<(Kind, Model), Interchange> = store.Table(),
   pub taken_back: store.Table<(CarId, Kind, Puller), OldTicket> = store.Table(),
   pub late_reports: store.Table<PartId, LateReport> = store.Table(),
-  // The reports whose place in `parts` or `late_reports` has gone to a late pull.
+  // The reports whose place in `parts` or `late_reports` has gone to a late pull or a REJECT.
   pub outranked: store.Table<(CarId, Kind, Puller), Receipt> = store.Table(),
   // The cars that each puller has handed back since they last reported a ticket that they held.
   pub passed_over: store.Table<(Puller, CarId), ()> = store.Table(),
