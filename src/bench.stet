@@ -1,5 +1,7 @@
 // Rejects the pulled parts that fail their test on the bench.
+import ./jobs
 import ./late
+import ./orders
 import ./owners
 import ./parts { PartId }
 import ./placing
@@ -12,6 +14,7 @@ import ./names { OrderId, Puller }
 pub fn reject(edit state: State, id: PartId) {
   match state.parts.get(id) else fail Rejection.no_such_part {
     :reported(owner, puller, :pulled) => {
+      check_limit(state, owner)
       reopen(edit state, id, owner, puller)
       placing.run(edit state)
     }
@@ -19,6 +22,15 @@ pub fn reject(edit state: State, id: PartId) {
     :rejected(_, _) => {}
     :in_stock | :queued(_) | :reserved(_) | :sent(_, _) | :reported(_, _, :damaged | :missing) =>
       fail Rejection.not_pulled
+  }
+}
+
+// A job that isn't filled is open already, or stays canceled.
+fn check_limit(state: State, owner: OrderId) {
+  if state.jobs.get(owner) is some(job) {
+    if job.stage is :filled and jobs.is_at_limit(state) { fail Rejection.too_many_jobs }
+  } else if orders.is_at_limit(state) {
+    fail Rejection.too_many_orders
   }
 }
 

@@ -1,6 +1,8 @@
+import ./names { Kind, Model, Name }
 import ./script {
   ask, ask_as, job_tickets, load, statuses, three_civics, with_job_in_hand, yard_with_one_order,
 }
+import ./state { Order }
 
 fn report(edit state: State, puller: Str, lines: [Str]) {
   for line in lines { expect ask_as(edit state, puller, line) == "OK" }
@@ -155,4 +157,57 @@ test "a puller keeps a job's other tickets when one of its parts is rejected" {
   (line, status) = each(("RETURN", "queued c3"), ("PULLED c2 ecu", "short c2"))
   report(edit state, "ann", [line])
   expect statuses(edit state, "j1") == status
+}
+
+// ## Limits
+
+// No car has a hood. Each ORDER reshuffles all the others, so only the last is sent as a command.
+fn order_hoods(edit state: State, count: Int) {
+  (kind, model) = (Kind("hood"), Model("civic"))
+  for i in 1..count {
+    order = Order { kind, model, number: state.next_number(), stage: :unfilled }
+    state.orders.insert(OrderId(Name("h{i}")), order)
+  }
+
+  load(edit state, ["ORDER h{count} hood civic"])
+}
+
+test "an order isn't reopened past the limit, but a surplus part can still be rejected" {
+  var state = with_filled_order()
+  load(edit state, ["ORDER o2 ecu civic"])
+  expect ask_as(edit state, "bo", "FETCH") == "OK 1\nc2 civic row-2 ecu o2"
+  load(edit state, ["RECALL bo", "CANCEL o2"])
+  expect ask_as(edit state, "bo", "PULLED c2 ecu") == "OK late"
+  order_hoods(edit state, 5_000)
+
+  expect ask(edit state, "REJECT c1 engine") == "ERR too_many_orders"
+  expect statuses(edit state, "o1") == "filled c1"
+  expect ask(edit state, "SHOW c1").ends_with("\nengine pulled o1 ann")
+  load(edit state, ["REJECT c2 ecu", "CANCEL h7", "REJECT c1 engine", "REJECT c1 engine"])
+  expect statuses(edit state, "o1 o2") == "queued c2, canceled"
+}
+
+fn add_jobs(edit state: State, count: Int) {
+  for i in 0..count { load(edit state, ["JOB other{i} civic door hood"]) }
+}
+
+test "a filled job isn't reopened past the limit" {
+  var state = with_filled_job()
+  add_jobs(edit state, 200)
+  expect ask(edit state, "REJECT c2 engine") == "ERR too_many_jobs"
+  expect statuses(edit state, "j1") == "filled c2"
+
+  // Once it's open, it needs no more room.
+  load(edit state, ["CANCEL other7", "REJECT c2 engine", "REJECT c2 engine", "REJECT c2 ecu"])
+  expect statuses(edit state, "j1") == "queued c3"
+}
+
+test "the limit on jobs doesn't hold for a canceled job's part, or an order's" {
+  var state = with_short_job()
+  load(edit state, ["CANCEL j1", "ORDER o1 engine civic"])
+  expect ask_as(edit state, "ann", "FETCH") == "OK 1\nc1 civic row-1 engine o1"
+  report(edit state, "ann", ["PULLED c1 engine"])
+  add_jobs(edit state, 200)
+  load(edit state, ["REJECT c2 engine", "REJECT c1 engine"])
+  expect statuses(edit state, "j1 o1") == "canceled, queued c3"
 }

@@ -34,12 +34,14 @@ pub fn add(edit state: State, id: OrderId, model: Model, listed: [Kind]) {
     return
   }
 
-  if open_count(state) >= max_open_jobs { fail Rejection.too_many_jobs }
+  if is_at_limit(state) { fail Rejection.too_many_jobs }
   number = state.next_number()
   state.jobs.insert(id, Job { model, kinds, number, stage: :waiting, remaining: kinds, car: none })
   prove if is_sound(old state) { owners_agree(state) } by { new_job_agrees(old state, state, id) }
   proof others_stay_settled(old state, state, none)
 }
+
+pub fn is_at_limit(state: State) -> Bool { open_count(state) >= max_open_jobs }
 
 fn open_count(state: State) -> Int { state.count_jobs_at(:waiting) + state.count_jobs_at(:sent) }
 

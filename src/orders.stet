@@ -25,11 +25,13 @@ pub fn place(edit state: State, id: OrderId, kind: Kind, model: Model) {
     return
   }
 
-  if open_count(state) >= max_open_orders { fail Rejection.too_many_orders }
+  if is_at_limit(state) { fail Rejection.too_many_orders }
   state.orders.insert(id, Order { kind, model, number: state.next_number(), stage: :unfilled })
   proof others_stay_settled(old state, state, kind)
   reshuffle.run(edit state, kind)
 }
+
+pub fn is_at_limit(state: State) -> Bool { open_count(state) >= max_open_orders }
 
 // Sent orders count, since each may have to wait again.
 fn open_count(state: State) -> Int {
