@@ -26,6 +26,7 @@ type Record {
   on_offer: Set<(Int, Text)> = Set(),
   closed: Map<(Int, Text), Text> = Map(),  // as SHOW words them
   open_orders: Map<Text, Want> = Map(),    // oldest first
+  filled_orders: Map<Text, Want> = Map(),
   in_hand: List<(Text, Promise)> = [],
   ever_sent: Map<(Text, Int, Text), Text> = Map(),  // each puller's latest order for each part
   heard: List<(Report, Text)> = [],                 // the accepted reports, with their replies
@@ -138,6 +139,12 @@ fn job_status(job: Job, tickets: [Promise]) -> Text {
 fn Record.audit(self, edit state: State) -> List<Promise> {
   for (_, held) in @in_hand {
     expect ask(edit state, "STATUS {held.order}") == "OK sent {held.car}"
+  }
+
+  for order, want in @filled_orders {
+    status = ask(edit state, "STATUS {order}")
+    car = status.trim_prefix("OK filled ").to_int() else panic("a filled order stays filled")
+    expect @closed[(car, want.kind)].starts_with("pulled {order} ")
   }
 
   reserved = @place_jobs()
@@ -325,6 +332,7 @@ fn Record.report(edit self, edit state: State, report: Report) {
 fn Record.close(edit self, report: Report, order: Text) {
   @closed[(report.car, report.kind)] = "{report.outcome} {order} {report.puller}"
   if report.outcome != "pulled" { return }
+  if @open_orders.get(order) is some(want) { @filled_orders[order] = want }
   @open_orders.retain((id, _) => id != order)
   if edit @jobs.get(order) is some(job) {
     job.needs.retain(kind => kind != report.kind)
@@ -354,6 +362,34 @@ fn Record.close_late(edit self, report: Report) {
   } else {
     @close(report, order)
   }
+}
+
+fn Record.reject(edit self, edit state: State, car: Int, kind: Text) {
+  reply = ask(edit state, "REJECT {car} {kind}")
+  shown = @describe_part(car, kind, queued: []) else {
+    expect reply == "ERR no_such_part"
+    return
+  }
+
+  match shown.words().list()[..] {
+    [word, order, puller] if ["pulled", "surplus", "rejected"].has(word) => {
+      expect reply == "OK"
+      @closed[(car, kind)] = "rejected {order} {puller}"
+      if word == "pulled" { @reopen(order, kind) }
+    }
+    else => expect reply == "ERR not_pulled"
+  }
+}
+
+fn Record.reopen(edit self, order: Text, kind: Text) {
+  if edit @jobs.get(order) is some(job) {
+    job.needs = (job.needs + [kind]).sorted()
+    if not @closed.any((_, shown) => shown.starts_with("pulled {order} ")) { job.started_on = none }
+    return
+  }
+
+  @open_orders[order] = @filled_orders.swap_remove(order) else panic("its part had filled it")
+  @open_orders = Map.of_pairs(@line.filter_map(id => (id, try @open_orders.get(id))))
 }
 
 fn Record.order(edit self, edit state: State, id: Text, want: Want) {
@@ -386,7 +422,8 @@ fn accepts(edit state: State, line: Str, is_allowed: Bool) -> Bool {
 }
 
 // The actions that send, report and take back tickets are numbered from 13 to 21.
-const action_count = 27
+const reject_action = 27
+const action_count = 28
 const job_action_count = 4  // These come after the others.
 
 fn Record.take_step(edit self, edit state: State, edit rng: random.Rng, step: Int, action: Int) {
@@ -432,7 +469,13 @@ fn Record.take_step(edit self, edit state: State, edit rng: random.Rng, step: In
     }
     25 => @correct_model(edit state, car, model)
     26 => @clear(edit state, car, queued)
-    27 => if rng.choice(@jobs.keys()) is some(id) { @cancel_job(edit state, id) }
+    27 => {
+      part = if rng.below(4) == 0 { none } else { rng.choice(@closed.keys()) }
+      (tested_car, tested_kind) = part else (car, kind)
+      @reject(edit state, tested_car, tested_kind)
+      @show(edit state, tested_car, @audit(edit state))
+    }
+    28 => if rng.choice(@jobs.keys()) is some(id) { @cancel_job(edit state, id) }
     else => @add_job(edit state, edit rng, "j{step}")
   }
 }
@@ -487,6 +530,7 @@ test "the yard agrees with the record when everyone was sent for the same part" 
       match rng.below(6) {
         0 => record.take_back(ask(edit state, "RECALL cy"), "cy")
         1 => record.take_step(edit state, edit rng, step, rng.below(action_count))
+        2 => record.reject(edit state, 0, "hood")
         else => {}
       }
 
@@ -598,4 +642,31 @@ test "in a full yard, jobs compete with orders, and are placed afresh for a CLEA
       _ = tried_record.audit(edit tried_state)
     }
   }
+}
+
+// ## Rejected parts
+
+// A random day seldom fills a job.
+test "the yard agrees with the record when many parts are pulled, and then rejected" (seed: u64) {
+  var state = State {}, rng = random.new(seed), record = yard_for_jobs(edit state, edit rng)
+  for i in 0..4 {
+    record.add_job(edit state, edit rng, "job{i}")
+    want = Want { kind: record.kinds[rng.below(3)], model: models[rng.below(3)] }
+    record.order(edit state, "order{i}", want)
+  }
+
+  for step in 0..60 {
+    match rng.below(6) {
+      0 => record.fetch(edit state, pullers[rng.below(3)], record.audit(edit state))
+      1..=2 => if rng.choice(record.in_hand) is some((puller, Promise { car, kind, .. })) {
+        record.report(edit state, Report { puller, car, kind, outcome: "pulled" })
+      }
+      3 => record.take_step(edit state, edit rng, step, reject_action)
+      4 => record.take_step(edit state, edit rng, step, 13 + rng.below(9))
+      else =>
+        record.take_step(edit state, edit rng, step, rng.below(action_count + job_action_count))
+    }
+  }
+
+  _ = record.audit(edit state)
 }
