@@ -141,6 +141,7 @@ test "the office and the pullers can both look, but can't do each other's work" 
     expect send("office", "FETCH") == "ERR forbidden"
     expect send("ann", "CAR c1 civic row-1") == "ERR forbidden"
     expect send("ann", "JOB j1 civic engine ecu") == "ERR forbidden"
+    expect send("ann", "REJECT c1 engine") == "ERR forbidden"
     expect send("ann", "SHOW c1") == "ERR no_such_car"
   })
 }
@@ -348,6 +349,7 @@ const busy_day: List<(Text, Text)> = [
   ("bo", "MISSING c1 hood"),  // This is late.
   ("office", "SCHEDULE c1 2027-02-01"),
   ("office", "CLEAR c1"),
+  ("office", "REJECT c1 starter"),
 ]
 
 fn snapshot() -> List<Text> {
@@ -511,5 +513,67 @@ test "whatever fails, a job moves whole" {
     tickets = send("ann", "FETCH")
     expect (tickets == job_tickets(3) and reply != "ERR not_saved")
       or (tickets == job_tickets(2) and reply != "OK")
+  })
+}
+
+// ## Rejected parts
+
+// Ann has pulled c1's hood for the order.
+fn with_filled_order(scenario: fn()) {
+  with_one_order(() => {
+    expect send("ann", "FETCH") == first_ticket
+    expect send("ann", "PULLED c1 hood") == "OK"
+    scenario()
+  })
+}
+
+const rejected_hood = "OK 2\nc1 civic row-1 none\nhood rejected o1 ann"
+
+test "a rejected part is replaced, through restarts" {
+  with_filled_order(() => {
+    expect send("ann", "REJECT c1 hood") == "ERR forbidden"
+    load(["REJECT c1 hood"])
+    restart()
+    expect send("office", "STATUS o1") == "OK queued c2"
+    expect send("office", "SHOW c1") == rejected_hood
+    expect send("bo", "FETCH") == second_ticket
+    expect send("bo", "PULLED c2 hood") == "OK"
+    restart()
+    load(["REJECT c1 hood"])
+    expect send("ann", "PULLED c1 hood") == "OK"
+    expect send("office", "SHOW c1") == rejected_hood
+    expect send("office", "STATUS o1") == "OK filled c2"
+  })
+}
+
+test "when two desks reject a part as a puller fetches, its order gets one replacement" {
+  with_filled_order(() => {
+    expect send("counter", "AUTH Token-for-tests-office") == "OK"
+    replies =
+      at_once([("office", "REJECT c1 hood"), ("counter", "REJECT c1 hood"), ("bo", "FETCH")])
+    status = send("office", "STATUS o1")
+    expect (replies == ["OK", "OK", second_ticket] and status == "OK sent c2")
+      or (replies == ["OK", "OK", "OK 0"] and status == "OK queued c2")
+  })
+}
+
+test "a reopened order doesn't take the ticket that a puller fetches for a newer one" {
+  with_filled_order(() => {
+    load(["ORDER o2 hood civic"])
+    replies = at_once([("office", "REJECT c1 hood"), ("bo", "FETCH")])
+    unfilled = send("office", "UNFILLED")
+    expect (replies == ["OK", second_ticket] and unfilled == "OK 1\no2 hood civic")
+      or (replies == ["OK", "OK 1\nc2 civic row-2 hood o2"] and unfilled == "OK 1\no1 hood civic")
+  })
+}
+
+test "whatever fails, a part is rejected together with the reopening of its order" {
+  with_filled_order(() => {
+    reply = simulate(() => send("office", "REJECT c1 hood"))
+    restart()
+    seen = [send("office", "SHOW c1"), send("office", "STATUS o1")]
+    expect (seen == [rejected_hood, "OK queued c2"] and reply != "ERR not_saved")
+      or (seen == ["OK 2\nc1 civic row-1 none\nhood pulled o1 ann", "OK filled c1"]
+        and reply != "OK")
   })
 }
