@@ -92,6 +92,21 @@ def empty_the_queue(office, names):
     filled = [order for _, _, order, outcome in reports if outcome == "PULLED"]
     unfilled = [order for order, _, _ in office.listing("UNFILLED")]
     assert sorted(filled + unfilled) == sorted(f"o{order}" for order in range(ORDERS))
+    return [(car, part, order) for car, part, order, outcome in reports if outcome == "PULLED"]
+
+
+def reject_at_the_limit(office, pulled):
+    """Reopens all the filled orders but one, and a new order takes the room that's left."""
+    for car, part, _ in pulled[1:]:
+        office.expect(f"REJECT {car} {part}")
+    office.expect(f"ORDER last {kind(0)} m0")
+
+    car, part, order = pulled[0]
+    office.expect(f"REJECT {car} {part}", "ERR too_many_orders")
+    office.expect(f"STATUS {order}", f"OK filled {car}")
+    office.expect("CANCEL last")
+    office.expect(f"REJECT {car} {part}")
+    assert office.ask(f"STATUS {order}").split()[1] in ("queued", "unfilled")
 
 
 def orders_only(office, names):
@@ -100,9 +115,10 @@ def orders_only(office, names):
     office.expect("CAR c1 rare row")
     office.expect("SCHEDULE c1 2020-01-01")
     office.expect("CLEAR c1", "ERR open_tickets")
-    empty_the_queue(office, names)
+    pulled = empty_the_queue(office, names)
     office.expect("CLEAR c1")
     office.expect("CAR extra m0 row")
+    reject_at_the_limit(office, pulled)
 
 
 def run_on_server(scenario):

@@ -42,6 +42,19 @@ def work_one_car(number, name):
     return [order for *_, order in tickets]
 
 
+def reject_at_the_limit(office, job, room):
+    """Rejects each of a filled job's parts, once new jobs have taken the room that there was."""
+    for number in range(room):
+        office.expect(f"JOB new{number} m{number} {' '.join(kinds_for(number))}")
+    car = office.ask(f"STATUS {job}").split()[2]
+    office.expect(f"REJECT {car} {kind(0)}", "ERR too_many_jobs")
+    office.expect("CANCEL new0")
+    for part in kinds_for(int(job[1:])):
+        office.expect(f"STATUS {job}", f"OK {'filled' if part == kind(0) else 'short'} {car}")
+        office.expect(f"REJECT {car} {part}")
+    assert office.ask(f"STATUS {job}").startswith("OK queued")
+
+
 def with_jobs(office, names):
     # The oldest jobs are for the pullers. Nothing fits them at first, which keeps the loading quick.
     for job in range(PULLERS):
@@ -80,6 +93,7 @@ def with_jobs(office, names):
     assert Client(names[0]).listing("FETCH")
     office.expect(f"RECALL {names[0]}")
     office.expect("CANCEL j199")
+    reject_at_the_limit(office, min(filled), room=len(filled) + 1)
     expect_whole_jobs(office)
 
 
