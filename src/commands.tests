@@ -661,7 +661,14 @@ test "the yard agrees with the record when many parts are pulled, and then rejec
       1..=2 => if rng.choice(record.in_hand) is some((puller, Promise { car, kind, .. })) {
         record.report(edit state, Report { puller, car, kind, outcome: "pulled" })
       }
-      3 => record.take_step(edit state, edit rng, step, reject_action)
+      3 => {
+        started = record.jobs.keys().filter(id => record.jobs[id].started_on is not none)
+        if rng.below(3) == 0 and rng.choice(started) is some(id) {
+          record.cancel_job(edit state, id)
+        }
+
+        record.take_step(edit state, edit rng, step, reject_action)
+      }
       4 => record.take_step(edit state, edit rng, step, 13 + rng.below(9))
       else =>
         record.take_step(edit state, edit rng, step, rng.below(action_count + job_action_count))
