@@ -1,24 +1,52 @@
 // Rejects the pulled parts that fail their test on the bench.
+import ./guarantees { is_rejected, keeps_orders, only_moves_unsent, rejects_pull }
 import ./jobs
 import ./late
 import ./orders
 import ./owners
 import ./parts { PartId }
 import ./placing
+import ./promises { is_sound, is_sound_but_for, is_waiting, jobs_are_placed, others_stay_settled }
 import ./rejection { Rejection }
 import ./reshuffle
 import ./state { State }
-import ./names { OrderId, Puller }
+import ./names { Kind, OrderId, Puller }
 
 // A repeat changes nothing, so it can't undo the replacement.
 pub fn reject(edit state: State, id: PartId) {
+  claim if is_sound(old state) {
+    is_sound(state) and keeps_orders(old state, state, canceling: none)
+  }
+
+  claim if jobs_are_placed(old state) { jobs_are_placed(state) }
+  claim if fails or is_rejected(old state, id) {
+    identical(state, old state)
+  } else {
+    only_rejects(old state, state, id)
+  }
+
+  claim match (old state).parts.row(id) {
+    some(:reported(owner, _, :pulled)) => if is_sound(old state) {
+      fails == would_pass_limit(old state, owner) and if succeeds { needs(state, owner, id.1) }
+    }
+    some(:surplus(_, _)) => succeeds
+      and identical(state.orders, (old state).orders)
+      and identical(state.jobs, (old state).jobs)
+    some(:rejected(_, _)) => succeeds
+    else => fails
+  }
+
   match state.parts.get(id) else fail Rejection.no_such_part {
     :reported(owner, puller, :pulled) => {
       check_limit(state, owner)
       reopen(edit state, id, owner, puller)
       placing.run(edit state)
     }
-    :surplus(order, puller) => state.parts.put(id, :rejected(order, puller))
+    :surplus(order, puller) => {
+      state.parts.put(id, :rejected(order, puller))
+      proof owners.nobody_is_affected(old state, state)
+      proof others_stay_settled(old state, state, none)
+    }
     :rejected(_, _) => {}
     :in_stock | :queued(_) | :reserved(_) | :sent(_, _) | :reported(_, _, :damaged | :missing) =>
       fail Rejection.not_pulled
@@ -36,7 +64,44 @@ fn check_limit(state: State, owner: OrderId) {
 
 // The order or job needs this kind of part again, in its old place in the line.
 fn reopen(edit state: State, id: PartId, owner: OrderId, puller: Puller) {
+  proved require state.parts.row(id) == some(:reported(owner, puller, :pulled))
+  claim only_rejects(old state, state, id)
+  claim if is_sound(old state) {
+    is_sound(state)
+      and keeps_orders(old state, state, canceling: none)
+      and needs(state, owner, id.1)
+  }
+
   late.keep_receipts(edit state, id)
+  proof owners.nobody_is_affected(old state, state)
   owners.put_part(edit state, id, owner, :rejected(owner, puller))
+  prove if is_sound(old state) { is_sound_but_for(state, id.1) } by {
+    owners.needs_one_reshuffle(old state, state, id)
+  }
+
   reshuffle.run(edit state, id.1)
+}
+
+// ## The terms of the claims
+
+// This part is rejected, and unsent tickets may have moved. Every report is on record as it was.
+pub spec fn only_rejects(before: State, after: State, id: PartId) -> Bool {
+  rejects_pull(before, after, id)
+    and only_moves_unsent(before, after, except: id)
+    and identical(after.cars, before.cars)
+    and identical(after.late_reports, before.late_reports)
+    and identical(after.taken_back, before.taken_back)
+    and every part: PartId {
+      every puller: Puller { after.receipt(puller, part) == before.receipt(puller, part) }
+    }
+}
+
+// The order is waiting again, or the job is without this kind of part.
+pub spec fn needs(state: State, owner: OrderId, kind: Kind) -> Bool {
+  is_waiting(state, owner, kind) or (state.jobs.row(owner) is some(job) and job.remaining.has(kind))
+}
+
+pub spec fn would_pass_limit(state: State, owner: OrderId) -> Bool {
+  (state.orders.row(owner)?.stage is some(:filled) and orders.is_at_limit(state))
+    or (state.jobs.row(owner)?.stage is some(:filled) and jobs.is_at_limit(state))
 }

@@ -5,7 +5,8 @@ import ./bench
 import ./crushing
 import ./guarantees {
   accounts_for_sent_tickets, believes_pulls, cleared_cars_are_closed, keeps_orders, keeps_reports,
-  keeps_sent_tickets, keeps_stock, only_moves_unsent, respects_clearing, sends_only_queued_tickets,
+  keeps_sent_tickets, keeps_stock, only_moves_unsent, rejects_nothing, respects_clearing,
+  sends_only_queued_tickets,
 }
 import ./inventory
 import ./jobs
@@ -33,6 +34,9 @@ pub fn run_for_office(edit state: State, command: OfficeCommand, today: time.Dat
 
   spec canceling = if command is :cancel_order(order) { some(order) } else { none }
   claim if is_sound(old state) { keeps_orders(old state, state, canceling) }
+
+  // `bench.reject` says which part is rejected.
+  claim command is :reject(_) or rejects_nothing(old state, state)
 
   // `crushing.clear` says which parts go with a car.
   spec dropped = if command is :drop_part(car, kind) { some((car, kind)) } else { none }
@@ -69,6 +73,7 @@ pub fn run_for_puller(edit state: State, puller: Puller, command: PullerCommand)
   claim sends_only_queued_tickets(old state, state)
   claim keeps_reports(old state, state)
   claim believes_pulls(old state, state)
+  claim rejects_nothing(old state, state)
   claim respects_clearing(old state, state)
   claim if cleared_cars_are_closed(old state) { cleared_cars_are_closed(state) }
   claim if is_sound_and_placed(old state) { is_sound(state) }

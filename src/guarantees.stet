@@ -104,13 +104,15 @@ pub spec fn only_requeues(before: State, after: State) -> Bool {
 }
 
 // A part that was reported stays that way, so it has no new ticket. Its outcome only changes from
-// missing to another puller's late pull. Even then, each puller's own report stays on record.
+// missing to another puller's late pull, or from pulled to rejected. Even then, each puller's own
+// report stays on record.
 pub spec fn keeps_reports(before: State, after: State) -> Bool {
   every id: PartId {
     (if is_reported(before, id) and after.parts.row(id) != before.parts.row(id) {
-      before.parts.row(id) is some(:reported(_, reporter, :missing))
-        and is_pulled_late(after, id)
-        and after.late_reports.row(id)?.puller != some(reporter)
+      (before.parts.row(id) is some(:reported(_, reporter, :missing))
+          and is_pulled_late(after, id)
+          and after.late_reports.row(id)?.puller != some(reporter))
+        or rejects_pull(before, after, id)
     })
       and (if before.late_reports.row(id) is some(was) {
         after.late_reports.row(id) is some(now)
@@ -122,6 +124,29 @@ pub spec fn keeps_reports(before: State, after: State) -> Bool {
         }
       }
   }
+}
+
+// The part had been pulled, and now it's rejected. It names the same order and puller.
+pub spec fn rejects_pull(before: State, after: State, id: PartId) -> Bool {
+  before.parts.row(id) is some(:reported(order, puller, :pulled) | :surplus(order, puller))
+    and after.parts.row(id) == some(:rejected(order, puller))
+}
+
+pub spec fn is_rejected(state: State, id: PartId) -> Bool {
+  state.parts.row(id) is some(:rejected(_, _))
+}
+
+pub spec fn rejects_nothing(before: State, after: State) -> Bool {
+  every id: PartId {
+    if is_rejected(after, id) { is_rejected(before, id) }
+  }
+}
+
+// After any change, a rejected part is still not on offer, and counts for no order or job.
+pub proof fn rejected_part_is_never_used(before: State, after: State, id: PartId) {
+  require keeps_reports(before, after), is_rejected(before, id)
+  claim after.parts.row(id) == before.parts.row(id)
+  claim after.parts.row(id) is some(part) and not part.is_on_offer() and part.order() is none
 }
 
 // The part was closed by its late report, which says that it was pulled.
@@ -144,6 +169,7 @@ pub spec fn respects_tickets(before: State, after: State) -> Bool {
     and sends_only_queued_tickets(before, after)
     and keeps_reports(before, after)
     and believes_pulls(before, after)
+    and rejects_nothing(before, after)
 }
 
 // This puller's report may have closed the part, and unsent tickets may have moved.
@@ -159,7 +185,7 @@ pub spec fn is_wrongly_missing(state: State, id: PartId) -> Bool {
 }
 
 pub spec fn is_reported(state: State, id: PartId) -> Bool {
-  state.parts.row(id) is some(:reported(_, _, _) | :surplus(_, _))
+  state.parts.row(id) is some(:reported(_, _, _) | :surplus(_, _) | :rejected(_, _))
 }
 
 // A part that was reported late isn't on offer. At most, another puller still has a ticket for it.

@@ -1,6 +1,6 @@
 // Takes the reports that arrive after their ticket was returned or recalled, as they do from a
 // handheld that was out of range. What the puller found is still true.
-import ./guarantees { is_reported, keeps_orders, only_reports, respects_tickets }
+import ./guarantees { is_reported, keeps_orders, only_reports, rejects_nothing, respects_tickets }
 import ./names { OrderId, Puller }
 import ./owners { is_unowned, only_part_differs, stays_agreed }
 import ./parts { Outcome, PartId }
@@ -25,7 +25,8 @@ pub fn report(edit state: State, puller: Puller, id: PartId, outcome: Outcome) {
   }
 
   claim if fails and was_sent and outcome is :pulled {
-    (old state).parts.row(id) is some(:reported(_, _, :pulled | :damaged) | :surplus(_, _))
+    (old state).parts.row(id)
+        is some(:reported(_, _, :pulled | :damaged) | :surplus(_, _) | :rejected(_, _))
       or (old state).late_reports.row(id)?.outcome is some(:pulled | :damaged)
   }
 
@@ -65,7 +66,7 @@ fn can_accept(state: State, id: PartId, outcome: Outcome) -> Bool {
 
 // If a late report was waiting, and outranks what the ticket's holder has found, it counts instead.
 pub fn overrule_holder(edit state: State, holder: Puller, id: PartId, found: Outcome) {
-  claim only_part_differs(old state, state, id)
+  claim only_part_differs(old state, state, id) and rejects_nothing(old state, state)
   claim if owners_agree(old state) and is_unowned(old state, id) {
     stays_agreed(old state, state, id.1)
   }
@@ -90,7 +91,7 @@ fn keep_receipt(edit state: State, puller: Puller, id: PartId) {
 
 // Takes a part that nobody holds off offer for good. Its kind then needs a reshuffle.
 pub fn close_part(edit state: State, id: PartId, late_report: LateReport) {
-  claim only_part_differs(old state, state, id)
+  claim only_part_differs(old state, state, id) and rejects_nothing(old state, state)
   claim if owners_agree(old state) and is_unowned(old state, id) {
     stays_agreed(old state, state, id.1)
   }

@@ -5,8 +5,8 @@ import ./guarantees { cleared_cars_are_closed, keeps_orders, late_reports_stand 
 import ./names { CarId, Kind, OrderId }
 import ./parts { Part, PartId }
 import ./promises {
-  is_all_on, is_held_for, is_sound, is_sound_but_for, is_waiting, job_matches, jobs_still_match,
-  others_stay_settled, owners_agree, tickets_match,
+  is_all_on, is_held_for, is_pulled_for, is_sound, is_sound_but_for, is_waiting, job_matches,
+  jobs_still_match, others_stay_settled, owners_agree, tickets_match,
 }
 import ./state { Job, JobStage, Order, Stage, State }
 
@@ -15,7 +15,7 @@ import ./state { Job, JobStage, Order, Stage, State }
 pub fn put_part(edit state: State, id: PartId, owner: OrderId, part: Part) {
   proved require is_for(part, owner)
   claim is_put(old state, state, id, owner, part) and only_part_differs(old state, state, id)
-  claim if owners_agree(old state) and can_own(old state, id, owner) {
+  claim if owners_agree(old state) and can_put(old state, id, owner, part) {
     stays_agreed(old state, state, id.1)
   } by {
     owners_still_agree(old state, state, id, owner, part)

@@ -12,6 +12,11 @@ pub spec fn can_own(state: State, id: PartId, owner: OrderId) -> Bool {
     or (is_unowned(state, id) and (is_waiting(state, owner, id.1) or suits_job(state, id, owner)))
 }
 
+// A part that was pulled for this owner can also be rejected.
+pub spec fn can_put(state: State, id: PartId, owner: OrderId, part: Part) -> Bool {
+  can_own(state, id, owner) or (is_pulled_for(state, id, owner) and part is :rejected(_, _))
+}
+
 pub spec fn is_unowned(state: State, id: PartId) -> Bool {
   state.parts.row(id) is not some(:sent(_, _) | :reported(_, _, :pulled))
 }
@@ -53,13 +58,22 @@ spec fn is_updated(state: State, id: OrderId, car: CarId, was: Job, now: Job) ->
   now.model == was.model
     and now.kinds == was.kinds
     and now.number == was.number
-    and now.stage is not :canceled
+    and (now.stage is :canceled) == (was.stage is :canceled)
     and (now.car is none or now.car == some(car))
-    and if is_all_on(state, id, was, car) { job_matches(state, id, now) }
+    and if is_all_on(state, id, was, car)
+        and (was.stage is not :canceled or is_left_undone(state, id, car, was)) {
+          job_matches(state, id, now)
+        }
+}
+
+// None of the job's tickets is held, and one of its parts isn't pulled.
+spec fn is_left_undone(state: State, id: OrderId, car: CarId, job: Job) -> Bool {
+  (every part: PartId { not is_held_for(state, part, id) })
+    and any kind in job.kinds { not is_pulled_for(state, (car, kind), id) }
 }
 
 proof fn owners_still_agree(before: State, after: State, id: PartId, owner: OrderId, part: Part) {
-  require owners_agree(before), can_own(before, id, owner), is_for(part, owner)
+  require owners_agree(before), can_put(before, id, owner, part), is_for(part, owner)
   require is_put(before, after, id, owner, part), only_part_differs(before, after, id)
   claim owners_agree(after)
   claim keeps_orders(before, after, canceling: none)

@@ -1,6 +1,7 @@
 // Hands tickets to pullers, one car at a time, and takes their reports.
 import ./guarantees {
-  is_pulled_late, is_reported, is_wrongly_missing, keeps_orders, only_reports, respects_tickets,
+  is_pulled_late, is_rejected, is_reported, is_wrongly_missing, keeps_orders, only_reports,
+  respects_tickets,
 }
 import ./late
 import ./names { CarId, Kind, OrderId, Puller }
@@ -146,6 +147,12 @@ pub fn report(edit state: State, puller: Puller, id: PartId, outcome: Outcome) -
     }
   }
 
+  // A report of a rejected part is accepted only as a repeat, and changes nothing.
+  claim if is_rejected(old state, id) {
+    identical(state, old state)
+      and succeeds == ((old state).receipt(puller, id)?.outcome == some(outcome))
+  }
+
   // Nobody can report a part that they weren't sent for.
   claim if succeeds {
     is_holder
@@ -178,6 +185,12 @@ pub fn report(edit state: State, puller: Puller, id: PartId, outcome: Outcome) -
 // none of its tickets is held.
 fn close_ticket(edit state: State, puller: Puller, id: PartId, order: OrderId, outcome: Outcome) {
   proved require state.parts.row(id) == some(:sent(order, puller))
+  claim state.parts.row(id) == some(:reported(order, puller, outcome))
+    or (outcome is :missing and is_pulled_late(state, id))
+  claim if (old state).receipt(puller, id) is none {
+    state.receipt(puller, id) == some(Receipt { outcome, timing: :in_time })
+  }
+
   claim respects_tickets(old state, state)
   claim only_reports(old state, state, puller, id)
   claim if is_sound(old state) {
@@ -261,6 +274,6 @@ spec fn only_takes_back(before: State, after: State, puller: Puller) -> Bool {
         and holder == puller
         and after.taken_back.row((id.0, id.1, puller))?.order == some(order)
         and not is_wrongly_missing(after, id)
-        and (is_unsent(after, id) or is_reported(after, id)))
+        and (is_unsent(after, id) or (is_reported(after, id) and not is_rejected(after, id))))
   }
 }
