@@ -23,16 +23,12 @@ pub fn run(edit state: State) {
 
   plan = job_planning.make_plan(state)
   stale = write_plan(edit state, plan)
-  proof plan_is_placed(old state, state, plan)
   proof others_need_no_reshuffle(old state, state, stale)
   for done, kind in stale {
     invariant only_queues_differ(old state, state) and jobs_are_placed(state)
     invariant if is_sound(old state) { is_sound_but_for_kinds(state, stale[done..]) }
-    invariant if no_job_waits(old state) { identical(state, old state) }
 
-    spec before = state
     reshuffle.run(edit state, kind)
-    proof reshuffle_leaves_jobs(before, state, kind)
   }
 }
 

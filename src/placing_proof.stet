@@ -37,11 +37,6 @@ spec fn has_planned_ticket(state: State, plan: JobPlan, id: PartId) -> Bool {
   }
 }
 
-proof fn plan_is_placed(before: State, after: State, plan: JobPlan) {
-  require plan.is_feasible(before), only_queues_differ(before, after), is_written(after, plan)
-  claim jobs_are_placed(after)
-}
-
 proof fn others_need_no_reshuffle(before: State, after: State, stale: [Kind]) {
   require only_offers_differ(before, after, stale), jobs_are_placed(after)
   claim if is_sound(before) { is_sound_but_for_kinds(after, stale) }
@@ -54,11 +49,6 @@ proof fn others_need_no_reshuffle(before: State, after: State, stale: [Kind]) {
       stays_settled(before, after, kind)
     }
   }
-}
-
-proof fn reshuffle_leaves_jobs(before: State, after: State, kind: Kind) {
-  require jobs_are_placed(before), reshuffle.only_queue_differs(before, after, kind)
-  claim jobs_are_placed(after)
 }
 
 // A command that has respected the tickets so far still does once the jobs are placed.

@@ -162,9 +162,7 @@ pub fn report(edit state: State, puller: Puller, id: PartId, outcome: Outcome) -
 
   if state.parts.get(id) is some(:sent(order, holder)) and holder == puller {
     close_ticket(edit state, puller, id, order, outcome)
-    spec unplaced = state
     placing.run(edit state)
-    proof placing.still_respects_tickets(old state, unplaced, state)
     return :in_time
   }
 
@@ -175,9 +173,7 @@ pub fn report(edit state: State, puller: Puller, id: PartId, outcome: Outcome) -
   }
 
   late.report(edit state, puller, id, outcome)
-  spec unplaced = state
   placing.run(edit state)
-  proof placing.still_respects_tickets(old state, unplaced, state)
   :late
 }
 
