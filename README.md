@@ -1,6 +1,6 @@
 # Salvage pull ticket queue
 
-A TCP server that sends a salvage yard's parts pullers to donor cars. The office loads cars, an interchange table, crush dates and orders. Handhelds fetch tickets one car at a time, and report each part as pulled, damaged or missing. The server keeps reshuffling the unsent tickets to cover as many orders as it can, and lists the rest. A *job* orders several parts that all have to come from one car.
+A TCP server that sends a salvage yard's parts pullers to donor cars. The office loads cars, an interchange table, crush dates and orders. Handhelds fetch tickets one car at a time, and report each part as pulled, damaged or missing. The server keeps reshuffling the unsent tickets to cover as many orders as it can, and lists the rest. A *job* orders several parts that all have to come from one car. A pulled part that fails its test can be *rejected*, which puts its order back in the line.
 
 ## Running it
 
@@ -45,6 +45,7 @@ A request is one line of words, and the first has to be `AUTH token`. So the ser
 | `JOB job model kind kind…` | Orders 2 to 10 different kinds, all from one car (see Jobs, below) |
 | `CANCEL order` | Cancels an open order or job, unless a puller holds one of its tickets |
 | `RECALL puller` | Takes back all of a puller's tickets |
+| `REJECT car kind` | Rejects a pulled part that failed on the bench (see Rejected parts, below) |
 | `SCHEDULE car date` | Sets its crush date, as `2027-03-01` or `none` |
 | `CLEAR car` | Clears it for crushing, if its date has come, no puller holds one of its tickets, and every queued order and job stays queued without it |
 
@@ -69,7 +70,13 @@ There's room for 10,000 uncleared cars of 200 parts each, 5,000 open orders, 200
 
 An engine needs its own computer, so `JOB j1 civic engine ecu` gets tickets for both on one car, or for neither. Jobs and orders share their ids and one line by age, and a job's tickets carry its id in the order's place. A job takes the car that leaves the most single orders covered, and never costs an older order its part until it's started. NOTES.md has the exact rules.
 
-**Pullers: inspect all of a job's parts before you pull any.** If one is damaged or missing, report it, finish the car's other orders, and `RETURN` the rest. The job then moves whole to another car, if one can supply it. But the first pull *starts* the job, and ties it to that car for good. If the car can't supply the rest, the job is `short`, and stays open so that the office can call the customer.
+**Pullers: inspect all of a job's parts before you pull any.** If one is damaged or missing, report it, finish the car's other orders, and `RETURN` the rest. The job then moves whole to another car, if one can supply it. But the first pull *starts* the job, and ties it to that car for as long as a pulled part counts for it. If the car can't supply the rest, the job is `short`, and stays open so that the office can call the customer.
+
+## Rejected parts
+
+`REJECT c1 starter` takes a part that `SHOW` calls `pulled`, even on a cleared car, and `SHOW` then has `starter rejected o1 ann`. Its order needs a starter again, under the same id and in its old place in the line, so it can take a newer order's unsent ticket. A `surplus` part can be rejected too, which reopens nothing. A filled order or job isn't reopened past the limit on open ones.
+
+A job with no pulled part left is no longer started, and moves whole. **A job that still has a good pulled part isn't split:** it stays on its car, and is `short`. A canceled job stays canceled.
 
 ## What's proved
 
@@ -81,7 +88,8 @@ An engine needs its own computer, so `JOB j1 civic engine ecu` gets tickets for 
 - As many single orders are covered as can be, oldest first. For each kind of part, take any number of the oldest waiting orders: no way of handing out the parts that jobs have left on offer would cover more of them (src/coverage.stet).
 - Only an unsent ticket is ever sent, so it fits at that moment.
 - A sent ticket is never rewritten for another order or puller. It only leaves its holder as their own report, or on record as taken back from them.
-- A part that anyone has reported, even late, is never on offer again. Its outcome only changes from missing to another puller's late pull, so it never fills a second order.
+- A part that anyone has reported, even late, is never on offer again. Its outcome only changes from missing to another puller's late pull, or from pulled or surplus to rejected, so it never fills a second order.
+- A rejected part stays rejected, and counts for no order or job.
 - A part never comes to be called missing while a late pull of it is on record.
 - Each puller's own report stays on record, unchanged, even once it's outranked.
 - A car isn't cleared by a change that finds one of its tickets in a puller's hands, or that costs any order its part or any queued job its tickets. Once cleared, it stays so, and never has an open ticket, sent or unsent.
@@ -95,6 +103,8 @@ An engine needs its own computer, so `JOB j1 civic engine ecu` gets tickets for 
 - An order or a job that's accepted is on record. It's never lost, altered or moved in the line, and only a `CANCEL` that names it cancels it.
 - While no job waits, `CLEAR` is accepted exactly when the car is cleared already, or else its date has come, no puller holds one of its tickets, and there's some way for every covered order to stay covered without it. With or without jobs, it only clears a due car and removes nothing but that car's unsold parts, and a refused `CLEAR` changes nothing.
 - `CAR` corrects an uncleared car, unless that would change its model while a puller holds one of its tickets, and then it changes nothing. It leaves sent tickets and reports as they are.
+- Only `REJECT` rejects a part, and only the one that it names. It's accepted exactly when that part is pulled, surplus or rejected, unless it would reopen a filled order or job while the open ones are at their limit. Counting those is only tested. A repeat or a refusal changes nothing.
+- After a `REJECT` of a pulled part, its order is waiting again, or its job lacks that kind. One of a surplus part changes no order or job. Each puller's report of the part can still be repeated, to the same reply, no other is accepted, and none changes anything.
 - `UNFILLED` finds every unfilled order and every unfilled or short job, and no other.
 
 **Where the proofs stop.** They begin with a parsed command and end with the rows, and take the library's word for its tables. What's said of one command alone is proved of the function that carries it out, and the call to that function is only tested. They start from an empty yard, so they say nothing of data that was saved some other way. They don't show that a command finishes, or never panics. A panic saves nothing. The library doesn't promise that an index lists a row only once, so each reshuffle checks that, and that no two of its orders have the same place in the line. The search for a job's car isn't proved: each placing checks that the car's parts are free and fit, and that no job is placed twice, and the proofs go on from there. So they don't show that a job gets a car when it could.
@@ -102,6 +112,6 @@ An engine needs its own computer, so `JOB j1 civic engine ecu` gets tickets for 
 **Also checked before each change is saved** (src/safety.stet): an order has at most one ticket, and its status agrees with that ticket. A job's parts are on one car and agree with its status, and its unsent tickets are all there or none. A ticket has to fit whenever it changes, or its car's model or its order's or job's kinds or model do. An unsent one also has to whenever the interchange table changes.
 
 **Only tested:**
-- Against a plain record of random days: that cars, parts, fits and dates are recorded as the office gave them, that a new order or job joins the end of the line, the choice of car by crush date, which jobs get a car and which one, that an unstarted job never costs an older order its part, that `CLEAR` is accepted when it should be while a job waits, which tickets a fetch sends and which cars it passes over, whether a part that's pulled late fills its order or counts for its job, which of the other commands are accepted, and what `STATUS`, `UNFILLED`, `SHOW` and `DUE` say.
+- Against a plain record of random days: that cars, parts, fits and dates are recorded as the office gave them, that a new order or job joins the end of the line, the choice of car by crush date, which jobs get a car and which one, that an unstarted job never costs an older order its part, that `CLEAR` is accepted when it should be while a job waits, which tickets a fetch sends and which cars it passes over, whether a part that's pulled late fills its order or counts for its job, which of the other commands are accepted, which reason a refused `REJECT` or report gives, and what `STATUS`, `UNFILLED`, `SHOW` and `DUE` say.
 - On a simulated network and disk: which tokens are refused at startup, sign-in, parsing, today's date, idle connections, clients acting at the same time, and that confirmed writes survive crashes and disk faults.
 - On the built server: its limits, with 50 pullers at once (test/load.py), and with 200 jobs and 10 pullers (test/load_jobs.py). Those fill a tenth of the cars with parts, and slow/full_yard.sh, which is run by hand, fills them all.
