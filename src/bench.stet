@@ -2,6 +2,7 @@
 import ./guarantees { is_rejected, keeps_orders, only_moves_unsent, rejects_pull }
 import ./jobs
 import ./late
+import ./names { Kind, OrderId, Puller }
 import ./orders
 import ./owners
 import ./parts { PartId }
@@ -10,7 +11,6 @@ import ./promises { is_sound, is_sound_but_for, is_waiting, jobs_are_placed, oth
 import ./rejection { Rejection }
 import ./reshuffle
 import ./state { State }
-import ./names { Kind, OrderId, Puller }
 
 // A repeat changes nothing, so it can't undo the replacement.
 pub fn reject(edit state: State, id: PartId) {
