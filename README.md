@@ -80,12 +80,14 @@ A job with no pulled part left is no longer started, and moves whole. **A job th
 
 ## What's proved
 
+A part is *on offer* while it's in stock or its ticket is unsent. An open order or job is *waiting* while no puller holds a ticket for it, so unfilled and short jobs wait too. A report is *late* if its ticket had been returned or recalled.
+
 **Of every change to the saved data,** including one that's added later (src/state.stet):
 - Each single order that's queued, sent or filled has exactly one part, which names that order and no other. So no other order or job is covered by that part. An unfilled or canceled order has none.
 - All of a job's tickets, and the pulled parts that count for it, are on one car. It's sent exactly while a puller holds one of its tickets, and filled exactly once every part is pulled.
 - Only a waiting job has unsent tickets, and it has one for each of its remaining parts, or none.
 - An unsent ticket is for a part that fits, by the interchange table as it is now.
-- As many single orders are covered as can be, oldest first. For each kind of part, take any number of the oldest waiting orders: no way of handing out the parts that jobs have left on offer would cover more of them (src/coverage.stet).
+- The parts that jobs have left cover as many single orders as they can, oldest first. For each kind of part, take any number of the oldest waiting orders: no other way of handing out those parts would cover more of them (src/coverage.stet).
 - Only an unsent ticket is ever sent, so it fits at that moment.
 - A sent ticket is never rewritten for another order or puller. It only leaves its holder as their own report, or on record as taken back from them.
 - A part that anyone has reported, even late, is never on offer again. Its outcome only changes from missing to another puller's late pull, or from pulled or surplus to rejected, so it never fills a second order.
@@ -97,17 +99,22 @@ A job with no pulled part left is no longer started, and moves whole. **A job th
 **Of each of today's commands:**
 - A reshuffle never touches a ticket in a puller's hands. Nor does placing the jobs, or any command but that puller's `RETURN` or report of that part, or a `RECALL` that names them.
 - A fetch only gives tickets that are on record as sent to that puller, for that order.
-- A ticket's holder can always report it. So can a puller who's on record as having had it taken back, unless the part has a report already. Even then, they can report it pulled if all that it has are other pullers' reports of missing. Nobody else can report it, except to repeat their own report.
-- A puller who has reported a part, and no longer holds its ticket, can only repeat that report. It's late exactly if it was the first time, and it changes nothing.
+- A ticket's holder can always report it. So can a puller who had it taken back, if the part has no report yet. If others have only reported it missing, that puller can still report it pulled. Nobody else can report it, except to repeat their own report.
+- A puller who has reported a part, and no longer holds its ticket, can only repeat that report. The repeat gets the same reply, and changes nothing.
 - A part on offer stays so until it's sent, reported or dropped, or there's a `CLEAR`.
 - An order or a job that's accepted is on record. It's never lost, altered or moved in the line, and only a `CANCEL` that names it cancels it.
 - While no job waits, `CLEAR` is accepted exactly when the car is cleared already, or else its date has come, no puller holds one of its tickets, and there's some way for every covered order to stay covered without it. With or without jobs, it only clears a due car and removes nothing but that car's unsold parts, and a refused `CLEAR` changes nothing.
 - `CAR` corrects an uncleared car, unless that would change its model while a puller holds one of its tickets, and then it changes nothing. It leaves sent tickets and reports as they are.
-- Only `REJECT` rejects a part, and only the one that it names. It's accepted exactly when that part is pulled, surplus or rejected, unless it would reopen a filled order or job while the open ones are at their limit. Counting those is only tested. A repeat or a refusal changes nothing.
-- After a `REJECT` of a pulled part, its order is waiting again, or its job lacks that kind. One of a surplus part changes no order or job. Each puller's report of the part can still be repeated, to the same reply, no other is accepted, and none changes anything.
-- `UNFILLED` finds every unfilled order and every unfilled or short job, and no other.
+- Only `REJECT` rejects a part, and only the one that it names. It's accepted exactly when that part is pulled, surplus or rejected, unless it would reopen a filled order or job while the open ones are at their limit. The limits, and counting the open ones, are only tested. A repeat or a refusal changes nothing.
+- After a `REJECT` of a pulled part, its order is waiting again, or its job lacks that kind. One of a surplus part changes no order or job. Pullers can only repeat their earlier reports of a rejected part, which changes nothing.
+- The search behind `UNFILLED` finds every unfilled order and every unfilled or short job, and no other. Turning those into the reply's lines is only tested.
 
-**Where the proofs stop.** They begin with a parsed command and end with the rows, and take the library's word for its tables. What's said of one command alone is proved of the function that carries it out, and the call to that function is only tested. They start from an empty yard, so they say nothing of data that was saved some other way. They don't show that a command finishes, or never panics. A panic saves nothing. The library doesn't promise that an index lists a row only once, so each reshuffle checks that, and that no two of its orders have the same place in the line. The search for a job's car isn't proved: each placing checks that the car's parts are free and fit, and that no job is placed twice, and the proofs go on from there. So they don't show that a job gets a car when it could.
+**Where the proofs stop:**
+- They begin with a parsed command and end with the saved rows, so they don't cover the text of a reply. What's said of one command alone is proved of the function that carries it out, and the call to that function is only tested.
+- The choice of a job's car isn't proved. So it's only tested that a job gets a car when it could, and that an unstarted job never takes an older order's part. That the chosen parts are free and fit, and that no job is placed twice, is checked on every placing, and the proofs rely on that check.
+- They don't show that a command finishes, never panics, or passes the checks below. So a command that's said above to be accepted could still fail in one of those ways, and would then save nothing.
+- They start from an empty yard, so they say nothing of data that was saved some other way, such as by an earlier version.
+- They take the library's word for its tables. It doesn't promise that an index lists a row only once, so each reshuffle checks that, and that no two of its orders have the same place in the line.
 
 **Also checked before each change is saved** (src/safety.stet): an order has at most one ticket, and its status agrees with that ticket. A job's parts are on one car and agree with its status, and its unsent tickets are all there or none. A ticket has to fit whenever it changes, or its car's model or its order's or job's kinds or model do. An unsent one also has to whenever the interchange table changes.
 
