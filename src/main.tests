@@ -85,6 +85,15 @@ test "a line that's cut off by a dropped connection isn't run" {
   })
 }
 
+test "a byte-order mark or a blank line doesn't end a list, but a misspelled command does" {
+  with_server(() => {
+    load(["CAR c2 civic row-2", "PARTS c2 ecu engine"])
+    expect send("office", "\u{feff}ORDER o1 ecu civic\n\n  \r\nSTATUS o1") == "OK\nOK queued c2"
+    reply = write_bytes("office", "ORDRE o2 ecu civic\n", 1s)
+    expect reply.bytes() == "ERR unknown_command\n" and reply.is_closed()
+  })
+}
+
 test "bytes that aren't text are refused" {
   with_server(() => {
     expect write_bytes("stranger", [0xff, '\n'], 1s).bytes() == "ERR not_signed_in\n"
