@@ -1,6 +1,9 @@
 #!/usr/bin/env python3
 """Pipes lists into the built server. A simulated client can't shut just its sending side."""
+import random
 import socket
+from codecs import BOM_UTF8
+from itertools import count
 
 from load import PORT, run_on_server
 
@@ -29,7 +32,39 @@ def last_line_is_cut_off(office):
     assert pipe(SIGN_IN.strip()) == [], "a stranger was answered"
 
 
+def untidy_list(rng, orders):
+    """The orders, among blank lines, as some editor or spreadsheet might save them."""
+    def line(words):
+        start = rng.choice([b"", BOM_UTF8]) + rng.choice([b"", b" ", b"\t"])
+        return start + words + rng.choice([b"", b" \t"]) + rng.choice([b"\n", b"\r\n"])
+
+    lines = []
+    for order in orders:
+        lines += [line(b"") for _ in range(rng.randrange(3))]
+        lines.append(line(f"ORDER {order} ecu civic".encode()))
+    return b"".join(lines)
+
+
+def lists_end_anywhere(office):
+    """Each line that has a word gets one reply, and it's run exactly if that reply is OK."""
+    for seed in range(8):
+        for size in count():
+            orders = [f"{seed}-{size:03}-{number}" for number in range(3)]
+            whole = untidy_list(random.Random(seed), orders)
+            if size > len(whole):
+                break
+
+            *finished, rest = whole[:size].split(b"\n")
+            placed = sum(b"ORDER" in line for line in finished)
+            is_cut_off = bool(rest.removeprefix(BOM_UTF8).split())
+            expect_replies(whole[:size], ["OK"] * placed + ["ERR unfinished_line"] * is_cut_off)
+            for number, order in enumerate(orders):
+                status = "OK unfilled" if number < placed else "ERR no_such_order"
+                office.expect(f"STATUS {order}", status)
+
+
 def piped_lists(office, _names):
+    lists_end_anywhere(office)
     last_line_is_cut_off(office)
 
 
