@@ -14,6 +14,7 @@
 8. All of a job's tickets, and the pulled parts that count for it, are on one car. A waiting job has tickets for all its remaining parts or for none.
 9. A rejected part is never offered again, and never fills anything.
 10. A `REJECT` never changes anyone's place in the line, and repeating it never undoes the replacement.
+11. A line that was cut off is never run.
 
 ## Other rules
 - Interchange is one-way, and doesn't chain. A part fits its own model, and each model that the table names for it.
@@ -39,6 +40,7 @@
 - `CLEAR` first moves a due car's unsent tickets to other cars. If a puller holds one of its tickets, or a queued order or job wouldn't stay queued when placed afresh without the car, it gets `ERR open_tickets` and changes nothing. A short job doesn't hold up its car.
 - Clearing a car is final, and forgets its unsold parts.
 - The ids of orders, of jobs and of cleared cars can never be used again.
+- The sign-in line gets no allowances: a blank line or a byte-order mark before `AUTH` gets `ERR not_signed_in`, and an `AUTH` with no newline gets no reply.
 - A connection that's silent for an hour is closed, or for 30 seconds before it signs in. A puller keeps their tickets when that happens.
 
 ## Rules for jobs

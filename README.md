@@ -64,6 +64,8 @@ A request is one line of words, and the first has to be `AUTH token`. So the ser
 
 A write gets `OK` once it's on disk. After `ERR not_saved` nothing has changed, and after `ERR unconfirmed` or no reply it may have. Either way, it's safe to send the line again, except that a second `RECALL` also takes whatever that puller has fetched since. The server hangs up after a bad token, a line that isn't a command, or one over 16 KB (`ERR too_long`).
 
+A list can be piped in after the `AUTH` line. From then on, a byte-order mark that starts a line is ignored, and a line with no words is skipped without a reply. **End the last line with a newline.** Without one it may have been cut off, so it isn't run, and gets `ERR unfinished_line`.
+
 There's room for 10,000 uncleared cars of 200 parts each, 5,000 open orders, 200 open jobs, and 100 donors for each kind and model. Closed orders, jobs, tickets and cleared cars are kept in memory for good.
 
 ## Jobs
@@ -121,4 +123,4 @@ A part is *on offer* while it's in stock or its ticket is unsent. An open order 
 **Only tested:**
 - Against a plain record of random days: that cars, parts, fits and dates are recorded as the office gave them, that a new order or job joins the end of the line, the choice of car by crush date, which jobs get a car and which one, that an unstarted job never costs an older order its part, that `CLEAR` is accepted when it should be while a job waits, which tickets a fetch sends and which cars it passes over, whether a part that's pulled late fills its order or counts for its job, which of the other commands are accepted, which reason a refused `REJECT` or report gives, and what `STATUS`, `UNFILLED`, `SHOW` and `DUE` say.
 - On a simulated network and disk: which tokens are refused at startup, sign-in, parsing, today's date, idle connections, clients acting at the same time, and that confirmed writes survive crashes and disk faults.
-- On the built server: its limits, with 50 pullers at once (test/load.py), and with 200 jobs and 10 pullers (test/load_jobs.py). Those fill a tenth of the cars with parts, and slow/full_yard.sh, which is run by hand, fills them all.
+- On the built server: piped lists that end at any byte (test/piped_lists.py), and its limits, with 50 pullers at once (test/load.py), and with 200 jobs and 10 pullers (test/load_jobs.py). Those fill a tenth of the cars with parts, and slow/full_yard.sh, which is run by hand, fills them all.

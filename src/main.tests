@@ -242,6 +242,14 @@ test "a silent puller is disconnected after an hour, and keeps their tickets" {
   })
 }
 
+test "a blank line gets no reply, and doesn't count as a request that's under way" {
+  with_server(() => {
+    expect send("office", each("", " \t\r", "\u{feff}")) == ""
+    wait(59m, jumps: 10)
+    expect send("office", "DUE") == "OK 0"
+  })
+}
+
 test "a silent stranger is disconnected after 30 seconds" {
   with_server(() => {
     expect not write_bytes("stranger", "", 29s).is_closed()

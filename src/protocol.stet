@@ -41,9 +41,14 @@ pub fn can_carry(token: Str) -> Bool {
   line.size <= max_line_size and ((parse_sign_in(line) == token) catch _ { false })
 }
 
+// An editor may put one at the start of a file, and files may be joined.
+fn without_byte_order_mark(line: [u8]) -> [u8] { line.strip_prefix("\u{feff}") else line }
+
+pub fn has_word(line: [u8]) -> Bool { without_byte_order_mark(line).words().first() is not none }
+
 // Case is ignored, so that "C12" and "c12" can't be loaded as two cars.
 pub fn parse(line: [u8]) -> Request {
-  text = (line.utf8() else fail Rejection.unknown_command).lower_ascii()
+  text = (without_byte_order_mark(line).utf8() else fail Rejection.unknown_command).lower_ascii()
   words = text.words().list()
   match words[..] {
     ["car", car, model, place] =>

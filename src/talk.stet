@@ -34,7 +34,16 @@ pub fn handle_connection(edit connection: listener.Connection, staff: Staff, tim
 fn serve_requests(edit connection: listener.Connection, caller: Caller, time_zone: Zone) {
   loop {
     connection.mark_idle()  // A shutdown doesn't wait for a connection that is between requests.
-    line = connection.read_line(max_line_size)
+    line = connection.read_line(max_line_size) catch :closed {
+      // A last line with no newline may have been cut off, so it isn't run.
+      if protocol.has_word(connection.buffered()) {
+        send_reply(edit connection, "ERR unfinished_line")
+      }
+
+      return
+    }
+
+    if not protocol.has_word(line) { continue }
     reply = respond(caller, line, today: time_zone.to_local(Clock.now()).date) catch e {
       match e {
         // The client may be speaking another protocol, so its later lines mustn't run as commands.
