@@ -1,4 +1,6 @@
-import ./script { ask, ask_as, job_tickets, load, with_job_in_hand, yard_with_one_order }
+import ./script {
+  ask, ask_as, job_tickets, load, three_civics, with_job_in_hand, yard_with_one_order,
+}
 
 // The ticket for c1's hood was recalled from Ann, and Bo holds it now.
 fn after_recall() -> State {
@@ -74,6 +76,47 @@ test "a pull doesn't outrank a report of damage, or another pull" {
   expect ask_as(edit state, "ann", "PULLED c1 hood")
     == if is_ann_first { "OK late" } else { "ERR already_reported" }
   expect ask(edit state, "SHOW c1") == "OK 2\nc1 civic row-1 none\nhood {outcome} o1 bo"
+}
+
+// ## What the office sees
+
+const ecu_ticket = "OK 1\nc2 civic row-2 ecu o1"
+
+// The ticket for c2's ecu was recalled from Ann, and Bo holds it now.
+fn with_recalled_ecu() -> State {
+  var state = three_civics(["ORDER o1 ecu civic"])
+  expect ask_as(edit state, "ann", "FETCH") == ecu_ticket
+  load(edit state, ["RECALL ann"])
+  expect ask_as(edit state, "bo", "FETCH") == ecu_ticket
+  state
+}
+
+fn shown_ecu(edit state: State) -> Text { ask(edit state, "SHOW c2").lines()[2] }
+
+test "a late pull that waits is shown, and can be rejected once the holder is recalled" {
+  var state = with_recalled_ecu()
+  expect ask(edit state, "REJECT c2 ecu") == "ERR not_pulled"
+  expect ask_as(edit state, "ann", "PULLED c2 ecu") == "OK late"
+  expect shown_ecu(edit state) == "ecu sent o1 bo late pulled ann"
+  expect ask(edit state, "REJECT c2 ecu") == "ERR in_hand"
+  expect ask_as(edit state, "bo", "FETCH") == ecu_ticket
+
+  load(edit state, ["RECALL bo"])
+  expect shown_ecu(edit state) == "ecu pulled o1 ann"
+  load(edit state, ["REJECT c2 ecu"])
+  expect shown_ecu(edit state) == "ecu rejected o1 ann"
+  expect ask(edit state, "STATUS o1") == "OK queued c3"
+}
+
+test "of two late reports, the one that outranks the other is shown until it counts" {
+  var state = with_recalled_ecu()
+  load(edit state, ["RECALL bo"])
+  expect ask_as(edit state, "cy", "FETCH") == ecu_ticket
+  expect ask_as(edit state, "ann", "MISSING c2 ecu") == "OK late"
+  expect ask_as(edit state, "bo", "PULLED c2 ecu") == "OK late"
+  expect shown_ecu(edit state) == "ecu sent o1 cy late pulled bo"
+  expect ask_as(edit state, "cy", "MISSING c2 ecu") == "OK"
+  expect shown_ecu(edit state) == "ecu pulled o1 bo"
 }
 
 // ## Jobs

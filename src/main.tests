@@ -563,6 +563,25 @@ test "a rejected part is replaced, through restarts" {
   })
 }
 
+test "a late report of damage is shown while it waits, and after the holder pulls the part" {
+  with_server(() => {
+    load(["CAR c2 civic row-2", "PARTS c2 ecu engine", "ORDER o1 ecu civic"])
+    expect send("ann", "FETCH") == "OK 1\nc2 civic row-2 ecu o1"
+    load(["RECALL ann"])
+    expect send("bo", "FETCH") == "OK 1\nc2 civic row-2 ecu o1"
+    expect send("ann", "DAMAGED c2 ecu") == "OK late"
+    expect send("office", "SHOW c2").lines()[2] == "ecu sent o1 bo late damaged ann"
+    expect send("office", "REJECT c2 ecu") == "ERR not_pulled"
+
+    expect send("bo", "PULLED c2 ecu") == "OK"
+    restart()
+    expect send("office", "STATUS o1") == "OK filled c2"
+    expect send("office", "SHOW c2").lines()[2] == "ecu pulled o1 bo late damaged ann"
+    load(["REJECT c2 ecu"])
+    expect send("office", "SHOW c2").lines()[2] == "ecu rejected o1 bo late damaged ann"
+  })
+}
+
 test "when two desks reject a part as a puller fetches, its order gets one replacement" {
   with_filled_order(() => {
     expect send("counter", "AUTH Token-for-tests-office") == "OK"
