@@ -36,6 +36,12 @@ pub fn reject(edit state: State, id: PartId) {
     else => fails
   }
 
+  // The office is never told that a part wasn't pulled while a late pull of it is waiting.
+  claim if (old state).parts.row(id) is some(:sent(_, _))
+      and (old state).late_reports.row(id)?.outcome is some(:pulled) {
+    fails Rejection.in_hand
+  }
+
   match state.parts.get(id) else fail Rejection.no_such_part {
     :reported(owner, puller, :pulled) => {
       check_limit(state, owner)

@@ -61,6 +61,13 @@ fn Record.believed(self, car: Int, kind: Str) -> Report? {
   reports.first_where(((other, _)) => other.outcome == "pulled")?.0 else report
 }
 
+// The late report that's waiting, or that the holder's counted instead of.
+fn Record.unheeded(self, car: Int, kind: Str) -> Report? {
+  late = @reports_of(car, kind).filter(((_, reply)) => reply == "OK late").map(heard => heard.0)
+  report = late.first_where(other => other.outcome == "pulled") else try late.first()
+  if @is_held(car, kind) or @believed(car, kind) != some(report) { report } else { none }
+}
+
 fn Record.is_due(self, car: Int) -> Bool { @crush_dates[car] <= today }
 
 fn Record.open_tickets(self, car: Int, queued: [Promise]) -> Int {
@@ -210,7 +217,11 @@ fn Record.describe_part(self, car: Int, kind: Text, queued: [Promise]) -> Text? 
 }
 
 fn Record.show(self, edit state: State, car: Int, queued: [Promise]) {
-  lines = @kinds.filter_map(kind => "\n{kind} {try @describe_part(car, kind, queued)}")
+  lines = @kinds.filter_map(kind => {
+    late = @unheeded(car, kind).map(report => " late {report.outcome} {report.puller}")
+    "\n{kind} {try @describe_part(car, kind, queued)}{late else ""}"
+  })
+
   expect ask(edit state, "SHOW {car}")
     == "OK {lines.size + 1}\n{@describe_car(car)}{lines.join("")}"
 }
@@ -377,6 +388,7 @@ fn Record.reject(edit self, edit state: State, car: Int, kind: Text) {
       @closed[(car, kind)] = "rejected {order} {puller}"
       if word == "pulled" { @reopen(order, kind) }
     }
+    ["sent", ..] if @unheeded(car, kind)?.outcome == "pulled" => expect reply == "ERR in_hand"
     else => expect reply == "ERR not_pulled"
   }
 }
