@@ -1,7 +1,7 @@
 # Notes
 
 ## Open questions about the spec
-- Should a job that still has a good pulled part get a rejected part's replacement from another car? The ticket for `REJECT` says "from whichever car has one that fits", but that would split the job, against rule 8. So the job stays on its car, which has no second part of that kind, and is `short`. The office has to cancel it and order again, at the back of the line.
+- Should `SHOW` keep a late report of damage once a third puller's late pull counts? Say ann reports `DAMAGED` late, the holder reports `MISSING`, and cy then reports `PULLED` late. The ticket shows a late report while it waits or the holder's counts instead, and now neither is so. So the line is just `pulled o1 cy`, and the damage is no longer shown.
 
 ## Rules that must always hold
 1. One physical part is never promised twice, to orders or jobs.
@@ -30,6 +30,7 @@
 - A recalled ticket is offered again at once, though its handheld isn't told, so two pullers can go for one part.
 - One puller's `PULLED` outranks another's `MISSING`, whichever arrives first, even if both are late. Apart from `REJECT`, this is the only way that a part's recorded outcome changes. Any other late report of a part that has a report gets `ERR already_reported`.
 - A late report waits while another puller holds the part's ticket. It takes effect if that ticket is returned or recalled, and a pull also does if it's reported missing. Otherwise the holder's report is the one that counts.
+- `SHOW` gives a part's late report unless it's the one that counts. Of two, it gives the one that outranks the other.
 - If an earlier version saved a part as missing after it had accepted a late pull of it, that part stays missing.
 - Nobody can change their own report. Repeating an accepted one gets the same reply and changes nothing, even if it has been outranked. Its part can't be dropped, and loading it again does nothing.
 - Handhelds that sign in under one name count as one puller, and get the same tickets.
@@ -56,9 +57,9 @@
 - A `JOB` with no kinds gets `ERR bad_job` too. Its names are checked first, then its list, then its id, and then the limit on open jobs, which counts sent and short ones.
 
 ## Rules for rejected parts
-- `REJECT` takes a part that's `pulled` or `surplus`, even on a cleared car. A part in any other state gets `ERR not_pulled`, and an unknown car or part gets `ERR no_such_part`. A repeat gets `OK`. Neither a repeat nor a refusal changes anything.
+- `REJECT` takes a part that's `pulled` or `surplus`, even on a cleared car. A sent part gets `ERR in_hand` while a late pull of it waits. Any other part gets `ERR not_pulled`, and an unknown car or part gets `ERR no_such_part`. A repeat gets `OK`. Neither a repeat nor a refusal changes anything.
 - The order or job that the part counted for needs that kind again, in its old place in the line, so it can take a newer one's unsent tickets. A `surplus` part reopens nothing, and a canceled job stays canceled.
-- A job with no pulled part left is no longer started, and moves whole. One that has another is `short`. Either way, a puller first keeps any of its tickets that they hold.
+- A job with no pulled part left is no longer started, and moves whole. One that has another stays on its car, by rule 8, and is `short`. Either way, a puller first keeps any of its tickets that they hold.
 - Reopening a filled order or job gets `ERR too_many_orders` or `ERR too_many_jobs` if the limit on open ones has been reached. No other `REJECT` is held to those limits.
 - A part that's already `surplus` doesn't become the replacement, even if it was pulled for the same order. A late pull that arrives after the `REJECT` can.
 - Pullers' reports of a rejected part get the replies that they would have got before, and change nothing. `DROP` and `PARTS` treat it like any reported part.

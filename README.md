@@ -59,7 +59,7 @@ A request is one line of words, and the first has to be `AUTH token`. So the ser
 |-|-|
 | `STATUS order` | Gives `unfilled`, `queued car`, `sent car`, `filled car` or `canceled`. A job can also be `short car` |
 | `UNFILLED` | Lists the orders that can't be filled as `order kind model`, oldest first. An unfilled or short job has a line for each remaining part, sorted by kind |
-| `SHOW car` | Lists `car model place date`, and then `kind state [order [puller]]` for each part. The date may be `none` or `cleared` |
+| `SHOW car` | Lists `car model place date`, and then `kind state [order [puller]]` for each part. The date may be `none` or `cleared`. A part's line ends with `late outcome puller` if a late report of it is waiting, or the holder's report counted instead |
 | `DUE` | Lists the cars whose date has come as `car model place date open-tickets` |
 
 A write gets `OK` once it's on disk. After `ERR not_saved` nothing has changed, and after `ERR unconfirmed` or no reply it may have. Either way, it's safe to send the line again, except that a second `RECALL` also takes whatever that puller has fetched since. The server hangs up after a bad token, a line that isn't a command, or one over 16 KB (`ERR too_long`).
@@ -77,6 +77,8 @@ An engine needs its own computer, so `JOB j1 civic engine ecu` gets tickets for 
 ## Rejected parts
 
 `REJECT c1 starter` takes a part that `SHOW` calls `pulled`, even on a cleared car, and `SHOW` then has `starter rejected o1 ann`. Its order needs a starter again, under the same id and in its old place in the line, so it can take a newer order's unsent ticket. A `surplus` part can be rejected too, which reopens nothing. A filled order or job isn't reopened past the limit on open ones.
+
+**If `REJECT` gets `ERR in_hand`, recall the holder, and reject the part then.** A recalled puller has brought it in while another holds its ticket, so `SHOW` has `ecu sent o1 bo late pulled ann`. After `RECALL bo`, ann's pull counts, and can be rejected. Left alone, it would fill the order once bo found the part missing.
 
 A job with no pulled part left is no longer started, and moves whole. **A job that still has a good pulled part isn't split:** it stays on its car, and is `short`. A canceled job stays canceled.
 
@@ -107,7 +109,7 @@ A part is *on offer* while it's in stock or its ticket is unsent. An open order 
 - An order or a job that's accepted is on record. It's never lost, altered or moved in the line, and only a `CANCEL` that names it cancels it.
 - While no job waits, `CLEAR` is accepted exactly when the car is cleared already, or else its date has come, no puller holds one of its tickets, and there's some way for every covered order to stay covered without it. With or without jobs, it only clears a due car and removes nothing but that car's unsold parts, and a refused `CLEAR` changes nothing.
 - `CAR` corrects an uncleared car, unless that would change its model while a puller holds one of its tickets, and then it changes nothing. It leaves sent tickets and reports as they are.
-- Only `REJECT` rejects a part, and only the one that it names. It's accepted exactly when that part is pulled, surplus or rejected, unless it would reopen a filled order or job while the open ones are at their limit. The limits, and counting the open ones, are only tested. A repeat or a refusal changes nothing.
+- Only `REJECT` rejects a part, and only the one that it names. It's accepted exactly when that part is pulled, surplus or rejected, unless it would reopen a filled order or job while the open ones are at their limit. The limits, and counting the open ones, are only tested. A repeat or a refusal changes nothing. While a late pull waits, the reason is `in_hand`.
 - After a `REJECT` of a pulled part, its order is waiting again, or its job lacks that kind. One of a surplus part changes no order or job. Pullers can only repeat their earlier reports of a rejected part, which changes nothing.
 - The search behind `UNFILLED` finds every unfilled order and every unfilled or short job, and no other. Turning those into the reply's lines is only tested.
 
@@ -121,6 +123,6 @@ A part is *on offer* while it's in stock or its ticket is unsent. An open order 
 **Also checked before each change is saved** (src/safety.stet): an order has at most one ticket, and its status agrees with that ticket. A job's parts are on one car and agree with its status, and its unsent tickets are all there or none. A ticket has to fit whenever it changes, or its car's model or its order's or job's kinds or model do. An unsent one also has to whenever the interchange table changes.
 
 **Only tested:**
-- Against a plain record of random days: that cars, parts, fits and dates are recorded as the office gave them, that a new order or job joins the end of the line, the choice of car by crush date, which jobs get a car and which one, that an unstarted job never costs an older order its part, that `CLEAR` is accepted when it should be while a job waits, which tickets a fetch sends and which cars it passes over, whether a part that's pulled late fills its order or counts for its job, which of the other commands are accepted, which reason a refused `REJECT` or report gives, and what `STATUS`, `UNFILLED`, `SHOW` and `DUE` say.
+- Against a plain record of random days: that cars, parts, fits and dates are recorded as the office gave them, that a new order or job joins the end of the line, the choice of car by crush date, which jobs get a car and which one, that an unstarted job never costs an older order its part, that `CLEAR` is accepted when it should be while a job waits, which tickets a fetch sends and which cars it passes over, whether a part that's pulled late fills its order or counts for its job, which of the other commands are accepted, which reason any other refused `REJECT` or report gives, and what `STATUS`, `UNFILLED`, `SHOW` and `DUE` say.
 - On a simulated network and disk: which tokens are refused at startup, sign-in, parsing, today's date, idle connections, clients acting at the same time, and that confirmed writes survive crashes and disk faults.
 - On the built server: piped lists that end at any byte (test/piped_lists.py), and its limits, with 50 pullers at once (test/load.py), and with 200 jobs and 10 pullers (test/load_jobs.py). Those fill a tenth of the cars with parts, and slow/full_yard.sh, which is run by hand, fills them all.

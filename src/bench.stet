@@ -54,6 +54,7 @@ pub fn reject(edit state: State, id: PartId) {
       proof others_stay_settled(old state, state, none)
     }
     :rejected(_, _) => {}
+    :sent(_, _) if state.late_reports.get(id)?.outcome is some(:pulled) => fail Rejection.in_hand
     :in_stock | :queued(_) | :reserved(_) | :sent(_, _) | :reported(_, _, :damaged | :missing) =>
       fail Rejection.not_pulled
   }

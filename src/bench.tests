@@ -104,7 +104,8 @@ test "another puller's late pull of a rejected part doesn't fill the order" {
   report(edit state, "bo", ["PULLED c1 hood"])
   load(edit state, ["REJECT c1 hood"])
   expect ask_as(edit state, "ann", "PULLED c1 hood") == reply
-  expect ask(edit state, "SHOW c1").ends_with("\nhood rejected o1 bo")
+  late = if reply == "OK late" { " late pulled ann" } else { "" }
+  expect ask(edit state, "SHOW c1").ends_with("\nhood rejected o1 bo{late}")
   expect statuses(edit state, "o1") == "queued c2"
 }
 

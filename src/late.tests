@@ -75,7 +75,8 @@ test "a pull doesn't outrank a report of damage, or another pull" {
   expect ask_as(edit state, "bo", "{outcome} c1 hood") == "OK"
   expect ask_as(edit state, "ann", "PULLED c1 hood")
     == if is_ann_first { "OK late" } else { "ERR already_reported" }
-  expect ask(edit state, "SHOW c1") == "OK 2\nc1 civic row-1 none\nhood {outcome} o1 bo"
+  late = if is_ann_first { " late pulled ann" } else { "" }
+  expect ask(edit state, "SHOW c1") == "OK 2\nc1 civic row-1 none\nhood {outcome} o1 bo{late}"
 }
 
 // ## What the office sees

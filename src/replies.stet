@@ -2,7 +2,7 @@
 import time
 import ./guarantees { is_queued_job }
 import ./names { CarId, OrderId }
-import ./parts { Part }
+import ./parts { Part, PartId }
 import ./protocol { Query }
 import ./state { Car, Job, State }
 import ./tickets { Ticket }
@@ -32,7 +32,10 @@ fn listing(lines: [Text]) -> Text {
 
 fn show_car(state: State, id: CarId) -> Text {
   car = state.car(id)
-  part_lines = state.parts.all().under(id).map(row => "{row.key().1} {describe_part(row.value())}")
+  part_lines = state.parts.all().under(id).to_list().map(((part_id, part)) => {
+    "{part_id.1} {describe_part(part)}{late_note(state, part_id, part)}"
+  })
+
   listing([describe_car(id, car)] + part_lines)
 }
 
@@ -60,6 +63,14 @@ fn describe_part(part: Part) -> Text {
     :surplus(order, puller) => "surplus {order} {puller}"
     :rejected(order, puller) => "rejected {order} {puller}"
   }
+}
+
+// Gives a part's late report, unless that's the one that counts, which the line already has.
+fn late_note(state: State, id: PartId, part: Part) -> Text {
+  report = state.late_reports.get(id) else return ""
+  counts = part is :reported(_, puller, _) | :surplus(_, puller) | :rejected(_, puller)
+    and puller == report.puller
+  if counts { "" } else { " late {report.outcome.name} {report.puller}" }
 }
 
 fn order_status(state: State, id: OrderId) -> Text {
