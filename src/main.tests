@@ -398,6 +398,22 @@ test "a puller passes over each car that they've handed back, even after a resta
   })
 }
 
+test "a puller who has handed back every car goes around them again, even after a restart" {
+  with_server(() => {
+    load(["CAR c1 civic row-1", "PARTS c1 engine", "CAR c2 civic row-2", "PARTS c2 ecu engine"])
+    load(["CAR c3 civic row-3", "PARTS c3 ecu engine"])
+    load(["ORDER o1 engine civic", "ORDER o2 ecu civic"])
+    restarts = each(false, true)
+    for _ in 0..3 {
+      for ticket in ["c1 civic row-1 engine o1", "c2 civic row-2 ecu o2"] {
+        expect send("ann", "FETCH") == "OK 1\n{ticket}"
+        expect send("ann", "RETURN") == "OK"
+        if restarts { restart() }
+      }
+    }
+  })
+}
+
 fn expect_whole_order(send_with_faults: fn(Str) -> Text) {
   with_server(() => {
     load(["CAR c1 accord row-1", "PARTS c1 hood", "CAR c2 civic row-2", "PARTS c2 hood"])

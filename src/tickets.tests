@@ -1,4 +1,4 @@
-import ./script { ask, ask_as, load, yard, yard_with_one_order }
+import ./script { ask, ask_as, load, three_civics, yard, yard_with_one_order }
 
 // An Accord's hood fits a Civic too. Ann has been sent for the only one, for a Civic.
 fn with_ann_at_work() -> State {
@@ -158,4 +158,22 @@ test "a recall, a late report or a repeated one doesn't change which cars are pa
   }
 
   expect ask_as(edit state, "ann", "FETCH") == "OK 1\nc3 civic row-3 hood o3"
+}
+
+test "a fetch that hands out nothing forgets no car" {
+  var state = three_civics(["ORDER o1 engine civic", "ORDER o2 ecu civic"])
+  expect ask_as(edit state, "ann", "FETCH") == "OK 1\nc1 civic row-1 engine o1"
+  expect ask_as(edit state, "ann", "RETURN") == "OK"
+  load(edit state, ["CANCEL o1", "CANCEL o2"])
+  expect ask_as(edit state, "ann", "FETCH") == "OK 0"
+  load(edit state, ["ORDER o3 engine civic", "ORDER o4 ecu civic"])
+  expect ask_as(edit state, "ann", "FETCH") == "OK 1\nc2 civic row-2 ecu o4"
+}
+
+test "nor does a fetch that only lists the tickets in hand" {
+  var state = with_blocked_car()
+  load(edit state, ["CANCEL o3"])
+  expect ask_as(edit state, "ann", "FETCH") == "OK 1\nc2 civic row-2 hood o2"
+  load(edit state, ["RECALL ann"])
+  expect ask_as(edit state, "ann", "FETCH") == "OK 1\nc2 civic row-2 hood o2"
 }
