@@ -236,9 +236,13 @@ fn Record.list_due(self, edit state: State, queued: [Promise]) {
 }
 
 fn Record.fetch(edit self, edit state: State, puller: Text, queued: [Promise]) {
-  next =
-    queued.first_where(promise => not @handed_back.has((puller, promise.car))) else queued.first()
-  if not @in_hand.any(((holder, _)) => holder == puller) and next is some(oldest) {
+  if not @in_hand.any(((holder, _)) => holder == puller) and not queued.is_empty() {
+    if queued.all(promise => @handed_back.has((puller, promise.car))) {
+      @handed_back.retain(((name, _)) => name != puller)
+    }
+
+    oldest = queued.first_where(promise => not @handed_back.has((puller, promise.car)))
+      else panic("some car isn't passed over")
     for promise in queued.filter(promise => promise.car == oldest.car) {
       @on_offer.swap_remove((promise.car, promise.kind))
       @in_hand.push((puller, promise))

@@ -1,3 +1,4 @@
+import random
 import ./script { ask, ask_as, load, three_civics, yard, yard_with_one_order }
 
 // An Accord's hood fits a Civic too. Ann has been sent for the only one, for a Civic.
@@ -176,4 +177,29 @@ test "nor does a fetch that only lists the tickets in hand" {
   expect ask_as(edit state, "ann", "FETCH") == "OK 1\nc2 civic row-2 hood o2"
   load(edit state, ["RECALL ann"])
   expect ask_as(edit state, "ann", "FETCH") == "OK 1\nc2 civic row-2 hood o2"
+}
+
+// Each car has the only parts for an order or a job. Bo's visits mustn't affect Ann's.
+test "however many cars are blocked, every round of fetches reaches them all" (seed: u64) {
+  var state = State {}, rng = random.new(seed), cars = List.filled_by(1 + rng.below(6), n => "c{n}")
+  rng.shuffle(edit cars)
+  for car in cars {
+    load(edit state, ["CAR {car} {car} row", "PARTS {car} door hood"])
+    line = if rng.below(2) == 0 { "ORDER {car} hood {car}" } else { "JOB {car} {car} door hood" }
+    load(edit state, [line])
+  }
+
+  for _ in 0..4 {
+    for car in cars {
+      for _ in 0..rng.below(3) { _ = visit(edit state, "bo") }
+      expect visit(edit state, "ann") == car
+    }
+  }
+}
+
+// The puller fetches a car, and hands it back.
+fn visit(edit state: State, puller: Str) -> Text {
+  tickets = ask_as(edit state, puller, "FETCH")
+  expect ask_as(edit state, puller, "RETURN") == "OK"
+  tickets.lines()[1].cut(' ').0
 }
