@@ -21,7 +21,7 @@
 - When parts are short, the newest orders go without, as far as that costs no coverage.
 - An order whose part proved unusable keeps its place in the line, so it can take a newer order's unsent ticket.
 - Of the spare parts that fit, an order takes the one whose car has the earliest crush date. Cars with no date come last, and ties go by car id. Covering more orders comes before that.
-- When `FETCH` chooses a car, it passes over those that this puller has handed back by `RETURN` since they last reported a ticket that they held. If no other car has an unsent ticket, it passes over none. A late or repeated report doesn't count as such a report, and a `RECALL` doesn't count as a `RETURN`.
+- When `FETCH` chooses a car, it passes over those that this puller has handed back by `RETURN` since they last reported a ticket that they held. If only those have unsent tickets, it forgets all the cars that this puller has handed back, and then chooses. A `FETCH` that hands out nothing new forgets nothing. A late or repeated report doesn't count as such a report, and a `RECALL` doesn't count as a `RETURN`.
 - Tickets don't time out.
 - A ticket that's queued on a car while one puller is there may go to another puller.
 - A sent ticket stands even if its row is then removed from the interchange table.

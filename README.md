@@ -51,7 +51,7 @@ A request is one line of words, and the first has to be `AUTH token`. So the ser
 
 | A puller | |
 |-|-|
-| `FETCH` | Lists the puller's tickets as `car model place kind order`. One who has none first gets all the unsent tickets on the oldest order's or job's car, passing over the cars that they've handed back (see NOTES.md) |
+| `FETCH` | Lists the puller's tickets as `car model place kind order`. One who has none first gets all the unsent tickets on the oldest order's or job's car, passing over the cars that they've handed back. Once only those have tickets, the puller goes around them again (see NOTES.md) |
 | `PULLED car kind`, `DAMAGED car kind`, `MISSING car kind` | Closes a ticket. The reply is `OK late` if the ticket had been returned or recalled (see NOTES.md) |
 | `RETURN` | Hands back all the puller's tickets |
 

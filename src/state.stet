@@ -58,7 +58,8 @@ pub type State {
   pub late_reports: store.Table<PartId, LateReport> = store.Table(),
   // The reports whose place in `parts` or `late_reports` has gone to a late pull or a REJECT.
   pub outranked: store.Table<(CarId, Kind, Puller), Receipt> = store.Table(),
-  // The cars that each puller has handed back since they last reported a ticket that they held.
+  // The cars that each puller has handed back, until they report a ticket that they held or have
+  // no other car to go to.
   pub passed_over: store.Table<(Puller, CarId), ()> = store.Table(),
 }
 

@@ -31,6 +31,8 @@ pub fn fetch(edit state: State, puller: Puller) -> List<Ticket> {
   }
 
   if state.parts.count_by(it => it.puller, puller) == 0 and next_car(state, puller) is some(car) {
+    // The puller has been around every car that has a ticket, and starts another round.
+    if state.passed_over.has((puller, car)) { forget_handed_back(edit state, puller) }
     send_to_car(edit state, puller, car)
     placing.run(edit state)
   }
@@ -50,6 +52,10 @@ fn next_car(state: State, puller: Puller) -> CarId? {
   }
 
   queued.min_by(((number, car)) => (state.passed_over.has((puller, car)), number))?.1
+}
+
+fn forget_handed_back(edit state: State, puller: Puller) {
+  _ = state.passed_over.remove_range(:under(puller))
 }
 
 // This needs no reshuffle, since what's left of a best matching is a best matching of what's left.
@@ -193,7 +199,7 @@ fn close_ticket(edit state: State, puller: Puller, id: PartId, order: OrderId, o
     is_sound(state) and keeps_orders(old state, state, canceling: none)
   }
 
-  _ = state.passed_over.remove_range(:under(puller))
+  forget_handed_back(edit state, puller)
   proof owners.nobody_is_affected(old state, state)
   owners.put_part(edit state, id, order, :reported(order, puller, outcome))
   if outcome is :pulled {
