@@ -72,3 +72,16 @@ test "even a fetch places the jobs afresh" {
   expect ask_as(edit state, "ann", "FETCH").starts_with("OK 2\nc2")
   expect statuses(edit state, "j1 j2 o1") == "queued c3, sent c2, queued c1"
 }
+
+test "a job and an order follow the crush dates, and stay put when a date is sent again" {
+  var state = three_civics([the_job, "ORDER o1 engine civic"])
+  for (line, expected) in [
+    ("SCHEDULE c3 2027-03-01", "queued c3, queued c1"),
+    ("SCHEDULE c3 2027-03-01", "queued c3, queued c1"),
+    ("SCHEDULE c2 2027-02-01", "queued c2, queued c3"),
+    ("SCHEDULE c2 none", "queued c3, queued c1"),
+  ] {
+    load(edit state, [line])
+    expect statuses(edit state, "j1 o1") == expected
+  }
+}

@@ -16,6 +16,7 @@ PORT = int(os.environ["PORT"])
 FULL_CARS = int(os.environ.get("FULL_CARS", 1_000))
 
 slowest = {}
+server = None
 
 
 class Client:
@@ -121,7 +122,15 @@ def orders_only(office, names):
     reject_at_the_limit(office, pulled)
 
 
+def server_seconds():
+    """The processor time that the server has used."""
+    with open(f"/proc/{server.pid}/stat") as stat:
+        user, system = stat.read().rsplit(")", 1)[1].split()[11:13]
+    return (int(user) + int(system)) / os.sysconf("SC_CLK_TCK")
+
+
 def run_on_server(scenario):
+    global server
     names = [f"puller-{number}" for number in range(PULLERS)]
     os.environ["OFFICE_TOKENS"] = "office:token-for-tests-office"
     os.environ["PULLER_TOKENS"] = ",".join(f"{name}:token-for-tests-{name}" for name in names)
