@@ -13,9 +13,10 @@ import ./jobs
 import ./names { Puller }
 import ./orders
 import ./placing
-import ./promises { is_sound, is_sound_and_placed, jobs_are_placed }
+import ./promises { fits, is_sound, is_sound_and_placed, jobs_are_placed }
 import ./protocol { OfficeCommand, PullerCommand }
 import ./replies
+import ./reshuffle
 import ./state { State }
 import ./tickets
 
@@ -42,6 +43,10 @@ pub fn run_for_office(edit state: State, command: OfficeCommand, today: time.Dat
   spec dropped = if command is :drop_part(car, kind) { some((car, kind)) } else { none }
   claim command is :clear(_) or keeps_stock(old state, state, except: dropped)
 
+  // A line that's sent again changes nothing, and doesn't work out any tickets afresh.
+  claim if is_repeat(old state, command) { identical(state, old state) }
+  claim if is_repeat(old state, command) { placing.run never called and reshuffle.run never called }
+
   match command {
     :put_car(car, model, place) => inventory.put_car(edit state, car, model, place)
     :add_parts(car, kinds) => inventory.add_parts(edit state, car, kinds)
@@ -63,6 +68,21 @@ pub fn run_for_office(edit state: State, command: OfficeCommand, today: time.Dat
   spec unplaced = state
   placing.run(edit state)  // A puller's commands do this themselves, as many change nothing.
   proof placing.still_respects_tickets(old state, unplaced, state)
+}
+
+// The yard is already as the command would have it.
+spec fn is_repeat(state: State, command: OfficeCommand) -> Bool {
+  match command {
+    :put_car(id, model, place) =>
+      state.cars.row(id) is some(car) and car.model == model and car.place == place
+    :add_parts(car, kinds) => every kind in kinds { state.parts.row((car, kind)) is not none }
+    :add_fit(kind, donor, model) => fits(state, kind, donor, model)
+    :schedule(car, none) => state.cars.row(car)?.fate is some(:kept)
+    :schedule(car, some(date)) => state.cars.row(car)?.fate == some(:scheduled(date))
+    :place_order(id, _, _) => state.orders.row(id) is not none
+    :add_job(id, _, _) => state.jobs.row(id) is not none
+    else => false
+  }
 }
 
 // Returns the reply.
