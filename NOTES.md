@@ -35,6 +35,7 @@
 - Nobody can change their own report. Repeating an accepted one gets the same reply and changes nothing, even if it has been outranked. Its part can't be dropped, and loading it again does nothing.
 - Handhelds that sign in under one name count as one puller, and get the same tickets.
 - `RETURN` and `RECALL` get `ERR no_tickets` if the puller holds none.
+- A line that only repeats what's on record moves no ticket, and is about as quick as when nothing waits.
 - A dropped part can be loaded again, since loading is the office's word that it's there.
 - Correcting a car's model reshuffles unsent tickets, and leaves reports and filled orders as they are. While a puller holds one of its tickets, only its place can be corrected, and a change of model gets `ERR in_hand`.
 - A due car supplies parts until it's cleared, and `DUE` counts its unsent tickets as open.

@@ -12,7 +12,7 @@ import ./inventory
 import ./jobs
 import ./names { Puller }
 import ./orders
-import ./placing
+import ./placing { Placement }
 import ./promises { fits, is_sound, is_sound_and_placed, jobs_are_placed }
 import ./protocol { OfficeCommand, PullerCommand }
 import ./replies
@@ -47,7 +47,7 @@ pub fn run_for_office(edit state: State, command: OfficeCommand, today: time.Dat
   claim if is_repeat(old state, command) { identical(state, old state) }
   claim if is_repeat(old state, command) { placing.run never called and reshuffle.run never called }
 
-  match command {
+  placement: Placement = match command {
     :put_car(car, model, place) => inventory.put_car(edit state, car, model, place)
     :add_parts(car, kinds) => inventory.add_parts(edit state, car, kinds)
     :drop_part(car, kind) => inventory.drop_part(edit state, car, kind)
@@ -57,7 +57,10 @@ pub fn run_for_office(edit state: State, command: OfficeCommand, today: time.Dat
     :add_job(job, model, kinds) => jobs.add(edit state, job, model, kinds)
     :cancel_order(job) if state.jobs.has(job) => jobs.cancel(edit state, job)
     :cancel_order(order) => orders.cancel(edit state, order)
-    :recall(puller) => tickets.take_back(edit state, puller)
+    :recall(puller) => {
+      tickets.take_back(edit state, puller)
+      :stale
+    }
     :schedule(car, date) => crushing.schedule(edit state, car, date)
 
     // These place the jobs themselves.
@@ -65,8 +68,9 @@ pub fn run_for_office(edit state: State, command: OfficeCommand, today: time.Dat
     :reject(part) => return bench.reject(edit state, part)
   }
 
+  if placement is :current { return }
   spec unplaced = state
-  placing.run(edit state)  // A puller's commands do this themselves, as many change nothing.
+  placing.run(edit state)  // A puller's commands do this themselves.
   proof placing.still_respects_tickets(old state, unplaced, state)
 }
 
@@ -81,6 +85,10 @@ spec fn is_repeat(state: State, command: OfficeCommand) -> Bool {
     :schedule(car, some(date)) => state.cars.row(car)?.fate == some(:scheduled(date))
     :place_order(id, _, _) => state.orders.row(id) is not none
     :add_job(id, _, _) => state.jobs.row(id) is not none
+    :cancel_order(id) => match state.jobs.row(id) {
+      some(job) => job.stage is :canceled
+      none => state.orders.row(id)?.stage is some(:canceled)
+    }
     else => false
   }
 }

@@ -9,7 +9,7 @@ import ./guarantees {
 import ./names { CarId, Kind, OrderId }
 import ./owners
 import ./parts { PartId }
-import ./placing
+import ./placing { Placement }
 import ./promises {
   Plan, can_spare, can_spare_part, covered, does_without, has_distinct_numbers, is_at, is_left,
   is_plan, is_sound, is_unsent, is_waiting, jobs_are_placed, no_job_waits, no_plan_does_better,
@@ -20,7 +20,7 @@ import ./reshuffle
 import ./state { Car, Fate, State }
 
 // With no date, the car is kept. Unsent tickets move toward the cars that will be crushed first.
-pub fn schedule(edit state: State, id: CarId, date: time.Date?) {
+pub fn schedule(edit state: State, id: CarId, date: time.Date?) -> Placement {
   claim if is_sound(old state) {
     is_sound(state) and keeps_orders(old state, state, canceling: none)
   }
@@ -30,9 +30,12 @@ pub fn schedule(edit state: State, id: CarId, date: time.Date?) {
   claim if cleared_cars_are_closed(old state) { cleared_cars_are_closed(state) }
 
   fate: Fate = if date is some(day) { :scheduled(day) } else { :kept }
-  state.cars.put(id, Car { ..state.standing_car(id), fate })
+  car = state.standing_car(id)
+  if fate == car.fate { return :current }
+  state.cars.put(id, Car { ..car, fate })
   proof others_stay_settled(old state, state, none)
   reshuffle.run_for_car(edit state, id)
+  :stale
 }
 
 // This is final, though it can be repeated. The car's row stays, so that it can't be loaded again.

@@ -3,6 +3,7 @@ import ./guarantees { has_sent_ticket, keeps_orders, only_moves_unsent }
 import ./names { CarId, Kind, Model, Place }
 import ./owners
 import ./parts { PartId }
+import ./placing { Placement }
 import ./promises { is_settled, is_sound, is_unsent, others_stay_settled, stays_settled }
 import ./rejection { Rejection }
 import ./reshuffle
@@ -14,7 +15,7 @@ const max_parts_per_car = 200
 const max_donors = 100
 
 // Adds a car, or corrects one that's already there.
-pub fn put_car(edit state: State, id: CarId, model: Model, place: Place) {
+pub fn put_car(edit state: State, id: CarId, model: Model, place: Place) -> Placement {
   claim if is_sound(old state) { is_sound(state) }
   claim keeps_orders(old state, state, canceling: none)
   claim only_moves_unsent(old state, state, except: none)
@@ -33,10 +34,11 @@ pub fn put_car(edit state: State, id: CarId, model: Model, place: Place) {
     if state.cars.all_by(it => it.standing).count() >= max_cars { fail Rejection.too_many_cars }
     state.cars.insert(id, Car { model, place })
     proof others_stay_settled(old state, state, none)
-    return
+    return :stale
   }
 
   car = state.standing_car(id)
+  if model == car.model and place == car.place { return :current }
   is_new_model = model != car.model
   if is_new_model and state.is_in_hand(id) { fail Rejection.in_hand }
   state.cars.put(id, Car { ..car, model, place })
@@ -49,9 +51,10 @@ pub fn put_car(edit state: State, id: CarId, model: Model, place: Place) {
   }
 
   if is_new_model { reshuffle.run_for_car(edit state, id) }
+  :stale
 }
 
-pub fn add_parts(edit state: State, car: CarId, kinds: [Kind]) {
+pub fn add_parts(edit state: State, car: CarId, kinds: [Kind]) -> Placement {
   claim if is_sound(old state) {
     is_sound(state) and keeps_orders(old state, state, canceling: none)
   }
@@ -59,6 +62,7 @@ pub fn add_parts(edit state: State, car: CarId, kinds: [Kind]) {
   claim only_adds_stock(old state, state)
 
   _ = state.standing_car(car)
+  if kinds.all(kind => state.parts.has((car, kind))) { return :current }
   for kind in kinds {
     invariant if is_sound(old state) {
       is_sound(state) and keeps_orders(old state, state, canceling: none)
@@ -72,6 +76,8 @@ pub fn add_parts(edit state: State, car: CarId, kinds: [Kind]) {
     proof others_stay_settled(before, state, kind)
     reshuffle.run(edit state, kind)
   }
+
+  :stale
 }
 
 // Parts may have come on offer on standing cars, and unsent tickets may have moved.
@@ -88,7 +94,7 @@ spec fn only_adds_stock(before: State, after: State) -> Bool {
 }
 
 // Removes a part that was loaded by mistake, or sold some other way.
-pub fn drop_part(edit state: State, car: CarId, kind: Kind) {
+pub fn drop_part(edit state: State, car: CarId, kind: Kind) -> Placement {
   claim if is_sound(old state) { is_sound(state) }
 
   match state.parts.get((car, kind)) else fail Rejection.no_such_part {
@@ -100,22 +106,24 @@ pub fn drop_part(edit state: State, car: CarId, kind: Kind) {
   proof owners.nobody_is_affected(old state, state)
   proof others_stay_settled(old state, state, kind)
   reshuffle.run(edit state, kind)
+  :stale
 }
 
 // Records that the donor's part fits the model.
-pub fn add_fit(edit state: State, kind: Kind, donor: Model, model: Model) {
+pub fn add_fit(edit state: State, kind: Kind, donor: Model, model: Model) -> Placement {
   claim if is_sound(old state) { is_sound(state) }
 
   var donors = state.other_donors(kind, model)
-  if donor == model or donors.has(donor) { return }
+  if donor == model or donors.has(donor) { return :current }
   if donors.size >= max_donors { fail Rejection.too_many_donors }
   donors.push(donor)
   state.interchange.put((kind, model), Interchange { donors })
   proof others_stay_settled(old state, state, kind)
   reshuffle.run(edit state, kind)
+  :stale
 }
 
-pub fn remove_fit(edit state: State, kind: Kind, donor: Model, model: Model) {
+pub fn remove_fit(edit state: State, kind: Kind, donor: Model, model: Model) -> Placement {
   claim if is_sound(old state) { is_sound(state) }
 
   var donors = state.other_donors(kind, model)
@@ -128,4 +136,5 @@ pub fn remove_fit(edit state: State, kind: Kind, donor: Model, model: Model) {
 
   proof others_stay_settled(old state, state, kind)
   reshuffle.run(edit state, kind)
+  :stale
 }

@@ -1,6 +1,7 @@
 // Takes and cancels jobs, which are sets of parts that all have to come from one car.
 import ./guarantees { keeps_orders }
 import ./names { Kind, Model, OrderId }
+import ./placing { Placement }
 import ./promises {
   is_sound, jobs_match, jobs_still_match, new_job_agrees, others_stay_settled, owners_agree,
 }
@@ -12,7 +13,7 @@ const max_kinds = 10
 const max_open_jobs = 200
 
 // A repeat changes nothing, so a job whose reply was lost can be sent again.
-pub fn add(edit state: State, id: OrderId, model: Model, listed: [Kind]) {
+pub fn add(edit state: State, id: OrderId, model: Model, listed: [Kind]) -> Placement {
   claim if is_sound(old state) { is_sound(state) }
   claim keeps_orders(old state, state, canceling: none)
   claim if succeeds {
@@ -31,7 +32,7 @@ pub fn add(edit state: State, id: OrderId, model: Model, listed: [Kind]) {
   if state.jobs.get(id) is some(job) {
     if job.kinds != kinds or job.model != model { fail Rejection.id_in_use }
     if job.stage is :canceled { fail Rejection.id_in_use }
-    return
+    return :current
   }
 
   if is_at_limit(state) { fail Rejection.too_many_jobs }
@@ -39,13 +40,14 @@ pub fn add(edit state: State, id: OrderId, model: Model, listed: [Kind]) {
   state.jobs.insert(id, Job { model, kinds, number, stage: :waiting, remaining: kinds, car: none })
   prove if is_sound(old state) { owners_agree(state) } by { new_job_agrees(old state, state, id) }
   proof others_stay_settled(old state, state, none)
+  :stale
 }
 
 pub fn is_at_limit(state: State) -> Bool { open_count(state) >= max_open_jobs }
 
 fn open_count(state: State) -> Int { state.count_jobs_at(:waiting) + state.count_jobs_at(:sent) }
 
-pub fn cancel(edit state: State, id: OrderId) {
+pub fn cancel(edit state: State, id: OrderId) -> Placement {
   claim if is_sound(old state) { is_sound(state) }
   claim succeeds == ((old state).jobs.row(id)?.stage is some(:waiting | :canceled))
   claim if succeeds { state.jobs.row(id)?.stage is some(:canceled) }
@@ -53,7 +55,7 @@ pub fn cancel(edit state: State, id: OrderId) {
   job = state.job(id)
   match job.stage {
     :waiting => state.jobs.put(id, Job { ..job, stage: :canceled })
-    :canceled => return
+    :canceled => return :current
     :sent => fail Rejection.in_hand
     :filled => fail Rejection.already_reported
   }
@@ -63,4 +65,5 @@ pub fn cancel(edit state: State, id: OrderId) {
   }
 
   proof others_stay_settled(old state, state, none)
+  :stale
 }

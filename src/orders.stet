@@ -1,5 +1,6 @@
 // Takes and cancels customers' orders.
 import ./names { Kind, Model, OrderId }
+import ./placing { Placement }
 import ./promises { is_sound, others_stay_settled }
 import ./rejection { Rejection }
 import ./reshuffle
@@ -9,7 +10,7 @@ import ./state { Order, State }
 const max_open_orders = 5_000
 
 // A repeat changes nothing, so an order whose reply was lost can be sent again.
-pub fn place(edit state: State, id: OrderId, kind: Kind, model: Model) {
+pub fn place(edit state: State, id: OrderId, kind: Kind, model: Model) -> Placement {
   claim if is_sound(old state) { is_sound(state) }
   claim if succeeds {
     state.orders.row(id) is some(order)
@@ -22,13 +23,14 @@ pub fn place(edit state: State, id: OrderId, kind: Kind, model: Model) {
   if state.orders.get(id) is some(order) {
     if order.kind != kind or order.model != model { fail Rejection.id_in_use }
     if order.stage is :canceled { fail Rejection.id_in_use }
-    return
+    return :current
   }
 
   if is_at_limit(state) { fail Rejection.too_many_orders }
   state.orders.insert(id, Order { kind, model, number: state.next_number(), stage: :unfilled })
   proof others_stay_settled(old state, state, kind)
   reshuffle.run(edit state, kind)
+  :stale
 }
 
 pub fn is_at_limit(state: State) -> Bool { open_count(state) >= max_open_orders }
@@ -38,17 +40,18 @@ fn open_count(state: State) -> Int {
   state.count_orders_at(:unfilled) + state.count_orders_at(:queued) + state.count_orders_at(:sent)
 }
 
-pub fn cancel(edit state: State, id: OrderId) {
+pub fn cancel(edit state: State, id: OrderId) -> Placement {
   claim if is_sound(old state) { is_sound(state) }
 
   order = state.order(id)
   match order.stage {
     :unfilled | :queued => state.set_stage(id, :canceled)
-    :canceled => return
+    :canceled => return :current
     :sent => fail Rejection.in_hand
     :filled => fail Rejection.already_reported
   }
 
   proof others_stay_settled(old state, state, order.kind)
   reshuffle.run(edit state, order.kind)
+  :stale
 }

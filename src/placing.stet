@@ -14,6 +14,9 @@ import ./promises {
 import ./reshuffle
 import ./state { State }
 
+// Whether a command has left the jobs where `run` would place them.
+pub type Placement = current | stale
+
 pub fn run(edit state: State) {
   // It never touches a ticket in a puller's hands, or a part that has been reported.
   claim only_queues_differ(old state, state)

@@ -76,7 +76,7 @@ def with_lists(office, _names):
         send(office, lines)
     expect_quick_repeats(office, lists, orders)
     send(office, jobs)
-    expect_quick_repeats(office, lists, orders + jobs)
+    expect_quick_repeats(office, lists | {"orders": orders, "jobs": jobs}, orders + jobs)
 
 
 if __name__ == "__main__":
