@@ -9,8 +9,14 @@ stet build
 folder=$(mktemp -d)
 trap 'rm -rf "$folder"' EXIT
 cd "$folder"
-for script in load.py load_jobs.py load_lists.py; do
+export FULL_CARS=10000 PERCENT=100 PROGRAM=$project/tmp/main PORT=${PORT:-7001}
+
+run() {
   rm -rf data
-  FULL_CARS=10000 PERCENT=100 PROGRAM=$project/tmp/main PORT=${PORT:-7001} \
-    python3 "$project/test/$script"
-done
+  python3 "$project/test/$1"
+}
+
+run load.py
+run load_jobs.py
+JOBS=0 run load_lists.py
+run load_lists.py

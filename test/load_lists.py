@@ -1,7 +1,8 @@
 #!/usr/bin/env python3
 """Times the office's lists in a yard of 9,000 cars, while orders and jobs wait.
 
-It sends the first PERCENT of each timed list, and scales the time up. slow/full_yard.sh sends all.
+It sends the first PERCENT of each timed list, and scales the time up. slow/full_yard.sh sends all,
+and does so with no JOBS too.
 """
 import os
 import random
@@ -10,7 +11,8 @@ from datetime import date, timedelta
 
 from load import run_on_server, server_seconds
 
-CARS, KINDS, MODELS, ORDERS, JOBS = 9_000, 200, 100, 5_000, 200
+CARS, KINDS, MODELS, ORDERS = 9_000, 200, 100, 5_000
+JOBS = int(os.environ.get("JOBS", 200))
 PERCENT = int(os.environ.get("PERCENT", 5))
 
 rng = random.Random(1)
@@ -69,14 +71,19 @@ def expect_quick_repeats(office, lists, waiting):
     assert snapshot(office, waiting) == before, "a repeated line moved a ticket"
 
 
+def expect_quick_changes(office):
+    expect_quick(office, "new cars", stock_list(range(CARS, CARS + 1_000)), limit=120)
+    expect_quick(office, "new dates", date_list(), limit=120)
+    expect_quick(office, "new interchange rows", interchange_list(2), limit=120)
+
+
 def with_lists(office, _names):
     lists = {"stock": stock_list(range(CARS)), "interchange": interchange_list(1), "dates": date_list()}
     orders, jobs = order_list(range(ORDERS)), job_list()
-    for lines in [*lists.values(), orders]:
+    for lines in [*lists.values(), orders, jobs]:
         send(office, lines)
-    expect_quick_repeats(office, lists, orders)
-    send(office, jobs)
     expect_quick_repeats(office, lists | {"orders": orders, "jobs": jobs}, orders + jobs)
+    expect_quick_changes(office)
 
 
 if __name__ == "__main__":
