@@ -73,6 +73,8 @@ def expect_quick_repeats(office, lists, waiting):
 
 def expect_quick_changes(office):
     expect_quick(office, "new cars", stock_list(range(CARS, CARS + 1_000)), limit=120)
+    moved = [f"CAR c{car} m{car % MODELS} back-row" for car in range(CARS)]
+    expect_quick(office, "new places", moved, limit=120)
     expect_quick(office, "new dates", date_list(), limit=120)
     expect_quick(office, "new interchange rows", interchange_list(2), limit=120)
 
@@ -80,8 +82,10 @@ def expect_quick_changes(office):
 def with_lists(office, _names):
     lists = {"stock": stock_list(range(CARS)), "interchange": interchange_list(1), "dates": date_list()}
     orders, jobs = order_list(range(ORDERS)), job_list()
-    for lines in [*lists.values(), orders, jobs]:
+    for lines in [*lists.values(), orders[:-1_000], jobs]:
         send(office, lines)
+    expect_quick(office, "new orders", orders[-1_000:], limit=30)
+    send(office, orders[-1_000:])
     expect_quick_repeats(office, lists | {"orders": orders, "jobs": jobs}, orders + jobs)
     expect_quick_changes(office)
 
