@@ -17,6 +17,7 @@ import ./promises {
 }
 import ./rejection { Rejection }
 import ./reshuffle
+import ./spares
 import ./state { Car, Fate, State }
 
 // With no date, the car is kept. Unsent tickets move toward the cars that will be crushed first.
@@ -34,7 +35,12 @@ pub fn schedule(edit state: State, id: CarId, date: time.Date?) -> Placement {
   if fate == car.fate { return :current }
   state.cars.put(id, Car { ..car, fate })
   proof others_stay_settled(old state, state, none)
-  reshuffle.run_for_car(edit state, id)
+  for (part_id, part) in state.parts.all().under(id).to_list() {
+    if part is :queued(_) or (part is :in_stock and spares.is_next(state, part_id, car.model)) {
+      reshuffle.run(edit state, part_id.1)
+    }
+  }
+
   :stale
 }
 

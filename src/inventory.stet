@@ -7,6 +7,7 @@ import ./placing { Placement }
 import ./promises { is_settled, is_sound, is_unsent, others_stay_settled, stays_settled }
 import ./rejection { Rejection }
 import ./reshuffle
+import ./spares
 import ./state { Car, Interchange, State }
 
 // These bound the work of one command.
@@ -61,7 +62,7 @@ pub fn add_parts(edit state: State, car: CarId, kinds: [Kind]) -> Placement {
 
   claim only_adds_stock(old state, state)
 
-  _ = state.standing_car(car)
+  donor = state.standing_car(car).model
   if kinds.all(kind => state.parts.has((car, kind))) { return :current }
   for kind in kinds {
     invariant if is_sound(old state) {
@@ -74,7 +75,7 @@ pub fn add_parts(edit state: State, car: CarId, kinds: [Kind]) -> Placement {
     spec before = state
     state.parts.insert((car, kind), :in_stock)
     proof others_stay_settled(before, state, kind)
-    reshuffle.run(edit state, kind)
+    if spares.is_next(state, (car, kind), donor) { reshuffle.run(edit state, kind) }
   }
 
   :stale
@@ -119,7 +120,7 @@ pub fn add_fit(edit state: State, kind: Kind, donor: Model, model: Model) -> Pla
   donors.push(donor)
   state.interchange.put((kind, model), Interchange { donors })
   proof others_stay_settled(old state, state, kind)
-  reshuffle.run(edit state, kind)
+  if spares.is_ordered(state, kind, model) { reshuffle.run(edit state, kind) }
   :stale
 }
 

@@ -177,6 +177,10 @@ pub fn State.donors(self, kind: Kind, model: Model) -> List<Model> {
   [model] + @other_donors(kind, model)
 }
 
+pub fn State.fits(self, kind: Kind, donor: Model, model: Model) -> Bool {
+  donor == model or @other_donors(kind, model).has(donor)
+}
+
 pub fn State.order(self, id: OrderId) -> Order { @orders.get(id) else fail Rejection.no_such_order }
 
 // The car whose part is promised to this order, or has filled it.

@@ -1,0 +1,28 @@
+// Tells when more parts, fits or dates can't matter to the single orders. A *spare* part is one
+// that's in stock, with no ticket. An order that has one to fall back on gains nothing by another.
+import ./names { CarId, Kind, Model }
+import ./parts { PartId }
+import ./reshuffle
+import ./state { State }
+
+// Of this model's cars that have such a part to spare, the one that would be used first.
+fn first_spare(state: State, kind: Kind, donor: Model) -> CarId? {
+  for row in state.cars.all_by(it => it.standing).under(donor) {
+    if state.parts.get((row.key(), kind)) is some(:in_stock) { return row.key() }
+  }
+
+  none
+}
+
+// Whether an order might want this spare part. It has to fit one, and a model's are used in turn.
+// The quickest tests come first.
+pub fn is_next(state: State, id: PartId, donor: Model) -> Bool {
+  (car, kind) = id
+  state.orders.all_by(it => it.waiting).under(kind).count() > 0
+    and first_spare(state, kind, donor) == car
+    and reshuffle.waiting_orders(state, kind).any(entry => state.fits(kind, donor, entry.1.model))
+}
+
+pub fn is_ordered(state: State, kind: Kind, model: Model) -> Bool {
+  reshuffle.waiting_orders(state, kind).any(((_, order)) => order.model == model)
+}
