@@ -15,6 +15,7 @@
 9. A rejected part is never offered again, and never fills anything.
 10. A `REJECT` never changes anyone's place in the line, and repeating it never undoes the replacement.
 11. A line that was cut off is never run.
+12. However quickly a list loads, as many orders are covered, and each job gets the same car, as these rules say after every line.
 
 ## Other rules
 - Interchange is one-way, and doesn't chain. A part fits its own model, and each model that the table names for it.
@@ -48,7 +49,7 @@
 ## Rules for jobs
 - Jobs and orders share their ids, and one line by age. `FETCH` goes by that line, whether or not a job is started.
 - A job is *started* while a pulled part counts for it. An open job *waits* while no puller holds any of its tickets.
-- After every change, even a `FETCH`, the waiting jobs are placed afresh, one by one, on parts that are on offer, fit, and haven't gone to a job placed before:
+- After every change, even a `FETCH` or one line of a list, the waiting jobs are where they'd be if placed afresh, one by one, on parts that are on offer, fit, and haven't gone to a job placed before:
   1. Started jobs go first, oldest first, ahead of any order. Each can use only the car that it started on.
   2. The others follow, oldest first. A car is ruled out if taking its parts would leave fewer of the single orders older than this job coverable. Of the rest, the job takes the one that leaves the most single orders coverable, of any age. Ties go by crush date and car id.
   3. Single orders share what's left.

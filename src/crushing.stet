@@ -6,6 +6,7 @@ import ./guarantees {
   cleared_cars_are_closed, has_open_ticket, has_sent_ticket, is_cleared, is_due, keeps_covered,
   keeps_jobs_queued, keeps_orders, only_moves_unsent, only_requeues, respects_clearing,
 }
+import ./job_stakes
 import ./names { CarId, Kind, OrderId }
 import ./owners
 import ./parts { PartId }
@@ -41,7 +42,7 @@ pub fn schedule(edit state: State, id: CarId, date: time.Date?) -> Placement {
     }
   }
 
-  :stale
+  if job_stakes.in_date(state, id) { :stale } else { :current }
 }
 
 // This is final, though it can be repeated. The car's row stays, so that it can't be loaded again.

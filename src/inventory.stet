@@ -1,5 +1,6 @@
 // What the office loads. Loading the same thing twice is harmless.
 import ./guarantees { has_sent_ticket, keeps_orders, only_moves_unsent }
+import ./job_stakes
 import ./names { CarId, Kind, Model, Place }
 import ./owners
 import ./parts { PartId }
@@ -35,7 +36,7 @@ pub fn put_car(edit state: State, id: CarId, model: Model, place: Place) -> Plac
     if state.cars.all_by(it => it.standing).count() >= max_cars { fail Rejection.too_many_cars }
     state.cars.insert(id, Car { model, place })
     proof others_stay_settled(old state, state, none)
-    return :stale
+    return :current
   }
 
   car = state.standing_car(id)
@@ -51,7 +52,8 @@ pub fn put_car(edit state: State, id: CarId, model: Model, place: Place) -> Plac
     stays_settled(old state, state, kind)
   }
 
-  if is_new_model { reshuffle.run_for_car(edit state, id) }
+  if not is_new_model { return :current }
+  reshuffle.run_for_car(edit state, id)
   :stale
 }
 
@@ -64,6 +66,7 @@ pub fn add_parts(edit state: State, car: CarId, kinds: [Kind]) -> Placement {
 
   donor = state.standing_car(car).model
   if kinds.all(kind => state.parts.has((car, kind))) { return :current }
+  var has_reshuffled = false
   for kind in kinds {
     invariant if is_sound(old state) {
       is_sound(state) and keeps_orders(old state, state, canceling: none)
@@ -75,10 +78,13 @@ pub fn add_parts(edit state: State, car: CarId, kinds: [Kind]) -> Placement {
     spec before = state
     state.parts.insert((car, kind), :in_stock)
     proof others_stay_settled(before, state, kind)
-    if spares.is_next(state, (car, kind), donor) { reshuffle.run(edit state, kind) }
+    if spares.is_next(state, (car, kind), donor) {
+      reshuffle.run(edit state, kind)
+      has_reshuffled = true
+    }
   }
 
-  :stale
+  if has_reshuffled or job_stakes.in_car(state, car) { :stale } else { :current }
 }
 
 // Parts may have come on offer on standing cars, and unsent tickets may have moved.
@@ -117,11 +123,13 @@ pub fn add_fit(edit state: State, kind: Kind, donor: Model, model: Model) -> Pla
   var donors = state.other_donors(kind, model)
   if donor == model or donors.has(donor) { return :current }
   if donors.size >= max_donors { fail Rejection.too_many_donors }
+  is_ordered = spares.is_ordered(state, kind, model)
+  was_scarce = is_ordered and not spares.has_spare_for(state, kind, model)
   donors.push(donor)
   state.interchange.put((kind, model), Interchange { donors })
   proof others_stay_settled(old state, state, kind)
-  if spares.is_ordered(state, kind, model) { reshuffle.run(edit state, kind) }
-  :stale
+  if is_ordered { reshuffle.run(edit state, kind) }
+  if was_scarce or job_stakes.in_fit(state, kind, donor, model) { :stale } else { :current }
 }
 
 pub fn remove_fit(edit state: State, kind: Kind, donor: Model, model: Model) -> Placement {

@@ -70,7 +70,7 @@ fn Search.orders_lost(edit self, state: State, plan: JobPlan, job: Job, donor: M
 }
 
 // The models on which every part that the job needs would fit.
-fn common_donors(state: State, job: Job) -> List<Model> {
+pub fn common_donors(state: State, job: Job) -> List<Model> {
   var donors = state.donors(job.remaining[0], job.model)
   for kind in job.remaining[1..] {
     fitting = Set.of(state.donors(kind, job.model))

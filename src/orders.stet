@@ -30,7 +30,9 @@ pub fn place(edit state: State, id: OrderId, kind: Kind, model: Model) -> Placem
   state.orders.insert(id, Order { kind, model, number: state.next_number(), stage: :unfilled })
   proof others_stay_settled(old state, state, kind)
   reshuffle.run(edit state, kind)
-  :stale
+
+  // A job only moves over for a newer order that would otherwise go without.
+  if state.orders.get(id)?.stage is some(:queued) { :current } else { :stale }
 }
 
 pub fn is_at_limit(state: State) -> Bool { open_count(state) >= max_open_orders }

@@ -1,4 +1,4 @@
-// Places the waiting jobs afresh. A job ties its kinds of part together, so any change may move any
+// Places the waiting jobs afresh. A job ties its kinds of part together, so one change may move any
 // job. Only the tickets that differ are written, and only their kinds are reshuffled.
 part placing_proof
 

@@ -85,3 +85,18 @@ test "a job and an order follow the crush dates, and stay put when a date is sen
     expect statuses(edit state, "j1 o1") == expected
   }
 }
+
+test "a short job is queued again as soon as its part is loaded, or fits" {
+  var state = three_civics(["FITS ecu civic accord", "FITS engine civic accord"])
+  load(edit state, ["JOB j1 accord ecu engine"])
+  for line in ["FETCH", "PULLED c2 engine", "RETURN"] {
+    expect ask_as(edit state, "ann", line).starts_with("OK")
+  }
+
+  (loss, remedy) =
+    each(("DROP c2 ecu", "PARTS c2 ecu"), ("UNFIT ecu civic accord", "FITS ecu civic accord"))
+  load(edit state, [loss])
+  expect statuses(edit state, "j1") == "short c2"
+  load(edit state, [remedy])
+  expect statuses(edit state, "j1") == "queued c2"
+}

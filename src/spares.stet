@@ -1,5 +1,6 @@
-// Tells when more parts, fits or dates can't matter to the single orders. A *spare* part is one
-// that's in stock, with no ticket. An order that has one to fall back on gains nothing by another.
+// Tells when a new part, fit or date can't matter to the single orders. A *spare* part is one
+// that's in stock, with no ticket. An order that has one to fall back on gains nothing by another,
+// so what a job would cost the orders stays the same too.
 import ./names { CarId, Kind, Model }
 import ./parts { PartId }
 import ./reshuffle
@@ -25,4 +26,9 @@ pub fn is_next(state: State, id: PartId, donor: Model) -> Bool {
 
 pub fn is_ordered(state: State, kind: Kind, model: Model) -> Bool {
   reshuffle.waiting_orders(state, kind).any(((_, order)) => order.model == model)
+}
+
+// Whether some spare part fits this model.
+pub fn has_spare_for(state: State, kind: Kind, model: Model) -> Bool {
+  state.donors(kind, model).any(donor => first_spare(state, kind, donor) is not none)
 }
