@@ -4,9 +4,9 @@ import time
 import ./bench
 import ./crushing
 import ./guarantees {
-  accounts_for_sent_tickets, believes_pulls, cleared_cars_are_closed, keeps_orders, keeps_reports,
-  keeps_sent_tickets, keeps_stock, only_moves_unsent, rejects_nothing, respects_clearing,
-  sends_only_queued_tickets,
+  accounts_for_sent_tickets, believes_pulls, cleared_cars_are_closed, clears_nothing, keeps_orders,
+  keeps_reports, keeps_sent_tickets, keeps_stock, only_moves_unsent, rejects_nothing,
+  respects_clearing, sends_only_queued_tickets,
 }
 import ./inventory
 import ./jobs
@@ -68,6 +68,7 @@ pub fn run_for_office(edit state: State, command: OfficeCommand, today: time.Dat
     :reject(part) => return bench.reject(edit state, part)
   }
 
+  prove clears_nothing(old state, state)
   if placement is :current { return }
   spec unplaced = state
   placing.run(edit state)  // A puller's commands do this themselves.
@@ -81,8 +82,7 @@ spec fn is_repeat(state: State, command: OfficeCommand) -> Bool {
       state.cars.row(id) is some(car) and car.model == model and car.place == place
     :add_parts(car, kinds) => every kind in kinds { state.parts.row((car, kind)) is not none }
     :add_fit(kind, donor, model) => fits(state, kind, donor, model)
-    :schedule(car, none) => state.cars.row(car)?.fate is some(:kept)
-    :schedule(car, some(date)) => state.cars.row(car)?.fate == some(:scheduled(date))
+    :schedule(car, date) => crushing.has_date(state, car, date)
     :place_order(id, _, _) => state.orders.row(id) is not none
     :add_job(id, _, _) => state.jobs.row(id) is not none
     :cancel_order(id) => match state.jobs.row(id) {

@@ -3,8 +3,9 @@ part crushing_proof
 
 import time
 import ./guarantees {
-  cleared_cars_are_closed, has_open_ticket, has_sent_ticket, is_cleared, is_due, keeps_covered,
-  keeps_jobs_queued, keeps_orders, only_moves_unsent, only_requeues, respects_clearing,
+  cleared_cars_are_closed, clears_nothing, has_open_ticket, has_sent_ticket, is_cleared, is_due,
+  keeps_covered, keeps_jobs_queued, keeps_orders, only_moves_unsent, only_requeues,
+  respects_clearing,
 }
 import ./job_stakes
 import ./names { CarId, Kind, OrderId }
@@ -13,8 +14,8 @@ import ./parts { PartId }
 import ./placing { Placement }
 import ./promises {
   Plan, can_spare, can_spare_part, covered, does_without, has_distinct_numbers, is_at, is_left,
-  is_plan, is_sound, is_unsent, is_waiting, jobs_are_placed, no_job_waits, no_plan_does_better,
-  others_stay_settled,
+  is_plan, is_sound, is_unsent, is_waiting, jobs_are_placed, jobs_stay_placed, leaves_placing,
+  no_job_waits, no_plan_does_better, others_stay_settled,
 }
 import ./rejection { Rejection }
 import ./reshuffle
@@ -28,21 +29,40 @@ pub fn schedule(edit state: State, id: CarId, date: time.Date?) -> Placement {
   }
 
   claim only_moves_unsent(old state, state, except: none)
-  claim respects_clearing(old state, state)
+  claim clears_nothing(old state, state)
   claim if cleared_cars_are_closed(old state) { cleared_cars_are_closed(state) }
+  claim if jobs_are_placed(old state) { jobs_are_placed(state) } by {
+    jobs_stay_placed(old state, state)
+  }
+
+  claim if has_date(old state, id, date) {
+    identical(state, old state) and (fails or result is :current)
+  }
 
   fate: Fate = if date is some(day) { :scheduled(day) } else { :kept }
   car = state.standing_car(id)
   if fate == car.fate { return :current }
   state.cars.put(id, Car { ..car, fate })
+  proof owners.nobody_is_affected(old state, state)
   proof others_stay_settled(old state, state, none)
   for (part_id, part) in state.parts.all().under(id).to_list() {
+    invariant if is_sound(old state) { is_sound(state) }
+    invariant leaves_placing(old state, state)
+
     if part is :queued(_) or (part is :in_stock and spares.is_next(state, part_id, car.model)) {
       reshuffle.run(edit state, part_id.1)
     }
   }
 
   if job_stakes.in_date(state, id) { :stale } else { :current }
+}
+
+pub spec fn has_date(state: State, id: CarId, date: time.Date?) -> Bool {
+  match state.cars.row(id)?.fate {
+    some(:kept) => date is none
+    some(:scheduled(day)) => date == some(day)
+    some(:cleared) | none => false
+  }
 }
 
 // This is final, though it can be repeated. The car's row stays, so that it can't be loaded again.

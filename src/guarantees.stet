@@ -249,6 +249,11 @@ pub spec fn respects_clearing(before: State, after: State) -> Bool {
   }
 }
 
+// The same cars are cleared.
+pub spec fn clears_nothing(before: State, after: State) -> Bool {
+  every car: CarId { is_cleared(after, car) == is_cleared(before, car) }
+}
+
 // A cleared car has no open ticket, and no part that could get one.
 pub spec fn cleared_cars_are_closed(state: State) -> Bool {
   every id: PartId {

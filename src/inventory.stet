@@ -1,11 +1,16 @@
 // What the office loads. Loading the same thing twice is harmless.
-import ./guarantees { has_sent_ticket, keeps_orders, only_moves_unsent }
+import ./guarantees {
+  cleared_cars_are_closed, clears_nothing, has_sent_ticket, keeps_orders, only_moves_unsent,
+}
 import ./job_stakes
 import ./names { CarId, Kind, Model, Place }
 import ./owners
 import ./parts { PartId }
 import ./placing { Placement }
-import ./promises { is_settled, is_sound, is_unsent, others_stay_settled, stays_settled }
+import ./promises {
+  is_settled, jobs_are_placed, jobs_stay_placed, leaves_placing, is_sound, is_sound_but_for,
+  is_unsent, others_stay_settled, stays_settled,
+}
 import ./rejection { Rejection }
 import ./reshuffle
 import ./spares
@@ -21,6 +26,8 @@ pub fn put_car(edit state: State, id: CarId, model: Model, place: Place) -> Plac
   claim if is_sound(old state) { is_sound(state) }
   claim keeps_orders(old state, state, canceling: none)
   claim only_moves_unsent(old state, state, except: none)
+  claim clears_nothing(old state, state)
+  claim if cleared_cars_are_closed(old state) { cleared_cars_are_closed(state) }
   claim if succeeds {
     state.cars.row(id) is some(car) and car.model == model and car.place == place
   } else {
@@ -30,6 +37,12 @@ pub fn put_car(edit state: State, id: CarId, model: Model, place: Place) -> Plac
   // A standing car can always be corrected, unless that would change its model under a puller.
   claim if (old state).cars.row(id) is some(car) and car.fate is not :cleared {
     fails == (model != car.model and has_sent_ticket(old state, id))
+  }
+
+  claim if succeeds and result is :current and jobs_are_placed(old state) {
+    jobs_are_placed(state)
+  } by {
+    jobs_stay_placed(old state, state)
   }
 
   if not state.cars.has(id) {
@@ -63,6 +76,13 @@ pub fn add_parts(edit state: State, car: CarId, kinds: [Kind]) -> Placement {
   }
 
   claim only_adds_stock(old state, state)
+  claim if jobs_are_placed(old state) { jobs_are_placed(state) } by {
+    jobs_stay_placed(old state, state)
+  }
+
+  claim if every kind in kinds { (old state).parts.row((car, kind)) is not none } {
+    identical(state, old state) and (fails or result is :current)
+  }
 
   donor = state.standing_car(car).model
   if kinds.all(kind => state.parts.has((car, kind))) { return :current }
@@ -72,15 +92,23 @@ pub fn add_parts(edit state: State, car: CarId, kinds: [Kind]) -> Placement {
       is_sound(state) and keeps_orders(old state, state, canceling: none)
     }
 
+    invariant leaves_placing(old state, state)
+
     // A known part is left as it is, or loading an old list would bring back a missing one.
     if state.parts.has((car, kind)) { continue }
     if state.parts.count_under(car) >= max_parts_per_car { fail Rejection.too_many_parts }
     spec before = state
     state.parts.insert((car, kind), :in_stock)
+    proof owners.nobody_is_affected(before, state)
     proof others_stay_settled(before, state, kind)
+    prove if is_sound(before) { is_sound_but_for(state, kind) }
     if spares.is_next(state, (car, kind), donor) {
       reshuffle.run(edit state, kind)
       has_reshuffled = true
+    } else {
+      prove if is_sound(before) { is_settled(state, kind) } by {
+        spares.unwanted_part_stays_settled(before, state, (car, kind), donor)
+      }
     }
   }
 
@@ -103,6 +131,7 @@ spec fn only_adds_stock(before: State, after: State) -> Bool {
 // Removes a part that was loaded by mistake, or sold some other way.
 pub fn drop_part(edit state: State, car: CarId, kind: Kind) -> Placement {
   claim if is_sound(old state) { is_sound(state) }
+  claim keeps_orders(old state, state, canceling: none)
 
   match state.parts.get((car, kind)) else fail Rejection.no_such_part {
     :in_stock | :queued(_) | :reserved(_) => state.parts.remove((car, kind))
@@ -119,6 +148,10 @@ pub fn drop_part(edit state: State, car: CarId, kind: Kind) -> Placement {
 // Records that the donor's part fits the model.
 pub fn add_fit(edit state: State, kind: Kind, donor: Model, model: Model) -> Placement {
   claim if is_sound(old state) { is_sound(state) }
+  claim keeps_orders(old state, state, canceling: none)
+  claim if jobs_are_placed(old state) { jobs_are_placed(state) } by {
+    jobs_stay_placed(old state, state)
+  }
 
   var donors = state.other_donors(kind, model)
   if donor == model or donors.has(donor) { return :current }
@@ -128,12 +161,17 @@ pub fn add_fit(edit state: State, kind: Kind, donor: Model, model: Model) -> Pla
   donors.push(donor)
   state.interchange.put((kind, model), Interchange { donors })
   proof others_stay_settled(old state, state, kind)
+  prove if is_sound(old state) and not is_ordered { is_settled(state, kind) } by {
+    spares.unordered_fit_stays_settled(old state, state, kind, model)
+  }
+
   if is_ordered { reshuffle.run(edit state, kind) }
   if was_scarce or job_stakes.in_fit(state, kind, donor, model) { :stale } else { :current }
 }
 
 pub fn remove_fit(edit state: State, kind: Kind, donor: Model, model: Model) -> Placement {
   claim if is_sound(old state) { is_sound(state) }
+  claim keeps_orders(old state, state, canceling: none)
 
   var donors = state.other_donors(kind, model)
   _ = donors.remove(donors.find(donor) else fail Rejection.no_such_fit)

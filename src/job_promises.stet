@@ -131,6 +131,30 @@ pub proof fn jobs_still_match(before: State, after: State, changed: OrderId?) {
   claim jobs_match(after)
 }
 
+// The jobs and their unsent tickets are as they were, and no car or fit that they rely on has gone.
+pub spec fn leaves_placing(before: State, after: State) -> Bool {
+  identical(after.jobs, before.jobs)
+    and (every id: PartId {
+      after.parts.row(id) == before.parts.row(id)
+        or (before.parts.row(id) is not some(:reserved(_))
+          and after.parts.row(id) is not some(:reserved(_)))
+    })
+    and (every id: CarId {
+      if before.cars.row(id) is some(car) { after.cars.row(id)?.model == some(car.model) }
+    })
+    and every kind: Kind {
+      every model: Model {
+        every donor: Model {
+          if fits(before, kind, donor, model) { fits(after, kind, donor, model) }
+        }
+      }
+    }
+}
+
+pub proof fn jobs_stay_placed(before: State, after: State) {
+  claim if jobs_are_placed(before) and leaves_placing(before, after) { jobs_are_placed(after) }
+}
+
 // No part can be sent or pulled for an id that's never been used.
 pub proof fn new_job_agrees(before: State, after: State, id: OrderId) {
   require owners_agree(before), before.orders.row(id) is none, before.jobs.row(id) is none

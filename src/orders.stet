@@ -1,7 +1,10 @@
 // Takes and cancels customers' orders.
+import ./guarantees { keeps_orders }
 import ./names { Kind, Model, OrderId }
 import ./placing { Placement }
-import ./promises { is_sound, others_stay_settled }
+import ./promises {
+  is_sound, is_sound_but_for, jobs_are_placed, jobs_stay_placed, others_stay_settled,
+}
 import ./rejection { Rejection }
 import ./reshuffle
 import ./state { Order, State }
@@ -12,11 +15,16 @@ const max_open_orders = 5_000
 // A repeat changes nothing, so an order whose reply was lost can be sent again.
 pub fn place(edit state: State, id: OrderId, kind: Kind, model: Model) -> Placement {
   claim if is_sound(old state) { is_sound(state) }
+  claim keeps_orders(old state, state, canceling: none)
   claim if succeeds {
     state.orders.row(id) is some(order)
       and order.kind == kind
       and order.model == model
       and order.stage is not :canceled
+  }
+
+  claim if jobs_are_placed(old state) { jobs_are_placed(state) } by {
+    jobs_stay_placed(old state, state)
   }
 
   if state.jobs.has(id) { fail Rejection.id_in_use }
@@ -29,6 +37,7 @@ pub fn place(edit state: State, id: OrderId, kind: Kind, model: Model) -> Placem
   if is_at_limit(state) { fail Rejection.too_many_orders }
   state.orders.insert(id, Order { kind, model, number: state.next_number(), stage: :unfilled })
   proof others_stay_settled(old state, state, kind)
+  prove if is_sound(old state) { is_sound_but_for(state, kind) }
   reshuffle.run(edit state, kind)
 
   // A job only moves over for a newer order that would otherwise go without.
@@ -44,6 +53,7 @@ fn open_count(state: State) -> Int {
 
 pub fn cancel(edit state: State, id: OrderId) -> Placement {
   claim if is_sound(old state) { is_sound(state) }
+  claim keeps_orders(old state, state, canceling: id)
 
   order = state.order(id)
   match order.stage {
