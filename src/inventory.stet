@@ -149,9 +149,7 @@ pub fn drop_part(edit state: State, car: CarId, kind: Kind) -> Placement {
 pub fn add_fit(edit state: State, kind: Kind, donor: Model, model: Model) -> Placement {
   claim if is_sound(old state) { is_sound(state) }
   claim keeps_orders(old state, state, canceling: none)
-  claim if jobs_are_placed(old state) { jobs_are_placed(state) } by {
-    jobs_stay_placed(old state, state)
-  }
+  claim if jobs_are_placed(old state) { jobs_are_placed(state) }
 
   var donors = state.other_donors(kind, model)
   if donor == model or donors.has(donor) { return :current }

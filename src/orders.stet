@@ -23,9 +23,7 @@ pub fn place(edit state: State, id: OrderId, kind: Kind, model: Model) -> Placem
       and order.stage is not :canceled
   }
 
-  claim if jobs_are_placed(old state) { jobs_are_placed(state) } by {
-    jobs_stay_placed(old state, state)
-  }
+  claim if jobs_are_placed(old state) { jobs_are_placed(state) }
 
   if state.jobs.has(id) { fail Rejection.id_in_use }
   if state.orders.get(id) is some(order) {

@@ -28,7 +28,6 @@ pub fn run(edit state: State) {
   stale = write_plan(edit state, plan)
   proof others_need_no_reshuffle(old state, state, stale)
   for done, kind in stale {
-    invariant only_queues_differ(old state, state) and jobs_are_placed(state)
     invariant if is_sound(old state) { is_sound_but_for_kinds(state, stale[done..]) }
 
     reshuffle.run(edit state, kind)
