@@ -7,9 +7,10 @@ and does so with no JOBS too.
 import os
 import random
 import time
+from concurrent.futures import ThreadPoolExecutor
 from datetime import date, timedelta
 
-from load import run_on_server, server_seconds
+from load import Client, run_on_server, server_seconds
 
 CARS, KINDS, MODELS, ORDERS = 9_000, 200, 100, 5_000
 JOBS = int(os.environ.get("JOBS", 200))
@@ -49,6 +50,13 @@ def send(office, lines):
         office.expect(line)
 
 
+def send_from_ten_desks(lines):
+    """Their writes share the waits for the disk."""
+    size = len(lines) // 10
+    with ThreadPoolExecutor(10) as pool:
+        list(pool.map(lambda desk: send(Client("office"), lines[desk * size :][:size]), range(10)))
+
+
 def expect_quick(office, name, lines, limit):
     """The limit is on the server's processor time, which a busy machine or disk hardly changes."""
     start = time.monotonic(), server_seconds()
@@ -82,8 +90,9 @@ def expect_quick_changes(office):
 def with_lists(office, _names):
     lists = {"stock": stock_list(range(CARS)), "interchange": interchange_list(1), "dates": date_list()}
     orders, jobs = order_list(range(ORDERS)), job_list()
-    for lines in [*lists.values(), orders[:-1_000], jobs]:
-        send(office, lines)
+    for lines in lists.values():
+        send_from_ten_desks(lines)
+    send(office, orders[:-1_000] + jobs)
     expect_quick(office, "new orders", orders[-1_000:], limit=30)
     send(office, orders[-1_000:])
     expect_quick_repeats(office, lists | {"orders": orders, "jobs": jobs}, orders + jobs)
