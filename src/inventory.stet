@@ -8,8 +8,8 @@ import ./owners
 import ./parts { PartId }
 import ./placing { Placement }
 import ./promises {
-  is_settled, jobs_are_placed, jobs_stay_placed, leaves_placing, is_sound, is_sound_but_for,
-  is_unsent, others_stay_settled, stays_settled,
+  is_settled, is_sound, is_sound_but_for, is_unsent, jobs_are_placed, jobs_stay_placed,
+  leaves_placing, others_stay_settled, stays_settled,
 }
 import ./rejection { Rejection }
 import ./reshuffle
