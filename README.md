@@ -68,6 +68,21 @@ A list can be piped in after the `AUTH` line. From then on, a byte-order mark th
 
 There's room for 10,000 uncleared cars of 200 parts each, 5,000 open orders, 200 open jobs, and 100 donors for each kind and model. Closed orders, jobs, tickets and cleared cars are kept in memory for good.
 
+## Loading lists
+
+After every line, the tickets are where the rules put them, but a line only costs time if it could move one. These times are for 9,000 cars of 100 models, each with 80 of 200 kinds, with each list sent a line at a time on a four-core machine (`slow/full_yard.sh`).
+
+| List | Lines | 5,000 orders wait | 200 jobs wait too |
+|-|-|-|-|
+| Stock, again | 18,000 | 2 s | 2 s |
+| Interchange, again | 20,000 | 2 s | 1 s |
+| Dates, again | 9,000 | 1 s | 1 s |
+| 1,000 new cars | 2,000 | 5 s | 13 s |
+| New interchange rows | 20,000 | 50 s | 56 s |
+| New dates | 9,000 | 35 s | 53 s |
+
+A list is slower if most of its lines could move a ticket. With those orders and jobs waiting, dates that each put a car ahead of all the others would take about 6 minutes, and stocking an empty yard about 3, going by the first twentieth of each. `DROP`, `UNFIT`, a change of model, and a `JOB` or `CANCEL` that isn't a repeat always place the jobs afresh, which takes about 0.1 s in that yard.
+
 ## Jobs
 
 An engine needs its own computer, so `JOB j1 civic engine ecu` gets tickets for both on one car, or for neither. Jobs and orders share their ids and one line by age, and a job's tickets carry its id in the order's place. A job takes the car that leaves the most single orders covered, and never costs an older order its part until it's started. NOTES.md has the exact rules.
@@ -102,6 +117,7 @@ A part is *on offer* while it's in stock or its ticket is unsent. An open order 
 
 **Of each of today's commands:**
 - A reshuffle never touches a ticket in a puller's hands. Nor does placing the jobs, or any command but that puller's `RETURN` or report of that part, or a `RECALL` that names them.
+- A `CAR`, `PARTS`, `FITS`, `SCHEDULE`, `ORDER`, `JOB` or `CANCEL` that only repeats what's on record changes nothing, and neither reshuffles nor places the jobs. How long it takes is only tested.
 - A fetch only gives tickets that are on record as sent to that puller, for that order.
 - A ticket's holder can always report it. So can a puller who had it taken back, if the part has no report yet. If others have only reported it missing, that puller can still report it pulled. Nobody else can report it, except to repeat their own report.
 - A puller who has reported a part, and no longer holds its ticket, can only repeat that report. The repeat gets the same reply, and changes nothing.
@@ -115,7 +131,7 @@ A part is *on offer* while it's in stock or its ticket is unsent. An open order 
 
 **Where the proofs stop:**
 - They begin with a parsed command and end with the saved rows, so they don't cover the text of a reply. What's said of one command alone is proved of the function that carries it out, and the call to that function is only tested.
-- The choice of a job's car isn't proved. So it's only tested that a job gets a car when it could, and that an unstarted job never takes an older order's part. That the chosen parts are free and fit, and that no job is placed twice, is checked on every placing, and the proofs rely on that check.
+- The choice of a job's car isn't proved. So it's only tested that a job gets a car when it could, that a line which doesn't place the jobs afresh wouldn't have moved one, and that an unstarted job never takes an older order's part. That the chosen parts are free and fit, and that no job is placed twice, is checked on every placing, and the proofs rely on that check.
 - They don't show that a command finishes, never panics, or passes the checks below. So a command that's said above to be accepted could still fail in one of those ways, and would then save nothing.
 - They start from an empty yard, so they say nothing of data that was saved some other way, such as by an earlier version.
 - They take the library's word for its tables. It doesn't promise that an index lists a row only once, so each reshuffle checks that, and that no two of its orders have the same place in the line.
@@ -124,5 +140,6 @@ A part is *on offer* while it's in stock or its ticket is unsent. An open order 
 
 **Only tested:**
 - Against a plain record of random days: that cars, parts, fits and dates are recorded as the office gave them, that a new order or job joins the end of the line, the choice of car by crush date, which jobs get a car and which one, that an unstarted job never costs an older order its part, that `CLEAR` is accepted when it should be while a job waits, which tickets a fetch sends and which cars it passes over, whether a part that's pulled late fills its order or counts for its job, which of the other commands are accepted, which reason any other refused `REJECT` or report gives, and what `STATUS`, `UNFILLED`, `SHOW` and `DUE` say.
+- On random lists: that after every line, each ticket is where planning afresh would put it. On random blocked cars: that each round of a puller's fetches reaches them all.
 - On a simulated network and disk: which tokens are refused at startup, sign-in, parsing, today's date, idle connections, clients acting at the same time, and that confirmed writes survive crashes and disk faults.
-- On the built server: piped lists that end at any byte (test/piped_lists.py), and its limits, with 50 pullers at once (test/load.py), and with 200 jobs and 10 pullers (test/load_jobs.py). Those fill a tenth of the cars with parts, and slow/full_yard.sh, which is run by hand, fills them all.
+- On the built server: piped lists that end at any byte (test/piped_lists.py), and its limits, with 50 pullers at once (test/load.py), and with 200 jobs and 10 pullers (test/load_jobs.py). Those fill a tenth of the cars with parts, and test/load_lists.py times a twentieth of each list. slow/full_yard.sh, which is run by hand, fills them all and times the whole lists.
