@@ -1,7 +1,7 @@
 # Notes
 
 ## Open questions about the spec
-- Should `SHOW` keep a late report of damage once a third puller's late pull counts? Say ann reports `DAMAGED` late, the holder reports `MISSING`, and cy then reports `PULLED` late. The ticket shows a late report while it waits or the holder's counts instead, and now neither is so. So the line is just `pulled o1 cy`, and the damage is no longer shown.
+There are none.
 
 ## Rules that must always hold
 1. One physical part is never promised twice, to orders or jobs.
@@ -31,7 +31,7 @@
 - A recalled ticket is offered again at once, though its handheld isn't told, so two pullers can go for one part.
 - One puller's `PULLED` outranks another's `MISSING`, whichever arrives first, even if both are late. Apart from `REJECT`, this is the only way that a part's recorded outcome changes. Any other late report of a part that has a report gets `ERR already_reported`.
 - A late report waits while another puller holds the part's ticket. It takes effect if that ticket is returned or recalled, and a pull also does if it's reported missing. Otherwise the holder's report is the one that counts.
-- `SHOW` gives a part's late report unless it's the one that counts. Of two, it gives the one that outranks the other.
+- `SHOW` gives a part's late report unless it's the one that counts. Of two, it gives the one that outranks the other. Once a late pull counts, it gives no other late report of that part.
 - If an earlier version saved a part as missing after it had accepted a late pull of it, that part stays missing.
 - Nobody can change their own report. Repeating an accepted one gets the same reply and changes nothing, even if it has been outranked. Its part can't be dropped, and loading it again does nothing.
 - Handhelds that sign in under one name count as one puller, and get the same tickets.
