@@ -1,6 +1,6 @@
 import ./names { Kind, Model, Name }
 import ./script {
-  ask, ask_as, job_tickets, load, statuses, three_civics, with_job_in_hand, yard_with_one_order,
+  ask, ask_as, job_tickets, load, statuses, three_civics, with_job_in_hand, with_recalled_ticket,
 }
 import ./state { Order }
 
@@ -9,7 +9,7 @@ fn report(edit state: State, puller: Str, lines: [Str]) {
 }
 
 // Ann has pulled c1's engine for o1.
-fn with_filled_order() -> State {
+fn with_pulled_engine() -> State {
   var state = three_civics(["ORDER o1 engine civic"])
   expect ask_as(edit state, "ann", "FETCH") == "OK 1\nc1 civic row-1 engine o1"
   report(edit state, "ann", ["PULLED c1 engine"])
@@ -19,7 +19,7 @@ fn with_filled_order() -> State {
 const rejected_engine = "OK 2\nc1 civic row-1 none\nengine rejected o1 ann"
 
 test "a rejected part's order gets a replacement, which nothing said of that part can undo" {
-  var state = with_filled_order()
+  var state = with_pulled_engine()
   load(edit state, ["REJECT c1 engine"])
   expect statuses(edit state, "o1") == "queued c2"
   expect ask(edit state, "SHOW c1") == rejected_engine
@@ -60,7 +60,7 @@ test "only a pulled part can be rejected" {
 }
 
 test "a part can be rejected after its car is cleared" {
-  var state = with_filled_order()
+  var state = with_pulled_engine()
   load(edit state, ["SCHEDULE c1 2020-01-01", "CLEAR c1", "REJECT c1 engine"])
   expect statuses(edit state, "o1") == "queued c2"
   expect ask(edit state, "SHOW c1") == "OK 2\nc1 civic row-1 cleared\nengine rejected o1 ann"
@@ -95,10 +95,7 @@ test "a surplus part doesn't replace a rejected one" {
 }
 
 test "another puller's late pull of a rejected part doesn't fill the order" {
-  var state = yard_with_one_order()
-  expect ask_as(edit state, "ann", "FETCH") == "OK 1\nc1 civic row-1 hood o1"
-  load(edit state, ["RECALL ann"])
-  expect ask_as(edit state, "bo", "FETCH") == "OK 1\nc1 civic row-1 hood o1"
+  var state = with_recalled_ticket()
   reply = each("OK late", "ERR already_reported")
   if reply == "OK late" { expect ask_as(edit state, "ann", "PULLED c1 hood") == reply }
   report(edit state, "bo", ["PULLED c1 hood"])
@@ -174,7 +171,7 @@ fn order_hoods(edit state: State, count: Int) {
 }
 
 test "an order isn't reopened past the limit, but a surplus part can still be rejected" {
-  var state = with_filled_order()
+  var state = with_pulled_engine()
   load(edit state, ["ORDER o2 ecu civic"])
   expect ask_as(edit state, "bo", "FETCH") == "OK 1\nc2 civic row-2 ecu o2"
   load(edit state, ["RECALL bo", "CANCEL o2"])

@@ -1,20 +1,12 @@
 import ./script {
-  ask, ask_as, job_tickets, load, three_civics, with_job_in_hand, yard_with_one_order,
-}
-
-// The ticket for c1's hood was recalled from Ann, and Bo holds it now.
-fn after_recall() -> State {
-  var state = yard_with_one_order()
-  expect ask_as(edit state, "ann", "FETCH") == "OK 1\nc1 civic row-1 hood o1"
-  load(edit state, ["RECALL ann"])
-  expect ask_as(edit state, "bo", "FETCH") == "OK 1\nc1 civic row-1 hood o1"
-  state
+  ask, ask_as, first_ticket, job_tickets, load, with_job_in_hand, with_recalled_ticket,
+  yard_with_one_order,
 }
 
 test "a late pull fills its order once the next puller finds the part missing" {
-  var state = after_recall()
+  var state = with_recalled_ticket()
   expect ask_as(edit state, "ann", "PULLED c1 hood") == "OK late"
-  expect ask_as(edit state, "bo", "FETCH") == "OK 1\nc1 civic row-1 hood o1"
+  expect ask_as(edit state, "bo", "FETCH") == first_ticket
   expect ask_as(edit state, "bo", "MISSING c1 hood") == "OK"
   expect ask(edit state, "STATUS o1") == "OK filled c1"
   expect ask(edit state, "SHOW c1") == "OK 2\nc1 civic row-1 none\nhood pulled o1 ann"
@@ -22,7 +14,7 @@ test "a late pull fills its order once the next puller finds the part missing" {
 }
 
 test "a late pull fills its order after the next puller has found the part missing" {
-  var state = after_recall()
+  var state = with_recalled_ticket()
   expect ask_as(edit state, "bo", "MISSING c1 hood") == "OK"
   expect ask(edit state, "STATUS o1") == "OK queued c2"
   expect ask_as(edit state, "bo", "PULLED c1 hood") == "ERR already_reported"
@@ -32,7 +24,7 @@ test "a late pull fills its order after the next puller has found the part missi
 }
 
 test "a missing part that was pulled is surplus if someone has been sent for another" {
-  var state = after_recall()
+  var state = with_recalled_ticket()
   expect ask_as(edit state, "bo", "MISSING c1 hood") == "OK"
   expect ask_as(edit state, "cy", "FETCH") == "OK 1\nc2 civic row-2 hood o1"
   expect ask_as(edit state, "ann", "PULLED c1 hood") == "OK late"
@@ -42,7 +34,7 @@ test "a missing part that was pulled is surplus if someone has been sent for ano
 
 test "a late pull doesn't fill the order that the next puller was sent for" {
   var state = yard_with_one_order()
-  expect ask_as(edit state, "ann", "FETCH") == "OK 1\nc1 civic row-1 hood o1"
+  expect ask_as(edit state, "ann", "FETCH") == first_ticket
   load(edit state, ["RECALL ann", "CANCEL o1", "ORDER o2 hood civic"])
   expect ask_as(edit state, "bo", "FETCH") == "OK 1\nc1 civic row-1 hood o2"
   expect ask_as(edit state, "ann", "PULLED c1 hood") == "OK late"
@@ -52,7 +44,7 @@ test "a late pull doesn't fill the order that the next puller was sent for" {
 }
 
 test "a pull outranks a report of missing when both are late" {
-  var state = after_recall()
+  var state = with_recalled_ticket()
   load(edit state, ["RECALL bo"])
   is_missing_first = each(true, false)
   if is_missing_first {
@@ -66,7 +58,7 @@ test "a pull outranks a report of missing when both are late" {
 }
 
 test "a pull doesn't outrank a report of damage, or another pull" {
-  var state = after_recall()
+  var state = with_recalled_ticket()
   (outcome, is_ann_first) = (each("damaged", "pulled"), each(true, false))
   if is_ann_first {
     expect ask_as(edit state, "ann", "PULLED c1 hood") == "OK late"
@@ -81,43 +73,32 @@ test "a pull doesn't outrank a report of damage, or another pull" {
 
 // ## What the office sees
 
-const ecu_ticket = "OK 1\nc2 civic row-2 ecu o1"
-
-// The ticket for c2's ecu was recalled from Ann, and Bo holds it now.
-fn with_recalled_ecu() -> State {
-  var state = three_civics(["ORDER o1 ecu civic"])
-  expect ask_as(edit state, "ann", "FETCH") == ecu_ticket
-  load(edit state, ["RECALL ann"])
-  expect ask_as(edit state, "bo", "FETCH") == ecu_ticket
-  state
-}
-
-fn shown_ecu(edit state: State) -> Text { ask(edit state, "SHOW c2").lines()[2] }
+fn shown_hood(edit state: State) -> Text { ask(edit state, "SHOW c1").lines()[2] }
 
 test "a late pull that waits is shown, and can be rejected once the holder is recalled" {
-  var state = with_recalled_ecu()
-  expect ask(edit state, "REJECT c2 ecu") == "ERR not_pulled"
-  expect ask_as(edit state, "ann", "PULLED c2 ecu") == "OK late"
-  expect shown_ecu(edit state) == "ecu sent o1 bo late pulled ann"
-  expect ask(edit state, "REJECT c2 ecu") == "ERR in_hand"
-  expect ask_as(edit state, "bo", "FETCH") == ecu_ticket
+  var state = with_recalled_ticket()
+  expect ask(edit state, "REJECT c1 hood") == "ERR not_pulled"
+  expect ask_as(edit state, "ann", "PULLED c1 hood") == "OK late"
+  expect shown_hood(edit state) == "hood sent o1 bo late pulled ann"
+  expect ask(edit state, "REJECT c1 hood") == "ERR in_hand"
+  expect ask_as(edit state, "bo", "FETCH") == first_ticket
 
   load(edit state, ["RECALL bo"])
-  expect shown_ecu(edit state) == "ecu pulled o1 ann"
-  load(edit state, ["REJECT c2 ecu"])
-  expect shown_ecu(edit state) == "ecu rejected o1 ann"
-  expect ask(edit state, "STATUS o1") == "OK queued c3"
+  expect shown_hood(edit state) == "hood pulled o1 ann"
+  load(edit state, ["REJECT c1 hood"])
+  expect shown_hood(edit state) == "hood rejected o1 ann"
+  expect ask(edit state, "STATUS o1") == "OK queued c2"
 }
 
 test "of two late reports, the one that outranks the other is shown until it counts" {
-  var state = with_recalled_ecu()
+  var state = with_recalled_ticket()
   load(edit state, ["RECALL bo"])
-  expect ask_as(edit state, "cy", "FETCH") == ecu_ticket
-  expect ask_as(edit state, "ann", "MISSING c2 ecu") == "OK late"
-  expect ask_as(edit state, "bo", "PULLED c2 ecu") == "OK late"
-  expect shown_ecu(edit state) == "ecu sent o1 cy late pulled bo"
-  expect ask_as(edit state, "cy", "MISSING c2 ecu") == "OK"
-  expect shown_ecu(edit state) == "ecu pulled o1 bo"
+  expect ask_as(edit state, "cy", "FETCH") == first_ticket
+  expect ask_as(edit state, "ann", "MISSING c1 hood") == "OK late"
+  expect ask_as(edit state, "bo", "PULLED c1 hood") == "OK late"
+  expect shown_hood(edit state) == "hood sent o1 cy late pulled bo"
+  expect ask_as(edit state, "cy", "MISSING c1 hood") == "OK"
+  expect shown_hood(edit state) == "hood pulled o1 bo"
 }
 
 // ## Jobs

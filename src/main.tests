@@ -4,7 +4,9 @@ import tasks
 import server/scenarios {
   checkpoint, close, move_clock, power_loss, send_sigterm, set_disk_fault, start, wait, write_bytes,
 }
-import ./script { job_tickets, the_job }
+import ./script {
+  first_ticket, job_tickets, one_order_lines, second_ticket, the_job, three_civics_lines,
+}
 
 with scenarios
 
@@ -49,6 +51,21 @@ fn send(connection: Str, request: Str) -> Text {
 
 fn load(requests: [Str]) {
   for request in requests { expect send("office", request) == "OK" }
+}
+
+fn with_one_order(scenario: fn()) {
+  with_server(() => {
+    load(one_order_lines)
+    scenario()
+  })
+}
+
+fn with_three_civics(lines: [Str], scenario: fn()) {
+  with_server(() => {
+    load(three_civics_lines)
+    load(lines)
+    scenario()
+  })
 }
 
 test "a car is loaded and corrected, whatever its case, and survives a power failure" {
@@ -257,19 +274,34 @@ test "a silent stranger is disconnected after 30 seconds" {
   })
 }
 
-// ## Races
+// ## Passing over cars
 
-// Two Civics have a hood, and one is ordered.
-fn with_one_order(scenario: fn()) {
-  with_server(() => {
-    load(["CAR c1 civic row-1", "PARTS c1 hood", "CAR c2 civic row-2", "PARTS c2 hood"])
-    load(["ORDER o1 hood civic"])
-    scenario()
+test "a puller passes over each car that they've handed back, even after a restart" {
+  with_one_order(() => {
+    load(["CAR c3 civic row-3", "PARTS c3 hood", "ORDER o2 hood civic", "ORDER o3 hood civic"])
+    restarts = each(false, true)
+    for n in [1, 2, 3, 1] {
+      expect send("ann", "FETCH") == "OK 1\nc{n} civic row-{n} hood o{n}"
+      expect send("ann", "RETURN") == "OK"
+      if restarts { restart() }
+    }
   })
 }
 
-const first_ticket = "OK 1\nc1 civic row-1 hood o1"
-const second_ticket = "OK 1\nc2 civic row-2 hood o1"
+test "a puller who has handed back every car goes around them again, even after a restart" {
+  with_three_civics(["ORDER o1 engine civic", "ORDER o2 ecu civic"], () => {
+    restarts = each(false, true)
+    for _ in 0..3 {
+      for ticket in ["c1 civic row-1 engine o1", "c2 civic row-2 ecu o2"] {
+        expect send("ann", "FETCH") == "OK 1\n{ticket}"
+        expect send("ann", "RETURN") == "OK"
+        if restarts { restart() }
+      }
+    }
+  })
+}
+
+// ## Races
 
 // Sends each request on its connection at the same time, and tries them in many orders.
 fn at_once(requests: [(Str, Str)]) -> List<Text> {
@@ -386,34 +418,6 @@ test "every kind of write survives a power failure just after its OK" {
   })
 }
 
-test "a puller passes over each car that they've handed back, even after a restart" {
-  with_one_order(() => {
-    load(["CAR c3 civic row-3", "PARTS c3 hood", "ORDER o2 hood civic", "ORDER o3 hood civic"])
-    restarts = each(false, true)
-    for n in [1, 2, 3, 1] {
-      expect send("ann", "FETCH") == "OK 1\nc{n} civic row-{n} hood o{n}"
-      expect send("ann", "RETURN") == "OK"
-      if restarts { restart() }
-    }
-  })
-}
-
-test "a puller who has handed back every car goes around them again, even after a restart" {
-  with_server(() => {
-    load(["CAR c1 civic row-1", "PARTS c1 engine", "CAR c2 civic row-2", "PARTS c2 ecu engine"])
-    load(["CAR c3 civic row-3", "PARTS c3 ecu engine"])
-    load(["ORDER o1 engine civic", "ORDER o2 ecu civic"])
-    restarts = each(false, true)
-    for _ in 0..3 {
-      for ticket in ["c1 civic row-1 engine o1", "c2 civic row-2 ecu o2"] {
-        expect send("ann", "FETCH") == "OK 1\n{ticket}"
-        expect send("ann", "RETURN") == "OK"
-        if restarts { restart() }
-      }
-    }
-  })
-}
-
 fn expect_whole_order(send_with_faults: fn(Str) -> Text) {
   with_server(() => {
     load(["CAR c1 accord row-1", "PARTS c1 hood", "CAR c2 civic row-2", "PARTS c2 hood"])
@@ -481,13 +485,7 @@ test "whatever fails, a car is cleared together with the move of its ticket" {
 // ## Jobs
 
 // The job is queued on c2, and could move to c3.
-fn with_one_job(scenario: fn()) {
-  with_server(() => {
-    load(["CAR c1 civic row-1", "CAR c2 civic row-2", "CAR c3 civic row-3"])
-    load(["PARTS c1 engine", "PARTS c2 ecu engine", "PARTS c3 ecu engine", the_job])
-    scenario()
-  })
-}
+fn with_one_job(scenario: fn()) { with_three_civics([the_job], scenario) }
 
 fn show_cars() -> List<Text> { ["c1", "c2", "c3"].map(car => send("office", "SHOW {car}")) }
 
@@ -552,7 +550,7 @@ test "whatever fails, a job moves whole" {
 // ## Rejected parts
 
 // Ann has pulled c1's hood for the order.
-fn with_filled_order(scenario: fn()) {
+fn with_pulled_hood(scenario: fn()) {
   with_one_order(() => {
     expect send("ann", "FETCH") == first_ticket
     expect send("ann", "PULLED c1 hood") == "OK"
@@ -563,7 +561,7 @@ fn with_filled_order(scenario: fn()) {
 const rejected_hood = "OK 2\nc1 civic row-1 none\nhood rejected o1 ann"
 
 test "a rejected part is replaced, through restarts" {
-  with_filled_order(() => {
+  with_pulled_hood(() => {
     expect send("ann", "REJECT c1 hood") == "ERR forbidden"
     load(["REJECT c1 hood"])
     restart()
@@ -599,7 +597,7 @@ test "a late report of damage is shown while it waits, and after the holder pull
 }
 
 test "when two desks reject a part as a puller fetches, its order gets one replacement" {
-  with_filled_order(() => {
+  with_pulled_hood(() => {
     expect send("counter", "AUTH Token-for-tests-office") == "OK"
     replies =
       at_once([("office", "REJECT c1 hood"), ("counter", "REJECT c1 hood"), ("bo", "FETCH")])
@@ -610,7 +608,7 @@ test "when two desks reject a part as a puller fetches, its order gets one repla
 }
 
 test "a reopened order doesn't take the ticket that a puller fetches for a newer one" {
-  with_filled_order(() => {
+  with_pulled_hood(() => {
     load(["ORDER o2 hood civic"])
     replies = at_once([("office", "REJECT c1 hood"), ("bo", "FETCH")])
     unfilled = send("office", "UNFILLED")
@@ -620,7 +618,7 @@ test "a reopened order doesn't take the ticket that a puller fetches for a newer
 }
 
 test "whatever fails, a part is rejected together with the reopening of its order" {
-  with_filled_order(() => {
+  with_pulled_hood(() => {
     reply = simulate(() => send("office", "REJECT c1 hood"))
     restart()
     seen = [send("office", "SHOW c1"), send("office", "STATUS o1")]

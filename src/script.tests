@@ -49,27 +49,55 @@ pub fn yard(lines: [Str]) -> State {
   state
 }
 
-// Two Civics have a hood, and one is ordered.
-pub fn yard_with_one_order() -> State {
-  var state = yard(["CAR c1 civic row-1", "PARTS c1 hood", "CAR c2 civic row-2", "PARTS c2 hood"])
-  load(edit state, ["ORDER o1 hood civic"])
-  state
-}
-
-pub const the_job = "JOB j1 civic engine ecu"
-
-// Each of three Civics has an engine, and the last two have an ecu. Then the lines are loaded.
-pub fn three_civics(lines: [Str]) -> State {
-  var state = yard(["CAR c1 civic row-1", "CAR c2 civic row-2", "CAR c3 civic row-3"])
-  load(edit state, ["PARTS c1 engine", "PARTS c2 ecu engine", "PARTS c3 ecu engine"])
-  load(edit state, lines)
-  state
-}
-
 // What STATUS says of each of these orders and jobs.
 pub fn statuses(edit state: State, ids: Str) -> Text {
   ids.words().map(id => copy ask(edit state, "STATUS {id}").trim_prefix("OK ")).join(", ")
 }
+
+// ## The yards that several files use. main.tests sends the same lines to a server.
+
+// Two Civics have a hood, and one is ordered.
+pub const one_order_lines: List<Text> = [
+  "CAR c1 civic row-1",
+  "PARTS c1 hood",
+  "CAR c2 civic row-2",
+  "PARTS c2 hood",
+  "ORDER o1 hood civic",
+]
+
+// Each of three Civics has an engine, and the last two have an ecu.
+pub const three_civics_lines: List<Text> = [
+  "CAR c1 civic row-1",
+  "CAR c2 civic row-2",
+  "CAR c3 civic row-3",
+  "PARTS c1 engine",
+  "PARTS c2 ecu engine",
+  "PARTS c3 ecu engine",
+]
+
+pub const the_job = "JOB j1 civic engine ecu"
+
+pub fn yard_with_one_order() -> State { yard(one_order_lines) }
+
+// The lines are loaded after the cars.
+pub fn three_civics(lines: [Str]) -> State {
+  var state = yard(three_civics_lines)
+  load(edit state, lines)
+  state
+}
+
+// The ticket for c1's hood was recalled from Ann, and Bo holds it now.
+pub fn with_recalled_ticket() -> State {
+  var state = yard_with_one_order()
+  expect ask_as(edit state, "ann", "FETCH") == first_ticket
+  load(edit state, ["RECALL ann"])
+  expect ask_as(edit state, "bo", "FETCH") == first_ticket
+  state
+}
+
+// What FETCH gives for the one order, from each car.
+pub const first_ticket = "OK 1\nc1 civic row-1 hood o1"
+pub const second_ticket = "OK 1\nc2 civic row-2 hood o1"
 
 // Ann has fetched the job's tickets, on c2. The lines are loaded before the job is.
 pub fn with_job_in_hand(lines: [Str]) -> State {
