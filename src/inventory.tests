@@ -1,4 +1,4 @@
-import ./script { ask, ask_as, load, yard, yard_with_one_order }
+import ./script { ask, ask_as, load, three_civics, yard, yard_with_one_order }
 
 test "parts are loaded once, and can be dropped" {
   var state = yard(["CAR c1 civic row-1", "PARTS c1 starter hood hood", "PARTS c1 hood"])
@@ -49,6 +49,18 @@ test "a full car refuses a new part, but not a repeat" {
   var state = yard(["CAR c1 civic row-1"])
   load(edit state, ["PARTS c1 {List.filled_by(200, i => "part-{i}").join(" ")}", "PARTS c1 part-0"])
   expect ask(edit state, "PARTS c1 hood") == "ERR too_many_parts"
+}
+
+test "a PARTS that's refused loads none of its parts" {
+  var state = three_civics(["ORDER o1 hood civic"])
+  load(edit state, ["PARTS c1 {List.filled_by(198, i => "p{i + 1}").join(" ")}"])
+  for (last, reply) in [("door!", "ERR bad_name"), ("door", "ERR too_many_parts")] {
+    expect ask(edit state, "PARTS c1 hood {last}") == reply
+    expect ask(edit state, "STATUS o1") == "OK unfilled"
+  }
+
+  load(edit state, ["PARTS c1 hood"])
+  expect ask(edit state, "STATUS o1") == "OK queued c1"
 }
 
 test "a full row of the interchange table refuses a new donor until one is removed" {

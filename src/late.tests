@@ -1,6 +1,6 @@
 import ./script {
-  ask, ask_as, first_ticket, job_tickets, load, with_job_in_hand, with_recalled_ticket,
-  yard_with_one_order,
+  ask, ask_as, first_ticket, job_tickets, load, statuses, the_job, three_civics, with_job_in_hand,
+  with_recalled_ticket, yard_with_one_order,
 }
 
 test "a late pull fills its order once the next puller finds the part missing" {
@@ -71,6 +71,17 @@ test "a pull doesn't outrank a report of damage, or another pull" {
   expect ask(edit state, "SHOW c1") == "OK 2\nc1 civic row-1 none\nhood {outcome} o1 bo{late}"
 }
 
+test "a late pull fills its order even after its car is cleared" {
+  var state = three_civics(["ORDER o1 engine civic", "SCHEDULE c1 2020-01-01"])
+  expect ask_as(edit state, "ann", "FETCH") == "OK 1\nc1 civic row-1 engine o1"
+  load(edit state, ["RECALL ann", "CLEAR c1"])
+  expect statuses(edit state, "o1") == "queued c2"
+  expect ask_as(edit state, "ann", "PULLED c1 engine") == "OK late"
+  expect statuses(edit state, "o1") == "filled c1"
+  expect ask(edit state, "SHOW c1") == "OK 2\nc1 civic row-1 cleared\nengine pulled o1 ann"
+  expect ask(edit state, "SHOW c2").ends_with("\nengine in_stock")
+}
+
 // ## What the office sees
 
 fn shown_hood(edit state: State) -> Text { ask(edit state, "SHOW c1").lines()[2] }
@@ -116,6 +127,18 @@ test "a late pull starts its job, and brings it back to that car" {
   expect ask_as(edit state, "ann", "PULLED c2 engine") == "OK late"
   expect ask(edit state, "STATUS j1") == "OK queued c2"
   expect ask_as(edit state, "bo", "FETCH") == "OK 1\nc2 civic row-2 ecu j1"
+}
+
+test "a late pull starts its job even on a cleared car, until the part is rejected" {
+  var state = three_civics([the_job, "SCHEDULE c2 2020-01-01"])
+  expect ask_as(edit state, "ann", "FETCH") == job_tickets(2)
+  load(edit state, ["RECALL ann", "CLEAR c2"])
+  expect statuses(edit state, "j1") == "queued c3"
+  expect ask_as(edit state, "ann", "PULLED c2 engine") == "OK late"
+  expect statuses(edit state, "j1") == "short c2"
+  expect ask(edit state, "UNFILLED") == "OK 1\nj1 ecu civic"
+  load(edit state, ["REJECT c2 engine"])
+  expect statuses(edit state, "j1") == "queued c3"
 }
 
 test "a late pull is surplus if its job is on another car or canceled, or the part doesn't fit" {

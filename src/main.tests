@@ -10,13 +10,13 @@ import ./script {
 
 with scenarios
 
-const staff_names: List<Text> = ["office", "ann", "bo"]
+const staff_names: List<Text> = ["office", "ann", "bo", "cy"]
 
 const test_settings: List<Text> = [
   "--listen",
   "127.0.0.1:8090",
   "OFFICE_TOKENS=office:Token-for-tests-office",
-  "PULLER_TOKENS=ann:Token-for-tests-ann,bo:Token-for-tests-bo",
+  "PULLER_TOKENS=ann:Token-for-tests-ann,bo:Token-for-tests-bo,cy:Token-for-tests-cy",
 ]
 
 // Starts the server, with a connection that's signed in for each of the staff.
@@ -159,6 +159,26 @@ test "a stranger is disconnected before any command runs" {
     reply = write_bytes("stranger", "{greeting}\nCAR c1 civic row-1\n", 1s)
     expect reply.bytes() == "ERR not_signed_in\n" and reply.is_closed()
     expect send("office", "SHOW c1") == "ERR no_such_car"
+  })
+}
+
+test "a byte-order mark before AUTH is refused, and the list after it isn't run" {
+  with_three_civics([], () => {
+    reply = write_bytes("desk", "\u{feff}AUTH Token-for-tests-office\nORDER o1 ecu civic\n", 1s)
+    expect reply.bytes() == "ERR not_signed_in\n" and reply.is_closed()
+    expect send("office", "STATUS o1") == "ERR no_such_order"
+  })
+}
+
+test "two handhelds that sign in under one name are one puller" {
+  with_three_civics(["ORDER o1 engine civic", "ORDER o2 ecu civic"], () => {
+    expect send("spare", "AUTH Token-for-tests-ann") == "OK"
+    for handheld in ["ann", "spare"] {
+      expect send(handheld, "FETCH") == "OK 1\nc1 civic row-1 engine o1"
+    }
+
+    expect send("spare", "PULLED c1 engine") == "OK"
+    expect send("ann", "FETCH") == "OK 1\nc2 civic row-2 ecu o2"
   })
 }
 
@@ -593,6 +613,29 @@ test "a late report of damage is shown while it waits, and after the holder pull
     expect send("office", "SHOW c2").lines()[2] == "ecu pulled o1 bo late damaged ann"
     load(["REJECT c2 ecu"])
     expect send("office", "SHOW c2").lines()[2] == "ecu rejected o1 bo late damaged ann"
+  })
+}
+
+test "once a late pull counts, SHOW gives no other late report, though each can be repeated" {
+  with_three_civics(["ORDER o1 ecu civic"], () => {
+    for puller in ["ann", "bo", "cy"] {
+      expect send(puller, "FETCH") == "OK 1\nc2 civic row-2 ecu o1"
+      if puller != "cy" { load(["RECALL {puller}"]) }
+    }
+
+    expect send("ann", "DAMAGED c2 ecu") == "OK late"
+    expect send("cy", "MISSING c2 ecu") == "OK"
+    expect send("office", "SHOW c2").lines()[2] == "ecu missing o1 cy late damaged ann"
+    expect send("bo", "PULLED c2 ecu") == "OK late"
+    expect send("office", "SHOW c2").lines()[2] == "ecu pulled o1 bo"
+    expect send("office", "STATUS o1") == "OK filled c2"
+
+    before = show_cars()
+    restart()
+    expect send("ann", "DAMAGED c2 ecu") == "OK late"
+    expect send("cy", "MISSING c2 ecu") == "OK"
+    expect show_cars() == before
+    expect send("office", "STATUS o1") == "OK filled c2"
   })
 }
 

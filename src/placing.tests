@@ -86,6 +86,13 @@ test "a job and an order follow the crush dates, and stay put when a date is sen
   }
 }
 
+test "a job doesn't move over for a newer job, but a crush date can move it" {
+  var state = three_civics(["PARTS c2 hood", the_job, "JOB j2 civic engine hood"])
+  expect statuses(edit state, "j1 j2") == "queued c2, unfilled"
+  load(edit state, ["SCHEDULE c3 2030-01-01"])
+  expect statuses(edit state, "j1 j2") == "queued c3, queued c2"
+}
+
 test "a short job is queued again as soon as its part is loaded, or fits" {
   var state = three_civics(["FITS ecu civic accord", "FITS engine civic accord"])
   load(edit state, ["JOB j1 accord ecu engine"])
