@@ -6,19 +6,19 @@ import ./names { Kind, OrderId, Puller }
 import ./orders
 import ./owners
 import ./parts { PartId }
-import ./placing
+import ./placing { Placement }
 import ./promises { is_sound, is_sound_but_for, is_waiting, jobs_are_placed, others_stay_settled }
 import ./rejection { Rejection }
 import ./reshuffle
 import ./state { State }
 
 // A repeat changes nothing, so it can't undo the replacement.
-pub fn reject(edit state: State, id: PartId) {
+pub fn reject(edit state: State, id: PartId) -> Placement {
   claim if is_sound(old state) {
     is_sound(state) and keeps_orders(old state, state, canceling: none)
   }
 
-  claim if jobs_are_placed(old state) { jobs_are_placed(state) }
+  claim if succeeds and result is :current and jobs_are_placed(old state) { jobs_are_placed(state) }
   claim if fails or is_rejected(old state, id) {
     identical(state, old state)
   } else {
@@ -30,9 +30,10 @@ pub fn reject(edit state: State, id: PartId) {
       fails == would_pass_limit(old state, owner) and if succeeds { needs(state, owner, id.1) }
     }
     some(:surplus(_, _)) => succeeds
+      and result is :current
       and identical(state.orders, (old state).orders)
       and identical(state.jobs, (old state).jobs)
-    some(:rejected(_, _)) => succeeds
+    some(:rejected(_, _)) => succeeds and result is :current
     else => fails
   }
 
@@ -46,14 +47,15 @@ pub fn reject(edit state: State, id: PartId) {
     :reported(owner, puller, :pulled) => {
       check_limit(state, owner)
       reopen(edit state, id, owner, puller)
-      placing.run(edit state)
+      :stale
     }
     :surplus(order, puller) => {
       state.parts.put(id, :rejected(order, puller))
       proof owners.nobody_is_affected(old state, state)
       proof others_stay_settled(old state, state, none)
+      :current  // The part wasn't on offer, and counted for nothing.
     }
-    :rejected(_, _) => {}
+    :rejected(_, _) => :current
     :sent(_, _) if state.late_reports.get(id)?.outcome is some(:pulled) => fail Rejection.in_hand
     :in_stock | :queued(_) | :reserved(_) | :sent(_, _) | :reported(_, _, :damaged | :missing) =>
       fail Rejection.not_pulled

@@ -1,5 +1,9 @@
 // Carries out the commands that write. Each edits a draft of the State, which is discarded if the
 // command is rejected.
+//
+// Every command is built the same way. Its function makes the change, reshuffles the kinds of part
+// that it touched, and returns a Placement. Then `place_jobs` runs. A new command can always return
+// `:stale`, which is only slower.
 import time
 import ./bench
 import ./crushing
@@ -12,6 +16,7 @@ import ./inventory
 import ./jobs
 import ./names { Puller }
 import ./orders
+import ./parts { Timing }
 import ./placing { Placement }
 import ./promises { fits, is_sound, is_sound_and_placed, jobs_are_placed }
 import ./protocol { OfficeCommand, PullerCommand }
@@ -36,8 +41,12 @@ pub fn run_for_office(edit state: State, command: OfficeCommand, today: time.Dat
   spec canceling = if command is :cancel_order(order) { some(order) } else { none }
   claim if is_sound(old state) { keeps_orders(old state, state, canceling) }
 
-  // `bench.reject` says which part is rejected.
-  claim command is :reject(_) or rejects_nothing(old state, state)
+  // Only REJECT rejects a part, and only the one that it names.
+  claim if command is :reject(part) {
+    identical(state, old state) or bench.only_rejects(old state, state, part)
+  } else {
+    rejects_nothing(old state, state)
+  }
 
   // `crushing.clear` says which parts go with a car.
   spec dropped = if command is :drop_part(car, kind) { some((car, kind)) } else { none }
@@ -57,21 +66,14 @@ pub fn run_for_office(edit state: State, command: OfficeCommand, today: time.Dat
     :add_job(job, model, kinds) => jobs.add(edit state, job, model, kinds)
     :cancel_order(job) if state.jobs.has(job) => jobs.cancel(edit state, job)
     :cancel_order(order) => orders.cancel(edit state, order)
-    :recall(puller) => {
-      tickets.take_back(edit state, puller)
-      :stale
-    }
+    :recall(puller) => tickets.take_back(edit state, puller)
     :schedule(car, date) => crushing.schedule(edit state, car, date)
-
-    // These place the jobs themselves.
-    :clear(car) => return crushing.clear(edit state, car, today)
-    :reject(part) => return bench.reject(edit state, part)
+    :clear(car) => crushing.clear(edit state, car, today)
+    :reject(part) => bench.reject(edit state, part)
   }
 
-  prove clears_nothing(old state, state)
-  if placement is :current { return }
   spec unplaced = state
-  placing.run(edit state)  // A puller's commands do this themselves.
+  place_jobs(edit state, placement)
   proof placing.still_respects_tickets(old state, unplaced, state)
 }
 
@@ -116,13 +118,25 @@ pub fn run_for_puller(edit state: State, puller: Puller, command: PullerCommand)
     keeps_stock(old state, state, except: none)
   }
 
-  match command {
-    :fetch => return replies.ticket_list(tickets.fetch(edit state, puller))
+  var timing: Timing = :in_time
+  placement: Placement = match command {
+    :fetch => tickets.fetch(edit state, puller)
     :report(part, outcome) => {
-      if tickets.report(edit state, puller, part, outcome) is :late { return "OK late" }
+      accepted = tickets.report(edit state, puller, part, outcome)
+      timing = accepted.timing
+      accepted.placement
     }
     :hand_back => tickets.hand_back(edit state, puller)
   }
 
-  "OK"
+  spec unplaced = state
+  place_jobs(edit state, placement)
+  proof placing.still_respects_tickets(old state, unplaced, state)
+
+  if command is :fetch { return replies.ticket_list(tickets.held_by(state, puller)) }
+  if timing is :late { "OK late" } else { "OK" }
+}
+
+fn place_jobs(edit state: State, placement: Placement) {
+  if placement is :stale { placing.run(edit state) }
 }

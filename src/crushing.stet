@@ -66,11 +66,12 @@ pub spec fn has_date(state: State, id: CarId, date: time.Date?) -> Bool {
 }
 
 // This is final, though it can be repeated. The car's row stays, so that it can't be loaded again.
-pub fn clear(edit state: State, id: CarId, today: time.Date) {
+pub fn clear(edit state: State, id: CarId, today: time.Date) -> Placement {
   claim if is_sound(old state) { is_sound(state) }
   claim if cleared_cars_are_closed(old state) { cleared_cars_are_closed(state) }
   claim respects_clearing(old state, state)
   claim if jobs_are_placed(old state) { jobs_are_placed(state) }
+  claim if succeeds { result is :current }
 
   // While no job waits, a due car is only refused for a sent ticket, or if no plan at all can do
   // without it.
@@ -90,14 +91,16 @@ pub fn clear(edit state: State, id: CarId, today: time.Date) {
 
   car = state.car(id)
   match car.fate {
-    :cleared => return
+    :cleared => return :current
     :kept => fail Rejection.not_due
     :scheduled(date) => if today < date { fail Rejection.not_due }
   }
 
   if state.is_in_hand(id) { fail Rejection.open_tickets }
 
-  // The tickets are moved in a copy, which shares its rows, so that a refusal changes nothing.
+  // Whether the car can go depends on where the jobs would then be, so this is the one command that
+  // has to try a placing. It does so in a copy, which shares its rows, so a refusal changes
+  // nothing.
   var trial = copy state
   remove_stock(edit trial, id)
   placing.run(edit trial)
@@ -109,6 +112,7 @@ pub fn clear(edit state: State, id: CarId, today: time.Date) {
   spec stripped = state
   state.cars.put(id, Car { ..car, fate: :cleared })
   proof others_stay_settled(stripped, state, none)
+  :current  // The trial has placed them.
 }
 
 // Nothing is lost but this car's unsold parts, though unsent tickets may have moved.

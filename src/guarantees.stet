@@ -164,12 +164,12 @@ pub spec fn believes_pulls(before: State, after: State) -> Bool {
   }
 }
 
+// Those four rules together.
 pub spec fn respects_tickets(before: State, after: State) -> Bool {
   accounts_for_sent_tickets(before, after)
     and sends_only_queued_tickets(before, after)
     and keeps_reports(before, after)
     and believes_pulls(before, after)
-    and rejects_nothing(before, after)
 }
 
 // This puller's report may have closed the part, and unsent tickets may have moved.

@@ -11,7 +11,7 @@ import ./state { LateReport, State }
 
 pub fn report(edit state: State, puller: Puller, id: PartId, outcome: Outcome) {
   proved require state.receipt(puller, id) is none
-  claim respects_tickets(old state, state)
+  claim respects_tickets(old state, state) and rejects_nothing(old state, state)
   claim only_reports(old state, state, puller, id)
   claim if is_sound(old state) {
     is_sound(state) and keeps_orders(old state, state, canceling: none)

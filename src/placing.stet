@@ -14,7 +14,8 @@ import ./promises {
 import ./reshuffle
 import ./state { State }
 
-// Whether a command has left the jobs where `run` would place them.
+// Whether a command has left the jobs where `run` would place them. Each command that writes
+// returns one, and commands.stet acts on it.
 pub type Placement = current | stale
 
 pub fn run(edit state: State) {

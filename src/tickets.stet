@@ -1,13 +1,13 @@
 // Hands tickets to pullers, one car at a time, and takes their reports.
 import ./guarantees {
   is_pulled_late, is_rejected, is_reported, is_wrongly_missing, keeps_orders, only_reports,
-  respects_tickets,
+  rejects_nothing, respects_tickets,
 }
 import ./late
 import ./names { CarId, Kind, OrderId, Puller }
 import ./owners
 import ./parts { Outcome, PartId, Timing }
-import ./placing
+import ./placing { Placement }
 import ./promises {
   is_sound, is_sound_and_placed, is_sound_but_for, is_unsent, jobs_are_placed, others_stay_settled,
 }
@@ -18,26 +18,25 @@ import ./state { Car, OldTicket, Receipt, Stage, State }
 // What a handheld shows.
 pub data Ticket { car_id: CarId, car: Car, kind: Kind, order: OrderId }
 
-// Returns the tickets in a puller's hands. Only a puller who has none gets more, so a handheld that
-// lost the reply can fetch again.
-pub fn fetch(edit state: State, puller: Puller) -> List<Ticket> {
+// What came of a report that was accepted.
+pub data Accepted { timing: Timing, placement: Placement }
+
+// Only a puller who has no tickets gets more, so a handheld that lost the reply can fetch again.
+pub fn fetch(edit state: State, puller: Puller) -> Placement {
   claim if is_sound_and_placed(old state) {
-    is_sound_and_placed(state) and keeps_orders(old state, state, canceling: none)
+    is_sound(state) and keeps_orders(old state, state, canceling: none)
   }
 
-  // A handheld is only told of parts that are on record as sent to its puller, for that order.
-  claim every ticket in result {
-    state.parts.row((ticket.car_id, ticket.kind)) == some(:sent(ticket.order, puller))
-  }
+  claim only_sends(old state, state, puller)
+  claim if result is :current { identical(state, old state) }
 
-  if state.parts.count_by(it => it.puller, puller) == 0 and next_car(state, puller) is some(car) {
-    // The puller has been around every car that has a ticket, and starts another round.
-    if state.passed_over.has((puller, car)) { forget_handed_back(edit state, puller) }
-    send_to_car(edit state, puller, car)
-    placing.run(edit state)
-  }
+  if state.parts.count_by(it => it.puller, puller) > 0 { return :current }
+  car = next_car(state, puller) else return :current
 
-  held_by(state, puller)
+  // The puller has been around every car that has a ticket, and starts another round.
+  if state.passed_over.has((puller, car)) { forget_handed_back(edit state, puller) }
+  send_to_car(edit state, puller, car)
+  :stale
 }
 
 // The car that has the oldest order's or job's unsent ticket. One that this puller has handed back
@@ -101,7 +100,7 @@ spec fn can_send(state: State, car: CarId) -> Bool {
 }
 
 // No part has changed, except that unsent tickets may have gone to this puller.
-spec fn only_sends(before: State, after: State, puller: Puller) -> Bool {
+pub spec fn only_sends(before: State, after: State, puller: Puller) -> Bool {
   identical(after.cars, before.cars) and every id: PartId {
     after.parts.row(id) == before.parts.row(id)
       or (before.parts.row(id) is some(:queued(order) | :reserved(order))
@@ -109,7 +108,12 @@ spec fn only_sends(before: State, after: State, puller: Puller) -> Bool {
   }
 }
 
-fn held_by(state: State, puller: Puller) -> List<Ticket> {
+pub fn held_by(state: State, puller: Puller) -> List<Ticket> {
+  // A handheld is only told of parts that are on record as sent to its puller, for that order.
+  claim every ticket in result {
+    state.parts.row((ticket.car_id, ticket.kind)) == some(:sent(ticket.order, puller))
+  }
+
   state.parts
     .all_with_key(it => it.puller, puller)
     .to_list()
@@ -121,20 +125,20 @@ fn held_by(state: State, puller: Puller) -> List<Ticket> {
     })
 }
 
-pub fn report(edit state: State, puller: Puller, id: PartId, outcome: Outcome) -> Timing {
+pub fn report(edit state: State, puller: Puller, id: PartId, outcome: Outcome) -> Accepted {
   claim if is_sound(old state) {
     is_sound(state) and keeps_orders(old state, state, canceling: none)
   }
 
-  claim respects_tickets(old state, state)
+  claim respects_tickets(old state, state) and rejects_nothing(old state, state)
   claim only_reports(old state, state, puller, id)
-  claim if succeeds and jobs_are_placed(old state) { jobs_are_placed(state) }
+  claim if succeeds and result.placement is :current { identical(state, old state) }
 
   // A ticket's holder can always report it, and an accepted report is on record.
   spec is_holder = (old state).parts.row(id) is some(:sent(_, holder)) and holder == puller
-  claim if is_holder { succeeds and result is :in_time }
+  claim if is_holder { succeeds and result.timing is :in_time }
   claim if succeeds and (is_holder or (old state).outranked.row((id.0, id.1, puller)) is none) {
-    match result {
+    match result.timing {
       :in_time => (state.parts.row(id) is some(:reported(_, _, recorded)) and recorded == outcome)
         or (outcome is :missing and is_pulled_late(state, id))
       :late => state.late_reports.row(id)?.outcome == some(outcome)
@@ -144,12 +148,14 @@ pub fn report(edit state: State, puller: Puller, id: PartId, outcome: Outcome) -
   // A puller's first report gets a receipt. After that they can only repeat it, to the same reply.
   claim match (old state).receipt(puller, id) {
     none => if succeeds {
-      state.receipt(puller, id) == some(Receipt { outcome, timing: result })
+      state.receipt(puller, id) == some(Receipt { outcome, timing: result.timing })
     }
     some(receipt) => if not is_holder {
       identical(state, old state)
         and succeeds == (outcome == receipt.outcome)
-        and if succeeds { result == receipt.timing }
+        and if succeeds {
+          result == Accepted { timing: receipt.timing, placement: :current }
+        }
     }
   }
 
@@ -157,6 +163,7 @@ pub fn report(edit state: State, puller: Puller, id: PartId, outcome: Outcome) -
   claim if is_rejected(old state, id) {
     identical(state, old state)
       and succeeds == ((old state).receipt(puller, id)?.outcome == some(outcome))
+      and if succeeds { result.placement is :current }
   }
 
   // Nobody can report a part that they weren't sent for.
@@ -168,19 +175,17 @@ pub fn report(edit state: State, puller: Puller, id: PartId, outcome: Outcome) -
 
   if state.parts.get(id) is some(:sent(order, holder)) and holder == puller {
     close_ticket(edit state, puller, id, order, outcome)
-    placing.run(edit state)
-    return :in_time
+    return Accepted { timing: :in_time, placement: :stale }
   }
 
   // A handheld that lost the reply sends the same report again.
   if state.receipt(puller, id) is some(receipt) {
     if receipt.outcome != outcome { fail Rejection.already_reported }
-    return receipt.timing
+    return Accepted { timing: receipt.timing, placement: :current }
   }
 
   late.report(edit state, puller, id, outcome)
-  placing.run(edit state)
-  :late
+  Accepted { timing: :late, placement: :stale }
 }
 
 // If the part is unusable, its order waits again, in its old place in the line. A job does once
@@ -193,7 +198,7 @@ fn close_ticket(edit state: State, puller: Puller, id: PartId, order: OrderId, o
     state.receipt(puller, id) == some(Receipt { outcome, timing: :in_time })
   }
 
-  claim respects_tickets(old state, state)
+  claim respects_tickets(old state, state) and rejects_nothing(old state, state)
   claim only_reports(old state, state, puller, id)
   claim if is_sound(old state) {
     is_sound(state) and keeps_orders(old state, state, canceling: none)
@@ -216,14 +221,13 @@ fn close_ticket(edit state: State, puller: Puller, id: PartId, order: OrderId, o
 }
 
 // A puller gives up their tickets, and their next fetches pass over that car.
-pub fn hand_back(edit state: State, puller: Puller) {
+pub fn hand_back(edit state: State, puller: Puller) -> Placement {
   claim if is_sound(old state) {
     is_sound(state) and keeps_orders(old state, state, canceling: none)
   }
 
-  claim if succeeds { jobs_are_placed(state) }
   claim only_takes_back(old state, state, puller)
-  claim respects_tickets(old state, state)
+  claim respects_tickets(old state, state) and rejects_nothing(old state, state)
 
   for (car, _) in state.parts.all_with_key(it => it.puller, puller).keys() {
     state.passed_over.put((puller, car), ())
@@ -231,17 +235,16 @@ pub fn hand_back(edit state: State, puller: Puller) {
 
   proof others_stay_settled(old state, state, none)
   take_back(edit state, puller)
-  placing.run(edit state)
 }
 
 // Takes back all of a puller's tickets, at the end of a shift or when a handheld is lost.
-pub fn take_back(edit state: State, puller: Puller) {
+pub fn take_back(edit state: State, puller: Puller) -> Placement {
   claim if is_sound(old state) {
     is_sound(state) and keeps_orders(old state, state, canceling: none)
   }
 
   claim only_takes_back(old state, state, puller)
-  claim respects_tickets(old state, state)
+  claim respects_tickets(old state, state) and rejects_nothing(old state, state)
 
   held = state.parts.all_with_key(it => it.puller, puller).keys()
   if held.is_empty() { fail Rejection.no_tickets }  // so that a misspelled name gets noticed
@@ -265,10 +268,12 @@ pub fn take_back(edit state: State, puller: Puller) {
 
     reshuffle.run(edit state, id.1)
   }
+
+  :stale
 }
 
 // This puller's parts may be back on offer or closed, and unsent tickets may have moved.
-spec fn only_takes_back(before: State, after: State, puller: Puller) -> Bool {
+pub spec fn only_takes_back(before: State, after: State, puller: Puller) -> Bool {
   identical(after.cars, before.cars) and every id: PartId {
     after.parts.row(id) == before.parts.row(id)
       or (is_unsent(before, id) and is_unsent(after, id))
