@@ -3,7 +3,7 @@
 //
 // Every command is built the same way. Its function makes the change, reshuffles the kinds of part
 // that it touched, and returns a Placement. Then `place_jobs` runs. A new command can always return
-// `:stale`, which is only slower.
+// `:stale`, which is only slower. shortcuts.stet says when the office's lists needn't.
 import time
 import ./bench
 import ./crushing

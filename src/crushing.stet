@@ -7,7 +7,6 @@ import ./guarantees {
   keeps_covered, keeps_jobs_queued, keeps_orders, only_moves_unsent, only_requeues,
   respects_clearing,
 }
-import ./job_stakes
 import ./names { CarId, Kind, OrderId }
 import ./owners
 import ./parts { PartId }
@@ -19,7 +18,7 @@ import ./promises {
 }
 import ./rejection { Rejection }
 import ./reshuffle
-import ./spares
+import ./shortcuts
 import ./state { Car, Fate, State }
 
 // With no date, the car is kept. Unsent tickets move toward the cars that will be crushed first.
@@ -49,12 +48,12 @@ pub fn schedule(edit state: State, id: CarId, date: time.Date?) -> Placement {
     invariant if is_sound(old state) { is_sound(state) }
     invariant leaves_placing(old state, state)
 
-    if part is :queued(_) or (part is :in_stock and spares.is_next(state, part_id, car.model)) {
+    if shortcuts.date_matters(state, part_id, part, car.model) {
       reshuffle.run(edit state, part_id.1)
     }
   }
 
-  if job_stakes.in_date(state, id) { :stale } else { :current }
+  shortcuts.after_date(state, id)
 }
 
 pub spec fn has_date(state: State, id: CarId, date: time.Date?) -> Bool {

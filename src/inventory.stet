@@ -2,7 +2,6 @@
 import ./guarantees {
   cleared_cars_are_closed, clears_nothing, has_sent_ticket, keeps_orders, only_moves_unsent,
 }
-import ./job_stakes
 import ./names { CarId, Kind, Model, Place }
 import ./owners
 import ./parts { PartId }
@@ -13,7 +12,7 @@ import ./promises {
 }
 import ./rejection { Rejection }
 import ./reshuffle
-import ./spares
+import ./shortcuts
 import ./state { Car, Interchange, State }
 
 // These bound the work of one command.
@@ -49,7 +48,7 @@ pub fn put_car(edit state: State, id: CarId, model: Model, place: Place) -> Plac
     if state.cars.all_by(it => it.standing).count() >= max_cars { fail Rejection.too_many_cars }
     state.cars.insert(id, Car { model, place })
     proof others_stay_settled(old state, state, none)
-    return :current
+    return :current  // It has no parts yet.
   }
 
   car = state.standing_car(id)
@@ -65,7 +64,7 @@ pub fn put_car(edit state: State, id: CarId, model: Model, place: Place) -> Plac
     stays_settled(old state, state, kind)
   }
 
-  if not is_new_model { return :current }
+  if not is_new_model { return :current }  // No ticket depends on where a car stands.
   reshuffle.run_for_car(edit state, id)
   :stale
 }
@@ -86,7 +85,7 @@ pub fn add_parts(edit state: State, car: CarId, kinds: [Kind]) -> Placement {
 
   donor = state.standing_car(car).model
   if kinds.all(kind => state.parts.has((car, kind))) { return :current }
-  var has_reshuffled = false
+  var is_any_wanted = false
   for kind in kinds {
     invariant if is_sound(old state) {
       is_sound(state) and keeps_orders(old state, state, canceling: none)
@@ -102,17 +101,17 @@ pub fn add_parts(edit state: State, car: CarId, kinds: [Kind]) -> Placement {
     proof owners.nobody_is_affected(before, state)
     proof others_stay_settled(before, state, kind)
     prove if is_sound(before) { is_sound_but_for(state, kind) }
-    if spares.is_next(state, (car, kind), donor) {
+    if shortcuts.is_wanted(state, (car, kind), donor) {
       reshuffle.run(edit state, kind)
-      has_reshuffled = true
+      is_any_wanted = true
     } else {
       prove if is_sound(before) { is_settled(state, kind) } by {
-        spares.unwanted_part_stays_settled(before, state, (car, kind), donor)
+        shortcuts.unwanted_part_stays_settled(before, state, (car, kind), donor)
       }
     }
   }
 
-  if has_reshuffled or job_stakes.in_car(state, car) { :stale } else { :current }
+  shortcuts.after_parts(state, car, is_any_wanted)
 }
 
 // Parts may have come on offer on standing cars, and unsent tickets may have moved.
@@ -154,17 +153,16 @@ pub fn add_fit(edit state: State, kind: Kind, donor: Model, model: Model) -> Pla
   var donors = state.other_donors(kind, model)
   if donor == model or donors.has(donor) { return :current }
   if donors.size >= max_donors { fail Rejection.too_many_donors }
-  is_ordered = spares.is_ordered(state, kind, model)
-  was_scarce = is_ordered and not spares.has_spare_for(state, kind, model)
+  supply = shortcuts.supply(state, kind, model)
   donors.push(donor)
   state.interchange.put((kind, model), Interchange { donors })
   proof others_stay_settled(old state, state, kind)
-  prove if is_sound(old state) and not is_ordered { is_settled(state, kind) } by {
-    spares.unordered_fit_stays_settled(old state, state, kind, model)
+  prove if is_sound(old state) and supply is :unordered { is_settled(state, kind) } by {
+    shortcuts.unordered_fit_stays_settled(old state, state, kind, model)
   }
 
-  if is_ordered { reshuffle.run(edit state, kind) }
-  if was_scarce or job_stakes.in_fit(state, kind, donor, model) { :stale } else { :current }
+  if supply is not :unordered { reshuffle.run(edit state, kind) }
+  shortcuts.after_fit(state, kind, donor, model, was: supply)
 }
 
 pub fn remove_fit(edit state: State, kind: Kind, donor: Model, model: Model) -> Placement {

@@ -7,6 +7,7 @@ import ./promises {
 }
 import ./rejection { Rejection }
 import ./reshuffle
+import ./shortcuts
 import ./state { Order, State }
 
 // This bounds the work of a reshuffle, and the list of unfilled orders.
@@ -37,9 +38,7 @@ pub fn place(edit state: State, id: OrderId, kind: Kind, model: Model) -> Placem
   proof others_stay_settled(old state, state, kind)
   prove if is_sound(old state) { is_sound_but_for(state, kind) }
   reshuffle.run(edit state, kind)
-
-  // A job only moves over for a newer order that would otherwise go without.
-  if state.orders.get(id)?.stage is some(:queued) { :current } else { :stale }
+  shortcuts.after_order(state, id)
 }
 
 pub fn is_at_limit(state: State) -> Bool { open_count(state) >= max_open_orders }

@@ -1,5 +1,5 @@
 // Why a new part or fit that no order wants needs no reshuffle.
-part of spares
+part of shortcuts
 
 // The car is a standing one of this model, and has such a part to spare.
 pub spec fn is_spare(state: State, car: CarId, kind: Kind, donor: Model) -> Bool {
