@@ -32,7 +32,7 @@ Connect with any line client, such as `nc`. Here an Accord's hood also fits a Ci
 
 ## The protocol
 
-A request is one line of words, and the first has to be `AUTH token`. So the server won't start, and exits with code 2, if a token contains a space or is too long for that line. Apart from the token, case is ignored. A name is 1 to 40 letters, digits and `-_./`. The reply is `OK …` or `ERR reason` (src/rejection.stet has the reasons), and a list is `OK n` followed by n lines.
+A request is one line of words, and the first has to be `AUTH token`. So the server won't start, and exits with code 2, if a token contains a space or is too long for that line. Apart from the token, case is ignored. A name is 1 to 40 letters, digits and `-_./`. The reply is `OK …` or `ERR reason` (src/refusal.stet has the reasons), and a list is `OK n` followed by n lines.
 
 | The office | |
 |-|-|

@@ -6,7 +6,7 @@ import server/auth_throttle
 import server/config
 import ./names { Name, Puller }
 import ./protocol
-import ./rejection { Rejection }
+import ./refusal { Refusal }
 
 pub type Caller = office | puller(Puller)
 
@@ -47,7 +47,7 @@ pub fn Staff.sign_in(self, socket: net.Conn, token: Str) -> Caller {
     return :puller(Puller(Name.of(name) else panic("names are checked at startup")))
   }
 
-  if owner(socket, token, @office) is none { fail Rejection.not_signed_in }
+  if owner(socket, token, @office) is none { fail Refusal.not_signed_in }
   :office
 }
 
@@ -55,6 +55,6 @@ fn owner(socket: net.Conn, token: Str, tokens: config.Tokens) -> Text? {
   match auth_throttle.verify_token_text(socket, token, tokens) {
     :valid(name) => name
     :invalid => none
-    :try_later => fail Rejection.busy
+    :try_later => fail Refusal.busy
   }
 }

@@ -8,7 +8,7 @@ import ./owners
 import ./parts { PartId }
 import ./placing { Placement }
 import ./promises { is_sound, is_sound_but_for, is_waiting, jobs_are_placed, others_stay_settled }
-import ./rejection { Rejection }
+import ./refusal { Refusal }
 import ./reshuffle
 import ./state { State }
 
@@ -40,10 +40,10 @@ pub fn reject(edit state: State, id: PartId) -> Placement {
   // The office is never told that a part wasn't pulled while a late pull of it is waiting.
   claim if (old state).parts.row(id) is some(:sent(_, _))
       and (old state).late_reports.row(id)?.outcome is some(:pulled) {
-    fails Rejection.in_hand
+    fails Refusal.in_hand
   }
 
-  match state.parts.get(id) else fail Rejection.no_such_part {
+  match state.parts.get(id) else fail Refusal.no_such_part {
     :reported(owner, puller, :pulled) => {
       check_limit(state, owner)
       reopen(edit state, id, owner, puller)
@@ -56,18 +56,18 @@ pub fn reject(edit state: State, id: PartId) -> Placement {
       :current  // The part wasn't on offer, and counted for nothing.
     }
     :rejected(_, _) => :current
-    :sent(_, _) if state.late_reports.get(id)?.outcome is some(:pulled) => fail Rejection.in_hand
+    :sent(_, _) if state.late_reports.get(id)?.outcome is some(:pulled) => fail Refusal.in_hand
     :in_stock | :queued(_) | :reserved(_) | :sent(_, _) | :reported(_, _, :damaged | :missing) =>
-      fail Rejection.not_pulled
+      fail Refusal.not_pulled
   }
 }
 
 // A job that isn't filled is open already, or stays canceled.
 fn check_limit(state: State, owner: OrderId) {
   if state.jobs.get(owner) is some(job) {
-    if job.stage is :filled and jobs.is_at_limit(state) { fail Rejection.too_many_jobs }
+    if job.stage is :filled and jobs.is_at_limit(state) { fail Refusal.too_many_jobs }
   } else if orders.is_at_limit(state) {
-    fail Rejection.too_many_orders
+    fail Refusal.too_many_orders
   }
 }
 

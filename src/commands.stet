@@ -1,5 +1,5 @@
 // Carries out the commands that write. Each edits a draft of the State, which is discarded if the
-// command is rejected.
+// command is refused.
 //
 // Every command is built the same way. Its function makes the change, reshuffles the kinds of part
 // that it touched, and returns a Placement. Then `place_jobs` runs. A new command can always return

@@ -16,7 +16,7 @@ import ./promises {
   is_plan, is_sound, is_unsent, is_waiting, jobs_are_placed, jobs_stay_placed, leaves_placing,
   no_job_waits, no_plan_does_better, others_stay_settled,
 }
-import ./rejection { Rejection }
+import ./refusal { Refusal }
 import ./reshuffle
 import ./shortcuts
 import ./state { Car, Fate, State }
@@ -91,11 +91,11 @@ pub fn clear(edit state: State, id: CarId, today: time.Date) -> Placement {
   car = state.car(id)
   match car.fate {
     :cleared => return :current
-    :kept => fail Rejection.not_due
-    :scheduled(date) => if today < date { fail Rejection.not_due }
+    :kept => fail Refusal.not_due
+    :scheduled(date) => if today < date { fail Refusal.not_due }
   }
 
-  if state.is_in_hand(id) { fail Rejection.open_tickets }
+  if state.is_in_hand(id) { fail Refusal.open_tickets }
 
   // Whether the car can go depends on where the jobs would then be, so this is the one command that
   // has to try a placing. It does so in a copy, which shares its rows, so a refusal changes
@@ -104,7 +104,7 @@ pub fn clear(edit state: State, id: CarId, today: time.Date) -> Placement {
   remove_stock(edit trial, id)
   placing.run(edit trial)
   if not (orders_stay_queued(state, trial) and jobs_stay_queued(state, trial)) {
-    fail Rejection.open_tickets
+    fail Refusal.open_tickets
   }
 
   state = trial

@@ -10,7 +10,7 @@ import ./promises {
   is_settled, is_sound, is_sound_but_for, is_unsent, jobs_are_placed, jobs_stay_placed,
   leaves_placing, others_stay_settled, stays_settled,
 }
-import ./rejection { Rejection }
+import ./refusal { Refusal }
 import ./reshuffle
 import ./shortcuts
 import ./state { Car, Interchange, State }
@@ -45,7 +45,7 @@ pub fn put_car(edit state: State, id: CarId, model: Model, place: Place) -> Plac
   }
 
   if not state.cars.has(id) {
-    if state.cars.all_by(it => it.standing).count() >= max_cars { fail Rejection.too_many_cars }
+    if state.cars.all_by(it => it.standing).count() >= max_cars { fail Refusal.too_many_cars }
     state.cars.insert(id, Car { model, place })
     proof others_stay_settled(old state, state, none)
     return :current  // It has no parts yet.
@@ -54,7 +54,7 @@ pub fn put_car(edit state: State, id: CarId, model: Model, place: Place) -> Plac
   car = state.standing_car(id)
   if model == car.model and place == car.place { return :current }
   is_new_model = model != car.model
-  if is_new_model and state.is_in_hand(id) { fail Rejection.in_hand }
+  if is_new_model and state.is_in_hand(id) { fail Refusal.in_hand }
   state.cars.put(id, Car { ..car, model, place })
   prove every kind: Kind {
     if is_sound(old state) and (not is_new_model or state.parts.row((id, kind)) is none) {
@@ -95,7 +95,7 @@ pub fn add_parts(edit state: State, car: CarId, kinds: [Kind]) -> Placement {
 
     // A known part is left as it is, or loading an old list would bring back a missing one.
     if state.parts.has((car, kind)) { continue }
-    if state.parts.count_under(car) >= max_parts_per_car { fail Rejection.too_many_parts }
+    if state.parts.count_under(car) >= max_parts_per_car { fail Refusal.too_many_parts }
     spec before = state
     state.parts.insert((car, kind), :in_stock)
     proof owners.nobody_is_affected(before, state)
@@ -132,10 +132,10 @@ pub fn drop_part(edit state: State, car: CarId, kind: Kind) -> Placement {
   claim if is_sound(old state) { is_sound(state) }
   claim keeps_orders(old state, state, canceling: none)
 
-  match state.parts.get((car, kind)) else fail Rejection.no_such_part {
+  match state.parts.get((car, kind)) else fail Refusal.no_such_part {
     :in_stock | :queued(_) | :reserved(_) => state.parts.remove((car, kind))
-    :sent(_, _) => fail Rejection.in_hand
-    :reported(_, _, _) | :surplus(_, _) | :rejected(_, _) => fail Rejection.already_reported
+    :sent(_, _) => fail Refusal.in_hand
+    :reported(_, _, _) | :surplus(_, _) | :rejected(_, _) => fail Refusal.already_reported
   }
 
   proof owners.nobody_is_affected(old state, state)
@@ -152,7 +152,7 @@ pub fn add_fit(edit state: State, kind: Kind, donor: Model, model: Model) -> Pla
 
   var donors = state.other_donors(kind, model)
   if donor == model or donors.has(donor) { return :current }
-  if donors.size >= max_donors { fail Rejection.too_many_donors }
+  if donors.size >= max_donors { fail Refusal.too_many_donors }
   supply = shortcuts.supply(state, kind, model)
   donors.push(donor)
   state.interchange.put((kind, model), Interchange { donors })
@@ -170,7 +170,7 @@ pub fn remove_fit(edit state: State, kind: Kind, donor: Model, model: Model) -> 
   claim keeps_orders(old state, state, canceling: none)
 
   var donors = state.other_donors(kind, model)
-  _ = donors.remove(donors.find(donor) else fail Rejection.no_such_fit)
+  _ = donors.remove(donors.find(donor) else fail Refusal.no_such_fit)
   if donors.is_empty() {
     state.interchange.remove((kind, model))
   } else {

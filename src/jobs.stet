@@ -5,7 +5,7 @@ import ./placing { Placement }
 import ./promises {
   is_sound, jobs_match, jobs_still_match, new_job_agrees, others_stay_settled, owners_agree,
 }
-import ./rejection { Rejection }
+import ./refusal { Refusal }
 import ./state { Job, State }
 
 const min_kinds = 2
@@ -25,17 +25,17 @@ pub fn add(edit state: State, id: OrderId, model: Model, listed: [Kind]) -> Plac
 
   kinds = listed.sorted()
   if not (min_kinds <= kinds.size <= max_kinds) or Set.of(kinds).size != kinds.size {
-    fail Rejection.bad_job
+    fail Refusal.bad_job
   }
 
-  if state.orders.has(id) { fail Rejection.id_in_use }
+  if state.orders.has(id) { fail Refusal.id_in_use }
   if state.jobs.get(id) is some(job) {
-    if job.kinds != kinds or job.model != model { fail Rejection.id_in_use }
-    if job.stage is :canceled { fail Rejection.id_in_use }
+    if job.kinds != kinds or job.model != model { fail Refusal.id_in_use }
+    if job.stage is :canceled { fail Refusal.id_in_use }
     return :current
   }
 
-  if is_at_limit(state) { fail Rejection.too_many_jobs }
+  if is_at_limit(state) { fail Refusal.too_many_jobs }
   number = state.next_number()
   state.jobs.insert(id, Job { model, kinds, number, stage: :waiting, remaining: kinds, car: none })
   prove if is_sound(old state) { owners_agree(state) } by { new_job_agrees(old state, state, id) }
@@ -56,8 +56,8 @@ pub fn cancel(edit state: State, id: OrderId) -> Placement {
   match job.stage {
     :waiting => state.jobs.put(id, Job { ..job, stage: :canceled })
     :canceled => return :current
-    :sent => fail Rejection.in_hand
-    :filled => fail Rejection.already_reported
+    :sent => fail Refusal.in_hand
+    :filled => fail Refusal.already_reported
   }
 
   prove if is_sound(old state) { jobs_match(state) } by {

@@ -5,7 +5,7 @@ import ./names { OrderId, Puller }
 import ./owners { is_unowned, only_part_differs, stays_agreed }
 import ./parts { Outcome, PartId }
 import ./promises { is_sound, is_sound_but_for, others_stay_settled, owners_agree }
-import ./rejection { Rejection }
+import ./refusal { Refusal }
 import ./reshuffle
 import ./state { LateReport, State }
 
@@ -30,8 +30,8 @@ pub fn report(edit state: State, puller: Puller, id: PartId, outcome: Outcome) {
       or (old state).late_reports.row(id)?.outcome is some(:pulled | :damaged)
   }
 
-  ticket = state.taken_back.get((id.0, id.1, puller)) else fail Rejection.not_your_ticket
-  if not can_accept(state, id, outcome) { fail Rejection.already_reported }
+  ticket = state.taken_back.get((id.0, id.1, puller)) else fail Refusal.not_your_ticket
+  if not can_accept(state, id, outcome) { fail Refusal.already_reported }
   keep_receipts(edit state, id)
   late_report = LateReport { order: ticket.order, puller, outcome }
   state.late_reports.put(id, late_report)

@@ -5,7 +5,7 @@ import ./placing { Placement }
 import ./promises {
   is_sound, is_sound_but_for, jobs_are_placed, jobs_stay_placed, others_stay_settled,
 }
-import ./rejection { Rejection }
+import ./refusal { Refusal }
 import ./reshuffle
 import ./shortcuts
 import ./state { Order, State }
@@ -26,14 +26,14 @@ pub fn place(edit state: State, id: OrderId, kind: Kind, model: Model) -> Placem
 
   claim if jobs_are_placed(old state) { jobs_are_placed(state) }
 
-  if state.jobs.has(id) { fail Rejection.id_in_use }
+  if state.jobs.has(id) { fail Refusal.id_in_use }
   if state.orders.get(id) is some(order) {
-    if order.kind != kind or order.model != model { fail Rejection.id_in_use }
-    if order.stage is :canceled { fail Rejection.id_in_use }
+    if order.kind != kind or order.model != model { fail Refusal.id_in_use }
+    if order.stage is :canceled { fail Refusal.id_in_use }
     return :current
   }
 
-  if is_at_limit(state) { fail Rejection.too_many_orders }
+  if is_at_limit(state) { fail Refusal.too_many_orders }
   state.orders.insert(id, Order { kind, model, number: state.next_number(), stage: :unfilled })
   proof others_stay_settled(old state, state, kind)
   prove if is_sound(old state) { is_sound_but_for(state, kind) }
@@ -56,8 +56,8 @@ pub fn cancel(edit state: State, id: OrderId) -> Placement {
   match order.stage {
     :unfilled | :queued => state.set_stage(id, :canceled)
     :canceled => return :current
-    :sent => fail Rejection.in_hand
-    :filled => fail Rejection.already_reported
+    :sent => fail Refusal.in_hand
+    :filled => fail Refusal.already_reported
   }
 
   proof others_stay_settled(old state, state, order.kind)

@@ -2,7 +2,7 @@
 import time
 import ./names { CarId, Kind, Model, Name, OrderId, Place, Puller }
 import ./parts { Outcome, PartId }
-import ./rejection { Rejection }
+import ./refusal { Refusal }
 
 pub const max_line_size = 16_384
 
@@ -28,10 +28,10 @@ pub type PullerCommand = fetch | report(PartId, Outcome) | hand_back
 
 // Returns the token in a connection's first line.
 pub fn parse_sign_in(line: [u8]) -> Text {
-  text = line.utf8() else fail Rejection.not_signed_in
+  text = line.utf8() else fail Refusal.not_signed_in
   match text.words().list()[..] {
     [command, token] if command.equals_no_case_ascii("auth") => token
-    else => fail Rejection.not_signed_in
+    else => fail Refusal.not_signed_in
   }
 }
 
@@ -48,7 +48,7 @@ pub fn has_word(line: [u8]) -> Bool { without_byte_order_mark(line).words().firs
 
 // Case is ignored, so that "C12" and "c12" can't be loaded as two cars.
 pub fn parse(line: [u8]) -> Request {
-  text = (without_byte_order_mark(line).utf8() else fail Rejection.unknown_command).lower_ascii()
+  text = (without_byte_order_mark(line).utf8() else fail Refusal.unknown_command).lower_ascii()
   words = text.words().list()
   match words[..] {
     ["car", car, model, place] =>
@@ -76,15 +76,15 @@ pub fn parse(line: [u8]) -> Request {
     ["unfilled"] => :query(:unfilled)
     ["due"] => :query(:due)
     ["show", car] => :query(:show(CarId(name(car))))
-    else => fail Rejection.unknown_command
+    else => fail Refusal.unknown_command
   }
 }
 
-fn name(word: Str) -> Name { Name.of(word) else fail Rejection.bad_name }
+fn name(word: Str) -> Name { Name.of(word) else fail Refusal.bad_name }
 
 fn kind_list(words: [Str]) -> List<Kind> { words.map(kind => Kind(name(kind))) }
 
 fn crush_date(word: Str) -> time.Date? {
   if word == "none" { return none }
-  time.Date.parse(word) else fail Rejection.bad_date
+  time.Date.parse(word) else fail Refusal.bad_date
 }

@@ -4,7 +4,7 @@ import server/saved_state
 import ./commands
 import ./names { Name, Puller }
 import ./protocol
-import ./rejection { Rejection }
+import ./refusal { Refusal }
 import ./replies
 import ./state { State }
 
@@ -12,7 +12,7 @@ const today = time.Date { year: 2027, month: 3, day: 1 }
 
 pub fn ask(edit state: State, line: Str) -> Text { ask_as(edit state, "office", line) }
 
-// Returns the reply. As in the store, a rejected command's edits are discarded, and any other's
+// Returns the reply. As in the store, a refused command's edits are discarded, and any other's
 // have to pass the rules.
 pub fn ask_as(edit state: State, name: Name, line: Str) -> Text {
   var draft = copy state
@@ -22,7 +22,7 @@ pub fn ask_as(edit state: State, name: Name, line: Str) -> Text {
   reply
 }
 
-fn run(edit state: State, name: Name, line: Str) -> Text fails Rejection {
+fn run(edit state: State, name: Name, line: Str) -> Text fails Refusal {
   match protocol.parse(line) {
     :query(query) => replies.answer(state, query, today)
     :puller(command) => commands.run_for_puller(edit state, Puller(name), command)

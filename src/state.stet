@@ -9,7 +9,7 @@ import ./guarantees {
 import ./names { CarId, Kind, Model, OrderId, Place, Puller }
 import ./parts { Outcome, Part, PartId, Timing }
 import ./promises { is_sound_and_placed }
-import ./rejection { Rejection }
+import ./refusal { Refusal }
 import ./safety
 
 // A car is *standing* until it's cleared for crushing.
@@ -140,11 +140,11 @@ pub JobIndexes is store.Indexes<OrderId, Job> {
 
 // ## Lookups
 
-pub fn State.car(self, id: CarId) -> Car { @cars.get(id) else fail Rejection.no_such_car }
+pub fn State.car(self, id: CarId) -> Car { @cars.get(id) else fail Refusal.no_such_car }
 
 pub fn State.standing_car(self, id: CarId) -> Car {
   car = @car(id)
-  if car.fate is :cleared { fail Rejection.cleared }
+  if car.fate is :cleared { fail Refusal.cleared }
   car
 }
 
@@ -181,7 +181,7 @@ pub fn State.fits(self, kind: Kind, donor: Model, model: Model) -> Bool {
   donor == model or @other_donors(kind, model).has(donor)
 }
 
-pub fn State.order(self, id: OrderId) -> Order { @orders.get(id) else fail Rejection.no_such_order }
+pub fn State.order(self, id: OrderId) -> Order { @orders.get(id) else fail Refusal.no_such_order }
 
 // The car whose part is promised to this order, or has filled it.
 pub fn State.car_for(self, order: OrderId) -> CarId? {

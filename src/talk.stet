@@ -9,7 +9,7 @@ import server/rules
 import ./access { Caller, Staff }
 import ./commands
 import ./protocol { max_line_size }
-import ./rejection { Rejection }
+import ./refusal { Refusal }
 import ./replies
 import ./state { database }
 
@@ -47,8 +47,8 @@ fn serve_requests(edit connection: listener.Connection, caller: Caller, time_zon
     reply = respond(caller, line, today: time_zone.to_local(Clock.now()).date) catch e {
       match e {
         // The client may be speaking another protocol, so its later lines mustn't run as commands.
-        Rejection(:unknown_command) => return send_reply(edit connection, "ERR unknown_command")
-        Rejection(reason) => "ERR {reason.name}"
+        Refusal(:unknown_command) => return send_reply(edit connection, "ERR unknown_command")
+        Refusal(reason) => "ERR {reason.name}"
         error.Error(failure) => {
           Log.line("can't save a change: {failure}")
           if failure.had_no_effect() { "ERR not_saved" } else { "ERR unconfirmed" }
@@ -69,7 +69,7 @@ fn respond(caller: Caller, line: [u8], today: time.Date) -> Text {
   match protocol.parse(line) {
     :query(query) => replies.answer(database.state(), query, today)
     :office(command) => {
-      if caller is not :office { fail Rejection.forbidden }
+      if caller is not :office { fail Refusal.forbidden }
       database.change(
         rules.no_caller(),
         (state, _) => commands.run_for_office(edit state, command, today),
@@ -77,7 +77,7 @@ fn respond(caller: Caller, line: [u8], today: time.Date) -> Text {
       "OK"
     }
     :puller(command) => {
-      :puller(puller) = caller else fail Rejection.forbidden
+      :puller(puller) = caller else fail Refusal.forbidden
       database.change(
         rules.no_caller(),
         (state, _) => commands.run_for_puller(edit state, puller, command),

@@ -11,7 +11,7 @@ import ./placing { Placement }
 import ./promises {
   is_sound, is_sound_and_placed, is_sound_but_for, is_unsent, jobs_are_placed, others_stay_settled,
 }
-import ./rejection { Rejection }
+import ./refusal { Refusal }
 import ./reshuffle
 import ./state { Car, OldTicket, Receipt, Stage, State }
 
@@ -180,7 +180,7 @@ pub fn report(edit state: State, puller: Puller, id: PartId, outcome: Outcome) -
 
   // A handheld that lost the reply sends the same report again.
   if state.receipt(puller, id) is some(receipt) {
-    if receipt.outcome != outcome { fail Rejection.already_reported }
+    if receipt.outcome != outcome { fail Refusal.already_reported }
     return Accepted { timing: receipt.timing, placement: :current }
   }
 
@@ -247,7 +247,7 @@ pub fn take_back(edit state: State, puller: Puller) -> Placement {
   claim respects_tickets(old state, state) and rejects_nothing(old state, state)
 
   held = state.parts.all_with_key(it => it.puller, puller).keys()
-  if held.is_empty() { fail Rejection.no_tickets }  // so that a misspelled name gets noticed
+  if held.is_empty() { fail Refusal.no_tickets }  // so that a misspelled name gets noticed
   for id in held {
     invariant if is_sound(old state) {
       is_sound(state) and keeps_orders(old state, state, canceling: none)

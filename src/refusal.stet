@@ -1,5 +1,5 @@
-// Why a request was rejected. The client gets "ERR" and the case's name.
-pub type Rejection =
+// Why a request was refused. The client gets "ERR" and the case's name.
+pub type Refusal =
   | unknown_command  // There's no such command, or it has the wrong number of words.
   | not_signed_in    // The first line wasn't AUTH with a known token.
   | busy             // The client's address has tried too many wrong tokens.
