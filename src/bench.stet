@@ -56,7 +56,7 @@ pub fn reject(edit state: State, id: PartId) -> Placement {
       :current  // The part wasn't on offer, and counted for nothing.
     }
     :rejected(_, _) => :current
-    :sent(_, _) if state.late_reports.get(id)?.outcome is some(:pulled) => fail Refusal.in_hand
+    :sent(_, _) if late.waiting_report(state, id)?.outcome is some(:pulled) => fail Refusal.in_hand
     :in_stock | :queued(_) | :reserved(_) | :sent(_, _) | :reported(_, _, :damaged | :missing) =>
       fail Refusal.not_pulled
   }

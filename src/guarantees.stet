@@ -24,7 +24,7 @@ pub spec fn accounts_for_sent_tickets(before: State, after: State) -> Bool {
         or (after.parts.row(id) is some(:reported(closed, reporter, _))
           and closed == order
           and reporter == holder)
-        or (after.outranked.row((id.0, id.1, holder)) is not none and is_pulled_late(after, id))
+        or (after.kept_receipts.row((id.0, id.1, holder)) is not none and is_pulled_late(after, id))
         or (after.taken_back.row((id.0, id.1, holder))?.order == some(order)
           and after.parts.row(id) is not some(:sent(_, _)))
     }

@@ -1,13 +1,37 @@
 // Takes the reports that arrive after their ticket was returned or recalled, as they do from a
 // handheld that was out of range. What the puller found is still true.
+//
+// A part has at most one late report on record, and `status` says how that has fared.
+// `report` takes it. If it has to wait, tickets.stet calls `close_part` when the holder gives up
+// the ticket, or `weigh_against_holder` when they report it.
 import ./guarantees { is_reported, keeps_orders, only_reports, rejects_nothing, respects_tickets }
 import ./names { OrderId, Puller }
 import ./owners { is_unowned, only_part_differs, stays_agreed }
-import ./parts { Outcome, PartId }
+import ./parts { Outcome, Part, PartId }
 import ./promises { is_sound, is_sound_but_for, others_stay_settled, owners_agree }
 import ./refusal { Refusal }
 import ./reshuffle
 import ./state { LateReport, State }
+
+pub type Status =
+  | waiting  // Another puller holds the part's ticket.
+  | counts   // The part was closed by this report.
+  | lost     // It was closed by the holder's instead.
+
+// This takes the part that was reported, which is never on offer.
+pub fn status(late_report: LateReport, part: Part) -> Status {
+  match part {
+    :sent(_, _) => :waiting
+    :reported(_, puller, _) | :surplus(_, puller) | :rejected(_, puller)
+      if puller == late_report.puller => :counts
+    else => :lost
+  }
+}
+
+pub fn waiting_report(state: State, id: PartId) -> LateReport? {
+  late_report = try state.late_reports.get(id)
+  if status(late_report, try state.parts.get(id)) is :waiting { late_report } else { none }
+}
 
 pub fn report(edit state: State, puller: Puller, id: PartId, outcome: Outcome) {
   proved require state.receipt(puller, id) is none
@@ -38,7 +62,7 @@ pub fn report(edit state: State, puller: Puller, id: PartId, outcome: Outcome) {
   proof owners.nobody_is_affected(old state, state)
 
   // Another puller's ticket stands, so this report waits to see what becomes of it.
-  if state.parts.get(id) is some(:sent(_, _)) {
+  if waiting_report(state, id) is not none {
     proof others_stay_settled(old state, state, none)
     return
   }
@@ -64,14 +88,21 @@ fn can_accept(state: State, id: PartId, outcome: Outcome) -> Bool {
   }
 }
 
-// If a late report was waiting, and outranks what the ticket's holder has found, it counts instead.
-pub fn overrule_holder(edit state: State, holder: Puller, id: PartId, found: Outcome) {
+// The holder has just reported the part. The report that was waiting counts if it outranks theirs,
+// and has lost otherwise.
+pub fn weigh_against_holder(
+  edit state: State,
+  id: PartId,
+  waiting: LateReport,
+  holder: Puller,
+  found: Outcome,
+) {
   claim only_part_differs(old state, state, id) and rejects_nothing(old state, state)
   claim if owners_agree(old state) and is_unowned(old state, id) {
     stays_agreed(old state, state, id.1)
   }
 
-  if state.late_reports.get(id) is some(waiting) and waiting.outcome.outranks(found) {
+  if waiting.outcome.outranks(found) {
     keep_receipt(edit state, holder, id)
     proof owners.nobody_is_affected(old state, state)
     close_part(edit state, id, waiting)
@@ -86,7 +117,7 @@ pub fn keep_receipts(edit state: State, id: PartId) {
 
 fn keep_receipt(edit state: State, puller: Puller, id: PartId) {
   receipt = state.receipt(puller, id) else panic("this puller has reported the part")
-  state.outranked.put((id.0, id.1, puller), receipt)
+  state.kept_receipts.put((id.0, id.1, puller), receipt)
 }
 
 // Takes a part that nobody holds off offer for good. Its kind then needs a reshuffle.

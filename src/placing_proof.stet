@@ -7,7 +7,7 @@ pub spec fn only_queues_differ(before: State, after: State) -> Bool {
     and identical(after.interchange, before.interchange)
     and identical(after.jobs, before.jobs)
     and identical(after.late_reports, before.late_reports)
-    and identical(after.outranked, before.outranked)
+    and identical(after.kept_receipts, before.kept_receipts)
     and identical(after.taken_back, before.taken_back)
     and only_moves_unsent(before, after, except: none)
     and only_requeues(before, after)

@@ -1,6 +1,7 @@
 // Words the replies that show what's in the yard.
 import time
 import ./guarantees { is_queued_job }
+import ./late
 import ./names { CarId, OrderId }
 import ./parts { Part, PartId }
 import ./protocol { Query }
@@ -68,9 +69,10 @@ fn describe_part(part: Part) -> Text {
 // Gives a part's late report, unless that's the one that counts, which the line already has.
 fn late_note(state: State, id: PartId, part: Part) -> Text {
   report = state.late_reports.get(id) else return ""
-  counts = part is :reported(_, puller, _) | :surplus(_, puller) | :rejected(_, puller)
-    and puller == report.puller
-  if counts { "" } else { " late {report.outcome.name} {report.puller}" }
+  match late.status(report, part) {
+    :counts => ""
+    :waiting | :lost => " late {report.outcome.name} {report.puller}"
+  }
 }
 
 fn order_status(state: State, id: OrderId) -> Text {

@@ -56,14 +56,15 @@ pub type State {
   pub interchange: store.Table<(Kind, Model), Interchange> = store.Table(),
   pub taken_back: store.Table<(CarId, Kind, Puller), OldTicket> = store.Table(),
   pub late_reports: store.Table<PartId, LateReport> = store.Table(),
-  // The reports whose place in `parts` or `late_reports` has gone to a late pull or a REJECT.
-  pub outranked: store.Table<(CarId, Kind, Puller), Receipt> = store.Table(),
+  // The receipts that can no longer be read from `parts` or `late_reports`, because a late pull or
+  // a REJECT has overwritten the row. They let each puller repeat their report.
+  pub kept_receipts: store.Table<(CarId, Kind, Puller), Receipt> = store.Table(),
   // The cars that each puller has handed back, until they report a ticket that they held or have
   // no other car to go to.
   pub passed_over: store.Table<(Puller, CarId), ()> = store.Table(),
 }
 
-pub State is store.Tables
+pub State is store.Tables { kept_receipts as "outranked" }
 
 pub const database = saved_state.Database<State>.new()
 
@@ -159,7 +160,7 @@ pub fn State.is_in_hand(self, car: CarId) -> Bool {
 
 // The report of this part that was accepted from the puller, if there is one.
 pub fn State.receipt(self, puller: Puller, id: PartId) -> Receipt? {
-  if @outranked.get((id.0, id.1, puller)) is some(receipt) { return receipt }
+  if @kept_receipts.get((id.0, id.1, puller)) is some(receipt) { return receipt }
   if @late_reports.get(id) is some(report) and report.puller == puller {
     return Receipt { outcome: report.outcome, timing: :late }
   }

@@ -137,7 +137,7 @@ pub fn report(edit state: State, puller: Puller, id: PartId, outcome: Outcome) -
   // A ticket's holder can always report it, and an accepted report is on record.
   spec is_holder = (old state).parts.row(id) is some(:sent(_, holder)) and holder == puller
   claim if is_holder { succeeds and result.timing is :in_time }
-  claim if succeeds and (is_holder or (old state).outranked.row((id.0, id.1, puller)) is none) {
+  claim if succeeds and (is_holder or (old state).kept_receipts.row((id.0, id.1, puller)) is none) {
     match result.timing {
       :in_time => (state.parts.row(id) is some(:reported(_, _, recorded)) and recorded == outcome)
         or (outcome is :missing and is_pulled_late(state, id))
@@ -206,13 +206,17 @@ fn close_ticket(edit state: State, puller: Puller, id: PartId, order: OrderId, o
 
   forget_handed_back(edit state, puller)
   proof owners.nobody_is_affected(old state, state)
+  waiting = late.waiting_report(state, id)
   owners.put_part(edit state, id, order, :reported(order, puller, outcome))
   if outcome is :pulled {
     proof others_stay_settled(old state, state, none)
     return
   }
 
-  late.overrule_holder(edit state, puller, id, outcome)
+  if waiting is some(late_report) {
+    late.weigh_against_holder(edit state, id, late_report, puller, outcome)
+  }
+
   prove if is_sound(old state) { is_sound_but_for(state, id.1) } by {
     owners.needs_one_reshuffle(old state, state, id)
   }
@@ -259,8 +263,9 @@ pub fn take_back(edit state: State, puller: Puller) -> Placement {
     spec before = state
     state.taken_back.put((id.0, id.1, puller), OldTicket { order })
     proof owners.nobody_is_affected(before, state)
+    waiting = late.waiting_report(state, id)
     owners.put_part(edit state, id, order, :in_stock)
-    if state.late_reports.get(id) is some(waiting) { late.close_part(edit state, id, waiting) }
+    if waiting is some(late_report) { late.close_part(edit state, id, late_report) }
 
     prove if is_sound(before) { is_sound_but_for(state, id.1) } by {
       owners.needs_one_reshuffle(before, state, id)
