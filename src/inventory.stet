@@ -150,8 +150,8 @@ pub fn add_fit(edit state: State, kind: Kind, donor: Model, model: Model) -> Pla
   claim keeps_orders(old state, state, canceling: none)
   claim if jobs_are_placed(old state) { jobs_are_placed(state) }
 
+  if state.fits(kind, donor, model) { return :current }
   var donors = state.other_donors(kind, model)
-  if donor == model or donors.has(donor) { return :current }
   if donors.size >= max_donors { fail Refusal.too_many_donors }
   supply = shortcuts.supply(state, kind, model)
   donors.push(donor)

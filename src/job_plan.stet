@@ -41,7 +41,7 @@ pub fn JobPlan.has_room(self, state: State, job: Job, car: CarId) -> Bool {
 
   donor = state.cars.get(car) else panic("cars are never removed")
   job.remaining.all(kind => {
-    @is_free(state, (car, kind)) and state.donors(kind, job.model).has(donor.model)
+    @is_free(state, (car, kind)) and state.fits(kind, donor.model, job.model)
   })
 }
 

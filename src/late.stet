@@ -149,11 +149,11 @@ fn can_fill(state: State, id: PartId, order_id: OrderId) -> Bool {
     return job.stage is :waiting | :sent
       and job.remaining.has(id.1)
       and (job.car is none or job.car == some(id.0))
-      and state.donors(id.1, job.model).has(car.model)
+      and state.fits(id.1, car.model, job.model)
   }
 
   order = state.orders.get(order_id) else panic("orders are never removed")
   order.stage is :unfilled | :queued
     and order.kind == id.1
-    and state.donors(order.kind, order.model).has(car.model)
+    and state.fits(order.kind, car.model, order.model)
 }

@@ -178,6 +178,7 @@ pub fn State.donors(self, kind: Kind, model: Model) -> List<Model> {
   [model] + @other_donors(kind, model)
 }
 
+// Whether the donor's part of this kind fits the model.
 pub fn State.fits(self, kind: Kind, donor: Model, model: Model) -> Bool {
   donor == model or @other_donors(kind, model).has(donor)
 }
