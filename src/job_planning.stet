@@ -1,15 +1,15 @@
 // Chooses a car for each waiting job.
 import ./job_plan { JobPlan }
 import ./names { CarId, Kind, Model }
-import ./planning { Offer }
 import ./rivals { Rivals }
 import ./state { Job, State }
 import ./stock { Stock }
+import ./turns { Turn }
 
 type Search { jobs: List<Job>, stock: Stock = Stock(), rivals: Map<Kind, Rivals> = Map() }
 
 // The least of these is the best.
-data Candidate { orders_lost: Int, offer: Offer, donor: Model }
+data Candidate { orders_lost: Int, turn: Turn, donor: Model }
 Candidate is Ordered
 
 // Started jobs go first, ahead of any order.
@@ -34,17 +34,17 @@ pub fn make_plan(state: State) -> JobPlan {
 // The jobs have to come oldest first. To the orders, all of a model's cars are alike, so only its
 // first is a candidate.
 fn Search.take_car(edit self, state: State, plan: JobPlan, job: Job) -> CarId? {
-  var candidates = List<Candidate>(), to_beat: Offer? = none
+  var candidates = List<Candidate>(), to_beat: Turn? = none
   for donor in common_donors(state, job) {
-    offer = @stock.first_car(state, plan, donor, job.remaining, to_beat) else continue
+    turn = @stock.first_car(state, plan, donor, job.remaining, to_beat) else continue
     orders_lost = @orders_lost(state, plan, job, donor) else continue
-    candidates.push(Candidate { orders_lost, offer, donor })
-    if orders_lost == 0 { to_beat = offer }
+    candidates.push(Candidate { orders_lost, turn, donor })
+    if orders_lost == 0 { to_beat = turn }
   }
 
   best = try candidates.min()
   for kind in job.remaining { @rivals[kind].remove_part(best.donor) }
-  best.offer.car
+  best.turn.car
 }
 
 // How many fewer orders could be covered if the job took its parts from this model. It's none if

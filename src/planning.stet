@@ -6,11 +6,7 @@ import ./names { CarId, Kind, Model }
 import ./numbering { Numbering }
 import ./promises { can_supply, donor_model, fits }
 import ./state { State }
-
-// A car that can supply a part. The one that will be crushed first is used first, and ties go the
-// same way for every kind of part, which gathers tickets on fewer cars.
-pub data Offer { last_day: Int, car: CarId }
-pub Offer is Ordered
+import ./turns { Turn }
 
 // Each order that's given a car has one to itself, with a part on offer that fits.
 pub spec fn is_feasible(state: State, kind: Kind, models: [Model], cars: [CarId?]) -> Bool {
@@ -74,7 +70,7 @@ pub fn choose_cars(state: State, kind: Kind, models: [Model]) -> List<CarId?> {
   }
 
   demand = matching.count_demand(groups, orders, pool_count: donors.models.size)
-  var pools = List<List<Offer>>()
+  var pools = List<List<Turn>>()
   for done, donor in donors.models {
     invariant pools.size == done
     invariant every pool, offered in pools {
@@ -93,12 +89,12 @@ pub fn choose_cars(state: State, kind: Kind, models: [Model]) -> List<CarId?> {
   cars
 }
 
-// Returns the first few cars of a model that can supply this kind of part.
-fn offers(state: State, kind: Kind, model: Model, limit: Int) -> List<Offer> {
+// Returns the turns of the first few cars of a model that can supply this kind of part.
+fn offers(state: State, kind: Kind, model: Model, limit: Int) -> List<Turn> {
   claim lists_offers(state, kind, model, result)
   claim result.size == limit or has_every_offer(state, kind, model, result)
 
-  var found = List<Offer>(), seen = Set<CarId>()
+  var found = List<Turn>(), seen = Set<CarId>()
   for row in state.cars.all_by(it => it.standing).under(model) {
     invariant lists_offers(state, kind, model, found)
     invariant every offer in found { seen.has(offer.car) }
@@ -114,7 +110,7 @@ fn offers(state: State, kind: Kind, model: Model, limit: Int) -> List<Offer> {
     if state.parts.get((car, kind)) is some(part) and part.is_left_for_orders() {
       // The store doesn't promise a proof that a walk by an index meets each row only once.
       if not seen.add(car) { panic("a car is in the index once") }
-      found.push(Offer { last_day: row.walk_key().1, car })
+      found.push(turns.of_row(row))
     }
   }
 

@@ -20,14 +20,14 @@ spec fn lists_donors(
 }
 
 // The offers are from different cars of this model.
-spec fn lists_offers(state: State, kind: Kind, model: Model, offered: [Offer]) -> Bool {
+spec fn lists_offers(state: State, kind: Kind, model: Model, offered: [Turn]) -> Bool {
   every position, offer in offered {
     donor_model(state, offer.car, kind) == some(model)
       and every other in 0..position { offered[other].car != offer.car }
   }
 }
 
-spec fn has_every_offer(state: State, kind: Kind, model: Model, offered: [Offer]) -> Bool {
+spec fn has_every_offer(state: State, kind: Kind, model: Model, offered: [Turn]) -> Bool {
   every car: CarId {
     if donor_model(state, car, kind) == some(model) {
       any offer in offered { offer.car == car }
@@ -40,7 +40,7 @@ proof fn solution_is_best(
   kind: Kind,
   models: [Model],
   donors: [Model],
-  problem: Problem<Offer>,
+  problem: Problem<Turn>,
   solution: Matching,
   cars: [CarId?],
 ) {

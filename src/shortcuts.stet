@@ -11,10 +11,10 @@ import ./job_planning
 import ./names { CarId, Kind, Model, OrderId }
 import ./parts { Part, PartId }
 import ./placing { Placement }
-import ./planning { Offer }
 import ./promises { Orders, donor_model, fits, is_settled, is_shortage, is_waiting }
 import ./reshuffle
 import ./state { Job, State }
+import ./turns
 
 // ## Whether a kind of part needs a reshuffle
 
@@ -100,7 +100,7 @@ pub fn after_date(state: State, car: CarId) -> Placement {
   could_move = state.waiting_jobs().any(((id, job)) => {
     could_supply(state, car, job)
       and state.reserved_car(id) is some(own)
-      and offer(state, car) <= offer(state, own)
+      and turns.of_car(state, car) <= turns.of_car(state, own)
   })
 
   if could_move { :stale } else { :current }
@@ -109,10 +109,3 @@ pub fn after_date(state: State, car: CarId) -> Placement {
 // The plan is empty because placing starts afresh. A part that some job has now still counts as
 // free, since this job may be placed ahead of that one, or that one may move.
 fn could_supply(state: State, car: CarId, job: Job) -> Bool { JobPlan().has_room(state, job, car) }
-
-// These sort as the index of standing cars does.
-fn offer(state: State, id: CarId) -> Offer {
-  car = state.cars.get(id) else panic("cars are never removed")
-  last_day = if car.fate is :scheduled(date) { date.day_number() } else { Int.max_value() }
-  Offer { last_day, car: id }
-}

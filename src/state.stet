@@ -11,6 +11,7 @@ import ./parts { Outcome, Part, PartId, Timing }
 import ./promises { is_sound_and_placed }
 import ./refusal { Refusal }
 import ./safety
+import ./turns
 
 // A car is *standing* until it's cleared for crushing.
 pub type Fate = kept | scheduled(time.Date) | cleared
@@ -88,20 +89,14 @@ pub State is saved_state.Stored {
 // ## Indexes
 
 pub data CarIndexes {
-  standing: store.Index<(Model, Int)>,  // Each model's cars, by the number of their last day.
+  standing: store.Index<(Model, Int)>,  // Each model's cars, in the order of their turns.
   scheduled: store.Index<time.Date>,
 }
 
 pub CarIndexes is store.Indexes<CarId, Car> {
   fn add_keys(edit self, _id: CarId, car: Car) {
-    match car.fate {
-      :kept => @standing.add((car.model, Int.max_value()))
-      :scheduled(date) => {
-        @standing.add((car.model, date.day_number()))
-        @scheduled.add(date)
-      }
-      :cleared => {}
-    }
+    if car.fate is not :cleared { @standing.add((car.model, turns.last_day(car))) }
+    if car.fate is :scheduled(date) { @scheduled.add(date) }
   }
 }
 

@@ -1,15 +1,15 @@
 // Searches the cars of a model for parts, during one placing of the jobs.
 import ./job_plan { JobPlan }
 import ./names { Kind, Model }
-import ./planning { Offer }
 import ./state { State }
+import ./turns { Turn }
 
 // It remembers what it reads, so the State mustn't change, and the plan may only grow.
 pub type Stock { fleets: Map<Model, Fleet> = Map() }
 
 // One model's standing cars, in the order that they're used.
 type Fleet {
-  cars: List<Offer>,
+  cars: List<Turn>,
   lacks: Map<Kind, List<Bool>> = Map(),  // Which of them are known to have no such part free.
 }
 
@@ -23,10 +23,10 @@ pub fn Stock.first_car(
   plan: JobPlan,
   model: Model,
   kinds: [Kind],
-  to_beat: Offer?,
-) -> Offer? {
+  to_beat: Turn?,
+) -> Turn? {
   edit fleet = @fleets.get_or_insert_by(model, () => Fleet(state, model))
-  count = fleet.cars.partition_point(offer => offer < (to_beat else return true))
+  count = fleet.cars.partition_point(turn => turn < (to_beat else return true))
 
   // What's known already rules out most cars, without reading their parts.
   var is_ruled_out = List.filled(count, false)
@@ -57,9 +57,9 @@ pub fn Stock.count(
   limit: Int,
 ) -> Size {
   var count: Size = 0
-  for offer in @fleets.get_or_insert_by(model, () => Fleet(state, model)).cars {
+  for turn in @fleets.get_or_insert_by(model, () => Fleet(state, model)).cars {
     if count == limit { break }
-    if plan.is_free(state, (offer.car, kind)) { count += 1 }
+    if plan.is_free(state, (turn.car, kind)) { count += 1 }
   }
 
   count
@@ -67,7 +67,7 @@ pub fn Stock.count(
 
 fn Fleet.new(state: State, model: Model) -> Fleet {
   rows = state.cars.all_by(it => it.standing).under(model)
-  Fleet { cars: rows.map(row => Offer { last_day: row.walk_key().1, car: row.key() }) }
+  Fleet { cars: rows.map(row => turns.of_row(row)) }
 }
 
 // Whether the car at this position has such a part free.
