@@ -1,5 +1,5 @@
 // Rejects the pulled parts that fail their test on the bench.
-import ./guarantees { is_rejected, keeps_orders, only_moves_unsent, rejects_pull }
+import ./guarantees { is_rejected, keeps_orders, rejects_pull, same_parts_but_for_unsent }
 import ./jobs
 import ./late
 import ./names { Kind, OrderId, Puller }
@@ -7,7 +7,9 @@ import ./orders
 import ./owners
 import ./parts { PartId }
 import ./placing { Placement }
-import ./promises { is_sound, is_sound_but_for, is_waiting, jobs_are_placed, others_stay_settled }
+import ./promises {
+  is_sound, is_sound_but_for, is_waiting, jobs_and_other_kinds_hold, jobs_are_placed,
+}
 import ./refusal { Refusal }
 import ./reshuffle
 import ./state { State }
@@ -52,7 +54,7 @@ pub fn reject(edit state: State, id: PartId) -> Placement {
     :surplus(order, puller) => {
       state.parts.put(id, :rejected(order, puller))
       proof owners.nobody_is_affected(old state, state)
-      proof others_stay_settled(old state, state, none)
+      proof jobs_and_other_kinds_hold(old state, state, none)
       :current  // The part wasn't on offer, and counted for nothing.
     }
     :rejected(_, _) => :current
@@ -96,7 +98,7 @@ fn reopen(edit state: State, id: PartId, owner: OrderId, puller: Puller) {
 // This part is rejected, and unsent tickets may have moved. Every report is on record as it was.
 pub spec fn only_rejects(before: State, after: State, id: PartId) -> Bool {
   rejects_pull(before, after, id)
-    and only_moves_unsent(before, after, except: id)
+    and same_parts_but_for_unsent(before, after, except: id)
     and identical(after.cars, before.cars)
     and identical(after.late_reports, before.late_reports)
     and identical(after.taken_back, before.taken_back)

@@ -8,9 +8,9 @@ import time
 import ./bench
 import ./crushing
 import ./guarantees {
-  accounts_for_sent_tickets, believes_pulls, cleared_cars_are_closed, clears_nothing, keeps_orders,
-  keeps_reports, keeps_sent_tickets, keeps_stock, only_moves_unsent, rejects_nothing,
-  respects_clearing, sends_only_queued_tickets,
+  accounts_for_sent_tickets, believes_pulls, cleared_cars_are_closed, keeps_orders, keeps_reports,
+  keeps_sent_tickets, keeps_stock, rejects_nothing, respects_clearing, same_parts_but_for_unsent,
+  sends_only_queued_tickets,
 }
 import ./inventory
 import ./jobs
@@ -113,7 +113,7 @@ pub fn run_for_puller(edit state: State, puller: Puller, command: PullerCommand)
   // The puller's own tickets stand too, except those that are reported or handed back.
   claim if command is :fetch { keeps_sent_tickets(old state, state, except: none) }
   claim if command is :report(part, _) {
-    only_moves_unsent(old state, state, except: part)
+    same_parts_but_for_unsent(old state, state, except: part)
   } else {
     keeps_stock(old state, state, except: none)
   }

@@ -4,8 +4,8 @@ part crushing_proof
 import time
 import ./guarantees {
   cleared_cars_are_closed, clears_nothing, has_open_ticket, has_sent_ticket, is_cleared, is_due,
-  keeps_covered, keeps_jobs_queued, keeps_orders, only_moves_unsent, only_requeues,
-  respects_clearing,
+  keeps_covered, keeps_jobs_queued, keeps_orders, respects_clearing, same_orders_but_for_unsent,
+  same_parts_but_for_unsent,
 }
 import ./names { CarId, Kind, OrderId }
 import ./owners
@@ -13,8 +13,8 @@ import ./parts { PartId }
 import ./placing { Placement }
 import ./promises {
   Plan, can_spare, can_spare_part, covered, does_without, has_distinct_numbers, is_at, is_left,
-  is_plan, is_sound, is_unsent, is_waiting, jobs_are_placed, jobs_stay_placed, leaves_placing,
-  no_job_waits, no_plan_does_better, others_stay_settled,
+  is_on_offer, is_sound, is_waiting, jobs_and_other_kinds_hold, jobs_are_placed, jobs_stay_placed,
+  leaves_placing, no_job_waits, no_plan_does_better,
 }
 import ./refusal { Refusal }
 import ./reshuffle
@@ -27,7 +27,7 @@ pub fn schedule(edit state: State, id: CarId, date: time.Date?) -> Placement {
     is_sound(state) and keeps_orders(old state, state, canceling: none)
   }
 
-  claim only_moves_unsent(old state, state, except: none)
+  claim same_parts_but_for_unsent(old state, state, except: none)
   claim clears_nothing(old state, state)
   claim if cleared_cars_are_closed(old state) { cleared_cars_are_closed(state) }
   claim if jobs_are_placed(old state) { jobs_are_placed(state) } by {
@@ -43,7 +43,7 @@ pub fn schedule(edit state: State, id: CarId, date: time.Date?) -> Placement {
   if fate == car.fate { return :current }
   state.cars.put(id, Car { ..car, fate })
   proof owners.nobody_is_affected(old state, state)
-  proof others_stay_settled(old state, state, none)
+  proof jobs_and_other_kinds_hold(old state, state, none)
   for (part_id, part) in state.parts.all().under(id).to_list() {
     invariant if is_sound(old state) { is_sound(state) }
     invariant leaves_placing(old state, state)
@@ -110,27 +110,27 @@ pub fn clear(edit state: State, id: CarId, today: time.Date) -> Placement {
   state = trial
   spec stripped = state
   state.cars.put(id, Car { ..car, fate: :cleared })
-  proof others_stay_settled(stripped, state, none)
+  proof jobs_and_other_kinds_hold(stripped, state, none)
   :current  // The trial has placed them.
 }
 
 // Nothing is lost but this car's unsold parts, though unsent tickets may have moved.
 pub spec fn only_loses_stock(before: State, after: State, car: CarId) -> Bool {
   keeps_orders(before, after, canceling: none)
-    and only_requeues(before, after)
+    and same_orders_but_for_unsent(before, after)
     and identical(after.interchange, before.interchange)
     and (every other: CarId {
       other == car or after.cars.row(other) == before.cars.row(other)
     })
     and every id: PartId {
       after.parts.row(id) == before.parts.row(id)
-        or (is_unsent(before, id)
-          and (is_unsent(after, id) or (id.0 == car and after.parts.row(id) is none)))
+        or (is_on_offer(before, id)
+          and (is_on_offer(after, id) or (id.0 == car and after.parts.row(id) is none)))
     }
 }
 
 fn orders_stay_queued(before: State, after: State) -> Bool {
-  claim if only_requeues(before, after) { result == keeps_covered(before, after) }
+  claim if same_orders_but_for_unsent(before, after) { result == keeps_covered(before, after) }
 
   after.unfilled_orders().all(((id, _)) => before.orders.get(id)?.stage is not some(:queued))
 }
@@ -146,7 +146,7 @@ fn jobs_stay_queued(before: State, after: State) -> Bool {
 fn remove_stock(edit state: State, car: CarId) {
   claim if is_sound(old state) { is_sound(state) }
   claim only_loses_stock(old state, state, car)
-  claim every kind: Kind { not is_unsent(state, (car, kind)) }
+  claim every kind: Kind { not is_on_offer(state, (car, kind)) }
   claim if no_job_waits(old state) { no_job_waits(state) }
 
   spec is_spare =
@@ -159,7 +159,7 @@ fn remove_stock(edit state: State, car: CarId) {
     invariant only_loses_stock(old state, state, car)
     invariant if is_spare { keeps_covered(old state, state) }
     invariant every kind: Kind {
-      if is_unsent(state, (car, kind)) {
+      if is_on_offer(state, (car, kind)) {
         ids[done..].has((car, kind)) and is_untouched(old state, state, kind)
       }
     }
@@ -168,7 +168,7 @@ fn remove_stock(edit state: State, car: CarId) {
     match state.parts.get(id) {
       some(:in_stock | :reserved(_)) => {
         state.parts.remove(id)
-        proof others_stay_settled(before, state, none)
+        proof jobs_and_other_kinds_hold(before, state, none)
       }
       some(:queued(_)) => {
         proof plans_carry_over(old state, state, id)
@@ -188,7 +188,7 @@ fn remove_queued(edit state: State, id: PartId) {
 
   state.parts.remove(id)
   proof owners.nobody_is_affected(old state, state)
-  proof others_stay_settled(old state, state, id.1)
+  proof jobs_and_other_kinds_hold(old state, state, id.1)
   prove if is_sound(old state) { promises.is_sound_but_for(state, id.1) }
   reshuffle.run(edit state, id.1)
   prove if is_sound(old state) and can_spare_part(old state, id) {

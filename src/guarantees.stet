@@ -3,7 +3,7 @@
 import time
 import ./names { CarId, OrderId, Puller }
 import ./parts { PartId }
-import ./promises { is_unsent }
+import ./promises { is_on_offer }
 import ./state { State }
 
 // Each sent ticket is still for the same part and order, in the same puller's hands.
@@ -32,20 +32,46 @@ pub spec fn accounts_for_sent_tickets(before: State, after: State) -> Bool {
 }
 
 // No part has changed, other than to gain or lose an unsent ticket.
-pub spec fn only_moves_unsent(before: State, after: State, except: PartId?) -> Bool {
+pub spec fn same_parts_but_for_unsent(before: State, after: State, except: PartId?) -> Bool {
   every id: PartId {
     except == some(id)
       or after.parts.row(id) == before.parts.row(id)
-      or (is_unsent(before, id) and is_unsent(after, id))
+      or (is_on_offer(before, id) and is_on_offer(after, id))
   }
+}
+
+// No order has changed, other than to gain or lose an unsent ticket.
+pub spec fn same_orders_but_for_unsent(before: State, after: State) -> Bool {
+  every id: OrderId {
+    after.orders.row(id) == before.orders.row(id)
+      or (before.orders.row(id) is some(was)
+        and after.orders.row(id) is some(now)
+        and was.stage is :unfilled | :queued
+        and now.stage is :unfilled | :queued
+        and now.kind == was.kind
+        and now.model == was.model
+        and now.number == was.number)
+  }
+}
+
+// Both of those, and no car, fit, job or report has changed at all.
+pub spec fn same_yard_but_for_unsent(before: State, after: State) -> Bool {
+  identical(after.cars, before.cars)
+    and identical(after.interchange, before.interchange)
+    and identical(after.jobs, before.jobs)
+    and identical(after.late_reports, before.late_reports)
+    and identical(after.kept_receipts, before.kept_receipts)
+    and identical(after.taken_back, before.taken_back)
+    and same_parts_but_for_unsent(before, after, except: none)
+    and same_orders_but_for_unsent(before, after)
 }
 
 // A part that's on offer stays so, unless its ticket is sent. Without this, a command could make
 // any plan the best one, by losing the parts that would do better.
 pub spec fn keeps_stock(before: State, after: State, except: PartId?) -> Bool {
   every id: PartId {
-    if is_unsent(before, id) and except != some(id) {
-      is_unsent(after, id) or after.parts.row(id) is some(:sent(_, _))
+    if is_on_offer(before, id) and except != some(id) {
+      is_on_offer(after, id) or after.parts.row(id) is some(:sent(_, _))
     }
   }
 }
@@ -86,20 +112,6 @@ spec fn keeps_jobs(before: State, after: State, canceling: OrderId?) -> Bool {
         and ((now.stage is :canceled) == (was.stage is :canceled)
           or (canceling == some(id) and now.stage is :canceled))
     }
-  }
-}
-
-// No order has changed, other than to gain or lose an unsent ticket.
-pub spec fn only_requeues(before: State, after: State) -> Bool {
-  every id: OrderId {
-    after.orders.row(id) == before.orders.row(id)
-      or (before.orders.row(id) is some(was)
-        and after.orders.row(id) is some(now)
-        and was.stage is :unfilled | :queued
-        and now.stage is :unfilled | :queued
-        and now.kind == was.kind
-        and now.model == was.model
-        and now.number == was.number)
   }
 }
 
@@ -175,8 +187,8 @@ pub spec fn respects_tickets(before: State, after: State) -> Bool {
 // This puller's report may have closed the part, and unsent tickets may have moved.
 pub spec fn only_reports(before: State, after: State, puller: Puller, id: PartId) -> Bool {
   keeps_sent_tickets(before, after, except: puller)
-    and only_moves_unsent(before, after, except: id)
-    and (is_reported(after, id) or only_moves_unsent(before, after, except: none))
+    and same_parts_but_for_unsent(before, after, except: id)
+    and (is_reported(after, id) or same_parts_but_for_unsent(before, after, except: none))
 }
 
 pub spec fn is_wrongly_missing(state: State, id: PartId) -> Bool {

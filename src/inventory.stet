@@ -1,14 +1,14 @@
 // What the office loads. Loading the same thing twice is harmless.
 import ./guarantees {
-  cleared_cars_are_closed, clears_nothing, has_sent_ticket, keeps_orders, only_moves_unsent,
+  cleared_cars_are_closed, clears_nothing, has_sent_ticket, keeps_orders, same_parts_but_for_unsent,
 }
 import ./names { CarId, Kind, Model, Place }
 import ./owners
 import ./parts { PartId }
 import ./placing { Placement }
 import ./promises {
-  is_settled, is_sound, is_sound_but_for, is_unsent, jobs_are_placed, jobs_stay_placed,
-  leaves_placing, others_stay_settled, stays_settled,
+  is_on_offer, is_settled, is_sound, is_sound_but_for, jobs_and_other_kinds_hold, jobs_are_placed,
+  jobs_stay_placed, leaves_placing, stays_settled,
 }
 import ./refusal { Refusal }
 import ./reshuffle
@@ -24,7 +24,7 @@ const max_donors = 100
 pub fn put_car(edit state: State, id: CarId, model: Model, place: Place) -> Placement {
   claim if is_sound(old state) { is_sound(state) }
   claim keeps_orders(old state, state, canceling: none)
-  claim only_moves_unsent(old state, state, except: none)
+  claim same_parts_but_for_unsent(old state, state, except: none)
   claim clears_nothing(old state, state)
   claim if cleared_cars_are_closed(old state) { cleared_cars_are_closed(state) }
   claim if succeeds {
@@ -47,7 +47,7 @@ pub fn put_car(edit state: State, id: CarId, model: Model, place: Place) -> Plac
   if not state.cars.has(id) {
     if state.cars.all_by(it => it.standing).count() >= max_cars { fail Refusal.too_many_cars }
     state.cars.insert(id, Car { model, place })
-    proof others_stay_settled(old state, state, none)
+    proof jobs_and_other_kinds_hold(old state, state, none)
     return :current  // It has no parts yet.
   }
 
@@ -99,7 +99,7 @@ pub fn add_parts(edit state: State, car: CarId, kinds: [Kind]) -> Placement {
     spec before = state
     state.parts.insert((car, kind), :in_stock)
     proof owners.nobody_is_affected(before, state)
-    proof others_stay_settled(before, state, kind)
+    proof jobs_and_other_kinds_hold(before, state, kind)
     prove if is_sound(before) { is_sound_but_for(state, kind) }
     if shortcuts.is_wanted(state, (car, kind), donor) {
       reshuffle.run(edit state, kind)
@@ -118,11 +118,11 @@ pub fn add_parts(edit state: State, car: CarId, kinds: [Kind]) -> Placement {
 spec fn only_adds_stock(before: State, after: State) -> Bool {
   identical(after.cars, before.cars) and every id: PartId {
     after.parts.row(id) == before.parts.row(id)
-      or (is_unsent(after, id)
+      or (is_on_offer(after, id)
         and if before.parts.row(id) is none {
           before.cars.row(id.0) is some(car) and car.fate is not :cleared
         } else {
-          is_unsent(before, id)
+          is_on_offer(before, id)
         })
   }
 }
@@ -139,7 +139,7 @@ pub fn drop_part(edit state: State, car: CarId, kind: Kind) -> Placement {
   }
 
   proof owners.nobody_is_affected(old state, state)
-  proof others_stay_settled(old state, state, kind)
+  proof jobs_and_other_kinds_hold(old state, state, kind)
   reshuffle.run(edit state, kind)
   :stale
 }
@@ -156,7 +156,7 @@ pub fn add_fit(edit state: State, kind: Kind, donor: Model, model: Model) -> Pla
   supply = shortcuts.supply(state, kind, model)
   donors.push(donor)
   state.interchange.put((kind, model), Interchange { donors })
-  proof others_stay_settled(old state, state, kind)
+  proof jobs_and_other_kinds_hold(old state, state, kind)
   prove if is_sound(old state) and supply is :unordered { is_settled(state, kind) } by {
     shortcuts.unordered_fit_stays_settled(old state, state, kind, model)
   }
@@ -177,7 +177,7 @@ pub fn remove_fit(edit state: State, kind: Kind, donor: Model, model: Model) -> 
     state.interchange.put((kind, model), Interchange { donors })
   }
 
-  proof others_stay_settled(old state, state, kind)
+  proof jobs_and_other_kinds_hold(old state, state, kind)
   reshuffle.run(edit state, kind)
   :stale
 }

@@ -1,7 +1,7 @@
 // The parts that are to go to the waiting jobs.
 import ./names { CarId, OrderId }
 import ./parts { PartId }
-import ./promises { can_use, fits, is_unsent }
+import ./promises { can_use, fits, is_on_offer }
 import ./state { Job, State }
 
 pub type JobPlan { pub readonly parts: Map<PartId, OrderId> = Map(), placed: Set<OrderId> = Set() }
@@ -12,7 +12,7 @@ pub fn JobPlan.new() -> JobPlan { JobPlan {} }
 pub spec fn JobPlan.is_feasible(self, state: State) -> Bool {
   every id: PartId {
     if @parts.get(id) is some(owner) {
-      is_unsent(state, id)
+      is_on_offer(state, id)
         and @placed.has(owner)
         and state.jobs.row(owner) is some(job)
         and can_use(state, job, id)
@@ -33,7 +33,7 @@ pub fn JobPlan.is_free(self, state: State, id: PartId) -> Bool {
 pub fn JobPlan.has_room(self, state: State, job: Job, car: CarId) -> Bool {
   claim if result {
     state.cars.row(car) is some(row) and every kind in job.remaining {
-      is_unsent(state, (car, kind))
+      is_on_offer(state, (car, kind))
         and not @parts.has((car, kind))
         and fits(state, kind, row.model, job.model)
     }

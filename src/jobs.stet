@@ -3,7 +3,7 @@ import ./guarantees { keeps_orders }
 import ./names { Kind, Model, OrderId }
 import ./placing { Placement }
 import ./promises {
-  is_sound, jobs_match, jobs_still_match, new_job_agrees, others_stay_settled, owners_agree,
+  is_sound, jobs_and_other_kinds_hold, jobs_match, jobs_still_match, new_job_agrees, owners_agree,
 }
 import ./refusal { Refusal }
 import ./state { Job, State }
@@ -39,7 +39,7 @@ pub fn add(edit state: State, id: OrderId, model: Model, listed: [Kind]) -> Plac
   number = state.next_number()
   state.jobs.insert(id, Job { model, kinds, number, stage: :waiting, remaining: kinds, car: none })
   prove if is_sound(old state) { owners_agree(state) } by { new_job_agrees(old state, state, id) }
-  proof others_stay_settled(old state, state, none)
+  proof jobs_and_other_kinds_hold(old state, state, none)
   :stale
 }
 
@@ -64,6 +64,6 @@ pub fn cancel(edit state: State, id: OrderId) -> Placement {
     jobs_still_match(old state, state, changed: id)
   }
 
-  proof others_stay_settled(old state, state, none)
+  proof jobs_and_other_kinds_hold(old state, state, none)
   :stale
 }

@@ -8,7 +8,7 @@ import ./guarantees { is_reported, keeps_orders, only_reports, rejects_nothing, 
 import ./names { OrderId, Puller }
 import ./owners { is_unowned, only_part_differs, stays_agreed }
 import ./parts { Outcome, Part, PartId }
-import ./promises { is_sound, is_sound_but_for, others_stay_settled, owners_agree }
+import ./promises { is_sound, is_sound_but_for, jobs_and_other_kinds_hold, owners_agree }
 import ./refusal { Refusal }
 import ./reshuffle
 import ./state { LateReport, State }
@@ -63,7 +63,7 @@ pub fn report(edit state: State, puller: Puller, id: PartId, outcome: Outcome) {
 
   // Another puller's ticket stands, so this report waits to see what becomes of it.
   if waiting_report(state, id) is not none {
-    proof others_stay_settled(old state, state, none)
+    proof jobs_and_other_kinds_hold(old state, state, none)
     return
   }
 

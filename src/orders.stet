@@ -2,9 +2,7 @@
 import ./guarantees { keeps_orders }
 import ./names { Kind, Model, OrderId }
 import ./placing { Placement }
-import ./promises {
-  is_sound, is_sound_but_for, jobs_are_placed, jobs_stay_placed, others_stay_settled,
-}
+import ./promises { is_sound, is_sound_but_for, jobs_and_other_kinds_hold, jobs_are_placed }
 import ./refusal { Refusal }
 import ./reshuffle
 import ./shortcuts
@@ -35,7 +33,7 @@ pub fn place(edit state: State, id: OrderId, kind: Kind, model: Model) -> Placem
 
   if is_at_limit(state) { fail Refusal.too_many_orders }
   state.orders.insert(id, Order { kind, model, number: state.next_number(), stage: :unfilled })
-  proof others_stay_settled(old state, state, kind)
+  proof jobs_and_other_kinds_hold(old state, state, kind)
   prove if is_sound(old state) { is_sound_but_for(state, kind) }
   reshuffle.run(edit state, kind)
   shortcuts.after_order(state, id)
@@ -60,7 +58,7 @@ pub fn cancel(edit state: State, id: OrderId) -> Placement {
     :filled => fail Refusal.already_reported
   }
 
-  proof others_stay_settled(old state, state, order.kind)
+  proof jobs_and_other_kinds_hold(old state, state, order.kind)
   reshuffle.run(edit state, order.kind)
   :stale
 }

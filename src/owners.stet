@@ -6,7 +6,7 @@ import ./names { CarId, Kind, OrderId }
 import ./parts { Part, PartId }
 import ./promises {
   is_all_on, is_held_for, is_pulled_for, is_sound, is_sound_but_for, is_waiting, job_matches,
-  jobs_still_match, others_stay_settled, owners_agree, tickets_match,
+  jobs_and_other_kinds_hold, jobs_still_match, owners_agree, tickets_match,
 }
 import ./state { Job, JobStage, Order, Stage, State }
 

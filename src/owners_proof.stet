@@ -114,7 +114,7 @@ pub proof fn needs_one_reshuffle(before: State, after: State, id: PartId) {
   require cleared_cars_are_closed(after), late_reports_stand(after)
   claim is_sound_but_for(after, id.1)
 
-  others_stay_settled(before, after, id.1)
+  jobs_and_other_kinds_hold(before, after, id.1)
 }
 
 // No part has become, or stopped being, a sent ticket or a pulled part.

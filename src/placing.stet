@@ -2,10 +2,10 @@
 // job. Only the tickets that differ are written, and only their kinds are reshuffled.
 part placing_proof
 
-import ./guarantees { only_moves_unsent, only_requeues, respects_tickets }
+import ./guarantees { respects_tickets, same_yard_but_for_unsent }
 import ./job_plan { JobPlan }
 import ./job_planning
-import ./names { Kind, Puller }
+import ./names { Kind }
 import ./parts { PartId }
 import ./promises {
   is_settled, is_sound, is_sound_but_for_queues, jobs_are_placed, jobs_still_match, no_job_waits,
@@ -20,7 +20,7 @@ pub type Placement = current | stale
 
 pub fn run(edit state: State) {
   // It never touches a ticket in a puller's hands, or a part that has been reported.
-  claim only_queues_differ(old state, state)
+  claim same_yard_but_for_unsent(old state, state)
   claim jobs_are_placed(state)
   claim if is_sound(old state) { is_sound(state) }
   claim if no_job_waits(old state) { identical(state, old state) }
@@ -38,13 +38,13 @@ pub fn run(edit state: State) {
 // Returns the kinds whose parts it changed.
 fn write_plan(edit state: State, plan: JobPlan) -> List<Kind> {
   proved require plan.is_feasible(state)
-  claim only_offers_differ(old state, state, result) and is_written(state, plan)
+  claim leaves_orders_and_other_kinds(old state, state, result) and is_written(state, plan)
   claim if no_job_waits(old state) { result.is_empty() and identical(state, old state) }
 
   var stale = List<Kind>()
   reserved = state.parts.all_by(it => it.reserved).keys()
   for done, id in reserved {
-    invariant only_offers_differ(old state, state, stale)
+    invariant leaves_orders_and_other_kinds(old state, state, stale)
     invariant if no_job_waits(old state) { stale.is_empty() and identical(state, old state) }
     invariant every other: PartId {
       if state.parts.row(other) is some(:reserved(_)) {
@@ -58,7 +58,7 @@ fn write_plan(edit state: State, plan: JobPlan) -> List<Kind> {
   }
 
   for id, job in plan.parts {
-    invariant only_offers_differ(old state, state, stale)
+    invariant leaves_orders_and_other_kinds(old state, state, stale)
     invariant every other: PartId { _rest.has(other) or has_planned_ticket(state, plan, other) }
 
     if state.parts.get(id) == some(:reserved(job)) { continue }

@@ -1,21 +1,9 @@
 // Why writing the plan leaves the jobs placed, and the yard sound.
 part of placing
 
-// Nothing differs but unsent tickets, and which waiting orders have one.
-pub spec fn only_queues_differ(before: State, after: State) -> Bool {
-  identical(after.cars, before.cars)
-    and identical(after.interchange, before.interchange)
-    and identical(after.jobs, before.jobs)
-    and identical(after.late_reports, before.late_reports)
-    and identical(after.kept_receipts, before.kept_receipts)
-    and identical(after.taken_back, before.taken_back)
-    and only_moves_unsent(before, after, except: none)
-    and only_requeues(before, after)
-}
-
 // Only these kinds' parts differ, and no order does.
-spec fn only_offers_differ(before: State, after: State, kinds: [Kind]) -> Bool {
-  only_queues_differ(before, after)
+spec fn leaves_orders_and_other_kinds(before: State, after: State, kinds: [Kind]) -> Bool {
+  same_yard_but_for_unsent(before, after)
     and identical(after.orders, before.orders)
     and every id: PartId {
       kinds.has(id.1) or after.parts.row(id) == before.parts.row(id)
@@ -38,7 +26,7 @@ spec fn has_planned_ticket(state: State, plan: JobPlan, id: PartId) -> Bool {
 }
 
 proof fn others_need_no_reshuffle(before: State, after: State, stale: [Kind]) {
-  require only_offers_differ(before, after, stale), jobs_are_placed(after)
+  require leaves_orders_and_other_kinds(before, after, stale), jobs_are_placed(after)
   claim if is_sound(before) { is_sound_but_for_kinds(after, stale) }
 
   if is_sound(before) {
@@ -53,6 +41,6 @@ proof fn others_need_no_reshuffle(before: State, after: State, stale: [Kind]) {
 
 // A command that has respected the tickets so far still does once the jobs are placed.
 pub proof fn still_respects_tickets(start: State, before: State, after: State) {
-  require respects_tickets(start, before), only_queues_differ(before, after)
+  require respects_tickets(start, before), same_yard_but_for_unsent(before, after)
   claim respects_tickets(start, after)
 }

@@ -90,7 +90,8 @@ pub spec fn has_distinct_numbers(state: State, kind: Kind) -> Bool {
   }
 }
 
-pub spec fn is_unsent(state: State, id: PartId) -> Bool {
+// The part is in stock, or its ticket is unsent.
+pub spec fn is_on_offer(state: State, id: PartId) -> Bool {
   state.parts.row(id) is some(:in_stock | :queued(_) | :reserved(_))
 }
 
@@ -196,8 +197,9 @@ pub proof fn stays_settled(before: State, after: State, kind: Kind) {
   }
 }
 
-// A change needs no reshuffle of the kinds whose queues only shrink.
-pub proof fn others_stay_settled(before: State, after: State, stale: Kind?) {
+// A change needs no reshuffle of the kinds whose queues only shrink. And if it leaves the jobs'
+// rows, sent tickets and pulled parts alone, those still match.
+pub proof fn jobs_and_other_kinds_hold(before: State, after: State, stale: Kind?) {
   require every kind: Kind {
     if stale != some(kind) and is_sound_but_for(before, stale) {
       queue_only_shrinks(before, after, kind)

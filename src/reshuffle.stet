@@ -2,19 +2,19 @@
 // never compete, so a command reshuffles just the kinds that it touched.
 part reshuffle_proof
 
-import ./guarantees { keeps_orders, only_moves_unsent }
+import ./guarantees { same_yard_but_for_unsent }
 import ./names { CarId, Kind, OrderId }
 import ./parts { PartId }
 import ./planning { Positions, choose_cars, is_best_plan, is_feasible, is_planned_shortage }
 import ./promises {
-  Orders, has_distinct_numbers, is_best, is_settled, is_shortage, is_sound, is_sound_but_for,
-  is_sound_but_for_car, is_sound_but_for_queues, is_left, is_waiting, jobs_match, jobs_still_match,
-  stays_settled,
+  Orders, has_distinct_numbers, is_best, is_left, is_settled, is_shortage, is_sound,
+  is_sound_but_for, is_sound_but_for_car, is_sound_but_for_queues, is_waiting, jobs_match,
+  jobs_still_match, stays_settled,
 }
 import ./state { Order, Stage, State }
 
 // Only this kind's unsent tickets differ, and which of its waiting orders have one.
-pub spec fn only_queue_differs(before: State, after: State, kind: Kind) -> Bool {
+pub spec fn only_reshuffles_kind(before: State, after: State, kind: Kind) -> Bool {
   identical(after.cars, before.cars)
     and identical(after.interchange, before.interchange)
     and identical(after.jobs, before.jobs)
@@ -40,7 +40,7 @@ pub spec fn has_same_line(before: State, after: State, kind: Kind) -> Bool {
 // Plans this kind's unsent tickets afresh, and writes the ones that differ.
 pub fn run(edit state: State, kind: Kind) {
   // It never touches a ticket in a puller's hands, or a part that has been reported.
-  claim only_queue_differs(old state, state, kind)
+  claim only_reshuffles_kind(old state, state, kind)
   claim if is_sound_but_for(old state, kind) { is_sound(state) }
   claim if is_sound_but_for_queues(old state) { is_sound_but_for_queues(state) }
   claim has_distinct_numbers(state, kind)
@@ -58,7 +58,7 @@ pub fn run(edit state: State, kind: Kind) {
 // Reshuffles each kind of part that a car has.
 pub fn run_for_car(edit state: State, car: CarId) {
   claim if is_sound_but_for_car(old state, car) { is_sound(state) }
-  claim only_reshuffles(old state, state)
+  claim same_yard_but_for_unsent(old state, state)
 
   ids = state.parts.all().under(car).keys()
   for done, (_, kind) in ids {
@@ -69,13 +69,6 @@ pub fn run_for_car(edit state: State, car: CarId) {
 
     run(edit state, kind)
   }
-}
-
-// Unsent tickets of any kind may have moved, but no car, part or order is lost or altered.
-pub spec fn only_reshuffles(before: State, after: State) -> Bool {
-  identical(after.cars, before.cars)
-    and only_moves_unsent(before, after, except: none)
-    and keeps_orders(before, after, canceling: none)
 }
 
 pub fn waiting_orders(state: State, kind: Kind) -> List<(OrderId, Order)> {
@@ -99,7 +92,7 @@ pub fn waiting_orders(state: State, kind: Kind) -> List<(OrderId, Order)> {
 fn write_plan(edit state: State, kind: Kind, waiting: [(OrderId, Order)], cars: [CarId?]) {
   proved require lists_waiting(state, kind, waiting)
   proved require is_feasible(state, kind, waiting.map(((_, order)) => order.model), cars)
-  claim only_queue_differs(old state, state, kind)
+  claim only_reshuffles_kind(old state, state, kind)
   claim is_written(state, kind, waiting, cars, waiting.size)
 
   withdraw_tickets(edit state, kind, except: Set.of(cars.filter_map(car => car)))
@@ -116,14 +109,14 @@ fn write_plan(edit state: State, kind: Kind, waiting: [(OrderId, Order)], cars: 
 }
 
 fn withdraw_tickets(edit state: State, kind: Kind, except: Set<CarId>) {
-  claim only_queue_differs(old state, state, kind) and identical(state.orders, (old state).orders)
+  claim only_reshuffles_kind(old state, state, kind) and identical(state.orders, (old state).orders)
   claim every car: CarId {
     if state.parts.row((car, kind)) is some(:queued(_)) { except.has(car) }
   }
 
   queued = state.parts.all_with_key(it => it.queued, kind).keys()
   for done, id in queued {
-    invariant only_queue_differs(old state, state, kind)
+    invariant only_reshuffles_kind(old state, state, kind)
     invariant every car: CarId {
       if state.parts.row((car, kind)) is some(:queued(_)) {
         except.has(car) or queued[done..].has((car, kind))

@@ -52,7 +52,7 @@ proof fn plan_settles(
 ) {
   require lists_waiting(before, kind, waiting)
   require is_feasible(before, kind, waiting.map(((_, order)) => order.model), cars)
-  require only_queue_differs(before, after, kind),
+  require only_reshuffles_kind(before, after, kind),
     is_written(after, kind, waiting, cars, waiting.size)
   require is_best_plan(before, kind, waiting.map(((_, order)) => order.model), cars)
   claim is_settled(after, kind)
@@ -82,7 +82,7 @@ proof fn plan_settles(
 }
 
 proof fn reshuffle_restores(before: State, after: State, kind: Kind) {
-  require only_queue_differs(before, after, kind), is_settled(after, kind)
+  require only_reshuffles_kind(before, after, kind), is_settled(after, kind)
   claim if is_sound_but_for(before, kind) { is_sound(after) }
   claim if is_sound_but_for_queues(before) { is_sound_but_for_queues(after) }
   claim every other: Kind {

@@ -9,7 +9,7 @@ import ./owners
 import ./parts { Outcome, PartId, Timing }
 import ./placing { Placement }
 import ./promises {
-  is_sound, is_sound_and_placed, is_sound_but_for, is_unsent, jobs_are_placed, others_stay_settled,
+  is_on_offer, is_sound, is_sound_and_placed, is_sound_but_for, jobs_and_other_kinds_hold,
 }
 import ./refusal { Refusal }
 import ./reshuffle
@@ -87,7 +87,7 @@ fn send_ticket(edit state: State, puller: Puller, id: PartId, order: OrderId) {
 
   prove if can_send(state, id.0) { owners.can_own(state, id, order) }
   owners.put_part(edit state, id, order, :sent(order, puller))
-  proof others_stay_settled(old state, state, none)
+  proof jobs_and_other_kinds_hold(old state, state, none)
 }
 
 // The yard is sound, and each job with an unsent ticket on this car is free to go there.
@@ -209,7 +209,7 @@ fn close_ticket(edit state: State, puller: Puller, id: PartId, order: OrderId, o
   waiting = late.waiting_report(state, id)
   owners.put_part(edit state, id, order, :reported(order, puller, outcome))
   if outcome is :pulled {
-    proof others_stay_settled(old state, state, none)
+    proof jobs_and_other_kinds_hold(old state, state, none)
     return
   }
 
@@ -237,7 +237,7 @@ pub fn hand_back(edit state: State, puller: Puller) -> Placement {
     state.passed_over.put((puller, car), ())
   }
 
-  proof others_stay_settled(old state, state, none)
+  proof jobs_and_other_kinds_hold(old state, state, none)
   take_back(edit state, puller)
 }
 
@@ -281,11 +281,11 @@ pub fn take_back(edit state: State, puller: Puller) -> Placement {
 pub spec fn only_takes_back(before: State, after: State, puller: Puller) -> Bool {
   identical(after.cars, before.cars) and every id: PartId {
     after.parts.row(id) == before.parts.row(id)
-      or (is_unsent(before, id) and is_unsent(after, id))
+      or (is_on_offer(before, id) and is_on_offer(after, id))
       or (before.parts.row(id) is some(:sent(order, holder))
         and holder == puller
         and after.taken_back.row((id.0, id.1, puller))?.order == some(order)
         and not is_wrongly_missing(after, id)
-        and (is_unsent(after, id) or (is_reported(after, id) and not is_rejected(after, id))))
+        and (is_on_offer(after, id) or (is_reported(after, id) and not is_rejected(after, id))))
   }
 }
