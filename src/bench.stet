@@ -1,5 +1,5 @@
 // Rejects the pulled parts that fail their test on the bench.
-import ./guarantees { is_rejected, keeps_orders, rejects_pull, same_parts_but_for_unsent }
+import ./change_terms { is_rejected, keeps_orders, rejects_pull, same_parts_but_for_unsent }
 import ./jobs
 import ./late
 import ./names { Kind, OrderId, Puller }
@@ -7,11 +7,11 @@ import ./orders
 import ./owners
 import ./parts { PartId }
 import ./placing { Placement }
-import ./promises {
-  is_sound, is_sound_but_for, is_waiting, jobs_and_other_kinds_hold, jobs_are_placed,
-}
 import ./refusal { Refusal }
 import ./reshuffle
+import ./soundness {
+  is_sound, is_sound_but_for, is_waiting, jobs_and_other_kinds_hold, jobs_are_placed,
+}
 import ./state { State }
 
 // A repeat changes nothing, so it can't undo the replacement.

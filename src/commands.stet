@@ -6,22 +6,22 @@
 // `:stale`, which is only slower. shortcuts.stet says when the office's lists needn't.
 import time
 import ./bench
-import ./crushing
-import ./guarantees {
-  accounts_for_sent_tickets, believes_pulls, cleared_cars_are_closed, keeps_orders, keeps_reports,
-  keeps_sent_tickets, keeps_stock, rejects_nothing, respects_clearing, same_parts_but_for_unsent,
+import ./change_terms {
+  accounts_for_sent_tickets, believes_pulls, keeps_orders, keeps_reports, keeps_sent_tickets,
+  keeps_stock, rejects_nothing, respects_clearing, same_parts_but_for_unsent,
   sends_only_queued_tickets,
 }
+import ./crushing
 import ./inventory
 import ./jobs
 import ./names { Puller }
 import ./orders
 import ./parts { Timing }
 import ./placing { Placement }
-import ./promises { fits, is_sound, is_sound_and_placed, jobs_are_placed }
 import ./protocol { OfficeCommand, PullerCommand }
 import ./replies
 import ./reshuffle
+import ./soundness { cleared_cars_are_closed, fits, is_sound, is_sound_and_placed, jobs_are_placed }
 import ./state { State }
 import ./tickets
 

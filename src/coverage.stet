@@ -1,5 +1,5 @@
 // What `is_sound` means for the customers: as many orders are covered as can be, oldest first.
-part of promises
+part of soundness
 
 pub spec data Plan { pairs: [(OrderId, CarId)] }
 

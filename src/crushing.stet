@@ -2,23 +2,24 @@
 part crushing_proof
 
 import time
-import ./guarantees {
-  cleared_cars_are_closed, clears_nothing, has_open_ticket, has_sent_ticket, is_cleared, is_due,
-  keeps_covered, keeps_jobs_queued, keeps_orders, respects_clearing, same_orders_but_for_unsent,
+import ./change_terms {
+  clears_nothing, has_open_ticket, has_sent_ticket, is_cleared, is_due, keeps_covered,
+  keeps_jobs_queued, keeps_orders, respects_clearing, same_orders_but_for_unsent,
   same_parts_but_for_unsent,
 }
 import ./names { CarId, Kind, OrderId }
 import ./owners
 import ./parts { PartId }
 import ./placing { Placement }
-import ./promises {
-  Plan, can_spare, can_spare_part, covered, does_without, has_distinct_numbers, is_at, is_left,
-  is_on_offer, is_sound, is_waiting, jobs_and_other_kinds_hold, jobs_are_placed, jobs_stay_placed,
-  leaves_placing, no_job_waits, no_plan_does_better,
-}
 import ./refusal { Refusal }
 import ./reshuffle
 import ./shortcuts
+import ./soundness {
+  Plan, can_spare, can_spare_part, cleared_cars_are_closed, covered, does_without,
+  has_distinct_numbers, is_at, is_left, is_on_offer, is_sound, is_waiting,
+  jobs_and_other_kinds_hold, jobs_are_placed, jobs_stay_placed, leaves_placing, no_job_waits,
+  no_plan_does_better,
+}
 import ./state { Car, Fate, State }
 
 // With no date, the car is kept. Unsent tickets move toward the cars that will be crushed first.
@@ -189,7 +190,7 @@ fn remove_queued(edit state: State, id: PartId) {
   state.parts.remove(id)
   proof owners.nobody_is_affected(old state, state)
   proof jobs_and_other_kinds_hold(old state, state, id.1)
-  prove if is_sound(old state) { promises.is_sound_but_for(state, id.1) }
+  prove if is_sound(old state) { soundness.is_sound_but_for(state, id.1) }
   reshuffle.run(edit state, id.1)
   prove if is_sound(old state) and can_spare_part(old state, id) {
     keeps_covered(old state, state)

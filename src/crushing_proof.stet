@@ -74,7 +74,7 @@ spec fn reproduces(one: State, other: State, kind: Kind, plan: [(OrderId, CarId)
     and (every (id, car) in plan {
       is_waiting(other, id, kind)
         and other.orders.row(id) is some(order)
-        and promises.can_supply(other, car, kind, order.model)
+        and soundness.can_supply(other, car, kind, order.model)
     })
     and every id: OrderId {
       if is_at(one, id, kind, :queued) {
@@ -109,12 +109,12 @@ spec fn queued_parts(state: State, kind: Kind) -> [PartId] {
 spec fn unsent_tickets(state: State, kind: Kind) -> Plan {
   Plan {
     pairs: queued_parts(state, kind)
-      .map(id => (promises.ticket(state, id, :queued) else OrderId("none"), id.0)),
+      .map(id => (soundness.ticket(state, id, :queued) else OrderId("none"), id.0)),
   }
 }
 
 proof fn tickets_are_a_plan(state: State, kind: Kind) {
-  require promises.is_settled(state, kind)
+  require soundness.is_settled(state, kind)
   claim reproduces(state, state, kind, unsent_tickets(state, kind).pairs)
 
   spec ids = queued_parts(state, kind)

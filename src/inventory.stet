@@ -1,18 +1,16 @@
 // What the office loads. Loading the same thing twice is harmless.
-import ./guarantees {
-  cleared_cars_are_closed, clears_nothing, has_sent_ticket, keeps_orders, same_parts_but_for_unsent,
-}
+import ./change_terms { clears_nothing, has_sent_ticket, keeps_orders, same_parts_but_for_unsent }
 import ./names { CarId, Kind, Model, Place }
 import ./owners
 import ./parts { PartId }
 import ./placing { Placement }
-import ./promises {
-  is_on_offer, is_settled, is_sound, is_sound_but_for, jobs_and_other_kinds_hold, jobs_are_placed,
-  jobs_stay_placed, leaves_placing, stays_settled,
-}
 import ./refusal { Refusal }
 import ./reshuffle
 import ./shortcuts
+import ./soundness {
+  cleared_cars_are_closed, is_on_offer, is_settled, is_sound, is_sound_but_for,
+  jobs_and_other_kinds_hold, jobs_are_placed, jobs_stay_placed, leaves_placing, stays_settled,
+}
 import ./state { Car, Interchange, State }
 
 // These bound the work of one command.

@@ -1,14 +1,14 @@
 // The parts that are to go to the waiting jobs.
 import ./names { CarId, OrderId }
 import ./parts { PartId }
-import ./promises { can_use, fits, is_on_offer }
+import ./soundness { can_use, fits, is_on_offer }
 import ./state { Job, State }
 
 pub type JobPlan { pub readonly parts: Map<PartId, OrderId> = Map(), placed: Set<OrderId> = Set() }
 
 pub fn JobPlan.new() -> JobPlan { JobPlan {} }
 
-// Like `promises.jobs_are_placed`, for a plan that hasn't been written yet.
+// Like `soundness.jobs_are_placed`, for a plan that hasn't been written yet.
 pub spec fn JobPlan.is_feasible(self, state: State) -> Bool {
   every id: PartId {
     if @parts.get(id) is some(owner) {

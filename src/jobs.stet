@@ -1,11 +1,11 @@
 // Takes and cancels jobs, which are sets of parts that all have to come from one car.
-import ./guarantees { keeps_orders }
+import ./change_terms { keeps_orders }
 import ./names { Kind, Model, OrderId }
 import ./placing { Placement }
-import ./promises {
+import ./refusal { Refusal }
+import ./soundness {
   is_sound, jobs_and_other_kinds_hold, jobs_match, jobs_still_match, new_job_agrees, owners_agree,
 }
-import ./refusal { Refusal }
 import ./state { Job, State }
 
 const min_kinds = 2

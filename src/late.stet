@@ -4,13 +4,15 @@
 // A part has at most one late report on record, and `status` says how that has fared.
 // `report` takes it. If it has to wait, tickets.stet calls `close_part` when the holder gives up
 // the ticket, or `weigh_against_holder` when they report it.
-import ./guarantees { is_reported, keeps_orders, only_reports, rejects_nothing, respects_tickets }
+import ./change_terms { keeps_orders, only_reports, rejects_nothing, respects_tickets }
 import ./names { OrderId, Puller }
 import ./owners { is_unowned, only_part_differs, stays_agreed }
 import ./parts { Outcome, Part, PartId }
-import ./promises { is_sound, is_sound_but_for, jobs_and_other_kinds_hold, owners_agree }
 import ./refusal { Refusal }
 import ./reshuffle
+import ./soundness {
+  is_reported, is_sound, is_sound_but_for, jobs_and_other_kinds_hold, owners_agree,
+}
 import ./state { LateReport, State }
 
 pub type Status =

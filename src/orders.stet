@@ -1,11 +1,11 @@
 // Takes and cancels customers' orders.
-import ./guarantees { keeps_orders }
+import ./change_terms { keeps_orders }
 import ./names { Kind, Model, OrderId }
 import ./placing { Placement }
-import ./promises { is_sound, is_sound_but_for, jobs_and_other_kinds_hold, jobs_are_placed }
 import ./refusal { Refusal }
 import ./reshuffle
 import ./shortcuts
+import ./soundness { is_sound, is_sound_but_for, jobs_and_other_kinds_hold, jobs_are_placed }
 import ./state { Order, State }
 
 // This bounds the work of a reshuffle, and the list of unfilled orders.

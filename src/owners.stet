@@ -1,12 +1,13 @@
 // Keeps a ticket's *owner*, which is an order or a job, up to date as it's sent or closed.
 part owners_proof
 
-import ./guarantees { cleared_cars_are_closed, keeps_orders, late_reports_stand }
+import ./change_terms { keeps_orders }
 import ./names { CarId, Kind, OrderId }
 import ./parts { Part, PartId }
-import ./promises {
-  is_all_on, is_held_for, is_pulled_for, is_sound, is_sound_but_for, is_waiting, job_matches,
-  jobs_and_other_kinds_hold, jobs_still_match, owners_agree, tickets_match,
+import ./soundness {
+  cleared_cars_are_closed, is_all_on, is_held_for, is_pulled_for, is_sound, is_sound_but_for,
+  is_waiting, job_matches, jobs_and_other_kinds_hold, jobs_still_match, late_reports_stand,
+  owners_agree, tickets_match,
 }
 import ./state { Job, JobStage, Order, Stage, State }
 

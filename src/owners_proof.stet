@@ -84,8 +84,8 @@ proof fn owners_still_agree(before: State, after: State, id: PartId, owner: Orde
     prove is_all_on(after, owner, job, id.0)
     jobs_still_match(before, after, changed: owner)
     prove every other: PartId {
-      promises.ticket(after, other, :sent) == promises.ticket(before, other, :sent)
-        and promises.ticket(after, other, :filled) == promises.ticket(before, other, :filled)
+      soundness.ticket(after, other, :sent) == soundness.ticket(before, other, :sent)
+        and soundness.ticket(after, other, :filled) == soundness.ticket(before, other, :filled)
     }
   } else {
     prove before.orders.row(owner)?.kind == some(id.1)

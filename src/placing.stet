@@ -2,16 +2,16 @@
 // job. Only the tickets that differ are written, and only their kinds are reshuffled.
 part placing_proof
 
-import ./guarantees { respects_tickets, same_yard_but_for_unsent }
+import ./change_terms { respects_tickets, same_yard_but_for_unsent }
 import ./job_plan { JobPlan }
 import ./job_planning
 import ./names { Kind }
 import ./parts { PartId }
-import ./promises {
+import ./reshuffle
+import ./soundness {
   is_settled, is_sound, is_sound_but_for_queues, jobs_are_placed, jobs_still_match, no_job_waits,
   stays_settled,
 }
-import ./reshuffle
 import ./state { State }
 
 // Whether a command has left the jobs where `run` would place them. Each command that writes

@@ -4,7 +4,7 @@ part planning_proof
 import ./matching { Matching, Problem, demand_bounds_holders, demand_for }
 import ./names { CarId, Kind, Model }
 import ./numbering { Numbering }
-import ./promises { can_supply, donor_model, fits }
+import ./soundness { can_supply, donor_model, fits }
 import ./state { State }
 import ./turns { Turn }
 
@@ -20,7 +20,7 @@ pub spec fn is_feasible(state: State, kind: Kind, models: [Model], cars: [CarId?
 
 pub spec data Positions { of: [Int] }
 
-// Like `promises.is_best`, for a plan that hasn't been written yet.
+// Like `soundness.is_best`, for a plan that hasn't been written yet.
 pub spec fn is_best_plan(state: State, kind: Kind, models: [Model], cars: [CarId?]) -> Bool {
   opaque
   every count in 0..=cars.size {
@@ -30,7 +30,7 @@ pub spec fn is_best_plan(state: State, kind: Kind, models: [Model], cars: [CarId
   }
 }
 
-// Like `promises.is_shortage`, among the oldest `count` orders.
+// Like `soundness.is_shortage`, among the oldest `count` orders.
 pub spec fn is_planned_shortage(
   state: State,
   kind: Kind,

@@ -1,6 +1,6 @@
 // Words the replies that show what's in the yard.
 import time
-import ./guarantees { is_queued_job }
+import ./change_terms { is_queued_job }
 import ./late
 import ./names { CarId, OrderId }
 import ./parts { Part, PartId }

@@ -2,11 +2,11 @@
 // never compete, so a command reshuffles just the kinds that it touched.
 part reshuffle_proof
 
-import ./guarantees { same_yard_but_for_unsent }
+import ./change_terms { same_yard_but_for_unsent }
 import ./names { CarId, Kind, OrderId }
 import ./parts { PartId }
 import ./planning { Positions, choose_cars, is_best_plan, is_feasible, is_planned_shortage }
-import ./promises {
+import ./soundness {
   Orders, has_distinct_numbers, is_best, is_left, is_settled, is_shortage, is_sound,
   is_sound_but_for, is_sound_but_for_car, is_sound_but_for_queues, is_waiting, jobs_match,
   jobs_still_match, stays_settled,

@@ -1,10 +1,10 @@
 // The single orders that compete with jobs for one kind of part, during one placing of the jobs.
-import ./cover { Cover }
 import ./job_plan { JobPlan }
 import ./matching
 import ./names { Kind, Model }
 import ./numbering { Numbering }
 import ./reshuffle
+import ./slack { Slack }
 import ./state { State }
 import ./stock { Stock }
 
@@ -14,8 +14,8 @@ pub type Cost = nothing | newer_order | older_order
 pub type Rivals {
   donors: Numbering,  // Each donor's parts are a pool.
   groups: List<List<Size>>,
-  all: Cover,
-  older: Cover,        // The orders that are older than the job being placed.
+  all: Slack,
+  older: Slack,        // The orders that are older than the job being placed.
   newer: List<Rival>,  // The others, newest first.
 }
 
@@ -41,13 +41,13 @@ pub fn Rivals.new(
     stock.count(state, plan, donors.models[pool], kind, limit: demand[pool])
   })
 
-  var all = Cover(pool_sizes), newer = List<Rival>()
+  var all = Slack(pool_sizes), newer = List<Rival>()
   for position, group in reverse order_groups {
     all.add_order(groups, group)
     newer.push(Rival { number: orders[position].1.number, group })
   }
 
-  Rivals { donors, groups, all, older: Cover(pool_sizes), newer }
+  Rivals { donors, groups, all, older: Slack(pool_sizes), newer }
 }
 
 // Moves down the line to the job with this number.

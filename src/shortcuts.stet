@@ -11,8 +11,8 @@ import ./job_planning
 import ./names { CarId, Kind, Model, OrderId }
 import ./parts { Part, PartId }
 import ./placing { Placement }
-import ./promises { Orders, donor_model, fits, is_settled, is_shortage, is_waiting }
 import ./reshuffle
+import ./soundness { Orders, donor_model, fits, is_settled, is_shortage, is_waiting }
 import ./state { Job, State }
 import ./turns
 

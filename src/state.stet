@@ -2,15 +2,15 @@
 import time
 import server/saved_state
 import server/store
-import ./guarantees {
-  accounts_for_sent_tickets, believes_pulls, cleared_cars_are_closed, has_sent_ticket,
-  is_queued_job, keeps_reports, respects_clearing, sends_only_queued_tickets,
+import ./change_terms {
+  accounts_for_sent_tickets, believes_pulls, has_sent_ticket, is_queued_job, keeps_reports,
+  respects_clearing, sends_only_queued_tickets,
 }
 import ./names { CarId, Kind, Model, OrderId, Place, Puller }
 import ./parts { Outcome, Part, PartId, Timing }
-import ./promises { is_sound_and_placed }
 import ./refusal { Refusal }
 import ./safety
+import ./soundness { cleared_cars_are_closed, is_sound_and_placed }
 import ./turns
 
 // A car is *standing* until it's cleared for crushing.
@@ -81,6 +81,7 @@ pub State is saved_state.Stored {
       proved require believes_pulls(before, after)
       proved require respects_clearing(before, after)
       proved require if cleared_cars_are_closed(before) { cleared_cars_are_closed(after) }
+
       proved require if is_sound_and_placed(before) { is_sound_and_placed(after) }
     }
   }

@@ -1,18 +1,19 @@
 // Hands tickets to pullers, one car at a time, and takes their reports.
-import ./guarantees {
-  is_pulled_late, is_rejected, is_reported, is_wrongly_missing, keeps_orders, only_reports,
-  rejects_nothing, respects_tickets,
+import ./change_terms {
+  is_pulled_late, is_rejected, is_wrongly_missing, keeps_orders, only_reports, rejects_nothing,
+  respects_tickets,
 }
 import ./late
 import ./names { CarId, Kind, OrderId, Puller }
 import ./owners
 import ./parts { Outcome, PartId, Timing }
 import ./placing { Placement }
-import ./promises {
-  is_on_offer, is_sound, is_sound_and_placed, is_sound_but_for, jobs_and_other_kinds_hold,
-}
 import ./refusal { Refusal }
 import ./reshuffle
+import ./soundness {
+  is_on_offer, is_reported, is_sound, is_sound_and_placed, is_sound_but_for,
+  jobs_and_other_kinds_hold,
+}
 import ./state { Car, OldTicket, Receipt, Stage, State }
 
 // What a handheld shows.

@@ -3,7 +3,7 @@
 // It keeps a maximum matching, in the pools and groups of matching.stet, and mends that after each
 // step. Solving it again for each job and car would be far too slow.
 
-pub type Cover {
+pub type Slack {
   spare: List<Size>,          // How many of each pool's parts no order holds.
   holders: List<List<Size>>,  // The groups of the orders that hold each pool's parts.
   // A search that fails leaves its marks. Orders only come and parts only go, so no pool that it
@@ -15,8 +15,8 @@ pub type Cover {
 data Step { pool: Size, mover: Mover? }
 data Mover { step: Size, position: Size }
 
-pub fn Cover.new(pool_sizes: [Size]) -> Cover {
-  Cover {
+pub fn Slack.new(pool_sizes: [Size]) -> Slack {
+  Slack {
     spare: pool_sizes,
     holders: List.filled(pool_sizes.size, List<Size>()),
     is_reached: List.filled(pool_sizes.size, false),
@@ -24,23 +24,23 @@ pub fn Cover.new(pool_sizes: [Size]) -> Cover {
 }
 
 // `groups` lists the pools that fit each group, and has to be the same in every call.
-pub fn Cover.add_order(edit self, groups: [List<Size>], group: Size) {
+pub fn Slack.add_order(edit self, groups: [List<Size>], group: Size) {
   pool = @make_room(groups, groups[group]) else return
   @spare[pool] -= 1
   @holders[pool].push(group)
 }
 
 // Whether as many orders could be covered with one part fewer in this pool, which has to have one.
-pub fn Cover.can_spare(edit self, groups: [List<Size>], pool: Size) -> Bool {
+pub fn Slack.can_spare(edit self, groups: [List<Size>], pool: Size) -> Bool {
   @make_room(groups, [pool]) is not none
 }
 
-pub fn Cover.remove_part(edit self, groups: [List<Size>], pool: Size) {
+pub fn Slack.remove_part(edit self, groups: [List<Size>], pool: Size) {
   if @can_spare(groups, pool) { @spare[pool] -= 1 }
 }
 
 // Returns one of these pools that has a spare part, after moving orders over if it has to.
-fn Cover.make_room(edit self, groups: [List<Size>], pools: [Size]) -> Size? {
+fn Slack.make_room(edit self, groups: [List<Size>], pools: [Size]) -> Size? {
   if pools.first_where(pool => @spare[pool] > 0) is some(pool) { return pool }
 
   var trail = List<Step>()
@@ -54,7 +54,7 @@ fn Cover.make_room(edit self, groups: [List<Size>], pools: [Size]) -> Size? {
 }
 
 // Extends the trail breadth first, and returns true once it ends at a pool with a spare part.
-fn Cover.search(edit self, groups: [List<Size>], edit trail: List<Step>) -> Bool {
+fn Slack.search(edit self, groups: [List<Size>], edit trail: List<Step>) -> Bool {
   var tried = Set<Size>(), step: Size = 0
   while step < trail.size {
     full_pool = trail[step].pool
@@ -74,7 +74,7 @@ fn Cover.search(edit self, groups: [List<Size>], edit trail: List<Step>) -> Bool
 }
 
 // Moves each holder along the trail, and returns the pool at its start, which then has the spare.
-fn Cover.shift(edit self, trail: [Step]) -> Size {
+fn Slack.shift(edit self, trail: [Step]) -> Size {
   var step = trail[trail.size - 1]
   while step.mover is some(mover) {
     source = trail[mover.step]

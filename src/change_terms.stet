@@ -1,9 +1,10 @@
-// The terms of what's proved about every command (see commands.stet). They read the rows
-// themselves, and use none of the commands' helpers or indexes.
+// The terms for what one change may do, which compare the yard before it with the yard after (see
+// state.stet and commands.stet). They read the rows themselves, and use none of the commands'
+// helpers or indexes, apart from `State.receipt`. soundness.stet has what's always true of a yard.
 import time
 import ./names { CarId, OrderId, Puller }
 import ./parts { PartId }
-import ./promises { is_on_offer }
+import ./soundness { is_on_offer, is_reported }
 import ./state { State }
 
 // Each sent ticket is still for the same part and order, in the same puller's hands.
@@ -196,19 +197,6 @@ pub spec fn is_wrongly_missing(state: State, id: PartId) -> Bool {
     and state.late_reports.row(id)?.outcome is some(:pulled)
 }
 
-pub spec fn is_reported(state: State, id: PartId) -> Bool {
-  state.parts.row(id) is some(:reported(_, _, _) | :surplus(_, _) | :rejected(_, _))
-}
-
-// A part that was reported late isn't on offer. At most, another puller still has a ticket for it.
-pub spec fn late_reports_stand(state: State) -> Bool {
-  every id: PartId {
-    if state.late_reports.row(id) is not none {
-      is_reported(state, id) or state.parts.row(id) is some(:sent(_, _))
-    }
-  }
-}
-
 pub spec fn is_cleared(state: State, car: CarId) -> Bool {
   state.cars.row(car)?.fate is some(:cleared)
 }
@@ -265,14 +253,3 @@ pub spec fn respects_clearing(before: State, after: State) -> Bool {
 pub spec fn clears_nothing(before: State, after: State) -> Bool {
   every car: CarId { is_cleared(after, car) == is_cleared(before, car) }
 }
-
-// A cleared car has no open ticket, and no part that could get one.
-pub spec fn cleared_cars_are_closed(state: State) -> Bool {
-  every id: PartId {
-    if state.parts.row(id) is some(:in_stock | :queued(_) | :reserved(_) | :sent(_, _)) {
-      state.cars.row(id.0) is some(car) and car.fate is not :cleared
-    }
-  }
-}
-
-pub proof fn new_yard_is_safe() { claim cleared_cars_are_closed(State {}) }

@@ -1,5 +1,5 @@
-// The terms of what's proved about jobs.
-part of promises
+// What it means for the jobs to be sound, and placed.
+part of soundness
 
 // This is true of a new yard, and every change keeps it true.
 pub spec fn is_sound_and_placed(state: State) -> Bool { is_sound(state) and jobs_are_placed(state) }

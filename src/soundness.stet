@@ -1,8 +1,7 @@
-// The terms of what's proved about which part is promised to which order. Like those in
-// guarantees.stet, they read the rows themselves.
-part coverage, job_promises
+// What a *sound* yard is, which is what's proved to be true between any two commands. These terms
+// read the rows themselves. change_terms.stet has those for what one change may do.
+part coverage, job_soundness
 
-import ./guarantees { cleared_cars_are_closed, late_reports_stand }
 import ./names { CarId, Kind, Model, OrderId }
 import ./parts { PartId }
 import ./state { Job, Stage, State }
@@ -26,6 +25,28 @@ pub spec fn is_sound_but_for_car(state: State, car: CarId) -> Bool {
 // The same, except that any kind may.
 pub spec fn is_sound_but_for_queues(state: State) -> Bool {
   cleared_cars_are_closed(state) and late_reports_stand(state) and owners_agree(state)
+}
+
+pub spec fn is_reported(state: State, id: PartId) -> Bool {
+  state.parts.row(id) is some(:reported(_, _, _) | :surplus(_, _) | :rejected(_, _))
+}
+
+// A part that was reported late isn't on offer. At most, another puller still has a ticket for it.
+pub spec fn late_reports_stand(state: State) -> Bool {
+  every id: PartId {
+    if state.late_reports.row(id) is not none {
+      is_reported(state, id) or state.parts.row(id) is some(:sent(_, _))
+    }
+  }
+}
+
+// A cleared car has no open ticket, and no part that could get one.
+pub spec fn cleared_cars_are_closed(state: State) -> Bool {
+  every id: PartId {
+    if state.parts.row(id) is some(:in_stock | :queued(_) | :reserved(_) | :sent(_, _)) {
+      state.cars.row(id.0) is some(car) and car.fate is not :cleared
+    }
+  }
 }
 
 // The orders and the jobs agree with the sent tickets and the pulled parts.
@@ -150,6 +171,8 @@ pub spec fn is_shortage(state: State, kind: Kind, newest: Int, stuck: [OrderId])
     }
   }
 }
+
+pub proof fn new_yard_is_safe() { claim cleared_cars_are_closed(State {}) }
 
 pub proof fn new_yard_is_sound() {
   claim is_sound_and_placed(State {})
