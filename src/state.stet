@@ -81,7 +81,6 @@ pub State is saved_state.Stored {
       proved require believes_pulls(before, after)
       proved require respects_clearing(before, after)
       proved require if cleared_cars_are_closed(before) { cleared_cars_are_closed(after) }
-
       proved require if is_sound_and_placed(before) { is_sound_and_placed(after) }
     }
   }
