@@ -71,7 +71,8 @@ fn check_choice_of_cars(record: Record, queued: [Promise]) {
 }
 
 fn describe_car(record: Record, car: Int) -> Text {
-  "{car} {record.car_models[car]} row {if record.cleared.has(car) { "cleared" } else { record.crush_dates[car] }}"
+  fate = if record.cleared.has(car) { "cleared" } else { record.crush_dates[car] }
+  "{car} {record.car_models[car]} row {fate}"
 }
 
 pub fn check_show(record: Record, edit state: State, car: Int, queued: [Promise]) {

@@ -2,18 +2,51 @@
 // yard is audited after every command.
 import random
 import ./audit { check_due, check_show, check_yard }
-import ./plain_record { Promise, Record, Report, Want, accepts, car_count, dates, models }
+import ./plain_record { Promise, Record, Report, Want, car_count, dates, models }
 import ./script { ask, load }
 
 const pullers: List<Text> = ["ann", "bo", "cy"]
 const outcomes: List<Text> = ["pulled", "damaged", "missing"]
 
-// The actions that send, report and take back tickets are numbered from 13 to 21.
-const reject_action = 27
-const action_count = 28
-const job_action_count = 4  // These come after the others.
+// The `tickets` actions send, report and take back tickets.
+type Group = office | tickets | jobs
 
-fn take_step(edit record: Record, edit state: State, edit rng: random.Rng, step: Int, action: Int) {
+// An action is drawn in proportion to its weight, from among the groups that a test asks for.
+table Action       | group: Group | weight: Size {
+  add_part         | :office      | 4
+  drop_part        | :office      | 1
+  add_fit          | :office      | 2
+  remove_fit       | :office      | 1
+  order            | :office      | 4
+  cancel_order     | :office      | 1
+  fetch            | :tickets     | 2
+  report_held      | :tickets     | 2
+  recall           | :tickets     | 1
+  hand_back        | :tickets     | 1
+  report_ever_sent | :tickets     | 2
+  report_anything  | :tickets     | 1
+  schedule         | :office      | 3
+  correct_model    | :office      | 1
+  clear            | :office      | 1
+  reject           | :office      | 1
+  cancel_job       | :jobs        | 1
+  add_job          | :jobs        | 3
+}
+
+fn draw(edit rng: random.Rng, groups: [Group]) -> Action {
+  actions = Action.all
+    .filter(action => groups.has(action.group))
+    .flat_map(action => List.filled(action.weight, action))
+  actions[rng.below(actions.size)]
+}
+
+fn take_step(
+  edit record: Record,
+  edit state: State,
+  edit rng: random.Rng,
+  step: Int,
+  action: Action,
+) {
   queued = check_yard(record, edit state)
   car = rng.below(car_count)
   (kind, puller) = (record.kinds[rng.below(record.kinds.size)], pullers[rng.below(3)])
@@ -22,53 +55,37 @@ fn take_step(edit record: Record, edit state: State, edit rng: random.Rng, step:
   check_show(record, edit state, car, queued)
   check_due(record, edit state, queued)
   match action {
-    0..=3 => if accepts(edit state, "PARTS {car} {kind}", not record.cleared.has(car)) {
-      if not record.is_held(car, kind) and not record.closed.has((car, kind)) {
-        record.on_offer.add((car, kind))
-      }
+    :add_part => record.add_part(edit state, car, kind)
+    :drop_part => record.drop_part(edit state, car, kind)
+    :add_fit => record.add_fit(edit state, kind, donor, model)
+    :remove_fit => record.remove_fit(edit state, kind, donor, model)
+    :order => record.order(edit state, "o{step}", Want { kind, model })
+    :cancel_order => if rng.choice(record.open_orders.keys()) is some(id) {
+      record.cancel_order(edit state, id)
     }
-    4 => _ = accepts(edit state, "DROP {car} {kind}", record.on_offer.swap_remove((car, kind)))
-    5..=6 => {
-      load(edit state, ["FITS {kind} {donor} {model}"])
-      if donor != model { record.fits.add((kind, donor, model)) }
-    }
-    7 => _ = accepts(
-      edit state,
-      "UNFIT {kind} {donor} {model}",
-      record.fits.swap_remove((kind, donor, model)),
-    )
-    8..=11 => record.order(edit state, "o{step}", Want { kind, model })
-    12 => if rng.choice(record.open_orders.keys()) is some(order) {
-      if accepts(edit state, "CANCEL {order}", not record.is_sent(order)) {
-        record.open_orders.retain((id, _) => id != order)
-      }
-    }
-    13..=14 => record.fetch(edit state, puller, queued)
-    15..=16 => if rng.choice(record.in_hand) is some((holder, held)) {
+    :fetch => record.fetch(edit state, puller, queued)
+    :report_held => if rng.choice(record.in_hand) is some((holder, held)) {
       record.report(edit state, Report { puller: holder, car: held.car, kind: held.kind, outcome })
     }
-    17 => record.take_back(ask(edit state, "RECALL {puller}"), puller)
-    18 => record.hand_back(edit state, puller)
-    19..=20 => if rng.choice(record.ever_sent.keys()) is some(sent) {
+    :recall => record.take_back(ask(edit state, "RECALL {puller}"), puller)
+    :hand_back => record.hand_back(edit state, puller)
+    :report_ever_sent => if rng.choice(record.ever_sent.keys()) is some(sent) {
       record.report(edit state, Report { puller: sent.0, car: sent.1, kind: sent.2, outcome })
     }
-    21 => record.report(edit state, Report { puller, car, kind, outcome })
-    22..=24 => {
-      date = dates[rng.below(dates.size)]
-      if accepts(edit state, "SCHEDULE {car} {date}", not record.cleared.has(car)) {
-        record.crush_dates[car] = date
-      }
-    }
-    25 => record.correct_model(edit state, car, model)
-    26 => record.clear(edit state, car, queued)
-    27 => {
+    :report_anything => record.report(edit state, Report { puller, car, kind, outcome })
+    :schedule => record.schedule(edit state, car, dates[rng.below(dates.size)])
+    :correct_model => record.correct_model(edit state, car, model)
+    :clear => record.clear(edit state, car, queued)
+    :reject => {
       part = if rng.below(4) == 0 { none } else { rng.choice(record.closed.keys()) }
       (tested_car, tested_kind) = part else (car, kind)
       record.reject(edit state, tested_car, tested_kind)
       check_show(record, edit state, tested_car, check_yard(record, edit state))
     }
-    28 => if rng.choice(record.jobs.keys()) is some(id) { record.cancel_job(edit state, id) }
-    else => record.add_job(edit state, edit rng, "j{step}")
+    :cancel_job => if rng.choice(record.jobs.keys()) is some(id) {
+      record.cancel_job(edit state, id)
+    }
+    :add_job => record.add_job(edit state, edit rng, "j{step}")
   }
 }
 
@@ -76,7 +93,7 @@ test "the yard agrees with a plain record" (seed: u64) {
   var state = State {}, record = Record {}, rng = random.new(seed)
   for car in 0..car_count { load(edit state, ["CAR {car} {models[car % 3]} row"]) }
   for step in 0..120 {
-    take_step(edit record, edit state, edit rng, step, rng.below(action_count))
+    take_step(edit record, edit state, edit rng, step, draw(edit rng, [:office, :tickets]))
   }
 
   _ = check_yard(record, edit state)
@@ -95,7 +112,12 @@ test "the yard agrees with the record when tickets keep changing hands" (seed: u
   }
 
   for step in 0..80 {
-    action = if step % 3 == 0 { rng.below(action_count) } else { 13 + rng.below(9) }
+    action = if step % 3 == 0 {
+      draw(edit rng, [:office, :tickets])
+    } else {
+      draw(edit rng, [:tickets])
+    }
+
     take_step(edit record, edit state, edit rng, step, action)
   }
 
@@ -121,7 +143,7 @@ test "the yard agrees with the record when everyone was sent for the same part" 
     for step in 0..8 {
       match rng.below(6) {
         0 => record.take_back(ask(edit state, "RECALL cy"), "cy")
-        1 => take_step(edit record, edit state, edit rng, step, rng.below(action_count))
+        1 => take_step(edit record, edit state, edit rng, step, draw(edit rng, [:office, :tickets]))
         2 => record.reject(edit state, 0, "hood")
         else => {}
       }
@@ -197,11 +219,7 @@ test "a yard with jobs agrees with the record, even as tickets keep changing han
   for job in 0..3 { record.add_job(edit state, edit rng, "first{job}") }
   pace = 1 + rng.below(3)
   for step in 0..80 {
-    action = if step % pace == 0 {
-      rng.below(action_count + job_action_count)
-    } else {
-      13 + rng.below(9)
-    }
+    action = if step % pace == 0 { draw(edit rng, Group.all) } else { draw(edit rng, [:tickets]) }
 
     take_step(edit record, edit state, edit rng, step, action)
   }
@@ -259,16 +277,10 @@ test "the yard agrees with the record when many parts are pulled, and then rejec
           record.cancel_job(edit state, id)
         }
 
-        take_step(edit record, edit state, edit rng, step, reject_action)
+        take_step(edit record, edit state, edit rng, step, :reject)
       }
-      4 => take_step(edit record, edit state, edit rng, step, 13 + rng.below(9))
-      else => take_step(
-        edit record,
-        edit state,
-        edit rng,
-        step,
-        rng.below(action_count + job_action_count),
-      )
+      4 => take_step(edit record, edit state, edit rng, step, draw(edit rng, [:tickets]))
+      else => take_step(edit record, edit state, edit rng, step, draw(edit rng, Group.all))
     }
   }
 

@@ -55,7 +55,7 @@ pub fn Record.can_supply(self, car: Int, kind: Text, want: Want) -> Bool {
 
 pub fn Record.is_sent(self, order: Str) -> Bool { @in_hand.any(((_, held)) => held.order == order) }
 
-pub fn Record.is_held(self, car: Int, kind: Str) -> Bool {
+fn Record.is_held(self, car: Int, kind: Str) -> Bool {
   @in_hand.any(((_, held)) => held.car == car and held.kind == kind)
 }
 
@@ -162,6 +162,31 @@ pub fn Record.describe_part(self, car: Int, kind: Text, queued: [Promise]) -> Te
 // ## The commands
 //
 // Each sends its line, checks the reply, and brings the record up to date.
+
+pub fn Record.add_part(edit self, edit state: State, car: Int, kind: Text) {
+  if accepts(edit state, "PARTS {car} {kind}", not @cleared.has(car)) {
+    if not @is_held(car, kind) and not @closed.has((car, kind)) { @on_offer.add((car, kind)) }
+  }
+}
+
+pub fn Record.drop_part(edit self, edit state: State, car: Int, kind: Text) {
+  _ = accepts(edit state, "DROP {car} {kind}", @on_offer.swap_remove((car, kind)))
+}
+
+pub fn Record.add_fit(edit self, edit state: State, kind: Text, donor: Text, model: Text) {
+  load(edit state, ["FITS {kind} {donor} {model}"])
+  if donor != model { @fits.add((kind, donor, model)) }
+}
+
+pub fn Record.remove_fit(edit self, edit state: State, kind: Text, donor: Text, model: Text) {
+  _ = accepts(edit state, "UNFIT {kind} {donor} {model}", @fits.swap_remove((kind, donor, model)))
+}
+
+pub fn Record.schedule(edit self, edit state: State, car: Int, date: Text) {
+  if accepts(edit state, "SCHEDULE {car} {date}", not @cleared.has(car)) {
+    @crush_dates[car] = date
+  }
+}
 
 pub fn Record.fetch(edit self, edit state: State, puller: Text, queued: [Promise]) {
   if not @in_hand.any(((holder, _)) => holder == puller) and not queued.is_empty() {
@@ -342,6 +367,12 @@ pub fn Record.order(edit self, edit state: State, id: Text, want: Want) {
   @line.push(id)
 }
 
+pub fn Record.cancel_order(edit self, edit state: State, order: Text) {
+  if accepts(edit state, "CANCEL {order}", not @is_sent(order)) {
+    @open_orders.retain((id, _) => id != order)
+  }
+}
+
 // It's for all three kinds, or for two of them.
 pub fn Record.add_job(edit self, edit state: State, edit rng: random.Rng, id: Text) {
   var kinds = copy @kinds
@@ -360,7 +391,7 @@ pub fn Record.cancel_job(edit self, edit state: State, id: Text) {
 }
 
 // Sends an office command, and expects it to be accepted exactly if it's allowed.
-pub fn accepts(edit state: State, line: Str, is_allowed: Bool) -> Bool {
+fn accepts(edit state: State, line: Str, is_allowed: Bool) -> Bool {
   expect (ask(edit state, line) == "OK") == is_allowed
   is_allowed
 }
