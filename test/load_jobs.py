@@ -1,8 +1,9 @@
 #!/usr/bin/env python3
-"""Adds 200 jobs of 10 kinds to load.py's full yard, and runs every command there."""
+"""Adds 200 jobs of 10 kinds to the full yard, and runs every command there."""
 from concurrent.futures import ThreadPoolExecutor
 
-from load import Client, fill, kind, run_on_server, slowest
+from full_yard import fill, kind
+from harness import PULLER_NAMES, Server
 
 JOBS, JOB_SIZE = 200, 10  # the server's limits
 PULLERS = 10
@@ -27,9 +28,9 @@ def expect_whole_jobs(office):
     return queued
 
 
-def work_one_car(number, name):
+def work_one_car(server, number):
     """Every third puller finds the first part unusable, and hands back the rest."""
-    handheld = Client(name)
+    handheld = server.sign_in(PULLER_NAMES[number])
     tickets = handheld.listing("FETCH")
     parts = [f"{car} {part}" for car, _, _, part, _ in tickets]
     if number % 3 == 0:
@@ -55,12 +56,14 @@ def reject_at_the_limit(office, job, room):
     assert office.ask(f"STATUS {job}").startswith("OK queued")
 
 
-def with_jobs(office, names):
+def with_jobs(server):
+    office = server.sign_in("office")
+
     # The oldest jobs are for the pullers. Nothing fits them at first, which keeps the loading quick.
     for job in range(PULLERS):
         office.expect(f"JOB j{job} vintage-{job} {' '.join(kinds_for(job))}")
     fill(office)
-    slowest.clear()
+    server.slowest.clear()
     for job in range(PULLERS):
         for part in kinds_for(job):
             office.expect(f"FITS {part} m{job} vintage-{job}")
@@ -84,18 +87,20 @@ def with_jobs(office, names):
         office.expect(request)
 
     with ThreadPoolExecutor(PULLERS) as pool:
-        pulled = [order for batch in pool.map(work_one_car, range(PULLERS), names) for order in batch]
+        batches = pool.map(lambda number: work_one_car(server, number), range(PULLERS))
+        pulled = [order for batch in batches for order in batch]
     filled = {order for order in pulled if order.startswith("j")}
     assert filled
     for job in filled:
         assert office.ask(f"STATUS {job}").startswith("OK filled")
 
-    assert Client(names[0]).listing("FETCH")
-    office.expect(f"RECALL {names[0]}")
+    assert server.sign_in(PULLER_NAMES[0]).listing("FETCH")
+    office.expect(f"RECALL {PULLER_NAMES[0]}")
     office.expect("CANCEL j199")
     reject_at_the_limit(office, min(filled), room=len(filled) + 1)
     expect_whole_jobs(office)
 
 
 if __name__ == "__main__":
-    run_on_server(with_jobs)
+    with Server() as server:
+        with_jobs(server)

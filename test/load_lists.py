@@ -10,7 +10,7 @@ import time
 from concurrent.futures import ThreadPoolExecutor
 from datetime import date, timedelta
 
-from load import Client, run_on_server, server_seconds
+from harness import Server
 
 CARS, KINDS, MODELS, ORDERS = 9_000, 200, 100, 5_000
 JOBS = int(os.environ.get("JOBS", 200))
@@ -50,18 +50,19 @@ def send(office, lines):
         office.expect(line)
 
 
-def send_from_ten_desks(lines):
+def send_from_ten_desks(server, lines):
     """Their writes share the waits for the disk."""
     size = len(lines) // 10
     with ThreadPoolExecutor(10) as pool:
-        list(pool.map(lambda desk: send(Client("office"), lines[desk * size :][:size]), range(10)))
+        list(pool.map(lambda desk: send(server.sign_in("office"), lines[desk * size :][:size]), range(10)))
 
 
-def expect_quick(office, name, lines, limit):
+def expect_quick(server, name, lines, limit):
     """The limit is on the server's processor time, which a busy machine or disk hardly changes."""
-    start = time.monotonic(), server_seconds()
+    office = server.sign_in("office")
+    start = time.monotonic(), server.processor_seconds()
     send(office, lines[: len(lines) * PERCENT // 100])
-    end = time.monotonic(), server_seconds()
+    end = time.monotonic(), server.processor_seconds()
     seconds, work = [(now - then) * 100 / PERCENT for then, now in zip(start, end)]
     print(f"{name}: {seconds:.1f} s, with {work:.1f} s of work", flush=True)
     assert work <= limit, f"{name} would take {work:.0f} s of work, and not {limit} s"
@@ -72,32 +73,35 @@ def snapshot(office, waiting):
     return statuses, [office.listing(f"SHOW c{car}") for car in range(CARS * PERCENT // 100)]
 
 
-def expect_quick_repeats(office, lists, waiting):
+def expect_quick_repeats(server, lists, waiting):
+    office = server.sign_in("office")
     before = snapshot(office, waiting)
     for name, lines in lists.items():
-        expect_quick(office, f"{name}, again", lines, limit=30)
+        expect_quick(server, f"{name}, again", lines, limit=30)
     assert snapshot(office, waiting) == before, "a repeated line moved a ticket"
 
 
-def expect_quick_changes(office):
-    expect_quick(office, "new cars", stock_list(range(CARS, CARS + 1_000)), limit=120)
+def expect_quick_changes(server):
+    expect_quick(server, "new cars", stock_list(range(CARS, CARS + 1_000)), limit=120)
     moved = [f"CAR c{car} m{car % MODELS} back-row" for car in range(CARS)]
-    expect_quick(office, "new places", moved, limit=120)
-    expect_quick(office, "new dates", date_list(), limit=120)
-    expect_quick(office, "new interchange rows", interchange_list(2), limit=120)
+    expect_quick(server, "new places", moved, limit=120)
+    expect_quick(server, "new dates", date_list(), limit=120)
+    expect_quick(server, "new interchange rows", interchange_list(2), limit=120)
 
 
-def with_lists(office, _names):
+def with_lists(server):
+    office = server.sign_in("office")
     lists = {"stock": stock_list(range(CARS)), "interchange": interchange_list(1), "dates": date_list()}
     orders, jobs = order_list(range(ORDERS)), job_list()
     for lines in lists.values():
-        send_from_ten_desks(lines)
+        send_from_ten_desks(server, lines)
     send(office, orders[:-1_000] + jobs)
-    expect_quick(office, "new orders", orders[-1_000:], limit=30)
+    expect_quick(server, "new orders", orders[-1_000:], limit=30)
     send(office, orders[-1_000:])
-    expect_quick_repeats(office, lists | {"orders": orders, "jobs": jobs}, orders + jobs)
-    expect_quick_changes(office)
+    expect_quick_repeats(server, lists | {"orders": orders, "jobs": jobs}, orders + jobs)
+    expect_quick_changes(server)
 
 
 if __name__ == "__main__":
-    run_on_server(with_lists)
+    with Server() as server:
+        with_lists(server)

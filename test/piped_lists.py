@@ -5,31 +5,32 @@ import socket
 from codecs import BOM_UTF8
 from itertools import count
 
-from load import PORT, run_on_server
+from harness import Server
 
 SIGN_IN = b"AUTH token-for-tests-office\n"
 
 
-def pipe(data):
+def pipe(server, data):
     """Sends all of the input and ends it. Returns the replies, once the server has hung up."""
-    with socket.create_connection(("127.0.0.1", PORT), timeout=60) as connection:
+    with socket.create_connection(server.address, timeout=60) as connection:
         connection.sendall(data)
         connection.shutdown(socket.SHUT_WR)
         return connection.makefile().read().splitlines()
 
 
-def expect_replies(lines, expected):
-    replies = pipe(SIGN_IN + lines)
+def expect_replies(server, lines, expected):
+    replies = pipe(server, SIGN_IN + lines)
     assert replies == ["OK"] + expected, f"{lines} gave {replies[1:]}"
 
 
-def last_line_is_cut_off(office):
+def last_line_is_cut_off(server):
+    office = server.sign_in("office")
     first = b"ORDER o1 ecu civic\n"
-    expect_replies(first + b"ORDER o2 engine civic", ["OK", "ERR unfinished_line"])
+    expect_replies(server, first + b"ORDER o2 engine civic", ["OK", "ERR unfinished_line"])
     office.expect("STATUS o2", "ERR no_such_order")
-    expect_replies(first, ["OK"])
-    expect_replies(first + b"  ", ["OK"])
-    assert pipe(SIGN_IN.strip()) == [], "a stranger was answered"
+    expect_replies(server, first, ["OK"])
+    expect_replies(server, first + b"  ", ["OK"])
+    assert pipe(server, SIGN_IN.strip()) == [], "a stranger was answered"
 
 
 def untidy_list(rng, orders):
@@ -45,8 +46,9 @@ def untidy_list(rng, orders):
     return b"".join(lines)
 
 
-def lists_end_anywhere(office):
+def lists_end_anywhere(server):
     """Each line that has a word gets one reply, and it's run exactly if that reply is OK."""
+    office = server.sign_in("office")
     for seed in range(8):
         for size in count():
             orders = [f"{seed}-{size:03}-{number}" for number in range(3)]
@@ -57,16 +59,13 @@ def lists_end_anywhere(office):
             *finished, rest = whole[:size].split(b"\n")
             placed = sum(b"ORDER" in line for line in finished)
             is_cut_off = bool(rest.removeprefix(BOM_UTF8).split())
-            expect_replies(whole[:size], ["OK"] * placed + ["ERR unfinished_line"] * is_cut_off)
+            expect_replies(server, whole[:size], ["OK"] * placed + ["ERR unfinished_line"] * is_cut_off)
             for number, order in enumerate(orders):
                 status = "OK unfilled" if number < placed else "ERR no_such_order"
                 office.expect(f"STATUS {order}", status)
 
 
-def piped_lists(office, _names):
-    lists_end_anywhere(office)
-    last_line_is_cut_off(office)
-
-
 if __name__ == "__main__":
-    run_on_server(piped_lists)
+    with Server() as server:
+        lists_end_anywhere(server)
+        last_line_is_cut_off(server)
