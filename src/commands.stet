@@ -7,9 +7,9 @@
 import time
 import ./bench
 import ./change_terms {
-  accounts_for_sent_tickets, believes_pulls, keeps_orders, keeps_reports, keeps_sent_tickets,
-  keeps_stock, rejects_nothing, respects_clearing, same_parts_but_for_unsent,
-  sends_only_queued_tickets,
+  accounts_for_sent_tickets, believes_pulls, clears_nothing, keeps_orders, keeps_reports,
+  keeps_sent_tickets, keeps_stock, rejects_nothing, respects_clearing, same_parts_but_for_unsent,
+  same_yard_but_for_unsent, sends_only_queued_tickets,
 }
 import ./crushing
 import ./inventory
@@ -72,6 +72,10 @@ pub fn run_for_office(edit state: State, command: OfficeCommand, today: time.Dat
     :reject(part) => bench.reject(edit state, part)
   }
 
+  prove if is_repeat(old state, command) { placement is :current }
+  prove if placement is :current and jobs_are_placed(old state) { jobs_are_placed(state) }
+  prove if is_sound(old state) { keeps_orders(old state, state, canceling) }
+  prove command is :clear(_) or clears_nothing(old state, state)
   spec unplaced = state
   place_jobs(edit state, placement)
   proof placing.still_respects_tickets(old state, unplaced, state)
@@ -118,6 +122,12 @@ pub fn run_for_puller(edit state: State, puller: Puller, command: PullerCommand)
     keeps_stock(old state, state, except: none)
   }
 
+  // A report that's sent again changes nothing.
+  claim if command is :report(part, _) and (old state).receipt(puller, part) is not none {
+    identical(state, old state)
+      or ((old state).parts.row(part) is some(:sent(_, holder)) and holder == puller)
+  }
+
   var timing: Timing = :in_time
   placement: Placement = match command {
     :fetch => tickets.fetch(edit state, puller)
@@ -138,5 +148,9 @@ pub fn run_for_puller(edit state: State, puller: Puller, command: PullerCommand)
 }
 
 fn place_jobs(edit state: State, placement: Placement) {
+  claim same_yard_but_for_unsent(old state, state)
+  claim if is_sound(old state) { is_sound(state) }
+  claim if placement is :stale { jobs_are_placed(state) } else { identical(state, old state) }
+
   if placement is :stale { placing.run(edit state) }
 }
