@@ -1,4 +1,4 @@
-// Why a request was refused. The client gets "ERR" and the case's name.
+// Why a request was refused. The client gets "ERR" and the case's name, which README.md lists.
 pub type Refusal =
   | unknown_command  // There's no such command, or it has the wrong number of words.
   | not_signed_in    // The first line wasn't AUTH with a known token.
