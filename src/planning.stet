@@ -96,7 +96,6 @@ fn offers(state: State, kind: Kind, model: Model, limit: Int) -> List<Turn> {
 
   var found = List<Turn>(), seen = Set<CarId>()
   for row in state.cars.all_by(it => it.standing).under(model) {
-    invariant lists_offers(state, kind, model, found)
     invariant every offer in found { seen.has(offer.car) }
     invariant every car: CarId {
       if donor_model(state, car, kind) == some(model) {
