@@ -101,7 +101,7 @@ spec fn can_send(state: State, car: CarId) -> Bool {
 }
 
 // No part has changed, except that unsent tickets may have gone to this puller.
-pub spec fn only_sends(before: State, after: State, puller: Puller) -> Bool {
+spec fn only_sends(before: State, after: State, puller: Puller) -> Bool {
   identical(after.cars, before.cars) and every id: PartId {
     after.parts.row(id) == before.parts.row(id)
       or (before.parts.row(id) is some(:queued(order) | :reserved(order))
@@ -239,6 +239,9 @@ pub fn hand_back(edit state: State, puller: Puller) -> Placement {
   }
 
   proof jobs_and_other_kinds_hold(old state, state, none)
+
+  // Passing over a car changes no ticket. The proof is slow without this step.
+  prove if is_sound(old state) { is_sound(state) }
   take_back(edit state, puller)
 }
 
@@ -279,7 +282,7 @@ pub fn take_back(edit state: State, puller: Puller) -> Placement {
 }
 
 // This puller's parts may be back on offer or closed, and unsent tickets may have moved.
-pub spec fn only_takes_back(before: State, after: State, puller: Puller) -> Bool {
+spec fn only_takes_back(before: State, after: State, puller: Puller) -> Bool {
   identical(after.cars, before.cars) and every id: PartId {
     after.parts.row(id) == before.parts.row(id)
       or (is_on_offer(before, id) and is_on_offer(after, id))
