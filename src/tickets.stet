@@ -271,6 +271,8 @@ pub fn take_back(edit state: State, puller: Puller) -> Placement {
     owners.put_part(edit state, id, order, :in_stock)
     if waiting is some(late_report) { late.close_part(edit state, id, late_report) }
 
+    // A late report of this part has closed it. The proof is slow without this step.
+    prove state.late_reports.row(id) is none or is_reported(state, id)
     prove if is_sound(before) { is_sound_but_for(state, id.1) } by {
       owners.needs_one_reshuffle(before, state, id)
     }
